@@ -1,0 +1,122 @@
+// Lines of a file, and the one operation by which a merge changes them: putting whole lines in
+// between. Files are bytes, since a candidate's editor may use any encoding.
+
+// Whether more lines can follow `text` without running into its last one.
+pub fn is_whole(text: [u8]) -> Bool {
+  claim result == ends_line(text)
+
+  text.is_empty() or text[text.size - 1] == '\n'
+}
+
+// Splits a text into lines, each with its line ending.
+pub fn split(text: [u8]) -> List<[u8]> {
+  var lines = List<[u8]>(), start = 0
+  for at, byte in text {
+    if byte == '\n' or at == text.size - 1 {
+      lines.push(text[start..at + 1])
+      start = at + 1
+    }
+  }
+
+  lines
+}
+
+// Whole lines, to be put at the byte offset `at`.
+pub data Insertion { at: Size, text: List<u8> }
+
+// Each insertion has to be at the start of a line, and they have to be in order.
+pub fn insert(text: [u8], insertions: [Insertion]) -> List<u8> {
+  require is_whole(text)
+  claim keeps_lines(text, result)
+  claim result.size == text.size + insertions.sum(insertion => insertion.text.size)
+
+  var merged = List<u8>(), copied = 0
+  for index, insertion in insertions {
+    invariant 0 <= copied <= text.size and ends_line(text[..copied]) and ends_line(merged)
+    invariant keeps_lines(text[..copied], merged)
+    invariant merged.size == copied + insertions[..index].sum(done => done.text.size)
+
+    at = insertion.at
+    if not (copied <= at <= text.size and is_whole(text[..at]) and is_whole(insertion.text)) {
+      panic("an insertion is out of order, or would break a line")
+    }
+
+    proof copying_keeps_lines(text[..copied], merged, text[copied..at])
+    prove text[..copied] + text[copied..at] == text[..at]
+    merged.extend(text[copied..at])
+    proof adding_keeps_lines(text[..at], merged, insertion.text)
+    merged.extend(insertion.text)
+    copied = at
+  }
+
+  proof copying_keeps_lines(text[..copied], merged, text[copied..])
+  prove text[..copied] + text[copied..] == text
+  merged.extend(text[copied..])
+  merged
+}
+
+// Every line of `before` is a line of `after`, byte for byte and in the same order.
+pub spec fn keeps_lines(before: [u8], after: [u8]) -> Bool {
+  is_subsequence(lines_of(before), lines_of(after))
+}
+
+spec fn ends_line(text: [u8]) -> Bool { text.size == 0 or text[text.size - 1] == '\n' }
+
+spec fn lines_of(text: [u8]) -> [[u8]] {
+  claim (result.size == 0) == (text.size == 0)
+
+  byte = text.last() else return []
+  start = text[..text.size - 1]
+  lines = lines_of(start)
+  if ends_line(start) { return lines + [[byte]] }
+  lines[..lines.size - 1] + [lines[lines.size - 1] + [byte]]
+}
+
+spec fn is_subsequence(some_lines: [[u8]], all_lines: [[u8]]) -> Bool {
+  wanted = some_lines.last() else return true
+  line = all_lines.last() else return false
+  earlier = all_lines[..all_lines.size - 1]
+  is_subsequence(some_lines, earlier)
+    or (line == wanted and is_subsequence(some_lines[..some_lines.size - 1], earlier))
+}
+
+proof fn lines_of_joined(first: [u8], second: [u8]) {
+  require ends_line(first)
+  claim lines_of(first + second) == lines_of(first) + lines_of(second)
+
+  if second.size > 0 {
+    start = second[..second.size - 1]
+    lines_of_joined(first, start)
+    prove (first + second)[..first.size + second.size - 1] == first + start
+  }
+}
+
+proof fn subsequence_grows(some_lines: [[u8]], all_lines: [[u8]], more: [[u8]]) {
+  require is_subsequence(some_lines, all_lines)
+  claim is_subsequence(some_lines, all_lines + more)
+  claim is_subsequence(some_lines + more, all_lines + more)
+
+  if more.size > 0 {
+    start = more[..more.size - 1]
+    subsequence_grows(some_lines, all_lines, start)
+    prove (all_lines + more)[..all_lines.size + more.size - 1] == all_lines + start
+    prove (some_lines + more)[..some_lines.size + more.size - 1] == some_lines + start
+  }
+}
+
+proof fn copying_keeps_lines(before: [u8], after: [u8], more: [u8]) {
+  require ends_line(before), ends_line(after), keeps_lines(before, after)
+  claim keeps_lines(before + more, after + more)
+
+  lines_of_joined(before, more)
+  lines_of_joined(after, more)
+  subsequence_grows(lines_of(before), lines_of(after), lines_of(more))
+}
+
+proof fn adding_keeps_lines(before: [u8], after: [u8], more: [u8]) {
+  require ends_line(after), keeps_lines(before, after)
+  claim keeps_lines(before, after + more)
+
+  lines_of_joined(after, more)
+  subsequence_grows(lines_of(before), lines_of(after), lines_of(more))
+}
