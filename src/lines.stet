@@ -21,6 +21,13 @@ pub fn split(text: [u8]) -> List<[u8]> {
   lines
 }
 
+// What lines are compared by. Editors change line endings and trailing spaces unasked.
+pub fn key(line: [u8]) -> [u8] { line.trim_end() }
+
+pub fn is_blank(line: [u8]) -> Bool { key(line).is_empty() }
+
+pub fn indent(line: [u8]) -> Int { line.size - line.trim_start().size }
+
 // Whole lines, to be put at the byte offset `at`.
 pub data Insertion { at: Size, text: List<u8> }
 

@@ -1,0 +1,100 @@
+// Finds what a stage changes in a file, as runs of lines that follow the file's own blocks.
+import diff
+import ./lines
+
+// The old lines in `old_start..old_end` became the new lines in `new_start..new_end`.
+pub data Hunk { old_start: Int, old_end: Int, new_start: Int, new_end: Int }
+
+pub fn Hunk.only_adds(self) -> Bool { @old_start == @old_end }
+
+// Returns the hunks in order, with at least one unchanged line between any two.
+pub fn between(before: [[u8]], after: [[u8]]) -> List<Hunk> {
+  after_keys = after.map(line => lines.key(line))
+  var hunks = List<Hunk>(), old_at = 0, new_at = 0
+  for change in diff.items(before.map(line => lines.key(line)), after_keys) {
+    old_end = if change is :added(_) { old_at } else { old_at + 1 }
+    new_end = if change is :removed(_) { new_at } else { new_at + 1 }
+    if change is not :same(_, _) {
+      push_or_join(edit hunks, Hunk { old_start: old_at, old_end, new_start: new_at, new_end })
+    }
+
+    (old_at, new_at) = (old_end, new_end)
+  }
+
+  align(gather(hunks, after_keys), after_keys)
+}
+
+fn push_or_join(edit hunks: List<Hunk>, hunk: Hunk) {
+  if edit hunks.last() is some(last) and last.new_end == hunk.new_start {
+    (last.old_end, last.new_end) = (hunk.old_end, hunk.new_end)
+  } else {
+    hunks.push(hunk)
+  }
+}
+
+fn Hunk.moved(self, by: Int) -> Hunk {
+  Hunk {
+    old_start: @old_start + by,
+    old_end: @old_end + by,
+    new_start: @new_start + by,
+    new_end: @new_end + by,
+  }
+}
+
+// An addition that ends with the line that's just above it could as well be one line higher. This
+// moves each one as high as it goes, which joins the parts of a block that the diff split at a
+// common line, such as a closing brace.
+fn gather(hunks: [Hunk], after: [[u8]]) -> List<Hunk> {
+  var gathered = List<Hunk>()
+  for found in hunks {
+    var hunk = found
+    while hunk.only_adds() {
+      if gathered.last() is some(last) and last.only_adds() and last.new_end == hunk.new_start {
+        hunk.new_start = last.new_start
+        _ = gathered.pop()
+        continue
+      }
+
+      // It stays clear of a hunk that rewrites lines, so that it doesn't share that one's clash.
+      top = if gathered.last() is some(last) and not last.only_adds() {
+        last.new_end + 1
+      } else {
+        0
+      }
+
+      if hunk.new_start <= top or after[hunk.new_start - 1] != after[hunk.new_end - 1] { break }
+      hunk = hunk.moved(-1)
+    }
+
+    gathered.push(hunk)
+  }
+
+  gathered
+}
+
+// Moves each addition down to where it's most like a whole block. Otherwise a new function could
+// start with the last line of the one above, and be merged into the middle of the candidate's.
+fn align(hunks: [Hunk], after: [[u8]]) -> List<Hunk> {
+  var aligned = List<Hunk>()
+  for index, highest in hunks {
+    bottom = if hunks.get(index + 1) is some(next) { next.new_start - 1 } else { after.size }
+    var best = highest, hunk = highest
+    while hunk.only_adds()
+        and hunk.new_end < bottom
+        and after[hunk.new_start] == after[hunk.new_end] {
+      hunk = hunk.moved(1)
+      if raggedness(hunk, after) <= raggedness(best, after) { best = hunk }
+    }
+
+    aligned.push(best)
+  }
+
+  aligned
+}
+
+// A whole block starts far to the left, and brings the blank line that sets it off.
+fn raggedness(hunk: Hunk, after: [[u8]]) -> (Int, Bool) {
+  added = after[hunk.new_start..hunk.new_end]
+  first = added.first_where(line => not line.is_empty()) else return (0, false)
+  (lines.indent(first), not added[0].is_empty() and not added[added.size - 1].is_empty())
+}
