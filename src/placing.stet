@@ -1,0 +1,100 @@
+// Finds the place in the candidate's file that matches a place in the exercise's.
+import diff
+import ./lines
+import ./outline { Outline }
+
+// The exercise's earlier version of a file, lined up with the candidate's.
+pub type Alignment {
+  pub readonly base: Outline,
+  pub readonly mine: Outline,
+  matches: List<Int?>,  // for each of the base's rows, the same row in the candidate's file
+  // For each of the base's slots, the first and the last of the candidate's that it may have
+  // become.
+  lowest: List<Int>,
+  highest: List<Int>,
+  written: List<Bool>,  // for each of the candidate's rows, whether it's their own
+}
+
+pub fn Alignment.new(base_lines: [[u8]], my_lines: [[u8]]) -> Alignment {
+  base = Outline(base_lines)
+  mine = Outline(my_lines)
+  var matches = List<Int?>.filled(base.size(), none), written = List.filled(mine.size(), true)
+  for change in diff.items(base.keys, mine.keys) {
+    if change is :same(base_row, my_row) { (matches[base_row], written[my_row]) = (my_row, false) }
+  }
+
+  var lowest = List.filled(base.size() + 1, 0), highest = List.filled(base.size() + 1, mine.size())
+  for row, found in matches { lowest[row + 1] = found.map(at => at + 1) else lowest[row] }
+  for row, found in reverse matches { highest[row] = found else highest[row + 1] }
+
+  Alignment { base, mine, matches, lowest, highest, written }
+}
+
+pub fn Alignment.survives(self, base_row: Int) -> Bool { @matches[base_row] is not none }
+
+pub fn Alignment.is_own(self, my_row: Int) -> Bool { @written[my_row] }
+
+// Whether the candidate's rows in `start..end` touch what became of the base's `slot`.
+pub fn Alignment.is_near(self, slot: Int, start: Int, end: Int) -> Bool {
+  start <= @highest[slot] and end >= @lowest[slot]
+}
+
+// Returns the line of the candidate's file above which to put `added`, which the stage puts above
+// the base's `line`. Returns none if there's no safe place. `added` can't be all blank.
+pub fn Alignment.place(self, line: Int, added: [[u8]]) -> Int? {
+  slot = @base.slot_of(line)
+  blanks_above = line - @base.first_line(slot)
+  follows_closely = slot > 0 and blanks_above == 0 and not lines.is_blank(added[0])
+  chosen = try @choose_slot(slot, added.filter(each => not lines.is_blank(each)), follows_closely)
+  min(@mine.first_line(chosen) + blanks_above, @mine.end_line(chosen))
+}
+
+fn Alignment.choose_slot(self, slot: Int, rows: [[u8]], follows_closely: Bool) -> Int? {
+  has_above = slot == 0 or @survives(slot - 1)
+  has_below = slot == @base.size() or @survives(slot)
+  if not has_above and not has_below { return none }
+
+  indent = lines.indent(rows[0])
+  (low, high) = (@lowest[slot], @highest[slot])
+  is_undisturbed = has_above and has_below and low == high
+
+  // An addition that isn't a whole block changes which block the lines around it are in.
+  if @base.splits_block(slot, indent) or rows.any(row => lines.indent(row) < indent) {
+    return if is_undisturbed { low } else { none }
+  }
+
+  var slots = List<Int>()
+  for my_slot in low..=high {
+    if @is_same_block(slot, my_slot, indent, has_above)
+        and not @mine.splits_block(my_slot, indent)
+        and (my_slot == high or not @continues_block(my_slot, indent)) {
+      slots.push(my_slot)
+    }
+  }
+
+  if has_above and (follows_closely or not has_below) { return slots.first() }
+
+  // A break keeps a comment or a decorator of the candidate's with the line that it's about.
+  if @base.is_break(slot) and slots.last_where(each => @mine.is_break(each)) is some(found) {
+    return found
+  }
+
+  slots.last()
+}
+
+// Whether a line with this indent would be in the same block in both files.
+fn Alignment.is_same_block(self, slot: Int, my_slot: Int, indent: Int, has_above: Bool) -> Bool {
+  my_parent = @mine.parent_at(my_slot, indent)
+  parent = @base.parent_at(slot, indent) else return my_parent is none
+  if @survives(parent) { return my_parent == @matches[parent] }
+
+  // The candidate has reworded the line that opens the block, so go by the row above instead.
+  has_above and my_parent is not none and my_parent == @mine.parent_at(@lowest[slot], indent)
+}
+
+// Whether the row below the slot finishes the block above it, as `}` and `else:` do.
+fn Alignment.continues_block(self, my_slot: Int, indent: Int) -> Bool {
+  not @mine.is_break(my_slot)
+    and @mine.indent(my_slot - 1) > indent
+    and @mine.indent(my_slot) == indent
+}
