@@ -62,8 +62,27 @@ pub fn insert(text: [u8], insertions: [Insertion]) -> List<u8> {
   merged
 }
 
+// Returns the text with an ending on its last line.
+pub fn finish(text: [u8], uses_crlf: Bool) -> List<u8> {
+  claim is_finished_as(text, result) and ends_line(result)
+  if is_whole(text) { copy text } else if uses_crlf { text + ['\r', '\n'] } else { text + ['\n'] }
+}
+
+// `after` has every line of `before`. A last line with no ending may have been given one.
+pub spec fn loses_no_line(before: [u8], after: [u8]) -> Bool {
+  if ends_line(before) { return after == before or keeps_lines(before, after) }
+  after == before
+    or keeps_lines(before + ['\n'], after)
+    or keeps_lines(before + ['\r', '\n'], after)
+}
+
+spec fn is_finished_as(text: [u8], finished: [u8]) -> Bool {
+  if ends_line(text) { return finished == text }
+  finished == text + ['\n'] or finished == text + ['\r', '\n']
+}
+
 // Every line of `before` is a line of `after`, byte for byte and in the same order.
-pub spec fn keeps_lines(before: [u8], after: [u8]) -> Bool {
+spec fn keeps_lines(before: [u8], after: [u8]) -> Bool {
   is_subsequence(lines_of(before), lines_of(after))
 }
 

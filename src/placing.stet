@@ -32,7 +32,8 @@ pub fn Alignment.new(base_lines: [[u8]], my_lines: [[u8]]) -> Alignment {
 
 pub fn Alignment.survives(self, base_row: Int) -> Bool { @matches[base_row] is not none }
 
-pub fn Alignment.is_own(self, my_row: Int) -> Bool { @written[my_row] }
+// Whether the candidate wrote any of their rows in `start..end`.
+pub fn Alignment.has_own_row(self, start: Int, end: Int) -> Bool { @written[start..end].has(true) }
 
 // Whether the candidate's rows in `start..end` touch what became of the base's `slot`.
 pub fn Alignment.is_near(self, slot: Int, start: Int, end: Int) -> Bool {
@@ -46,7 +47,11 @@ pub fn Alignment.place(self, line: Int, added: [[u8]]) -> Int? {
   blanks_above = line - @base.first_line(slot)
   follows_closely = slot > 0 and blanks_above == 0 and not lines.is_blank(added[0])
   chosen = try @choose_slot(slot, added.filter(each => not lines.is_blank(each)), follows_closely)
-  min(@mine.first_line(chosen) + blanks_above, @mine.end_line(chosen))
+
+  // The addition keeps its spacing on the side where it doesn't bring a blank line of its own.
+  (first, end) = (@mine.first_line(chosen), @mine.end_line(chosen))
+  if follows_closely or lines.is_blank(added[0]) { return min(first + blanks_above, end) }
+  max(end - (@base.end_line(slot) - line), first)
 }
 
 fn Alignment.choose_slot(self, slot: Int, rows: [[u8]], follows_closely: Bool) -> Int? {

@@ -1,0 +1,53 @@
+// Recognizes a definition by the start of its first line, so that `def total(cart)` is still the
+// same function once it's `def total(cart, tax)`. It's a guess that has to suit any language.
+import ./lines
+
+const word_bytes = ascii_set_where(c => c is 'a'..='z' | 'A'..='Z' | '0'..='9' | '_')
+const openers = ascii_set("(=")
+
+// Returns what a line defines, such as `def total` or `TAX`, or none if it seems to define nothing.
+pub fn of_line(line: [u8]) -> [u8]? {
+  at = try line.find_in(openers)
+  name = line[..at].trim()
+
+  // One word before a parenthesis is a call.
+  words_needed = if line[at] == '=' { 1 } else { 2 }
+  if word_count(name) >= words_needed { name } else { none }
+}
+
+// Returns what identifies a run of added lines: its outermost definitions, or if it has none, its
+// outermost lines of several words. Those that are `known` already identify nothing.
+pub fn of_block(block: [[u8]], known: Set<List<u8>>) -> List<[u8]> {
+  rows = block.filter(line => not lines.is_blank(line))
+  indent = rows.map(row => lines.indent(row)).min() else return []
+  outermost = rows.filter(row => lines.indent(row) == indent)
+  defined = outermost.filter_map(row => of_line(row)).filter(name => not known.has(name))
+  if not defined.is_empty() { return defined }
+  outermost.map(row => row.trim()).filter(row => word_count(row) >= 2 and not known.has(row))
+}
+
+// Returns everything that `of_block` could find in these lines.
+pub fn all_in(text_lines: [[u8]]) -> Set<List<u8>> {
+  var found = Set<List<u8>>()
+  for line in text_lines {
+    found.add(line.trim())
+    if of_line(line) is some(name) { found.add(name) }
+  }
+
+  found
+}
+
+fn word_count(text: [u8]) -> Int {
+  var count = 0
+  for at, byte in text {
+    if word_bytes.has(byte) and (at == 0 or not word_bytes.has(text[at - 1])) { count += 1 }
+  }
+
+  count
+}
+
+expect of_line("  def total(cart):\n") == "def total".bytes
+expect of_line("TAX = f(1)") == "TAX".bytes
+expect of_line("print(x)") is none
+expect of_block(lines.split("# Sums up\ndef total():\n  x = 1\n"), Set()) == ["def total".bytes]
+expect of_block(lines.split("import re\n}\n"), Set()) == ["import re".bytes]

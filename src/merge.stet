@@ -1,0 +1,130 @@
+// Merges a stage's additions into a file that the candidate has changed. It only ever inserts
+// lines. Anything else that the stage does to the file is reported as a clash.
+import ./headings
+import ./hunks
+import ./lines { Insertion }
+import ./placing { Alignment }
+
+pub table Reason  | explanation: Str {
+  no_place        | "You've changed the lines around the place where this goes."
+  rewrites        | "This changes or removes lines, and your file only ever gets additions."
+  already_defined | "You seem to have your own version of this already."
+  not_text        | "The file isn't plain text, so it can't be merged by lines."
+}
+
+// A change that was left out.
+pub data Clash { reason: Reason, removed: List<u8> = [], added: List<u8> = [] }
+
+pub data Merged { text: List<u8>, clashes: List<Clash> }
+
+// Takes what `next` adds to `base`, and adds it to `mine`.
+pub fn merge(base: [u8], next: [u8], mine: [u8]) -> Merged {
+  claim lines.loses_no_line(mine, result.text)
+
+  if next == base or next == mine { return Merged { text: copy mine, clashes: [] } }
+  if base.has(0) or next.has(0) or mine.has(0) {
+    return Merged { text: copy mine, clashes: [Clash { reason: :not_text }] }
+  }
+
+  uses_crlf = mine.find('\n') is some(at) and mine[..at].ends_with("\r")
+  whole = lines.finish(mine, uses_crlf)
+  (insertions, clashes) = propose(base, next, whole, uses_crlf)
+  text = if insertions.is_empty() { copy mine } else { lines.insert(whole, insertions) }
+  Merged { text, clashes }
+}
+
+const byte_order_mark = "\u{feff}"
+
+type Verdict = not_needed | insert_above(line: Int) | clash(Reason)
+
+// What's known about the two files that every hunk is judged against.
+type Judge {
+  alignment: Alignment,
+  base_headings: Set<List<u8>>,
+  my_headings: Set<List<u8>>,
+  my_rows: Map<List<u8>, List<Int>>,  // where each of the candidate's rows occurs
+}
+
+fn propose(base: [u8], next: [u8], mine: [u8], uses_crlf: Bool) -> (List<Insertion>, List<Clash>) {
+  (base_lines, next_lines, my_lines) = (lines.split(base), lines.split(next), lines.split(mine))
+  judge = Judge(base_lines, my_lines)
+  var insertions = List<Insertion>(), clashes = List<Clash>(), line = 0, at = 0
+  for hunk in hunks.between(base_lines, next_lines) {
+    added = next_lines[hunk.new_start..hunk.new_end]
+    reason: Reason = match judge.verdict(hunk, added) {
+      :not_needed => continue
+      :clash(why) => why
+      :insert_above(target) if target < line => :no_place  // It would reverse the stage's order.
+      :insert_above(0) if mine.starts_with(byte_order_mark) => :no_place
+      :insert_above(target) => {
+        at += my_lines[line..target].sum(each => each.size)
+        line = target
+        insertions.push(Insertion { at, text: with_endings(added, uses_crlf) })
+        continue
+      }
+    }
+
+    removed = concat(base_lines[hunk.old_start..hunk.old_end])
+    clashes.push(Clash { reason, removed, added: concat(added) })
+  }
+
+  (insertions, clashes)
+}
+
+fn with_endings(added: [[u8]], uses_crlf: Bool) -> List<u8> {
+  var text = List<u8>()
+  for line in added {
+    text.extend(line.strip_suffix("\r\n") else line.strip_suffix("\n") else line)
+    text.extend(if uses_crlf { "\r\n" } else { "\n" })
+  }
+
+  text
+}
+
+fn Judge.new(base_lines: [[u8]], my_lines: [[u8]]) -> Judge {
+  alignment = Alignment(base_lines, my_lines)
+  var my_rows = Map<List<u8>, List<Int>>()
+  for row, key in alignment.mine.keys { my_rows.get_or_insert(key, []).push(row) }
+
+  Judge {
+    alignment,
+    base_headings: headings.all_in(base_lines),
+    my_headings: headings.all_in(my_lines),
+    my_rows,
+  }
+}
+
+fn Judge.verdict(self, hunk: hunks.Hunk, added: [[u8]]) -> Verdict {
+  (start, end) = (@alignment.base.slot_of(hunk.old_start), @alignment.base.slot_of(hunk.old_end))
+  for row in start..end {
+    if @alignment.survives(row) { return :clash(:rewrites) }
+  }
+
+  rows = added.map(line => lines.key(line)).filter(key => not key.is_empty())
+  names = headings.of_block(added, @base_headings)
+  if rows.is_empty() or @has_written(rows, start, not names.is_empty()) { return :not_needed }
+  if start < end { return :clash(:rewrites) }
+
+  // A second definition could silently take the place of the candidate's.
+  if names.any(name => @my_headings.has(name)) { return :clash(:already_defined) }
+
+  :insert_above(@alignment.place(hunk.old_start, added) else return :clash(:no_place))
+}
+
+// Whether the candidate has written these very rows. Ones that could be anything, such as
+// `return 0`, only count in the place where the stage puts them.
+fn Judge.has_written(self, rows: [[u8]], slot: Int, are_named: Bool) -> Bool {
+  mine = @alignment.mine.keys
+  counts_anywhere = are_named and lines.indent(rows[0]) == 0
+  for start in @my_rows.get(rows[0]) else return false {
+    end = start + rows.size
+    if (counts_anywhere or @alignment.is_near(slot, start, end))
+        and end <= mine.size
+        and mine[start..end] == rows
+        and @alignment.has_own_row(start, end) {
+      return true
+    }
+  }
+
+  false
+}

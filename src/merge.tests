@@ -1,0 +1,118 @@
+fn merged(base: Str, next: Str, mine: Str) -> (Text, List<Reason>) {
+  result = merge(base, next, mine)
+  (result.text.utf8_lossy(), result.clashes.map(clash => clash.reason))
+}
+
+const stub = "def a():\n  pass\n"
+const two_stubs = "def a():\n  pass\n\ndef b(x):\n  pass\n"
+
+expect merged(stub, two_stubs, "def a():\n  mine\n")
+  == ("def a():\n  mine\n\ndef b(x):\n  pass\n", [])
+
+expect merged("", "a\n", "") == ("a\n", [])
+expect merged("a\n", "a\nb\n", "a\n\0") == ("a\n\0", [:not_text])
+expect merged("a\n", "top\na\n", "\u{feff}x\na\n") == ("\u{feff}x\na\n", [:no_place])
+
+test "additions take the file's line endings, and never join its last line" {
+  expect merged(stub, two_stubs, "def a():\r\n  mine")
+    == ("def a():\r\n  mine\r\n\r\ndef b(x):\r\n  pass\r\n", [])
+}
+
+test "a stub isn't added over the candidate's own function of that name" {
+  mine = "def b(y, z):\n  mine\n\n{stub}"
+  expect merged(stub, two_stubs, mine) == (mine, [:already_defined])
+}
+
+test "an import that the candidate already has isn't doubled" {
+  mine = "import re\nimport os\n"
+  expect merged("import os\n", "import os\nimport re\n", mine) == (mine, [])
+}
+
+test "a common line is added even though the candidate has it elsewhere" {
+  expect merged("a:\n  x\nb:\n  y\n", "a:\n  x\n  stop\nb:\n  y\n", "a:\n  x\nb:\n  y\n  stop\n")
+    == ("a:\n  x\n  stop\nb:\n  y\n  stop\n", [])
+}
+
+test "what fits is merged, and what's changed or removed clashes" {
+  expect merged("V = 1\na\nb\nc\n", "V = 2\na\nc\nd\n", "V = 1\na\nmine\nb\nc\n")
+    == ("V = 1\na\nmine\nb\nc\nd\n", [:rewrites, :rewrites])
+}
+
+test "a change that the candidate has made too is no clash" {
+  expect merged("V = 1\na\nb\n", "V = 2\na\n", "V = 2\na\nmine\n") == ("V = 2\na\nmine\n", [])
+}
+
+table Sample | text: Str {
+  blank      | "\n"
+  open       | "def f():\n"
+  body       | "  x = 1\n"
+  deep       | "    y\r\n"
+  close      | "}\n"
+  unended    | "z"
+}
+
+fn text_of(samples: [Sample]) -> Text { samples.map(sample => sample.text).join("") }
+
+test "any three files merge, and the candidate's lines stay" (
+  base: List<Sample>,
+  next: List<Sample>,
+  mine: List<Sample>,
+) {
+  var wanted = text_of(mine).lines().map(line => Text(line)).reversed()
+  for line in merged(text_of(base), text_of(next), text_of(mine)).0.lines() {
+    if wanted.last() == line { _ = wanted.pop() }
+  }
+
+  expect wanted.is_empty()
+}
+
+// What happens to one line of a file whose lines are all different.
+data Edit { indent: Indent, stage_adds: Indent?, candidate: Action }
+type Action = keeps | changes | deletes | adds
+type Indent = Int where 0 <= it <= 2
+
+test "each added line is merged once or else reported" (edits: List<Edit>) {
+  var base = "", next = "", mine = ""
+  for index, change in edits {
+    line = "{" ".repeat(change.indent)}base{index}\n"
+    base += line
+    next += line
+    if change.stage_adds is some(indent) { next += "{" ".repeat(indent)}stage{index};\n" }
+    if change.candidate is :keeps | :adds { mine += line }
+    if change.candidate is :changes | :adds { mine += "{" ".repeat(change.indent)}mine{index}\n" }
+  }
+
+  result = merge(base, next, mine)
+  offered = (result.text + concat(result.clashes.map(clash => clash.added))).utf8_lossy()
+  for index, change in edits {
+    expect offered.count("stage{index};") == if change.stage_adds is none { 0 } else { 1 }
+  }
+
+  // With nothing in the way, the merge gives just the stage's version.
+  expect merged(base, next, base) == (next, [])
+}
+
+// A function of the exercise's, or one that only the stage or the candidate has.
+type Function = untouched | filled_in | from_stage | from_candidate
+
+test "functions stay whole, however alike their bodies are" (
+  functions: List<Function>,
+  has_braces: Bool,
+) {
+  end = if has_braces { "}\n\n" } else { "\n" }
+  var base = "", next = "", mine = "", blocks = List<Text>()
+  for index, function in functions {
+    given = "def f{index}():\n  todo\n{end}"
+    written = "def f{index}():\n  if a:\n    mine\n\n  done\n{end}"
+    if function is :untouched | :filled_in { base += given }
+    if function is not :from_candidate { next += given }
+    block = if function is :untouched | :from_stage { given } else { written }
+    if function is not :from_stage { mine += block }
+    blocks.push(block)
+  }
+
+  (text, clashes) = merged(base, next, mine)
+  expect clashes.is_empty()
+  expect text.size == blocks.sum(block => block.size)
+  for block in blocks { expect text.contains(block) }
+}
