@@ -1,0 +1,44 @@
+import system { FakeDisk }
+
+with Fs, Disk, FileInfo, FileControl = FakeDisk.new()
+
+fn work() -> io.Folder {
+  folder = io.Folder.open_or_create("work")
+  folder.make_folders("src/empty")
+  folder.save("src/a", "one")
+  folder.save("run", "#!", mode: 0o700)
+  folder
+}
+
+fn copied(from: io.Folder, name: Str) -> Text {
+  copy_entries(from, list(from, Ignored()), io.Folder.open_or_create("./{name}"))
+}
+
+test "a copy has the work, without editors' files, pipes or links that lead out" {
+  from = work()
+  from.save("src/.a.swp", "")
+  file_details.make_pipe("work/pipe", 0o600)
+  file_details.make_symlink("src/a", "work/inside")
+  file_details.make_symlink("./src/a", "work/dotted")
+  file_details.make_symlink("/here/work/src/a", "work/absolute")
+  file_details.make_symlink("../work/src/a", "work/outside")
+
+  digest = copied(from, "copy")
+  to = io.Folder.open_to_read("copy")
+  expect list(to, Ignored("!*")).map(entry => entry.name).sorted()
+    == ["dotted", "inside", "run", "src", "src/a", "src/empty"]
+  expect io.read("copy/inside") == "one" and exercise.is_executable(to, "run")
+  expect copied(to, "second") == digest
+}
+
+test "the digest changes with a file's contents, name or executable bit" {
+  from = work()
+  first = copied(from, "first")
+  match each(0..3) {
+    0 => from.save("src/a", "two")
+    1 => from.rename("src/a", "src/b")
+    else => file_details.chmod("work/src/a", 0o755)
+  }
+
+  expect copied(from, "second") != first
+}
