@@ -1,0 +1,51 @@
+import exec { FakeExec, FakeStreams, Script, Scripts }
+import system { FakeDisk }
+import ./exercise { Stage }
+
+with Fs, Disk, FileInfo, FileControl = FakeDisk.new(),
+  Exec, Scripts = FakeExec.new(),
+  Net = FakeStreams.new()
+
+fn run_three(second: Script) -> Report {
+  for name in ["a", "c"] {
+    Exec.register("/ex/1-x/checks/{name}", Script { steps: [:stdout(name)] })
+  }
+
+  Exec.register("/ex/1-x/checks/b", second)
+  work = io.Folder.open_or_create("work")
+  work.save("answer", "42")
+  stage = Stage { name: "1-x", files: Map(), checks: ["a", "b", "c"] }
+  checker = Checker { exercise_folder: "/ex", scratch: "scratch", time_limit: 30s }
+  save = checker.take_copy(work, Ignored()) else panic("nothing else writes")
+  work.save("answer", "a later save")
+  checker.run(Exercise { stages: [stage], ignored: Ignored() }, 0, save)
+}
+
+test "every check gets the same copy, whatever is saved meanwhile" {
+  run = run_three(Script {}).run
+  expect run.results.map(each => each.check) == ["a", "b", "c"]
+  expect run.results.all(each => each.outcome is :passed and each.copy_digest == run.copy_digest)
+  expect io.read("scratch/run/answer") == "42"
+}
+
+test "the run ends at a check that fails, hangs or can't start" {
+  (script, outcome) = each(
+    (Script { code: 3 }, Outcome.failed(3)),
+    (Script { steps: [:sleep(1h)], ignores_signals: true }, Outcome.timed_out),
+    (Script { runnable: false }, Outcome.not_started),
+  )
+  expect run_three(script).run.results.map(result => result.outcome) == [:passed, outcome]
+}
+
+test "only the end of a long output is kept" {
+  output = run_three(Script { code: 1, steps: [:stdout("x".repeat(10_000) + "end")] }).output
+  expect output.size == shown_output_bytes and output.ends_with("end")
+}
+
+test "a read-only folder that a check left is cleared away" {
+  io.make_folders("scratch/run/cache")
+  io.save("scratch/run/cache/module", "")
+  file_details.chmod("scratch/run/cache", 0o500)
+  _ = run_three(Script {})
+  expect io.list_names("scratch/run") == ["answer"]
+}
