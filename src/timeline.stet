@@ -1,0 +1,100 @@
+// What happened in each stage, for the interviewer.
+import bytes { Bytes }
+import printf
+import ./progress { Outcome, Progress, Run }
+
+// `stage` is the one that the candidate was working on.
+pub data Event { at: Moment, stage: Int, what: Happening }
+
+pub Event is Bytes
+
+pub type Happening =
+  | check_failed(check: Text, outcome: Outcome)
+  | copy_changed
+  | added(path: Text)
+  | updated(path: Text)
+  | merged(path: Text)
+  | clashed(path: Text, note: Text)
+  | renamed(from: Text, to: Text)
+  | merged_again(path: Text)
+  | offered_again(path: Text, note: Text)
+  | rescued(path: Text, kept_as: Text)
+
+// Says why a run didn't pass its stage.
+pub fn failure_of(run: Run) -> Happening {
+  failed = run.results.first_where(each => each.outcome is not :passed) else return :copy_changed
+  :check_failed(failed.check, failed.outcome)
+}
+
+// The candidate chooses file names, so this is made safe for the interviewer's terminal.
+pub fn Happening.describe(self) -> Text {
+  printf.replace_control_chars(match self {
+    :check_failed(check, outcome) => "check {check} {describe_outcome(outcome)}"
+    :copy_changed => "a check altered the private copy, so the run doesn't count"
+    :added(path) => "added {path}"
+    :updated(path) => "updated {path}"
+    :merged(path) => "merged additions into {path}"
+    :clashed(path, note) => "clash in {path}, see {note}"
+    :renamed(from, to) => "{from} is now {to}"
+    :merged_again(path) => "an old buffer was saved over {path}, so the additions are merged again"
+    :offered_again(path, note) => "additions are missing from {path}, see {note}"
+    :rescued(path, kept_as) => "a save of {path} crossed with a merge, and is kept as {kept_as}"
+  })
+}
+
+fn describe_outcome(outcome: Outcome) -> Text {
+  match outcome {
+    :passed => "passed"
+    :failed(code) => "failed with exit code {code}"
+    :killed(signal) => "was killed by signal {signal}"
+    :timed_out => "ran out of time"
+    :not_started => "couldn't be started"
+  }
+}
+
+pub fn render(stage_names: [Text], progress: Progress, events: [Event]) -> Text {
+  var text = "Started {progress.started}. "
+  text += "Passed {progress.stage()} of {stage_names.size.with_noun("stage", "stages")}.\n"
+  for stage, name in stage_names {
+    text += "\n{name}: {render_stage(stage, progress, events.filter(event => event.stage == stage))}"
+  }
+
+  text
+}
+
+fn render_stage(stage: Int, progress: Progress, events: [Event]) -> Text {
+  if stage > progress.stage() { return "locked\n" }
+  unlocked = if stage == 0 { progress.started } else { progress.passes[stage - 1].at }
+  failures = events.count(event => event.what is :check_failed(_, _) | :copy_changed)
+  tries = failures.with_noun("failed run", "failed runs")
+  pass = progress.passes.get(stage)
+  var text: Text = if pass is some(passed) {
+    "passed in {clock_time(passed.at - unlocked)}, after {tries}\n"
+  } else {
+    "in progress, with {tries}\n"
+  }
+
+  text += "  {clock_time(unlocked - progress.started)}  unlocked\n"
+  for repeats in events.chunks_by(event => event.what.describe()) {
+    text += "  {clock_time(repeats[0].at - progress.started)}  {repeats[0].what.describe()}"
+    if repeats.size > 1 {
+      last = repeats[repeats.size - 1].at
+      text += " ({repeats.size} times, until {clock_time(last - progress.started)})"
+    }
+
+    text += "\n"
+  }
+
+  if pass is some(passed) {
+    text += "  {clock_time(passed.at - progress.started)}  passed\n"
+  }
+
+  text
+}
+
+// It's negative only if the machine's clock was set back.
+fn clock_time(elapsed: Duration) -> Text {
+  seconds = elapsed.abs().seconds()
+  sign = if elapsed < 0s { "-" } else { "" }
+  "{sign}{seconds / 3600}:{(seconds / 60 % 60).zero_pad(2)}:{(seconds % 60).zero_pad(2)}"
+}
