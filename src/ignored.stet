@@ -27,6 +27,7 @@ const usual = """
 const own = """
   /.unfold-*
   *.stage-[0-9]*
+  /*.rescued-[0-9]*
   """
 
 pub type Ignored { rules: glob.Gitignore }
