@@ -17,6 +17,14 @@ pub fn whole(path: Str, stage: Int, placed_at: Str, body: Str) -> Text {
     """
 }
 
+pub fn about_rescue(path: Str, kept_as: Str) -> Text {
+  """
+    You saved {path} just as a stage was being merged into it.
+    That save is kept as {kept_as}. Take what you need from it, and then delete it and this note.
+
+    """
+}
+
 pub fn about_clashes(clashes: [Clash]) -> Text {
   clashes
     .map(clash => {

@@ -6,7 +6,7 @@ with Fs, Disk, FileInfo, FileControl = FakeDisk.new()
 fn drafted() -> io.Folder {
   folder = io.Folder.open_or_create("work")
   folder.save("a", "before", mode: 0o750)
-  write_draft(folder, "a", "after")
+  expect write_draft(folder, "a", "after")
   folder
 }
 

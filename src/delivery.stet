@@ -1,0 +1,109 @@
+// Brings the candidate's folder up to date with the unlocked stages. It goes by the saved session
+// and the folder alone, so it's also what finishes the job after a crash.
+import io
+import ./exercise { Exercise, Version }
+import ./notes
+import ./session { Journal }
+import ./track { Step, Track }
+import ./workspace
+
+// `save` is a settled copy of `work`. Returns true if `work` may now differ from it, in which case
+// there may be more to do once it has settled again.
+pub fn deliver(
+  edit journal: Journal,
+  exercise: Exercise,
+  save: io.Folder,
+  work: io.Folder,
+) -> Bool {
+  unlocked = journal.session.progress.stage() + 1
+  for stage in exercise.stages[..unlocked] {
+    for source, _ in stage.files {
+      _ = journal.session.tracks.get_or_insert(source, Track { source, path: source })
+    }
+  }
+
+  var has_written = false
+  for source in journal.session.tracks.keys() {
+    versions = exercise.versions(source, unlocked)
+    if deliver_file(edit journal, source, versions, save, work) { has_written = true }
+  }
+
+  journal.save()
+  has_written
+}
+
+// Takes the file's steps, as far as the first that writes to it.
+fn deliver_file(
+  edit journal: Journal,
+  source: Str,
+  versions: [Version],
+  save: io.Folder,
+  work: io.Folder,
+) -> Bool {
+  found = workspace.look(save, journal.session.tracks[source].path)
+  var can_write = true
+  while journal.session.tracks[source].next_step(versions, found, can_write) is some(step) {
+    if not carry_out(edit journal, step, versions, work) {
+      can_write = false
+    } else if step.write is not :nothing {
+      return true
+    }
+  }
+
+  false
+}
+
+// Returns false if the file can't be written.
+fn carry_out(edit journal: Journal, step: Step, versions: [Version], work: io.Folder) -> Bool {
+  proved require track.is_safe(step.write, versions)
+
+  path = step.track.path
+  match step.write {
+    :nothing => {}
+    :create(file) => if not workspace.create(work, path, file) { return false }
+    :rewrite(before, after) => {
+      if not workspace.write_draft(work, path, after) { return false }
+      journal.session.pending = step
+      journal.save()
+      could_write = workspace.swap_in(work, path, before)
+      finish_pending(edit journal, work)
+      return could_write
+    }
+  }
+
+  record(edit journal, step, work)
+  true
+}
+
+// Records how the pending rewrite went, if there is one, and clears away the draft. The draft is
+// the only evidence of that, so it stays until the session is saved.
+pub fn finish_pending(edit journal: Journal, work: io.Folder) {
+  if journal.session.pending.take() is some(step) {
+    :rewrite(before, after) = step.write else panic("only a rewrite is ever pending")
+    path = step.track.path
+    conclusion = workspace.conclude(work, path, before, after)
+    if conclusion.has_landed { record(edit journal, step, work) }
+    if conclusion.rescued is some(kept_as) {
+      _ = workspace.place_beside(work, kept_as, "note", notes.about_rescue(path, kept_as))
+      journal.note(:rescued(path, kept_as))
+    }
+
+    journal.save()
+  }
+
+  workspace.discard_draft(work)
+}
+
+// Does the rest of a step whose write has landed.
+fn record(edit journal: Journal, step: Step, work: io.Folder) {
+  path = step.track.path
+  if step.happening is some(happening) { journal.note(happening) }
+  if step.aside is some(aside) {
+    suffix = "stage-{aside.stage + 1}"
+    placed = workspace.place_beside(work, path, suffix, aside.contents)
+    note = notes.whole(path, aside.stage, placed, aside.note)
+    journal.note(:clashed(path, workspace.place_beside(work, path, "{suffix}.note", note)))
+  }
+
+  journal.session.tracks[step.track.source] = step.track
+}
