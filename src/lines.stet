@@ -65,6 +65,7 @@ pub fn insert(text: [u8], insertions: [Insertion]) -> List<u8> {
 // Returns the text with an ending on its last line.
 pub fn finish(text: [u8], uses_crlf: Bool) -> List<u8> {
   claim is_finished_as(text, result) and ends_line(result)
+
   if is_whole(text) { copy text } else if uses_crlf { text + ['\r', '\n'] } else { text + ['\n'] }
 }
 

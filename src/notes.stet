@@ -4,8 +4,7 @@ import ./merge { Clash }
 
 pub const name_taken = "You already have something of that name, so it was left alone.\n"
 pub const file_gone = "The file seems to have been deleted, and so it wasn't put back.\n"
-pub const not_writable =
-  "The file couldn't be written. It may be in a read-only folder, or held open by another program.\n"
+pub const not_writable = "The file couldn't be written. It may be in a read-only folder, or held open by another program.\n"
 
 pub fn whole(path: Str, stage: Int, placed_at: Str, body: Str) -> Text {
   """

@@ -27,7 +27,10 @@ pub fn load(folder: io.Folder) -> Session {
 // Starts a session in the folder, unless it has one already.
 pub fn load_or_start(folder: io.Folder, stage_names: [Text]) -> Session {
   if not folder.exists(file_name) {
-    folder.save_new(file_name, bytes.encode(Session { stage_names, progress: Progress(Clock.now()) }))
+    folder.save_new(file_name, bytes.encode(Session {
+      stage_names,
+      progress: Progress(Clock.now()),
+    }))
   }
 
   load(folder)

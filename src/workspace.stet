@@ -66,7 +66,8 @@ fn is_named(folder: io.Folder, path: Str) -> Bool {
   }
 }
 
-// Writes the draft, with the permissions of the file that it's to replace. Returns false if it can't.
+// Writes the draft, with the permissions of the file that it's to replace. Returns false if it
+// can't.
 pub fn write_draft(folder: io.Folder, path: Str, after: [u8]) -> Bool {
   folder.stage(path, after, at: draft) catch e {
     if is_refusal(e.reason) { return false }

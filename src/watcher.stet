@@ -1,0 +1,99 @@
+// The main loop: wait for a save to settle, deliver what's owed, run the checks, and go round
+// again. Each round starts from the saved session, so one that fails can simply be tried again.
+import io
+import printf
+import tasks
+import ./checks { Checker, PrivateCopy }
+import ./delivery
+import ./exercise { Exercise }
+import ./session { Journal }
+import ./settling { Saves }
+import ./timeline
+
+const retry_after = 5s
+const glance = 10ms  // long enough to collect the changes that are already queued
+
+pub data Watcher {
+  exercise: Exercise,
+  checker: Checker,
+  work: io.Folder,
+  session_folder: io.Folder,
+  quiet: Duration,  // how long the folder has to hold still
+}
+
+// What the loop does after a round.
+type Next = go_again | wait_for_save | retry | finish
+
+// Returns when the last stage has been passed, or the task is canceled.
+pub fn Watcher.run(self, edit saves: Saves) {
+  @announce_stage(session.load(@session_folder).progress.stage())
+  var last_problem = ""
+  while not tasks.is_canceled() {
+    saves.settle(@quiet)
+    if tasks.is_canceled() { return }
+
+    next = @round(edit saves) catch io.Error(e) {
+      if tasks.is_canceled() { return }
+      if "{e}" != last_problem { Log.line("unfold: {e}. Trying again until that's mended.") }
+      last_problem = "{e}"
+      Next.retry
+    }
+
+    if next is not :retry { last_problem = "" }
+    match next {
+      :go_again => {}
+      :wait_for_save => _ = saves.next_change(forever)
+      :retry => _ = saves.next_change(retry_after)
+      :finish => return
+    }
+  }
+}
+
+fn Watcher.round(self, edit saves: Saves) -> Next {
+  var journal = Journal.open(@session_folder)
+  if journal.session.progress.stage() == @exercise.stages.size { return :finish }
+  delivery.finish_pending(edit journal, @work)
+
+  save = @settled_copy(edit saves) else return :go_again
+  if delivery.deliver(edit journal, @exercise, save.folder, @work) { return :go_again }
+  @check(edit journal, save)
+}
+
+// Returns none if a save came while the copy was being made.
+fn Watcher.settled_copy(self, edit saves: Saves) -> PrivateCopy? {
+  save = @checker.take_copy(@work, @exercise.ignored) catch e {
+    if saves.next_change(glance) is none { fail e }
+    return none
+  }
+
+  if saves.next_change(glance) is none { save } else { none }
+}
+
+// A save that comes meanwhile doesn't stop the checks. It gets a round of its own afterward.
+fn Watcher.check(self, edit journal: Journal, save: PrivateCopy) -> Next {
+  stage = journal.session.progress.stage()
+  Console.print("running the checks")
+  report = @checker.run(@exercise, stage, save)
+  if not journal.session.progress.record(@exercise, report.run, Clock.now()) {
+    journal.note(timeline.failure_of(report.run))
+    journal.save()
+    for line in report.output.utf8_lossy().lines() {
+      Console.print("  | {printf.replace_control_chars(line.replace("\t", "    "))}")
+    }
+
+    return :wait_for_save
+  }
+
+  journal.save()
+  Console.print("all checks passed")
+  @announce_stage(stage + 1)
+  :go_again
+}
+
+fn Watcher.announce_stage(self, stage: Int) {
+  if @exercise.stages.get(stage) is some(current) {
+    Console.print("== Stage {stage + 1} of {@exercise.stages.size}: {current.name} ==")
+  } else {
+    Console.print("== Every stage is passed ==")
+  }
+}
