@@ -2,8 +2,11 @@
 // and the folder alone, so it's also what finishes the job after a crash.
 import io
 import ./exercise { Exercise, Version }
+import ./ignored { Ignored }
 import ./notes
+import ./renames { Named }
 import ./session { Journal }
+import ./snapshot
 import ./track { Step, Track }
 import ./workspace
 
@@ -15,6 +18,7 @@ pub fn deliver(
   save: io.Folder,
   work: io.Folder,
 ) -> Bool {
+  follow_renames(edit journal, save, exercise.ignored)
   unlocked = journal.session.progress.stage() + 1
   for stage in exercise.stages[..unlocked] {
     for source, _ in stage.files {
@@ -32,6 +36,29 @@ pub fn deliver(
   has_written
 }
 
+fn follow_renames(edit journal: Journal, save: io.Folder, ignored: Ignored) {
+  files = snapshot.list(save, ignored).filter(entry => entry.stat.kind is :file)
+  present = Set.of(files.map(entry => entry.name))
+  lost =
+    journal.session.tracks.filter_map((_, each) => if present.has(each.path) { none } else { each })
+  largest = lost.map(each => each.last.size).max() else return
+
+  taken = Set.of(journal.session.tracks.map((_, each) => each.path))
+  others = files
+    .filter(
+      entry => not taken.has(entry.name) and renames.is_plausible_size(entry.stat.size, largest)
+    )
+    .map(entry => Named { path: entry.name, contents: save.read(entry.name) })
+  for rename in renames.find(
+    lost.map(each => Named { path: each.path, contents: each.last }),
+    others,
+  ) {
+    (moved, path) = (lost[rename.gone], others[rename.other].path)
+    journal.session.tracks[moved.source].path = path
+    journal.note(:renamed(moved.path, path))
+  }
+}
+
 // Takes the file's steps, as far as the first that writes to it.
 fn deliver_file(
   edit journal: Journal,
@@ -41,6 +68,7 @@ fn deliver_file(
   work: io.Folder,
 ) -> Bool {
   found = workspace.look(save, journal.session.tracks[source].path)
+  journal.session.tracks[source].observe(found)
   var can_write = true
   while journal.session.tracks[source].next_step(versions, found, can_write) is some(step) {
     if not carry_out(edit journal, step, versions, work) {

@@ -1,6 +1,5 @@
 import system { FakeDisk }
 import ./exercise { File, Stage }
-import ./ignored { Ignored }
 import ./progress { CheckResult, Run }
 
 with Fs, Disk, FileInfo, FileControl = FakeDisk.new()

@@ -136,3 +136,28 @@ test "a session that's damaged, or has other stages, isn't resumed" with scenari
     expect read_file("session/state") == "?"
   })
 }
+
+test "additions follow a file through renames, even while the watcher is away" with scenarios {
+  with_exercise(() => {
+    watcher = start_watcher()
+    on_disk(() => io.rename("work/a.py", "work/b.py"))
+    save("b.py", solved_one)
+    expect read_file("work/b.py") == merged_two and read_file("work/a.py") is none
+
+    watcher.signal(:kill)
+    on_disk(() => io.remove("work/b.py"))
+    save("c.py", merged_two.replace("todo", "solved 2"))
+    _ = start_watcher()
+    expect read_file("work/c.py") == "{merged_two.replace("todo", "solved 2")}\ndef c():\n  todo\n"
+    expect times_in_timeline("a.py is now b.py") == 1 and times_in_timeline("b.py is now c.py") == 1
+  })
+}
+
+test "an editor's backup isn't taken for a renamed file" with scenarios {
+  with_exercise(() => {
+    _ = start_watcher()
+    on_disk(() => io.rename("work/a.py", "work/a.py~"))
+    save("other.py", "solved 1")
+    expect read_file("work/a.py~") == stage_one and read_file("work/a.py.stage-2") == stage_two
+  })
+}

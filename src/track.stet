@@ -38,6 +38,11 @@ pub spec fn is_safe(write: Write, versions: [Version]) -> Bool {
   lines.loses_no_line(before, after) or versions.any(version => version.file.contents == before)
 }
 
+// Takes note of a settled save.
+pub fn Track.observe(edit self, found: Found) {
+  if found is :file(mine) { @last = mine }
+}
+
 // `versions` are those of the unlocked stages. Returns none if there's nothing left to offer.
 // Without `can_write`, everything goes alongside.
 pub fn Track.next_step(self, versions: [Version], found: Found, can_write: Bool) -> Step? {

@@ -21,6 +21,7 @@ fn Story.catch_up(edit self) {
   files = copy @files
   var versions = List<Version>()
   for stage, file in files { versions.push(Version { stage, file }) }
+  @track.observe(@found)
   while @track.next_step(versions, @found, @can_write) is some(step) {
     @track = step.track
     if step.aside is some(aside) { @asides.push(aside) }

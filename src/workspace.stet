@@ -5,6 +5,7 @@ import io
 import system
 import tasks
 import ./exercise { File }
+import ./renames
 import ./settling
 import ./track { Found }
 
@@ -45,8 +46,7 @@ pub fn create(folder: io.Folder, path: Str, file: File) -> Bool {
 // Puts `contents` in a file that's named after `path`, and returns its path. It goes at the top of
 // the folder if it can't go beside `path`. Doing this twice, as after a crash, makes just one file.
 pub fn place_beside(folder: io.Folder, path: Str, suffix: Str, contents: [u8]) -> Text {
-  (parent, name) = path.cut_last('/')
-  for stem in [path, (name else parent).first_bytes(100)] {
+  for stem in [path, short_name(path)] {
     var placed = "{stem}.{suffix}", number = 1
     while is_named(folder, placed) {
       if holds(folder, placed, contents) { return placed }
@@ -59,6 +59,9 @@ pub fn place_beside(folder: io.Folder, path: Str, suffix: Str, contents: [u8]) -
 
   fail folder.error(path, :denied)
 }
+
+// Leaves room for a suffix within the system's limit on a name.
+fn short_name(path: Str) -> Str { renames.file_name(path).first_bytes(100) }
 
 fn is_named(folder: io.Folder, path: Str) -> Bool {
   folder.exists(path) catch e {
@@ -121,10 +124,9 @@ pub fn conclude(folder: io.Folder, path: Str, before: [u8], after: [u8]) -> Conc
 
 // It's renamed and not copied, so that an editor which still has it open loses nothing.
 fn rescue(folder: io.Folder, path: Str) -> Text {
-  (parent, name) = path.cut_last('/')
   var number = 1
   loop {
-    kept_as = "{(name else parent).first_bytes(100)}.rescued-{number}"
+    kept_as = "{short_name(path)}.rescued-{number}"
     if not folder.exists(kept_as) {
       folder.rename_new(draft, kept_as)
       return kept_as
