@@ -130,7 +130,10 @@ fn record(edit journal: Journal, step: Step, work: io.Folder) {
     suffix = "stage-{aside.stage + 1}"
     placed = workspace.place_beside(work, path, suffix, aside.contents)
     note = notes.whole(path, aside.stage, placed, aside.note)
-    journal.note(:clashed(path, workspace.place_beside(work, path, "{suffix}.note", note)))
+    note_path = workspace.place_beside(work, path, "{suffix}.note", note)
+    journal.note(
+      if aside.is_repeat { :offered_again(path, note_path) } else { :clashed(path, note_path) }
+    )
   }
 
   journal.session.tracks[step.track.source] = step.track

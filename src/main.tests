@@ -161,3 +161,19 @@ test "an editor's backup isn't taken for a renamed file" with scenarios {
     expect read_file("work/a.py~") == stage_one and read_file("work/a.py.stage-2") == stage_two
   })
 }
+
+test "an old buffer gets the additions back, even after a restart" with scenarios {
+  with_exercise(() => {
+    watcher = start_watcher()
+    save("a.py", solved_one)
+    save("a.py", "# typed\n{solved_one}")
+    expect read_file("work/a.py") == "# typed\n{merged_two}"
+
+    watcher.signal(:kill)
+    save("a.py", solved_one)
+    save("TASK", "an unsaved buffer that had this name")
+    _ = start_watcher()
+    expect read_file("work/a.py") == merged_two and read_file("work/TASK.stage-2") == "Write b.\n"
+    expect times_in_timeline("merged again") == 2 and times_in_timeline("missing from TASK") == 1
+  })
+}

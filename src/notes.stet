@@ -32,6 +32,14 @@ pub fn about_clashes(clashes: [Clash]) -> Text {
     .join("\n")
 }
 
+pub fn about_missing(additions: [List<u8>]) -> Text {
+  """
+    These additions are no longer in your file. If your editor saved an old buffer over them, copy
+    them back in. If you took them out yourself, there's nothing to do.
+    {additions.map(added => quoted("+", added)).join("\n")}
+    """
+}
+
 fn quoted(mark: Str, text: [u8]) -> Text {
   lines.split(text).map(line => "  {mark} {lines.key(line).utf8_lossy()}\n").join("")
 }

@@ -6,13 +6,32 @@ import ./lines
 import ./merge
 import ./notes
 import ./timeline { Happening }
+import ./traces
+
+// After this many old buffers the additions go alongside, so that the watcher doesn't fight an
+// editor that never reloads, or a candidate who really wants them gone.
+const max_repeats = 3
 
 pub data Track {
   source: Text,         // the file's path in the exercise
   path: Text,           // its path in the candidate's folder
   last: List<u8> = [],  // its contents when it was last seen or written
   next_stage: Int = 0,  // the stages before this one have been dealt with
+  offers: List<Offer> = [],
 }
+
+// A stage's write to the file, which an old buffer could undo.
+pub data Offer {
+  stage: Int,
+  before: List<u8>,
+  after: List<u8>,
+  standing: Standing = :unseen,
+  repeats: Int = 0,
+}
+
+// Additions are `seen` once the candidate has saved a change with them in it, and `alongside` if
+// they went missing and were placed there.
+pub type Standing = unseen | seen | alongside
 
 // What's at a path. `other` is a folder, a link or the like.
 pub type Found = missing | other | file(List<u8>)
@@ -20,7 +39,7 @@ pub type Found = missing | other | file(List<u8>)
 pub type Write = nothing | create(File) | rewrite(before: List<u8>, after: List<u8>)
 
 // A stage's version of a file, to be placed alongside the candidate's with a note.
-pub data Aside { stage: Int, contents: List<u8>, note: Text }
+pub data Aside { stage: Int, contents: List<u8>, note: Text, is_repeat: Bool = false }
 
 // `track` is how things stand once the step has been carried out, and `happening` tells of `write`.
 pub data Step {
@@ -40,7 +59,12 @@ pub spec fn is_safe(write: Write, versions: [Version]) -> Bool {
 
 // Takes note of a settled save.
 pub fn Track.observe(edit self, found: Found) {
-  if found is :file(mine) { @last = mine }
+  :file(mine) = found else return
+  if mine == @last { return }
+  @last = mine
+  for edit offer in @offers {
+    if traces.find(offer.before, offer.after, mine).fate is :kept { offer.standing = :seen }
+  }
 }
 
 // `versions` are those of the unlocked stages. Returns none if there's nothing left to offer.
@@ -50,54 +74,115 @@ pub fn Track.next_step(self, versions: [Version], found: Found, can_write: Bool)
   claim if result is some(step) and not can_write { step.write is :nothing }
   claim if result is none { versions.all(version => version.stage < @next_stage) }
 
+  // What was lost comes first, since a later stage's additions may build on it.
+  if found is :file(mine) {
+    for position, _ in @offers {
+      if @offer_again(position, versions, mine, can_write) is some(step) { return step }
+    }
+  }
+
   index = try versions.find_where(version => version.stage >= @next_stage)
+  Track { ..self, next_stage: versions[index].stage + 1 }.offer(versions, index, found, can_write)
+}
+
+// Offers `versions[index]` for the first time.
+fn Track.offer(self, versions: [Version], index: Int, found: Found, can_write: Bool) -> Step {
+  claim is_safe(result.write, versions)
+  claim can_write or result.write is :nothing
+
   version = versions[index]
-  track = Track { ..self, next_stage: version.stage + 1 }
-  if found is :file(mine) and mine == version.file.contents {
-    return Step {
-      track: Track { ..track, last: mine },
-      happening: if index == 0 { :added(@path) } else { none },
-    }
+  next = version.file.contents
+  if index > 0 and versions[index - 1].file.contents == next { return Step { track: self } }
+  if found is :file(mine) and mine == next {
+    return if index == 0 { @added(version, :nothing) } else { Step { track: self } }
   }
 
-  if index > 0 and versions[index - 1].file.contents == version.file.contents {
-    return Step { track }
-  }
-
-  if not can_write { return track.set_aside(version, notes.not_writable) }
+  if not can_write { return @set_aside(version, notes.not_writable) }
   match found {
-    :other => track.set_aside(version, notes.name_taken)
-    :missing if index > 0 => track.set_aside(version, notes.file_gone)
-    :missing => Step {
-      track: Track { ..track, last: version.file.contents },
-      write: :create(version.file),
-      happening: :added(@path),
+    :other => @set_aside(version, notes.name_taken)
+    :missing if index > 0 => @set_aside(version, notes.file_gone)
+    :missing => @added(version, :create(version.file))
+    :file(_) if index == 0 => @set_aside(version, notes.name_taken)
+    :file(mine) => {
+      change = Offer {
+        stage: version.stage,
+        before: versions[index - 1].file.contents,
+        after: next,
+      }
+
+      @bring_in(versions, index, change, mine)
     }
-    :file(_) if index == 0 => track.set_aside(version, notes.name_taken)
-    :file(mine) => track.bring_in(versions, index, mine)
   }
 }
 
-fn Track.set_aside(self, version: Version, note: Str) -> Step {
-  Step { track: self, aside: Aside { stage: version.stage, contents: version.file.contents, note } }
+// Returns none unless the additions of `@offers[position]` need offering again.
+fn Track.offer_again(
+  self,
+  position: Int,
+  versions: [Version],
+  mine: [u8],
+  can_write: Bool,
+) -> Step? {
+  claim if result is some(step) { is_safe(step.write, versions) }
+  claim if result is some(step) and not can_write { step.write is :nothing }
+
+  offer = @offers[position]
+  if offer.standing is :alongside { return none }
+  index = try versions.find_where(version => version.stage == offer.stage)
+  finding = traces.find(offer.before, offer.after, mine)
+
+  // Once they've been seen, additions that are partly gone are the candidate's own tidying.
+  if finding.fate is :kept or (finding.fate is :doubtful and offer.standing is :seen) {
+    return none
+  }
+
+  is_old_buffer = finding.fate is :lost and offer.standing is :unseen
+  if is_old_buffer and offer.repeats < max_repeats and index > 0 and can_write {
+    step = @bring_in(versions, index, Offer { ..offer, repeats: offer.repeats + 1 }, mine)
+    if step.write is not :nothing { return Step { ..step, happening: :merged_again(@path) } }
+  }
+
+  var track = self
+  track.offers[position].standing = if finding.fate is :lost { :alongside } else { :seen }
+  track.set_aside(versions[index], notes.about_missing(finding.missing), is_repeat: true)
 }
 
-// Brings what `versions[index]` changes into `mine`.
-fn Track.bring_in(self, versions: [Version], index: Int, mine: [u8]) -> Step {
+fn Track.added(self, version: Version, write: Write) -> Step {
+  var track = Track { ..self, last: version.file.contents }
+
+  // An editor may have a buffer of this name, from before the file was there.
+  if version.stage > 0 {
+    track.remember(Offer { stage: version.stage, before: [], after: track.last })
+  }
+
+  Step { track, write, happening: :added(@path) }
+}
+
+fn Track.set_aside(self, version: Version, note: Str, is_repeat: Bool = false) -> Step {
+  aside = Aside { stage: version.stage, contents: version.file.contents, note, is_repeat }
+  Step { track: self, aside }
+}
+
+// Brings `change`, which comes from `versions[index]`, into `mine`.
+fn Track.bring_in(self, versions: [Version], index: Int, change: Offer, mine: [u8]) -> Step {
   require 0 < index < versions.size
   claim is_safe(result.write, versions)
 
   version = versions[index]
-  next = version.file.contents
   if versions[..index].any(earlier => earlier.file.contents == mine) {
-    return Step {
-      track: Track { ..self, last: next },
-      write: :rewrite(mine, next),
-      happening: :updated(@path),
-    }
+    next = version.file.contents
+    var track = self
+
+    // Additions that this stage takes away again aren't lost.
+    track.offers.retain(offer => {
+      offer.stage >= version.stage or traces.find(offer.before, offer.after, next).fate is :kept
+    })
+
+    track.remember(Offer { ..change, before: mine, after: next })
+    return Step { track, write: :rewrite(mine, next), happening: :updated(@path) }
   }
 
-  merged = merge.merge(versions[index - 1].file.contents, next, mine)
+  merged = merge.merge(change.before, change.after, mine)
   var step = if merged.clashes.is_empty() {
     Step { track: self }
   } else {
@@ -105,10 +190,20 @@ fn Track.bring_in(self, versions: [Version], index: Int, mine: [u8]) -> Step {
   }
 
   if merged.text != mine {
-    step.track.last = merged.text
+    step.track.remember(Offer { ..change, before: mine, after: merged.text })
     step.write = :rewrite(mine, merged.text)
     step.happening = :merged(@path)
   }
 
   step
+}
+
+// Records a write, in place of the same stage's earlier one.
+fn Track.remember(edit self, take offer: Offer) {
+  @last = offer.after
+  if @offers.find_where(earlier => earlier.stage == offer.stage) is some(position) {
+    @offers[position] = offer
+  } else {
+    @offers.push(offer)
+  }
 }

@@ -80,3 +80,78 @@ test "a file that can't be written gets everything alongside" {
   story.unlock("a\nb\n")
   expect story.text() == "a\n" and story.asides.map(aside => aside.note) == [notes.not_writable]
 }
+
+// The candidate has added a line, and stage 2 has been merged.
+fn merged_once() -> Story {
+  var story = begun_with("a\n")
+  story.save("mine\na\n")
+  story.unlock("a\ndef b():\n")
+  story
+}
+
+test "additions are merged again into an old buffer, with what was typed in it" {
+  var story = merged_once()
+  story.save("mine\nmore\na\n")
+  expect story.text() == "mine\nmore\na\ndef b():\n" and story.asides.is_empty()
+}
+
+test "a buffer from two stages ago gets both back" {
+  var story = merged_once()
+  story.unlock("a\ndef b():\ndef c():\n")
+  story.save("more\na\n")
+  expect story.text() == "more\na\ndef b():\ndef c():\n" and story.asides.is_empty()
+}
+
+test "after three old buffers the additions go alongside, once" {
+  var story = merged_once()
+  for count in 1..=5 {
+    story.save("mine\na\n")
+    expect (story.text() == "mine\na\n") == (count > 3)
+    expect story.asides.size == if count > 3 { 1 } else { 0 }
+  }
+
+  expect story.asides[0].note.ends_with("  + def b():\n")
+}
+
+test "additions that the candidate has worked on, and that then go missing, go alongside" {
+  var story = merged_once()
+  story.save("mine\na\ndef b():\n  done\n")
+  story.save("mine\na\n")
+  expect story.text() == "mine\na\n" and story.asides.map(aside => aside.is_repeat) == [true]
+}
+
+test "an old buffer of an unchanged file is updated again" {
+  var story = begun_with("one\n")
+  for text in ["two\n", "three\n"] { story.unlock(text) }
+  story.save(each("one\n", "two\n"))
+  expect story.text() == "three\n" and story.asides.is_empty()
+}
+
+// What the candidate, their editor or the exercise does next.
+type Move = type_line(place: u8) | save_buffer | reload | pass_stage
+
+test "whatever the editor does, no typed line is removed and no addition is left out" (
+  moves: List<Move>,
+) {
+  var exercise_text = "def f0():\n  todo\n", story = begun_with(exercise_text)
+  var buffer = exercise_text.lines().map(line => "{line}\n")
+  for count, move in moves.first_items(30) {
+    match move {
+      :type_line(place) => buffer.insert(Int(place) % (buffer.size + 1), "  mine{count};\n")
+      :reload => buffer = (story.text() else "").lines().map(line => "{line}\n")
+      :pass_stage => {
+        exercise_text += "\ndef f{story.files.size}():\n  todo\n"
+        story.unlock(exercise_text)
+      }
+      :save_buffer => {
+        story.save(buffer.join(""))
+        for line in buffer { expect (story.text() else "").contains(line) }
+      }
+    }
+
+    for stage in 0..story.files.size {
+      times = (story.text() else "").count("def f{stage}(")
+      expect times == 1 or (times == 0 and story.asides.any(aside => aside.stage == stage))
+    }
+  }
+}
