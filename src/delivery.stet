@@ -125,7 +125,11 @@ pub fn finish_pending(edit journal: Journal, work: io.Folder) {
 // Does the rest of a step whose write has landed.
 fn record(edit journal: Journal, step: Step, work: io.Folder) {
   path = step.track.path
-  if step.happening is some(happening) { journal.note(happening) }
+  if step.happening is some(happening) {
+    workspace.make_durable(work, path)
+    journal.note(happening)
+  }
+
   if step.aside is some(aside) {
     suffix = "stage-{aside.stage + 1}"
     placed = workspace.place_beside(work, path, suffix, aside.contents)

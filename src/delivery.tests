@@ -49,9 +49,9 @@ fn expect_delivered_once() {
 
 test "a stage is delivered once, wherever the power fails" {
   edit_and_pass()
-  changes = each(0..=50)
+  changes = each(0..=70)
   Disk.power_loss_after = changes
-  catch_up() catch _ { expect changes < 50 }
+  catch_up() catch _ { expect changes < 70 }
   Disk.restart(each(0..4))
   catch_up()
   expect_delivered_once()
@@ -59,7 +59,7 @@ test "a stage is delivered once, wherever the power fails" {
 
 test "a stage is delivered once, whichever write fails" {
   edit_and_pass()
-  Fs.failing_changes = [each(0..=50)]
+  Fs.failing_changes = [each(0..=70)]
   catch_up() catch _ {}
   Fs.failing_changes = []
   catch_up()

@@ -1,5 +1,6 @@
 // These tests run the real main on a simulated machine.
 import file_details
+import sim
 import tasks
 import server/scenarios {
   HostProcess, main_host, read_file, run_command, start_command, wait, write_file,
@@ -38,6 +39,7 @@ fn with_exercise(scene: fn()) {
       on_disk(() => file_details.chmod("ex/{number}-part/checks/test", 0o755))
     }
 
+    on_disk(() => io.sync_tree("ex"))
     scene()
   })
 }
@@ -175,5 +177,66 @@ test "an old buffer gets the additions back, even after a restart" with scenario
     _ = start_watcher()
     expect read_file("work/a.py") == merged_two and read_file("work/TASK.stage-2") == "Write b.\n"
     expect times_in_timeline("merged again") == 2 and times_in_timeline("missing from TASK") == 1
+  })
+}
+
+// More than the watcher makes between a passing save and its next wait for one.
+const file_operations = 320
+
+// Saves a solution, and calls `meanwhile` just before one of the file operations that follow.
+// Returns false if there weren't that many.
+fn solve_and_interrupt(operation: Int, meanwhile: concurrent fn()) -> Bool {
+  (_, interruption) =
+    sim.pause_at_file_operation(operation, 1m, () => save("a.py", solved_one), _ => meanwhile())
+  if operation == 250 { expect interruption is not none }
+  if operation == file_operations { expect interruption is none }
+  wait(20s)
+  interruption is not none
+}
+
+const racing = "def a():\n  solved 1\n  racing\n"
+const racing_merged = "{racing}\ndef b():\n  todo\n"
+
+test "a save at any moment of a merge is kept, and gets the additions" with scenarios {
+  set_time_limit(300s)
+  (operation, is_in_place) = (each(1..=file_operations), each(false, true))
+  with_exercise(() => {
+    _ = start_watcher()
+    has_raced = solve_and_interrupt(operation, () => on_disk(() => {
+      if is_in_place { write_file("work/a.py", racing) } else { io.save("work/a.py", racing) }
+    }))
+
+    expect read_file("work/a.py") == if has_raced { racing_merged } else { merged_two }
+    expect times_in_timeline("unlocked") == 2
+  })
+}
+
+test "a stage unlocks and is merged once, wherever the watcher is killed" with scenarios {
+  set_time_limit(300s)
+  operation = each(1..=file_operations)
+  with_exercise(() => {
+    watcher = start_watcher()
+    if solve_and_interrupt(operation, () => watcher.signal(:kill)) { _ = start_watcher() }
+    expect read_file("work/a.py") == merged_two and read_file("work/TASK") == "Write b.\n"
+    for words in ["merged", "added TASK", "2-part: in progress"] {
+      expect times_in_timeline(words) == 1
+    }
+
+    on_disk(() => { expect io.list_names("work") == ["TASK", "a.py"] })
+  })
+}
+
+test "a kill, a power cut or a failing disk loses no work and no stage" with scenarios {
+  set_time_limit(300s)
+  with_exercise(() => {
+    watcher = start_watcher()
+    on_disk(() => io.save("work/a.py", solved_one))
+    simulate(() => wait(10s))
+    watcher.signal(:kill)
+    _ = start_watcher()
+    expect read_file("work/a.py") == merged_two and read_file("work/TASK") == "Write b.\n"
+    for words in ["merged", "added TASK", "2-part: in progress"] {
+      expect times_in_timeline(words) == 1
+    }
   })
 }

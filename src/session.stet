@@ -40,6 +40,7 @@ pub fn load_or_start(folder: io.Folder, stage_names: [Text]) -> Session {
 pub type Journal { pub session: Session, folder: read io.Folder, saved_events: Size }
 
 pub fn Journal.open(folder: io.Folder) -> Journal {
+  folder.sync()  // Nothing may be delivered for a pass that a power cut could still take back.
   session = load(folder)
   Journal { saved_events: session.events.size, session, folder }
 }

@@ -1,6 +1,7 @@
 // Every write to the candidate's folder. An editor may save at any moment and takes no lock, so
 // nothing here overwrites a file. A new file needs a free name, and a merged one is *swapped* with
 // the old, which can then be inspected to see whether a save slipped in just before.
+import file_changes
 import io
 import system
 import tasks
@@ -43,13 +44,28 @@ pub fn create(folder: io.Folder, path: Str, file: File) -> Bool {
   }
 }
 
+// A file that's found in place may be from an attempt that was killed or failed before it synced.
+// This has to come before the session says that it's there.
+pub fn make_durable(folder: io.Folder, path: Str) {
+  var paths: List<Text> = ["", path]
+  for at, byte in path.bytes {
+    if byte == '/' { paths.push(path[..at]) }
+  }
+
+  file_changes.sync_reachable(folder, paths)
+}
+
 // Puts `contents` in a file that's named after `path`, and returns its path. It goes at the top of
 // the folder if it can't go beside `path`. Doing this twice, as after a crash, makes just one file.
 pub fn place_beside(folder: io.Folder, path: Str, suffix: Str, contents: [u8]) -> Text {
   for stem in [path, short_name(path)] {
     var placed = "{stem}.{suffix}", number = 1
     while is_named(folder, placed) {
-      if holds(folder, placed, contents) { return placed }
+      if holds(folder, placed, contents) {
+        make_durable(folder, placed)
+        return placed
+      }
+
       number += 1
       placed = "{stem}.{suffix}-{number}"
     }
