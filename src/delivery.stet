@@ -84,6 +84,13 @@ fn deliver_file(
 // Returns false if the file can't be written.
 fn carry_out(edit journal: Journal, step: Step, versions: [Version], work: io.Folder) -> Bool {
   proved require track.is_safe(step.write, versions)
+  claim before workspace.write_draft(_, _, text) {
+    step.write is :rewrite(_, after) and text == after
+  }
+
+  claim before workspace.swap_in(_, _, text) {
+    step.write is :rewrite(before, _) and text == before
+  }
 
   path = step.track.path
   match step.write {

@@ -6,12 +6,17 @@ import io
 import sockets
 import system
 import ./checks { Checker }
+import ./delivery
 import ./exercise
 import ./session
 import ./settling { Saves }
 import ./timeline
 import ./watcher { Watcher }
 import ./workspace
+
+// The only way to a swap is through `carry_out`, whose callers prove that the rewrite is safe.
+claim never uses io.Folder.swap except [workspace.swap_in, workspace.can_swap]
+claim never uses workspace.swap_in except [delivery.carry_out]
 
 // Gives a candidate a coding exercise in stages, in the folder that they're editing.
 data Options { command: Command }

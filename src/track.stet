@@ -57,6 +57,16 @@ pub spec fn is_safe(write: Write, versions: [Version]) -> Bool {
   lines.loses_no_line(before, after) or versions.any(version => version.file.contents == before)
 }
 
+// The file is back to just what it was before a stage's write, which isn't alongside yet.
+spec fn is_undone(offer: Offer, versions: [Version], mine: [u8]) -> Bool {
+  mine == offer.before
+    and mine != offer.after
+    and offer.standing is not :alongside
+    and versions.any(version => version.stage == offer.stage)
+}
+
+spec fn is_offer(step: Step) -> Bool { step.write is not :nothing or step.aside is not none }
+
 // Takes note of a settled save.
 pub fn Track.observe(edit self, found: Found) {
   :file(mine) = found else return
@@ -73,6 +83,9 @@ pub fn Track.next_step(self, versions: [Version], found: Found, can_write: Bool)
   claim if result is some(step) { is_safe(step.write, versions) }
   claim if result is some(step) and not can_write { step.write is :nothing }
   claim if result is none { versions.all(version => version.stage < @next_stage) }
+  claim if found is :file(mine) and @offers.any(offer => is_undone(offer, versions, mine)) {
+    result is some(step) and is_offer(step)
+  }
 
   // What was lost comes first, since a later stage's additions may build on it.
   if found is :file(mine) {
@@ -125,6 +138,8 @@ fn Track.offer_again(
 ) -> Step? {
   claim if result is some(step) { is_safe(step.write, versions) }
   claim if result is some(step) and not can_write { step.write is :nothing }
+  claim if result is some(step) { is_offer(step) }
+  claim if is_undone(@offers[position], versions, mine) { result is not none }
 
   offer = @offers[position]
   if offer.standing is :alongside { return none }
