@@ -64,8 +64,20 @@ fn read_files(top: io.Folder, stage: Str, ignored: Ignored) -> Map<Text, File> {
   var files = Map<Text, File>()
   if not top.exists("{stage}/files") { return files }
   folder = top.subfolder("{stage}/files")
-  for entry in folder.walk(enter: path => not ignored.has(path, true)) {
-    if entry.stat.kind is :folder or ignored.has(entry.name) { continue }
+  litter = Ignored.only_litter()
+  for entry in folder.walk(
+    enter: path => not (litter.has(path, true) and ignored.has(path, true))
+  ) {
+    if entry.stat.kind is :folder { continue }
+    if ignored.has(entry.name) {
+      if litter.has(entry.name) { continue }
+
+      // The candidate would get a file that no check could see.
+      fail Invalid {
+        problem: "{stage}/files/{entry.name} is ignored. Allow it with a ! rule in ignore",
+      }
+    }
+
     files[entry.name] = File {
       contents: folder.read(entry.name),
       is_executable: is_executable(folder, entry.name),
@@ -80,7 +92,7 @@ fn list_checks(top: io.Folder, stage: Str) -> List<Text> {
   var checks = List<Text>()
   folder = top.subfolder("{stage}/checks")
   for entry in folder.list() {
-    if entry.stat.kind is :folder or Ignored().has(entry.name) { continue }
+    if entry.stat.kind is :folder or Ignored.only_litter().has(entry.name) { continue }
     if entry.stat.kind is :file and is_executable(folder, entry.name) {
       checks.push(entry.name)
     } else if folder.read(entry.name).starts_with("#!") {

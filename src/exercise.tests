@@ -41,3 +41,11 @@ test "a stage can't go without checks, or with one that would be skipped" {
   put("1-a/checks/second", "#!")
   expect loaded() fails Invalid { problem: "1-a/checks/second starts with #! but isn't executable" }
 }
+
+test "a file that the ignore rules would hide isn't silently left out" {
+  put("1-a/checks/run", "", 0o755)
+  put("1-a/files/sample.log", "")
+  expect loaded() fails Invalid { .. }
+  put("ignore", "!sample.log\n")
+  expect loaded().stages[0].files.keys() == ["sample.log"]
+}

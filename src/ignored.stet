@@ -1,18 +1,13 @@
 // Which files aren't the candidate's work. They don't count as saves, and aren't copied.
 import glob
 
-// What editors, tools and this program leave in a folder, in gitignore's syntax.
-const usual = """
+// What editors and tools leave in any folder, in gitignore's syntax.
+const litter = """
   .git/
   .hg/
-  .idea/
-  .vscode/
   __pycache__/
   .pytest_cache/
-  *.log
   *~
-  *.bak
-  *.orig
   .*.sw?
   *.kate-swp
   .goutputstream-*
@@ -21,6 +16,15 @@ const usual = """
   \\#*#
   4913
   .DS_Store
+  """
+
+// These change without the work changing, or would pass for a renamed file.
+const usual = """
+  .idea/
+  .vscode/
+  *.log
+  *.bak
+  *.orig
   """
 
 // These come last, so that an exercise can't take them back.
@@ -33,8 +37,10 @@ const own = """
 pub type Ignored { rules: glob.Gitignore }
 
 pub fn Ignored.new(exercise_rules: Str = "") -> Ignored {
-  Ignored { rules: glob.parse_gitignore("{usual}\n{exercise_rules}\n{own}") }
+  Ignored { rules: glob.parse_gitignore("{litter}\n{usual}\n{exercise_rules}\n{own}") }
 }
+
+pub fn Ignored.only_litter() -> Ignored { Ignored { rules: glob.parse_gitignore(litter) } }
 
 pub fn Ignored.has(self, path: Str, is_folder: Bool = false) -> Bool {
   @rules.ignores(path, is_folder)
