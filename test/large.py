@@ -1,0 +1,70 @@
+#!/usr/bin/env python3
+"""Takes the built program, $PROGRAM, through an exercise far larger than an interview's."""
+import os
+import subprocess
+import time
+from pathlib import Path
+
+FILES = 2000
+FUNCTIONS = 20_000
+
+
+def put(path, text, mode=0o644):
+    path = Path(path)
+    path.parent.mkdir(parents=True, exist_ok=True)
+    path.write_text(text)
+    path.chmod(mode)
+
+
+def functions(numbers, body):
+    return "".join(f"def f{n}():\n    {body(n)}\n\n" for n in numbers)
+
+
+def module(n):
+    return "".join(f"value_{n}_{line} = {line}\n" for line in range(100))
+
+
+def wait_for(words):
+    started = time.monotonic()
+    for line in watcher.stdout:
+        if words in line:
+            print(f"{time.monotonic() - started:5.1f} s until: {words}")
+            return
+    raise SystemExit(f"the watcher ended before it said: {words}")
+
+
+every, even = range(FUNCTIONS), range(0, FUNCTIONS, 2)
+for n in range(FILES):
+    put(f"ex/1-one/files/src/m{n}.py", module(n))
+for n in range(0, FILES, 20):
+    put(f"ex/2-two/files/src/m{n}.py", module(n) + "added = True\n")
+put("ex/1-one/files/big.py", functions(even, lambda n: "todo"))
+put("ex/2-two/files/big.py", functions(every, lambda n: "todo"))
+put("ex/1-one/checks/test", "#!/bin/sh\nhead -c 100000000 /dev/zero; test -e done\n", 0o755)
+put("ex/2-two/checks/test", "#!/bin/sh\nexit 7\n", 0o755)
+
+command = ["timeout", "300", os.environ["PROGRAM"], "watch", "ex", "work", "session"]
+watcher = subprocess.Popen(command, stdout=subprocess.PIPE, text=True)
+try:
+    wait_for("exit code 1")
+
+    # The candidate moves every module, fills in every function and makes a large file.
+    os.rename("work/src", "work/lib")
+    mine = functions(even, lambda n: f"return {n}")
+    put("work/big.py", mine)
+    put(os.fsdecode(b"work/not \xff utf-8"), "x" * 100_000_000)
+    put("work/done", "")
+    wait_for("exit code 7")
+
+    merged = functions(every, lambda n: "todo" if n % 2 else f"return {n}")
+    assert Path("work/big.py").read_text() == merged
+    for n in range(FILES):
+        added = "" if n % 20 else "added = True\n"
+        assert Path(f"work/lib/m{n}.py").read_text() == module(n) + added
+
+    put("work/big.py", "# typed\n" + mine)
+    wait_for("merged again")
+    assert Path("work/big.py").read_text() == "# typed\n" + merged
+finally:
+    watcher.terminate()
+    watcher.wait()
