@@ -65,3 +65,26 @@ test "a stage is delivered once, whichever write fails" {
   catch_up()
   expect_delivered_once()
 }
+
+test "a save that a crash left displaced is kept, with a note" {
+  edit_and_pass()
+
+  // Stop the watcher at its swap, and then make that swap by hand, just after a save.
+  FileControl.swap_in.answer_next(:failed(:other))
+  expect catch_up() fails io.Error { reason: :other, .. }
+  io.save("work/src/a", "the last save\n")
+  expect io.swap("work/{workspace.draft}", "work/src/a")
+
+  catch_up()
+  expect io.read("work/a.rescued-1") == "the last save\n"
+  expect io.read_text("work/a.rescued-1.note").starts_with("You saved src/a")
+  expect io.read("work/src/a") == "mine\nV = 1\na\nb\n"
+}
+
+test "a file that another program holds open gets its stage alongside" {
+  edit_and_pass()
+  file = io.open_to_write("work/src/a")
+  catch_up()
+  expect file.read_all() == "mine\nV = 1\na\n" and io.read("work/src/a") == "mine\nV = 1\na\n"
+  expect io.read_text("work/src/a.stage-2.note").contains(notes.not_writable)
+}
