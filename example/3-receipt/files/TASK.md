@@ -1,0 +1,1 @@
+Stage 3: customers want a receipt. Write receipt() in cart.py.
