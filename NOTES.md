@@ -18,3 +18,31 @@
 4. Everything that a stage adds reaches me: in my file, or alongside it with a note.
 5. If my editor saves an old buffer over the additions, they are offered again.
 6. The checks run on a copy, so what they write doesn't land in my folder.
+
+## Other rules
+- The checks run when the watcher starts and after each delivery too, so work that already meets the
+  next stage passes it at once.
+- Checks run in the order of their names, and stop at the first that doesn't pass. Each gets the copy
+  afresh, so one can't use what another built. The last 4,000 bytes of a failing one's output are shown.
+- A save doesn't stop checks that are running. If they pass, the stage unlocks on the earlier copy.
+- A file that was written to and is still open gets 5 s more to settle. A file that never stops changing
+  holds up the checks, and the watcher names it every 15 s.
+- The copy leaves out ignored files, pipes, devices and links that lead out of the folder.
+- A clash leaves the stage's version as `FILE.stage-N` and the note as `FILE.stage-N.note`, with a number
+  added if the name is taken. They go at the top of the folder if they can't go beside the file.
+- An addition clashes if the lines on both sides of it were changed, if its block is gone, or if the
+  candidate has a definition of the same name. The file's other additions are still merged.
+- A stage's file goes alongside whole if the candidate deleted it, or has something else of a new file's
+  name, or if it can't be merged by lines, can't be written, or stays open for writing for 5 s.
+- Additions take the file's line endings. A stage can't delete a file or change its permissions.
+- A file counts as renamed once its name is gone, and one other file is the best match and has more
+  than half of its text. A file of over four times its size, plus 100 kB, may be passed over.
+- Additions count as seen once the candidate saves a change with them in it. If only some are missing
+  before that, they go alongside once. After that, removing some of them is the candidate's business.
+- If a crash or a second save stops a racing save from being put back, it's kept at the top of the
+  folder as `NAME.rescued-N`, with a note.
+- After a disk error the watcher says so, and tries again every 5 s. It ends if the candidate's folder is
+  removed, and won't start on a disk that can't swap two files, such as NFS.
+- The three folders have to be apart, and one watcher at a time may use a session or a candidate's
+  folder. A session resumes with mended files or checks, but not with other stage names.
+- The timeline's times are from the session's start, and include time when the watcher wasn't running.
