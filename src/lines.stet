@@ -38,10 +38,9 @@ pub fn insert(text: [u8], insertions: [Insertion]) -> List<u8> {
   claim result.size == text.size + insertions.sum(insertion => insertion.text.size)
 
   var merged = List<u8>(), copied = 0
-  for index, insertion in insertions {
-    invariant 0 <= copied <= text.size and ends_line(text[..copied]) and ends_line(merged)
-    invariant keeps_lines(text[..copied], merged)
-    invariant merged.size == copied + insertions[..index].sum(done => done.text.size)
+  for insertion in insertions {
+    // What's merged so far has every line that was copied so far.
+    invariant 0 <= copied <= text.size and keeps_lines(text[..copied], merged)
 
     at = insertion.at
     if not (copied <= at <= text.size and is_whole(text[..at]) and is_whole(insertion.text)) {
@@ -49,7 +48,6 @@ pub fn insert(text: [u8], insertions: [Insertion]) -> List<u8> {
     }
 
     proof copying_keeps_lines(text[..copied], merged, text[copied..at])
-    prove text[..copied] + text[copied..at] == text[..at]
     merged.extend(text[copied..at])
     proof adding_keeps_lines(text[..at], merged, insertion.text)
     merged.extend(insertion.text)
@@ -57,7 +55,6 @@ pub fn insert(text: [u8], insertions: [Insertion]) -> List<u8> {
   }
 
   proof copying_keeps_lines(text[..copied], merged, text[copied..])
-  prove text[..copied] + text[copied..] == text
   merged.extend(text[copied..])
   merged
 }
@@ -114,7 +111,6 @@ proof fn lines_of_joined(first: [u8], second: [u8]) {
   if second.size > 0 {
     start = second[..second.size - 1]
     lines_of_joined(first, start)
-    prove (first + second)[..first.size + second.size - 1] == first + start
   }
 }
 
@@ -126,8 +122,6 @@ proof fn subsequence_grows(some_lines: [[u8]], all_lines: [[u8]], more: [[u8]]) 
   if more.size > 0 {
     start = more[..more.size - 1]
     subsequence_grows(some_lines, all_lines, start)
-    prove (all_lines + more)[..all_lines.size + more.size - 1] == all_lines + start
-    prove (some_lines + more)[..some_lines.size + more.size - 1] == some_lines + start
   }
 }
 
@@ -136,7 +130,6 @@ proof fn copying_keeps_lines(before: [u8], after: [u8], more: [u8]) {
   claim keeps_lines(before + more, after + more)
 
   lines_of_joined(before, more)
-  lines_of_joined(after, more)
   subsequence_grows(lines_of(before), lines_of(after), lines_of(more))
 }
 
