@@ -39,8 +39,8 @@ temporary files, `.git/`, `*.log` and a few others are ignored already (src/igno
 ## What's proved
 
 - A merge keeps every line of the candidate's file, byte for byte and in order. At most, an unended
-  last line gains its line ending. Every rewrite that's swapped into the folder is such a merge, or
-  replaces contents that are exactly an unlocked stage's own version of the file.
+  last line gains its line ending. Every rewrite that the watcher sets out to make is such a merge, or
+  is of a file that's exactly one of the exercise's versions. Looking those up is only tested.
 - A stage is recorded as passed exactly when it's the current one, and a run reports that each of its
   checks passed against the same copy. Passes are recorded in order, once each, and are never removed
   from the progress.
