@@ -1,16 +1,5 @@
 # Notes
 
-## Open questions about the spec
-- **What does "offered again" mean?** From the outside, an old buffer looks just like a candidate who
-  deleted the additions on purpose. So they're merged again while the candidate seems not to have
-  seen them, three times at most. Otherwise they're placed alongside with a note.
-- **May a stage change or remove lines?** Only in a file that's still, byte for byte, as the exercise
-  gave it, which is taken to hold no line of the candidate's. In any other file that's a clash.
-- **Are "the current checks" those of earlier stages too?** No, since a stage may change what's
-  asked. A check that should go on applying has to be in each stage.
-- **Is the candidate trusted?** The spec asks for a private copy, and not for a sandbox. The checks,
-  and so the candidate's code, run with the watcher's rights.
-
 ## Rules that must always hold
 1. A merge never removes a line that I wrote, even if I save while it's happening.
 2. Each stage unlocks once, and in order, even across a crash or a restart.
@@ -20,6 +9,12 @@
 6. The checks run on a copy, so what they write doesn't land in my folder.
 
 ## Other rules
+- An old buffer looks just like additions that were deleted on purpose. So they're merged again while
+  the candidate seems not to have seen them, three times at most. Otherwise they go alongside with a note.
+- A stage may change or remove lines only in a file that's still, byte for byte, as the exercise gave
+  it, which is taken to hold no line of the candidate's. In any other file that's a clash.
+- Only the current stage's checks run, so a check that should go on applying has to be in each stage.
+- There's no sandbox. The checks, and so the candidate's code, run with the watcher's rights.
 - The checks run when the watcher starts and after each delivery too, so work that already meets the
   next stage passes it at once.
 - Checks run in the order of their names, and stop at the first that doesn't pass. Each gets the copy
