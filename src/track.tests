@@ -155,3 +155,48 @@ test "whatever the editor does, no typed line is removed and no addition is left
     }
   }
 }
+
+// Stage 1 gives `first`, the candidate passes it with `mine`, and stage 2 gives `second`.
+fn passed_with(first: Str, second: Str, mine: Str) -> Story {
+  var story = begun_with(first)
+  story.save(mine)
+  story.unlock(second)
+  story
+}
+
+const cart_start = "class Cart \{\n  total() \{\n    return 0;\n  }\n"
+const method_stub = "\n  discount(percent) \{\n    return 0;\n  }\n"
+const solved_start = "class Cart \{\n  total() \{\n    return 5;\n  }\n"
+const own_method = "{solved_start}\n  discount(p) \{\n    return 5 * p;\n  }\n}\n"
+
+fn passed_cart_with(mine: Str) -> Story {
+  passed_with("{cart_start}}\n", "{cart_start}{method_stub}}\n", mine)
+}
+
+test "a stub goes alongside the candidate's own method of that name" {
+  story = passed_cart_with(own_method)
+  expect story.text() == own_method
+  expect story.asides.map(aside => aside.contents) == ["{cart_start}{method_stub}}\n".bytes]
+}
+
+test "a stub is merged though the candidate calls it" {
+  start = "class Cart \{\n  total() \{\n    discount(10);\n    return 5;\n  }\n"
+  story = passed_cart_with("{start}}\n")
+  expect story.text() == "{start}{method_stub}}\n" and story.asides.is_empty()
+}
+
+test "a stub isn't merged again over a method that was written in an old buffer" {
+  var story = passed_cart_with("{solved_start}}\n")
+  expect story.text() == "{solved_start}{method_stub}}\n"
+  story.save(own_method)
+  expect story.text() == own_method
+}
+
+test "a stub goes alongside the candidate's own method with a receiver" {
+  first = "func (c *Cart) Total() int \{\n\treturn 0\n}\n"
+  second = "{first}\nfunc (c *Cart) Discount(percent int) int \{\n\treturn 0\n}\n"
+  mine = "func (c *Cart) Total() int \{\n\treturn 5\n}\n"
+    + "\nfunc (c *Cart) Discount(p int) int \{\n\treturn 5 * p\n}\n"
+  story = passed_with(first, second, mine)
+  expect story.text() == mine and story.asides.map(aside => aside.contents) == [second.bytes]
+}
