@@ -1,3 +1,5 @@
+import ./forms { Form, Mention, indented }
+
 fn merged(base: Str, next: Str, mine: Str) -> (Text, List<Reason>) {
   result = merge(base, next, mine)
   (result.text.utf8_lossy(), result.clashes.map(clash => clash.reason))
@@ -115,4 +117,47 @@ test "functions stay whole, however alike their bodies are" (
   expect clashes.is_empty()
   expect text.size == blocks.sum(block => block.size)
   for block in blocks { expect text.contains(block) }
+}
+
+// The definitions as a file, at its top level or in a class.
+fn file_of(definitions: [Text], is_in_class: Bool) -> Text {
+  text = definitions.join("\n")
+  if is_in_class { "class Cart \{\n{indented(text, "  ")}}\n" } else { text }
+}
+
+test "a stub never joins a definition of its name, however either is written" {
+  (given, own, is_in_class) = (each(Form.all), each(Form.all), each(false, true))
+  total = given.define("total", "items", "return 0;")
+  discount = own.define("discount", "p", "return p;")
+  base = file_of([total], is_in_class)
+  next = file_of([total, given.define("discount", "percent", "return 0;")], is_in_class)
+  mine = file_of(each([total, discount], [discount, total]), is_in_class)
+  expect merged(base, next, mine) == (mine, [:already_defined])
+}
+
+test "a stub is merged whatever else the candidate does with its name" {
+  (form, mention, is_in_class) = (each(Form.all), each(Mention.all), each(false, true))
+  total = form.define("total", "items", "return 0;")
+  discount = form.define("discount", "percent", "return 0;")
+  solved = form.define("total", "items", "let discount = 5;\n{mention.of("discount")}  return 5;")
+  (base, next) = (file_of([total], is_in_class), file_of([total, discount], is_in_class))
+  expect merged(base, next, file_of([solved], is_in_class))
+    == (file_of([solved, discount], is_in_class), [])
+}
+
+test "a call or a condition is merged though the candidate has one like it" {
+  mention = each(Mention.all)
+  (added, own) = (mention.of("log", "stage"), "function g() \{\n{mention.of("log", "mine")}}\n")
+  (base, next) = ("function f() \{\n  x;\n}\n", "function f() \{\n  x;\n{added}}\n")
+  expect merged(base, next, "{own}\n{base}") == ("{own}\n{next}", [])
+}
+
+test "an overload of one of the exercise's names is merged" {
+  (form, is_in_class) = (each(Form.all), each(false, true))
+  total = form.define("total", "items", "return 0;")
+  solved = form.define("total", "items", "return 5;")
+  overload = form.define("total", "tax", "return 0;")
+  (base, next) = (file_of([total], is_in_class), file_of([total, overload], is_in_class))
+  expect merged(base, next, file_of([solved], is_in_class))
+    == (file_of([solved, overload], is_in_class), [])
 }
