@@ -27,6 +27,9 @@
   added if the name is taken. They go at the top of the folder if they can't go beside the file.
 - An addition clashes if the lines on both sides of it were changed, if its block is gone, or if the
   candidate has a definition of the same name. The file's other additions are still merged.
+- An overload of a name that the exercise already had is merged. Giving that name to another class or
+  receiver clashes only if the candidate has defined it there. A variable is in the way of a function of
+  its name only if both are at the top level, or in the same class.
 - A stage's file goes alongside whole if the candidate deleted it, or has something else of a new file's
   name, or if it can't be merged by lines, can't be written, or stays open for writing for 5 s.
 - Additions take the file's line endings. A stage can't delete a file or change its permissions.

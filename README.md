@@ -36,6 +36,22 @@ A check starts in the private copy, and passes by exiting with 0. The candidate 
 To have a stage merge cleanly, leave the earlier stubs as they were and only add lines. Editors'
 temporary files, `.git/`, `*.log` and a few others are ignored already (src/ignored.stet).
 
+## What counts as a definition
+
+A stub isn't merged into a file where the candidate has defined its name. These forms are recognized,
+after any modifiers such as `export` or `static`. **Others may be missed.**
+
+| Form | Examples |
+|-|-|
+| `def`, `fn`, `fun`, `func`, `function`, `proc` or `sub`, and a name | `def total(cart):` |
+| `class`, `enum`, `interface`, `struct`, `trait` or `type`, and a name | `class Cart {` |
+| A name and its parameters, on a line that opens a block | `total(tax) {`, `int total(int tax) {` |
+| The same after a receiver | `func (c *Cart) Total() int {` |
+| An assignment or a declaration, at the top level or directly in a class | `TAX = 5`, `const total = () => {`, `int total();` |
+
+The parameters may run over several lines, and the brace may start the next one. A call isn't a
+definition, and nor is a comment or a line such as `if (…) {`.
+
 ## What's proved
 
 - A merge keeps every line of the candidate's file, byte for byte and in order. At most, an unended

@@ -1,5 +1,6 @@
 // Recognizes a definition by the start of its first line, so that `def total(cart)` is still the
 // same function once it's `def total(cart, tax)`. It's a guess that has to suit any language.
+import ./definitions
 import ./lines
 
 const word_bytes = ascii_set_where(c => c is 'a'..='z' | 'A'..='Z' | '0'..='9' | '_')
@@ -16,12 +17,22 @@ pub fn of_line(line: [u8]) -> [u8]? {
 }
 
 // Returns what identifies a run of added lines: its outermost definitions, or if it has none, its
-// outermost lines of several words. Those that are `known` already identify nothing.
-pub fn of_block(block: [[u8]], known: Set<List<u8>>) -> List<[u8]> {
+// outermost lines of several words. Those that are `known` already identify nothing. With
+// `keeps_calls_whole`, a call or a statement is identified by its whole line, and not by its start.
+pub fn of_block(
+  block: [[u8]],
+  known: Set<List<u8>>,
+  keeps_calls_whole: Bool = false,
+) -> List<[u8]> {
   rows = block.filter(line => not lines.is_blank(line))
   indent = rows.map(row => lines.indent(row)).min() else return []
   outermost = rows.filter(row => lines.indent(row) == indent)
-  defined = outermost.filter_map(row => of_line(row)).filter(name => not known.has(name))
+  defined = outermost.filter_map(row => {
+    name = try of_line(row)
+    if known.has(name) { return none }
+    if keeps_calls_whole and is_call(name, row) { row.trim() } else { name }
+  })
+
   if not defined.is_empty() { return defined }
   outermost.map(row => row.trim()).filter(row => word_count(row) >= 2 and not known.has(row))
 }
@@ -35,6 +46,11 @@ pub fn all_in(text_lines: [[u8]]) -> Set<List<u8>> {
   }
 
   found
+}
+
+fn is_call(heading: [u8], row: [u8]) -> Bool {
+  if heading.cut_last(' ') is (start, some(_)) { return definitions.is_mention(start) }
+  row.trim_start()[heading.size..].starts_with("(")
 }
 
 fn word_count(text: [u8]) -> Int {

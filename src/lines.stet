@@ -1,6 +1,8 @@
 // Lines of a file, and the one operation by which a merge changes them: putting whole lines in
 // between. Files are bytes, since a candidate's editor may use any encoding.
 
+pub const byte_order_mark = "\u{feff}"
+
 // Whether more lines can follow `text` without running into its last one.
 pub fn is_whole(text: [u8]) -> Bool {
   claim result == ends_line(text)

@@ -1,5 +1,6 @@
 // Merges a stage's additions into a file that the candidate has changed. It only ever inserts
 // lines. Anything else that the stage does to the file is reported as a clash.
+import ./definitions { Definition, Name }
 import ./headings
 import ./hunks
 import ./lines { Insertion }
@@ -33,21 +34,25 @@ pub fn merge(base: [u8], next: [u8], mine: [u8]) -> Merged {
   Merged { text, clashes }
 }
 
-const byte_order_mark = "\u{feff}"
-
 type Verdict = not_needed | insert_above(line: Int) | clash(Reason)
 
-// What's known about the two files that every hunk is judged against.
+// For each name that a file defines, the classes that have it.
+type Owners = Map<Name, Set<List<u8>>>
+
+// What's known about the files that every hunk is judged against.
 type Judge {
   alignment: Alignment,
   base_headings: Set<List<u8>>,
   my_headings: Set<List<u8>>,
   my_rows: Map<List<u8>, List<Int>>,  // where each of the candidate's rows occurs
+  next_definitions: List<Definition?>,
+  base_owners: Owners,
+  my_owners: Owners,
 }
 
 fn propose(base: [u8], next: [u8], mine: [u8], uses_crlf: Bool) -> (List<Insertion>, List<Clash>) {
   (base_lines, next_lines, my_lines) = (lines.split(base), lines.split(next), lines.split(mine))
-  judge = Judge(base_lines, my_lines)
+  judge = Judge(base_lines, next_lines, my_lines)
   var insertions = List<Insertion>(), clashes = List<Clash>(), line = 0, at = 0
   for hunk in hunks.between(base_lines, next_lines) {
     added = next_lines[hunk.new_start..hunk.new_end]
@@ -55,7 +60,7 @@ fn propose(base: [u8], next: [u8], mine: [u8], uses_crlf: Bool) -> (List<Inserti
       :not_needed => continue
       :clash(why) => why
       :insert_above(target) if target < line => :no_place  // It would reverse the stage's order.
-      :insert_above(0) if mine.starts_with(byte_order_mark) => :no_place
+      :insert_above(0) if mine.starts_with(lines.byte_order_mark) => :no_place
       :insert_above(target) => {
         at += my_lines[line..target].sum(each => each.size)
         line = target
@@ -81,7 +86,7 @@ fn with_endings(added: [[u8]], uses_crlf: Bool) -> List<u8> {
   text
 }
 
-fn Judge.new(base_lines: [[u8]], my_lines: [[u8]]) -> Judge {
+fn Judge.new(base_lines: [[u8]], next_lines: [[u8]], my_lines: [[u8]]) -> Judge {
   alignment = Alignment(base_lines, my_lines)
   var my_rows = Map<List<u8>, List<Int>>()
   for row, key in alignment.mine.keys { my_rows.get_or_insert(key, []).push(row) }
@@ -91,7 +96,19 @@ fn Judge.new(base_lines: [[u8]], my_lines: [[u8]]) -> Judge {
     base_headings: headings.all_in(base_lines),
     my_headings: headings.all_in(my_lines),
     my_rows,
+    next_definitions: definitions.of_lines(next_lines),
+    base_owners: owners_in(base_lines),
+    my_owners: owners_in(my_lines),
   }
+}
+
+fn owners_in(text_lines: [[u8]]) -> Owners {
+  var owners = Owners()
+  for line in definitions.of_lines(text_lines) {
+    if line is some(found) { owners.get_or_insert(found.name, Set()).add(found.owner) }
+  }
+
+  owners
 }
 
 fn Judge.verdict(self, hunk: hunks.Hunk, added: [[u8]]) -> Verdict {
@@ -106,9 +123,37 @@ fn Judge.verdict(self, hunk: hunks.Hunk, added: [[u8]]) -> Verdict {
   if start < end { return :clash(:rewrites) }
 
   // A second definition could silently take the place of the candidate's.
-  if names.any(name => @my_headings.has(name)) { return :clash(:already_defined) }
+  marks = headings.of_block(added, @base_headings, keeps_calls_whole: true)
+  if marks.any(mark => @my_headings.has(mark)) or @redefines(hunk) {
+    return :clash(:already_defined)
+  }
 
   :insert_above(@alignment.place(hunk.old_start, added) else return :clash(:no_place))
+}
+
+// What's inside an added class or function can't take the place of anything outside it.
+fn Judge.redefines(self, hunk: hunks.Hunk) -> Bool {
+  @next_definitions[hunk.new_start..hunk.new_end].any(line => {
+    added = line else return false
+    is_nested = added.parent is some(parent) and parent >= hunk.new_start
+    not is_nested and @has_own_version(added)
+  })
+}
+
+// A name that the exercise has already is being overloaded, or is being given to another class.
+// That, or a name of another kind, is only in the way if it's the candidate's and in this class.
+fn Judge.has_own_version(self, added: Definition) -> Bool {
+  if not @base_owners.has(added.name) and @my_owners.has(added.name) { return true }
+  if is_owned(@base_owners, added.name, added.owner) { return false }
+  var name = copy added.name
+  definitions.Kind.all.any(kind => {
+    name.kind = kind
+    is_owned(@my_owners, name, added.owner) and not is_owned(@base_owners, name, added.owner)
+  })
+}
+
+fn is_owned(owners: Owners, name: Name, owner: [u8]) -> Bool {
+  owners.get(name) is some(found) and found.has(owner)
 }
 
 // Whether the candidate has written these very rows. Ones that could be anything, such as

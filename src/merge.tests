@@ -161,3 +161,18 @@ test "an overload of one of the exercise's names is merged" {
   expect merged(base, next, file_of([solved], is_in_class))
     == (file_of([solved, overload], is_in_class), [])
 }
+
+test "a name that the exercise has in another class is no overload" {
+  order = "func (o Order) Sum() \{\n}\n"
+  mine = "{order}\nfunc (c *Cart) Sum(n int) \{\n}\n"
+  expect merged(order, "{order}\nfunc (c Cart) Sum() \{\n}\n", mine) == (mine, [:already_defined])
+}
+
+test "a stub isn't added over the candidate's variable of that name" {
+  expect merged(stub, two_stubs, "b = 5\n{stub}") == ("b = 5\n{stub}", [:already_defined])
+}
+
+test "a new class is merged though the candidate has a method like its own" {
+  (added, own) = ("\nclass B:\n  def run(x):\n    pass\n", "class A:\n  def run(y):\n    mine\n\n")
+  expect merged(stub, "{stub}{added}", "{own}{stub}") == ("{own}{stub}{added}", [])
+}
