@@ -4,6 +4,7 @@ data Story {
   track: Track = Track { source: "a.py", path: "a.py" },
   found: Found = :missing,
   asides: List<Aside> = [],
+  happenings: List<Happening> = [],
   can_write: Bool = true,
 }
 
@@ -25,6 +26,7 @@ fn Story.catch_up(edit self) {
   while @track.next_step(versions, @found, @can_write) is some(step) {
     @track = step.track
     if step.aside is some(aside) { @asides.push(aside) }
+    if step.happening is some(happening) { @happenings.push(happening) }
     match step.write {
       :nothing => {}
       :create(file) => @found = :file(file.contents)
@@ -199,4 +201,35 @@ test "a stub goes alongside the candidate's own method with a receiver" {
     + "\nfunc (c *Cart) Discount(p int) int \{\n\treturn 5 * p\n}\n"
   story = passed_with(first, second, mine)
   expect story.text() == mine and story.asides.map(aside => aside.contents) == [second.bytes]
+}
+
+const total_stub = "function total(items) \{\n  return 0;\n}\n"
+const discount_stub = "\nfunction discount(items, percent) \{\n  return 0;\n}\n"
+const solved = "function total(items) \{\n  return sum(items);\n}\n"
+
+fn given_discount() -> Story {
+  passed_with(total_stub, "{total_stub}{discount_stub}", solved)
+}
+
+test "a stub is merged again into an old buffer that has lines like its own" {
+  var story = given_discount()
+  guarded =
+    "function total(items) \{\n  if (!items) \{\n    return 0;\n  }\n  return sum(items);\n}\n"
+  story.save(guarded)
+  expect story.text() == "{guarded}{discount_stub}" and story.asides.is_empty()
+  expect story.happenings.last() == :merged_again("a.py")
+}
+
+test "a stub that may have been renamed is merged again" {
+  var story = given_discount()
+  mine = "{solved}\nfunction tax(items) \{\n  return 0;\n}\n"
+  story.save(mine)
+  expect story.text() == "{mine}{discount_stub}" and story.asides.is_empty()
+}
+
+test "a stub isn't offered again once the candidate has defined its name" {
+  var story = given_discount()
+  mine = "{solved}\nfunction discount(items, p) \{\n  return total(items) * p;\n}\n"
+  story.save(mine)
+  expect story.text() == mine and story.asides.is_empty()
 }
