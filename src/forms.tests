@@ -35,6 +35,12 @@ pub fn Mention.of(self, name: Str, argument: Str = "1") -> Text {
 }
 
 // Puts `margin` before each line that isn't empty.
-pub fn indented(text: Str, margin: Str) -> Text {
+fn indented(text: Str, margin: Str) -> Text {
   text.lines().map(line => if line.is_empty() { "\n" } else { "{margin}{line}\n" }).join("")
+}
+
+// The definitions as a file, at its top level or in a class.
+pub fn file_of(definitions: [Text], is_in_class: Bool) -> Text {
+  text = definitions.join("\n")
+  if is_in_class { "class Cart \{\n{indented(text, "  ")}}\n" } else { text }
 }

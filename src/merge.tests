@@ -1,4 +1,4 @@
-import ./forms { Form, Mention, indented }
+import ./forms { Form, Mention, file_of }
 
 fn merged(base: Str, next: Str, mine: Str) -> (Text, List<Reason>) {
   result = merge(base, next, mine)
@@ -117,12 +117,6 @@ test "functions stay whole, however alike their bodies are" (
   expect clashes.is_empty()
   expect text.size == blocks.sum(block => block.size)
   for block in blocks { expect text.contains(block) }
-}
-
-// The definitions as a file, at its top level or in a class.
-fn file_of(definitions: [Text], is_in_class: Bool) -> Text {
-  text = definitions.join("\n")
-  if is_in_class { "class Cart \{\n{indented(text, "  ")}}\n" } else { text }
 }
 
 test "a stub never joins a definition of its name, however either is written" {

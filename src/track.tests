@@ -1,3 +1,5 @@
+import ./forms { Form, Mention, file_of }
+
 // One file through an exercise, with each step carried out at once.
 data Story {
   files: List<File> = [],
@@ -232,4 +234,80 @@ test "a stub isn't offered again once the candidate has defined its name" {
   mine = "{solved}\nfunction discount(items, p) \{\n  return total(items) * p;\n}\n"
   story.save(mine)
   expect story.text() == mine and story.asides.is_empty()
+}
+
+// What the candidate types into an old buffer. Most of it looks like the stubs.
+type Typing = mention(Mention) | local_variable | other_function(Form) | own_version(Form)
+
+test "each unseen stub comes back or goes alongside, whatever else is typed" (
+  form: Form,
+  is_in_class: Bool,
+  has_two_stubs: Bool,
+  typings: List<Typing>,
+) {
+  names: List<Str> = if has_two_stubs { ["discount", "receipt"] } else { ["discount"] }
+  stubs = names.map(name => form.define(name, "stub_{name}", "return 0;"))
+  total = form.define("total", "items", "return 0;")
+  var story = passed_with(
+    file_of([total], is_in_class),
+    file_of([total] + stubs, is_in_class),
+    file_of([form.define("total", "items", "return 5;")], is_in_class),
+  )
+
+  var body = "", others = List<Text>(), has_own = false
+  for index, typing in typings.first_items(4) {
+    match typing {
+      :mention(mention) => body += mention.of("discount")
+      :local_variable => body += "  const discount = 0;\n"
+      :other_function(own) => others.push(own.define("other{index}", "x", "return 0;"))
+      :own_version(own) => {
+        others.push(own.define("discount", "p", "return p;"))
+        has_own = true
+      }
+    }
+  }
+
+  mine = file_of([form.define("total", "items", "\n{body}  return 5;")] + others, is_in_class)
+  story.save(mine)
+  for name in names {
+    times = (story.text() else "").count("stub_{name}")
+    notes = story.asides.count(aside => aside.note.contains("stub_{name}"))
+    if has_own and name == "discount" { expect times == 0 } else { expect times + notes == 1 }
+  }
+
+  if has_own and not has_two_stubs { expect story.text() == mine and story.asides.is_empty() }
+}
+
+test "any kind of definition is missed, though the old buffer has the rest of its lines" {
+  added = each(
+    "\nclass Coupon:\n  def apply(self):\n    return 0\n",
+    "\nconst RATES = \{\n  tea: 0,\n};\n",
+    "\ndef total(tax):\n  x = 1\n  return 0\n",
+    "\nclass Coupon:\n  def a():\n    pass\n  def b():\n    pass\n",
+  )
+
+  first = "def total():\n  pass\n"
+  var story = passed_with(first, "{first}{added}", "def total():\n  mine\n")
+  story.save(
+    "def total():\n  mine\n{added.replace("Coupon", "Mine").replace("RATES", "MINE").replace("total", "mine")}"
+  )
+  expect (story.text() else "").ends_with(added) or story.asides.size == 1
+}
+
+test "a stub that has been seen may be renamed, or removed in part" {
+  both = "{discount_stub}{discount_stub.replace("discount", "receipt")}"
+  var story = passed_with(total_stub, "{total_stub}{both}", solved)
+  story.save("// typed\n{solved}{both}")
+  mine = "{solved}{each(both.replace("discount", "rebate"), Text(discount_stub))}"
+  story.save(mine)
+  expect story.text() == mine and story.asides.is_empty()
+}
+
+test "a stub that a later stage renames doesn't come back" {
+  var story = begun_with(total_stub)
+  story.unlock("{total_stub}{discount_stub}")
+  renamed = "{total_stub}{discount_stub.replace("discount", "rebate")}"
+  story.unlock(renamed)
+  story.save("// typed\n{renamed}")
+  expect story.text() == "// typed\n{renamed}" and story.asides.is_empty()
 }
