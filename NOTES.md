@@ -5,7 +5,8 @@
 2. Each stage unlocks once, and in order, even across a crash or a restart.
 3. A stage unlocks only when all of its predecessor's checks passed against the same copy of my work.
 4. Everything that a stage adds reaches me: in my file, or alongside it with a note.
-5. If my editor saves an old buffer over the additions, they are offered again.
+5. If my editor saves an old buffer over the additions, they are offered again. A new definition that I
+   haven't seen comes back or is placed alongside, whatever else I typed, unless I defined its name.
 6. The checks run on a copy, so what they write doesn't land in my folder.
 
 ## Other rules
@@ -37,6 +38,9 @@
   than half of its text. A file of over four times its size, plus 100 kB, may be passed over.
 - Additions count as seen once the candidate saves a change with them in it. If only some are missing
   before that, they go alongside once. After that, removing some of them is the candidate's business.
+- Until then, an added definition is missing from any save that doesn't define its name, whatever other
+  lines it has, so a stub that's renamed in that first save is offered again. A variable doesn't stand in
+  for a function, and nor does an earlier overload. One that a later stage takes away isn't missed.
 - If a crash or a second save stops a racing save from being put back, it's kept at the top of the
   folder as `NAME.rescued-N`, with a note.
 - After a disk error the watcher says so, and tries again every 5 s. It ends if the candidate's folder is

@@ -38,8 +38,9 @@ temporary files, `.git/`, `*.log` and a few others are ignored already (src/igno
 
 ## What counts as a definition
 
-A stub isn't merged into a file where the candidate has defined its name. These forms are recognized,
-after any modifiers such as `export` or `static`. **Others may be missed.**
+A stub isn't merged into a file where the candidate has defined its name. Until they've seen it, it's
+offered again after any save that doesn't define its name. These forms are recognized, after any
+modifiers such as `export` or `static`. **Others may be missed.**
 
 | Form | Examples |
 |-|-|
@@ -70,7 +71,8 @@ definition, and nor is a comment or a line such as `if (…) {`.
 - Copying the folder, running the checks, waiting for saves to settle and printing the timeline.
 - Where additions go, and that each one is merged or reported. That an insertion doesn't split a line
   is checked on every call.
-- Finding renamed files, and noticing an old buffer that was typed in. Both go by likeness, so they
-  can be wrong, which never removes a line. A clean merge can still make a program that doesn't run.
+- Recognizing definitions, finding renamed files, and noticing an old buffer that was typed in. These
+  go by names and likeness, so they can be wrong, which never removes a line. A clean merge can still
+  make a program that doesn't run.
 
 test/large.py takes 2,000 files, a 60,000-line merge and a 100 MB file through two stages in about 13 s.

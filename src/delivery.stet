@@ -68,7 +68,7 @@ fn deliver_file(
   work: io.Folder,
 ) -> Bool {
   found = workspace.look(save, journal.session.tracks[source].path)
-  journal.session.tracks[source].observe(found)
+  journal.session.tracks[source].observe(versions, found)
   var can_write = true
   while journal.session.tracks[source].next_step(versions, found, can_write) is some(step) {
     if not carry_out(edit journal, step, versions, work) {

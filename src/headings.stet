@@ -24,17 +24,22 @@ pub fn of_block(
   known: Set<List<u8>>,
   keeps_calls_whole: Bool = false,
 ) -> List<[u8]> {
-  rows = block.filter(line => not lines.is_blank(line))
-  indent = rows.map(row => lines.indent(row)).min() else return []
-  outermost = rows.filter(row => lines.indent(row) == indent)
-  defined = outermost.filter_map(row => {
+  rows = outermost(block)
+  defined = rows.filter_map(row => {
     name = try of_line(row)
     if known.has(name) { return none }
     if keeps_calls_whole and is_call(name, row) { row.trim() } else { name }
   })
 
   if not defined.is_empty() { return defined }
-  outermost.map(row => row.trim()).filter(row => word_count(row) >= 2 and not known.has(row))
+  rows.map(row => row.trim()).filter(row => word_count(row) >= 2 and not known.has(row))
+}
+
+// Returns the rows that are indented least.
+pub fn outermost(block: [[u8]]) -> List<[u8]> {
+  rows = block.filter(line => not lines.is_blank(line))
+  indent = rows.map(row => lines.indent(row)).min() else return []
+  rows.filter(row => lines.indent(row) == indent)
 }
 
 // Returns everything that `of_block` could find in these lines.
@@ -53,7 +58,7 @@ fn is_call(heading: [u8], row: [u8]) -> Bool {
   row.trim_start()[heading.size..].starts_with("(")
 }
 
-fn word_count(text: [u8]) -> Int {
+pub fn word_count(text: [u8]) -> Int {
   var count = 0
   for at, byte in text {
     if word_bytes.has(byte) and (at == 0 or not word_bytes.has(text[at - 1])) { count += 1 }

@@ -1,7 +1,8 @@
 // Tells a save that builds on a merge from an old buffer that was saved over it. The candidate may
 // have typed in either one, so this looks for traces of the additions, and not for exact text.
+import ./definitions { Definition, Name }
 import ./headings
-import ./hunks
+import ./hunks { Hunk }
 import ./lines
 
 // - `kept`: every addition is there, perhaps edited.
@@ -11,8 +12,27 @@ pub type Fate = kept | doubtful | lost
 
 pub data Finding { fate: Fate, missing: List<List<u8>> = [] }
 
+// Says that the candidate may not have seen the additions. Then lines like a definition's are no
+// sign of it, and only its name is. `withdrawn` has the lines that later stages take away again.
+pub type Unseen { withdrawn: Set<List<u8>> }
+
+// `given` is the exercise's version that the additions came from, and `latest` is its newest.
+pub fn Unseen.new(given: [u8], latest: [u8]) -> Unseen {
+  var withdrawn = Set<List<u8>>()
+  if given != latest {
+    remaining = count_lines(lines.split(latest))
+    for line, count in count_lines(lines.split(given)) {
+      if count > (remaining.get(line) else 0) { withdrawn.add(line) }
+    }
+  }
+
+  Unseen { withdrawn }
+}
+
+fn Unseen.is_withdrawn(self, line: [u8]) -> Bool { @withdrawn.has(line.trim()) }
+
 // Returns what has become, in `now`, of the additions that turned `before` into `after`.
-pub fn find(before: [u8], after: [u8], now: [u8]) -> Finding {
+pub fn find(before: [u8], after: [u8], now: [u8], unseen: Unseen? = none) -> Finding {
   // A buffer that's saved just as it was before the merge is always noticed.
   claim if now == before and now != after { result.fate == :lost }
   claim if now == after { result.fate == :kept }
@@ -23,7 +43,7 @@ pub fn find(before: [u8], after: [u8], now: [u8]) -> Finding {
   for hunk in hunks.between(old_text.lines, new_text.lines) {
     added = new_text.lines[hunk.new_start..hunk.new_end]
     if not added.any(line => new_text.has_more_of(line, old_text)) { continue }
-    fate = fate_of(added, old_text, my_text)
+    fate = fate_of(hunk, old_text, new_text, my_text, unseen) else continue
     if fate is not :kept { missing.push(concat(added)) }
     if fate is not :lost { has_trace = true }
   }
@@ -35,24 +55,105 @@ pub fn find(before: [u8], after: [u8], now: [u8]) -> Finding {
   }
 }
 
-// A text's lines, and how often each occurs at any indentation.
-type Census { lines: List<[u8]>, counts: Map<List<u8>, Int>, headings: Set<List<u8>> }
+// A text's lines, how often each occurs at any indentation, and how often each name is defined.
+type Census {
+  lines: List<[u8]>,
+  counts: Map<List<u8>, Int>,
+  headings: Set<List<u8>>,
+  definitions: List<Definition?>,
+  name_counts: Map<Name, Int>,
+}
 
 fn Census.new(text: [u8]) -> Census {
   text_lines = lines.split(text)
+  found = definitions.of_lines(text_lines)
+  var name_counts = Map<Name, Int>()
+  for line in found {
+    var name = copy (line else continue).name
+    name_counts.increment(name)
+
+    // A placeholder such as `total = None` may become a function, but a variable isn't a function.
+    if replace(edit name.kind, :value) is not :value { name_counts.increment(name) }
+  }
+
+  Census {
+    counts: count_lines(text_lines),
+    headings: headings.all_in(text_lines),
+    lines: text_lines,
+    definitions: found,
+    name_counts,
+  }
+}
+
+fn count_lines(text_lines: [[u8]]) -> Map<List<u8>, Int> {
   var counts = Map<List<u8>, Int>()
   for line in text_lines {
     if not lines.is_blank(line) { counts.increment(line.trim()) }
   }
 
-  Census { lines: text_lines, counts, headings: headings.all_in(text_lines) }
+  counts
 }
+
+fn Census.times_defined(self, name: Name) -> Int { @name_counts.get(name) else 0 }
 
 fn Census.has_more_of(self, line: [u8], other: Census) -> Bool {
   (@counts.get(line.trim()) else 0) > (other.counts.get(line.trim()) else 0)
 }
 
-fn fate_of(added: [[u8]], before: Census, now: Census) -> Fate {
+// Returns the definitions that the hunk adds, each with its first line. Those that are inside an
+// added function are left out, since they go when its body is filled in.
+fn added_definitions(hunk: Hunk, before: Census, after: Census) -> List<(Name, [u8])> {
+  var added = List<(Name, [u8])>()
+  for number in hunk.new_start..hunk.new_end {
+    found = after.definitions[number] else continue
+    is_local = found.parent is some(parent)
+      and parent >= hunk.new_start
+      and after.definitions[parent]?.name.kind == :function
+    if not is_local and after.times_defined(found.name) > before.times_defined(found.name) {
+      added.push((found.name, after.lines[number]))
+    }
+  }
+
+  added
+}
+
+// Returns none if the exercise has withdrawn this addition before it was seen.
+fn fate_of(hunk: Hunk, before: Census, after: Census, now: Census, unseen: Unseen?) -> Fate? {
+  added = after.lines[hunk.new_start..hunk.new_end]
+  wanted = added_definitions(hunk, before, after)
+    .filter(((_, header)) => not (unseen is some(rule) and rule.is_withdrawn(header)))
+  if wanted.is_empty() {
+    first = try added.first_where(line => not lines.is_blank(line))
+    return if unseen is some(rule) and rule.is_withdrawn(first) {
+      none
+    } else {
+      likeness(added, before, now)
+    }
+  }
+
+  // The exercise's other definitions of a name, such as overloads, don't stand in for a new one.
+  defined = wanted.count(((name, header)) => {
+    now.times_defined(name) >= after.times_defined(name)
+      or (before.times_defined(name) > 0 and now.has_more_of(header, before))
+  })
+
+  if defined == wanted.size { return :kept }
+  fate = likeness(added, before, now)
+  if unseen is none and fate is :kept { return :kept }
+  if defined > 0 or fate is :doubtful { return :doubtful }
+
+  // Merging again would double whatever came with the definitions, such as an import.
+  has_company = fate is :kept and headings.outermost(added).any(row => {
+    headings.word_count(row) >= 2
+      and now.has_more_of(row, before)
+      and not wanted.any(((_, header)) => header == row)
+  })
+
+  if has_company { :doubtful } else { :lost }
+}
+
+// Judges an addition by its text alone.
+fn likeness(added: [[u8]], before: Census, now: Census) -> Fate {
   rows = added.filter(line => not lines.is_blank(line))
   names = headings.of_block(added, before.headings)
   names_found = names.count(name => now.headings.has(name))

@@ -6,7 +6,7 @@ import ./lines
 import ./merge
 import ./notes
 import ./timeline { Happening }
-import ./traces
+import ./traces { Finding, Unseen }
 
 // After this many old buffers the additions go alongside, so that the watcher doesn't fight an
 // editor that never reloads, or a candidate who really wants them gone.
@@ -67,13 +67,23 @@ spec fn is_undone(offer: Offer, versions: [Version], mine: [u8]) -> Bool {
 
 spec fn is_offer(step: Step) -> Bool { step.write is not :nothing or step.aside is not none }
 
+// Returns what has become of the additions in `mine`.
+fn Offer.find_in(self, mine: [u8], versions: [Version]) -> Finding {
+  if @standing is not :seen and versions.first_where(each => each.stage == @stage) is some(given) {
+    latest = versions[versions.size - 1]
+    return traces.find(@before, @after, mine, Unseen(given.file.contents, latest.file.contents))
+  }
+
+  traces.find(@before, @after, mine)
+}
+
 // Takes note of a settled save.
-pub fn Track.observe(edit self, found: Found) {
+pub fn Track.observe(edit self, versions: [Version], found: Found) {
   :file(mine) = found else return
   if mine == @last { return }
   @last = mine
   for edit offer in @offers {
-    if traces.find(offer.before, offer.after, mine).fate is :kept { offer.standing = :seen }
+    if offer.find_in(mine, versions).fate is :kept { offer.standing = :seen }
   }
 }
 
@@ -144,7 +154,7 @@ fn Track.offer_again(
   offer = @offers[position]
   if offer.standing is :alongside { return none }
   index = try versions.find_where(version => version.stage == offer.stage)
-  finding = traces.find(offer.before, offer.after, mine)
+  finding = offer.find_in(mine, versions)
 
   // Once they've been seen, additions that are partly gone are the candidate's own tidying.
   if finding.fate is :kept or (finding.fate is :doubtful and offer.standing is :seen) {
@@ -190,7 +200,9 @@ fn Track.bring_in(self, versions: [Version], index: Int, change: Offer, mine: [u
 
     // Additions that this stage takes away again aren't lost.
     track.offers.retain(offer => {
-      offer.stage >= version.stage or traces.find(offer.before, offer.after, next).fate is :kept
+      if offer.stage >= version.stage { return true }
+      has_any_left = traces.find(offer.before, offer.after, next).fate is not :lost
+      has_any_left and offer.find_in(next, versions).fate is :kept
     })
 
     track.remember(Offer { ..change, before: mine, after: next })

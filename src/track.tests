@@ -24,7 +24,7 @@ fn Story.catch_up(edit self) {
   files = copy @files
   var versions = List<Version>()
   for stage, file in files { versions.push(Version { stage, file }) }
-  @track.observe(@found)
+  @track.observe(versions, @found)
   while @track.next_step(versions, @found, @can_write) is some(step) {
     @track = step.track
     if step.aside is some(aside) { @asides.push(aside) }
@@ -310,4 +310,26 @@ test "a stub that a later stage renames doesn't come back" {
   story.unlock(renamed)
   story.save("// typed\n{renamed}")
   expect story.text() == "// typed\n{renamed}" and story.asides.is_empty()
+}
+
+test "a stub is still merged again after a later stage has taken away another" {
+  var story = begun_with(total_stub)
+  story.unlock("function old() \{\n  gone;\n}\n\n{total_stub}{discount_stub}")
+  story.unlock("{total_stub}{discount_stub}")
+  story.save(solved)
+  expect (story.text() else "").ends_with("{solved}{discount_stub}")
+}
+
+test "what came with a missing stub isn't doubled" {
+  added = "\nuse(prices);\nuse(rates);\n{discount_stub}"
+  var story = passed_with(total_stub, "{total_stub}{added}", solved)
+  mine = "{solved}{added.replace("discount", "rebate")}"
+  story.save(mine)
+  expect story.text() == mine and story.asides.map(aside => aside.is_repeat) == [true]
+}
+
+test "a placeholder may be filled in with a function" {
+  var story = passed_with("a\n", "a\ndiscount = None\n", "mine\na\n")
+  story.save("mine\na\ndef discount(p):\n  return p\n")
+  expect story.text() == "mine\na\ndef discount(p):\n  return p\n" and story.asides.is_empty()
 }
