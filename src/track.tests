@@ -333,3 +333,20 @@ test "a placeholder may be filled in with a function" {
   story.save("mine\na\ndef discount(p):\n  return p\n")
   expect story.text() == "mine\na\ndef discount(p):\n  return p\n" and story.asides.is_empty()
 }
+
+test "a method takes the step of a class that the candidate re-indented" {
+  step = each("  ", "\t")
+  first = "class Cart:\n    def add(self, item):\n        raise NotImplementedError\n"
+  second = "{first}\n    def remove(self, item):\n        raise NotImplementedError\n"
+  mine = "class Cart:\n{step}def add(self, item):\n{step}{step}self.items.append(item)\n"
+  added = "\n{step}def remove(self, item):\n{step}{step}raise NotImplementedError\n"
+  story = passed_with(first, second, mine)
+  expect story.text() == "{mine}{added}" and story.asides.is_empty()
+}
+
+test "a method takes a wider step too" {
+  start = "class Cart \{\n    total() \{\n        return 5;\n    }\n"
+  story = passed_cart_with("{start}}\n")
+  expect story.text() == "{start}\n    discount(percent) \{\n        return 0;\n    }\n}\n"
+  expect story.asides.is_empty()
+}
