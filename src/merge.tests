@@ -170,3 +170,80 @@ test "a new class is merged though the candidate has a method like its own" {
   (added, own) = ("\nclass B:\n  def run(x):\n    pass\n", "class A:\n  def run(y):\n    mine\n\n")
   expect merged(stub, "{stub}{added}", "{own}{stub}") == ("{own}{stub}{added}", [])
 }
+
+// The text is written with `>` for each step of indentation.
+fn stepped(text: Str, step: Str) -> Text { text.replace(">", step) }
+
+const steps: List<Text> = ["  ", "   ", "    ", "        ", "\t"]
+
+// A part of a class, and what the stage and the candidate do to it.
+data Member { stage: Addition, candidate: Work }
+type Addition = nothing | statement | method | function
+type Work = leaves | fills_in | adds_method | renames
+
+// Returns the exercise's two versions and the candidate's, as `stepped` takes them.
+fn program_of(members: [Member], has_braces: Bool) -> (Text, Text, Text) {
+  (open, close) = if has_braces { (" \{\n", "}\n") } else { (":\n", "") }
+  (end_one, end_two) = if has_braces { (">}\n", ">>}\n") } else { ("", "") }
+  var base = "class C{open}>size = 0\n", next = copy base, mine = copy base
+  for index, member in members {
+    (header, body) = ("\n>def f{index}(){open}", ">>x = {index}\n")
+    base += "{header}{body}{end_one}"
+    next += "{header}{body}{if member.stage is :statement { ">>log({index})\n" } else { "" }}{end_one}"
+    mine += match member.candidate {
+      :leaves => "{header}{body}{end_one}"
+      :fills_in => "{header}>>if a{open}>>>x = {index}\n{end_two}{end_one}"
+      :adds_method => "{header}{body}{end_one}\n>def mine{index}(){open}>>y\n{end_one}"
+      :renames => "\n>def renamed{index}(){open}{body}{end_one}"
+    }
+
+    if member.stage is :method { next += "\n>def g{index}(){open}>>todo\n{end_one}" }
+    if member.stage is :function {
+      start = "\nclass C{index}{open}>size = 0\n"
+      base += "{close}{start}"
+      next += "{close}\ndef h{index}(){open}>todo\n{close}{start}"
+      mine += "{close}{start}"
+    }
+  }
+
+  (base + close, next + close, mine + close)
+}
+
+test "re-indenting and then merging gives the same file as merging and then re-indenting" (
+  members: List<Member>,
+  has_braces: Bool,
+) {
+  (base, next, mine) = program_of(members.first_items(6), has_braces)
+  for given in steps {
+    (first, second) = (stepped(base, given), stepped(next, given))
+    (text, clashes) = merged(first, second, stepped(mine, given))
+    for own in steps {
+      expect merged(first, second, stepped(mine, own)) == (text.replace(given, own), clashes)
+    }
+  }
+}
+
+const two_methods = "class C:\n>def a():\n>>pass\n\n>def b():\n>>pass\n"
+
+test "with no clear step, an addition inside a re-indented block clashes" {
+  mine = each(
+    "class C:\n  def a():\n      x\n\n  def b():\n      pass\n",
+    "class C:\n  def a():\n    x\n\n    def b():\n        pass\n",
+    "class C:\n    def a():\n        x\n\n  def b():\n    pass\n",
+    "class C:\n\tdef a():\n\t\tx\n\n    def b():\n        pass\n",
+    "class C:\n  def own():\n        pass\n",
+    "class C:\ndef a():\nx\n\ndef b():\npass\n",
+  )
+
+  base = stepped(two_methods, "    ")
+  added = "\ndef top():\n    pass\n"
+  next = "{added}{base}\n    def c():\n        pass\n"
+  expect merged(base, next, mine) == ("{added}{mine}", [:no_place])
+}
+
+test "a block that the candidate left at the exercise's step gets its additions as they are" {
+  base = stepped(two_methods, "    ")
+  added = "\n    def c():\n        pass\n"
+  mine = each("def own():\n  x\n\n{base}", base.replace("        pass", "      x"))
+  expect merged(base, "{base}{added}", mine) == ("{mine}{added}", [])
+}
