@@ -1,13 +1,14 @@
 # Notes
 
 ## Rules that must always hold
-1. A merge never removes a line that I wrote, even if I save while it's happening.
+1. A merge never removes or alters a line that I wrote, even if I save while it's happening.
 2. Each stage unlocks once, and in order, even across a crash or a restart.
 3. A stage unlocks only when all of its predecessor's checks passed against the same copy of my work.
 4. Everything that a stage adds reaches me: in my file, or alongside it with a note.
 5. If my editor saves an old buffer over the additions, they are offered again. A new definition that I
    haven't seen comes back or is placed alongside, whatever else I typed, unless I defined its name.
 6. The checks run on a copy, so what they write doesn't land in my folder.
+7. Changing my file's step of indentation never changes which block an addition goes into.
 
 ## Other rules
 - An old buffer looks just like additions that were deleted on purpose. So they're merged again while
@@ -33,6 +34,13 @@
   its name only if both are at the top level, or in the same class.
 - A stage's file goes alongside whole if the candidate deleted it, or has something else of a new file's
   name, or if it can't be merged by lines, can't be written, or stays open for writing for 5 s.
+- If the candidate has changed the exercise's step of indentation throughout a file, additions go where
+  they would have gone otherwise, and take that step, apart from the inside of a string of several lines
+  in backticks or triple quotes that isn't a docstring.
+- A step is clear if every block is indented by the same amount. Continued statements and the insides of
+  comments and strings don't count. If the candidate's step or the exercise's isn't clear, an addition
+  inside a re-indented block clashes, and the others are merged as they're written. So are all additions
+  to a file that the exercise hadn't indented yet.
 - Additions take the file's line endings. A stage can't delete a file or change its permissions.
 - A file counts as renamed once its name is gone, and one other file is the best match and has more
   than half of its text. A file of over four times its size, plus 100 kB, may be passed over.

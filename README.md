@@ -69,8 +69,8 @@ definition, and nor is a comment or a line such as `if (…) {`.
 - That the swap loses no save that races with it, and that a kill, a power cut or a failing disk
   loses or repeats no stage. Simulations try these at each file operation.
 - Copying the folder, running the checks, waiting for saves to settle and printing the timeline.
-- Where additions go, and that each one is merged or reported. That an insertion doesn't split a line
-  is checked on every call.
+- Where additions go, that they take the candidate's step of indentation, and that each one is merged
+  or reported. That an insertion doesn't split a line is checked on every call.
 - Recognizing definitions, finding renamed files, and noticing an old buffer that was typed in. These
   go by names and likeness, so they can be wrong, which never removes a line. A clean merge can still
   make a program that doesn't run.

@@ -30,6 +30,11 @@ pub fn is_blank(line: [u8]) -> Bool { key(line).is_empty() }
 
 pub fn indent(line: [u8]) -> Int { line.size - line.trim_start().size }
 
+const margin_bytes = ascii_set(" \t")
+
+// The spaces and tabs that a line starts with.
+pub fn margin(line: [u8]) -> [u8] { line[..line.skip(0, margin_bytes)] }
+
 // Whole lines, to be put at the byte offset `at`.
 pub data Insertion { at: Size, text: List<u8> }
 

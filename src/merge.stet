@@ -3,11 +3,12 @@
 import ./definitions { Definition, Name }
 import ./headings
 import ./hunks
+import ./indentation
 import ./lines { Insertion }
 import ./placing { Alignment }
 
 pub table Reason  | explanation: Str {
-  no_place        | "You've changed the lines around the place where this goes."
+  no_place        | "You've changed or re-indented the lines around the place where this goes."
   rewrites        | "This changes or removes lines, and your file only ever gets additions."
   already_defined | "You seem to have your own version of this already."
   not_text        | "The file isn't plain text, so it can't be merged by lines."
@@ -52,7 +53,12 @@ type Judge {
 
 fn propose(base: [u8], next: [u8], mine: [u8], uses_crlf: Bool) -> (List<Insertion>, List<Clash>) {
   (base_lines, next_lines, my_lines) = (lines.split(base), lines.split(next), lines.split(mine))
-  judge = Judge(base_lines, next_lines, my_lines)
+
+  // Every hunk is judged as if the candidate had kept the exercise's step, and then takes theirs.
+  step = indentation.compare(base_lines, my_lines)
+  (mine_as_given, next_as_mine) = (step.undo(my_lines, base_lines), step.apply(next_lines))
+  new_lines = lines.split(next_as_mine)
+  judge = Judge(base_lines, next_lines, lines.split(mine_as_given), step is :unclear)
   var insertions = List<Insertion>(), clashes = List<Clash>(), line = 0, at = 0
   for hunk in hunks.between(base_lines, next_lines) {
     added = next_lines[hunk.new_start..hunk.new_end]
@@ -64,7 +70,8 @@ fn propose(base: [u8], next: [u8], mine: [u8], uses_crlf: Bool) -> (List<Inserti
       :insert_above(target) => {
         at += my_lines[line..target].sum(each => each.size)
         line = target
-        insertions.push(Insertion { at, text: with_endings(added, uses_crlf) })
+        text = with_endings(new_lines[hunk.new_start..hunk.new_end], uses_crlf)
+        insertions.push(Insertion { at, text })
         continue
       }
     }
@@ -86,8 +93,13 @@ fn with_endings(added: [[u8]], uses_crlf: Bool) -> List<u8> {
   text
 }
 
-fn Judge.new(base_lines: [[u8]], next_lines: [[u8]], my_lines: [[u8]]) -> Judge {
-  alignment = Alignment(base_lines, my_lines)
+fn Judge.new(
+  base_lines: [[u8]],
+  next_lines: [[u8]],
+  my_lines: [[u8]],
+  is_step_unclear: Bool,
+) -> Judge {
+  alignment = Alignment(base_lines, my_lines, is_step_unclear)
   var my_rows = Map<List<u8>, List<Int>>()
   for row, key in alignment.mine.keys { my_rows.get_or_insert(key, []).push(row) }
 

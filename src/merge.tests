@@ -247,3 +247,33 @@ test "a block that the candidate left at the exercise's step gets its additions 
   mine = each("def own():\n  x\n\n{base}", base.replace("        pass", "      x"))
   expect merged(base, "{base}{added}", mine) == ("{mine}{added}", [])
 }
+
+test "a comment takes the candidate's step and line endings, and a string keeps its value" {
+  added = "\n>/**\n> * Prints.\n> */\n>b() \{\n>>return `\n    tea\n`;\n>}\n"
+  (base, mine) = ("C \{\n>a() \{\n>>todo;\n>}\n", "C \{\n>a() \{\n>>mine;\n>}\n")
+  expect merged(
+    stepped("{base}}\n", "    "),
+    stepped("{base}{added}}\n", "    "),
+    stepped("{mine}}\n", "\t").replace("\n", "\r\n"),
+  ) == (stepped("{mine}{added}}\n", "\t").replace("\n", "\r\n"), [])
+}
+
+test "a row that's lined up by hand hides neither the step nor the place below it" {
+  (start, own) = ("def a():\n>x = f(1,\n>      2)\n", each(steps))
+  expect merged(
+    stepped("{start}>todo\n", "    "),
+    stepped("{start}>log(x)\n>todo\n", "    "),
+    stepped("{start}>mine\n", own),
+  ) == (stepped("{start}>mine\n>log(x)\n", own), [])
+}
+
+test "wrapping the exercise's rows in a block isn't re-indenting" {
+  own = "def own():\n    x\n\n"
+  expect merged("a:\n  x\n  y\n", "a:\n  x\n  y\n  z\n", "{own}a:\n  try:\n    x\n  y\n")
+    == ("{own}a:\n  try:\n    x\n  y\n  z\n", [])
+}
+
+test "a file that the exercise hadn't indented gets its additions as they are" {
+  (mine, added) = ("import os\n\ndef own():\n  x\n", "\ndef b():\n    pass\n")
+  expect merged("import os\n", "import os\n{added}", mine) == ("{mine}{added}", [])
+}

@@ -7,7 +7,7 @@ import ./lines
 pub type Outline {
   pub readonly keys: List<[u8]>,  // each row, as `lines.key` gives it
   line_numbers: List<Int>,
-  parents: List<Int?>,
+  pub readonly parents: List<Int?>,  // for each row, the one that opens its block
   line_count: Int,
 }
 
@@ -27,6 +27,18 @@ pub fn Outline.new(all_lines: [[u8]]) -> Outline {
 pub fn Outline.size(self) -> Int { @keys.size }
 
 pub fn Outline.indent(self, row: Int) -> Int { lines.indent(@keys[row]) }
+
+pub fn Outline.margin(self, row: Int) -> [u8] { lines.margin(@keys[row]) }
+
+// For each row that opens a block, the margins of the rows that are directly in it.
+pub fn Outline.inner_margins(self) -> Map<Int, Set<List<u8>>> {
+  var margins = Map<Int, Set<List<u8>>>()
+  for row, parent in @parents {
+    margins.get_or_insert(parent else continue, Set()).add(@margin(row))
+  }
+
+  margins
+}
 
 // The row that opens the block which a line with this indent would belong to, if put in `slot`.
 pub fn Outline.parent_at(self, slot: Int, indent: Int) -> Int? {

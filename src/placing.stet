@@ -1,5 +1,6 @@
 // Finds the place in the candidate's file that matches a place in the exercise's.
 import diff
+import ./headings
 import ./lines
 import ./outline { Outline }
 
@@ -12,10 +13,22 @@ pub type Alignment {
   // become.
   lowest: List<Int>,
   highest: List<Int>,
-  written: List<Bool>,  // for each of the candidate's rows, whether it's their own
+  written: List<Bool>,      // for each of the candidate's rows, whether it's their own
+  reindented: Reindented?,  // none if the two files have the same step of indentation
 }
 
-pub fn Alignment.new(base_lines: [[u8]], my_lines: [[u8]]) -> Alignment {
+// What shows which blocks were re-indented, in a file that has no clear step.
+type Reindented {
+  shifted: Set<Int>,  // the base's rows whose block has a row that's now at another margin
+  base_margins: Map<Int, Set<List<u8>>>,
+  my_margins: Map<Int, Set<List<u8>>>,
+}
+
+pub fn Alignment.new(
+  base_lines: [[u8]],
+  my_lines: [[u8]],
+  is_step_unclear: Bool = false,
+) -> Alignment {
   base = Outline(base_lines)
   mine = Outline(my_lines)
   var matches = List<Int?>.filled(base.size(), none), written = List.filled(mine.size(), true)
@@ -27,7 +40,29 @@ pub fn Alignment.new(base_lines: [[u8]], my_lines: [[u8]]) -> Alignment {
   for row, found in matches { lowest[row + 1] = found.map(at => at + 1) else lowest[row] }
   for row, found in reverse matches { highest[row] = found else highest[row + 1] }
 
-  Alignment { base, mine, matches, lowest, highest, written }
+  reindented = if is_step_unclear { Reindented(base, mine, matches, written) } else { none }
+  Alignment { base, mine, matches, lowest, highest, written, reindented }
+}
+
+fn Reindented.new(base: Outline, mine: Outline, matches: [Int?], written: [Bool]) -> Reindented {
+  // A row that's in a block of the candidate's own was wrapped, which changes no step.
+  var moved = Map<List<u8>, Set<List<u8>>>()
+  for row, parent in mine.parents {
+    if written[row] and not (parent is some(at) and written[at]) {
+      moved.get_or_insert(mine.keys[row].trim(), Set()).add(mine.margin(row))
+    }
+  }
+
+  var shifted = Set<Int>()
+  for row, parent in base.parents {
+    text = base.keys[row].trim()
+    if matches[row] is not none or headings.word_count(text) == 0 { continue }
+    if moved.get(text) is some(margins) and not margins.has(base.margin(row)) {
+      shifted.add(parent else continue)
+    }
+  }
+
+  Reindented { shifted, base_margins: base.inner_margins(), my_margins: mine.inner_margins() }
 }
 
 pub fn Alignment.survives(self, base_row: Int) -> Bool { @matches[base_row] is not none }
@@ -46,7 +81,9 @@ pub fn Alignment.place(self, line: Int, added: [[u8]]) -> Int? {
   slot = @base.slot_of(line)
   blanks_above = line - @base.first_line(slot)
   follows_closely = slot > 0 and blanks_above == 0 and not lines.is_blank(added[0])
-  chosen = try @choose_slot(slot, added.filter(each => not lines.is_blank(each)), follows_closely)
+  rows = added.filter(each => not lines.is_blank(each))
+  chosen = try @choose_slot(slot, rows, follows_closely)
+  if @is_reindented(slot, chosen, lines.margin(rows[0])) { return none }
 
   // The addition keeps its spacing on the side where it doesn't bring a blank line of its own.
   (first, end) = (@mine.first_line(chosen), @mine.end_line(chosen))
@@ -95,6 +132,20 @@ fn Alignment.is_same_block(self, slot: Int, my_slot: Int, indent: Int, has_above
 
   // The candidate has reworded the line that opens the block, so go by the row above instead.
   has_above and my_parent is not none and my_parent == @mine.parent_at(@lowest[slot], indent)
+}
+
+// Whether a line with this margin would be inside a block that the candidate has re-indented.
+fn Alignment.is_reindented(self, slot: Int, my_slot: Int, margin: [u8]) -> Bool {
+  signs = @reindented else return false
+  parent = @base.parent_at(slot, margin.size) else return false
+  my_parent = @mine.parent_at(my_slot, margin.size) else return true
+  if signs.shifted.has(parent) or @mine.margin(my_parent) != @base.margin(parent) { return true }
+
+  // The candidate may have replaced every row in the block.
+  signs.base_margins.get(parent) is some(given)
+    and given.has(margin)
+    and signs.my_margins.get(my_parent) is some(now)
+    and not now.has(margin)
 }
 
 // Whether the row below the slot finishes the block above it, as `}` and `else:` do.

@@ -350,3 +350,10 @@ test "a method takes a wider step too" {
   expect story.text() == "{start}\n    discount(percent) \{\n        return 0;\n    }\n}\n"
   expect story.asides.is_empty()
 }
+
+test "additions that are merged again take the step that the old buffer was saved with" {
+  var story = passed_cart_with("{solved_start}}\n")
+  story.save("{solved_start}}\n".replace("  ", "\t"))
+  expect story.text() == "{solved_start}{method_stub}}\n".replace("  ", "\t")
+  expect story.asides.is_empty()
+}

@@ -65,6 +65,10 @@ try:
     put("work/big.py", "# typed\n" + mine)
     wait_for("merged again")
     assert Path("work/big.py").read_text() == "# typed\n" + merged
+
+    put("work/big.py", mine.replace("    ", "\t"))
+    wait_for("merged again")
+    assert Path("work/big.py").read_text() == merged.replace("    ", "\t")
 finally:
     watcher.terminate()
     watcher.wait()

@@ -1,0 +1,106 @@
+// Finds a file's step of indentation, and converts between the exercise's and the candidate's.
+import ./lines
+import ./quoting
+
+// What the candidate has done to the exercise's step. It's `unclear` unless each file has just one.
+pub type Change = unchanged | changed(given: List<u8>, mine: List<u8>) | unclear
+
+const ends_mid_statement = ascii_set(",.\\+-*/&|=?")
+const starts_mid_statement = ascii_set(",.+&|?:)]}")
+
+pub fn compare(base_lines: [[u8]], my_lines: [[u8]]) -> Change {
+  (given, mine) = (steps_of(base_lines), steps_of(my_lines))
+  if given.size != 1 or mine.size != 1 { return :unclear }
+  if given == mine { :unchanged } else { :changed(given[0], mine[0]) }
+}
+
+// Returns the candidate's file as it would be in the exercise's step, line for line.
+pub fn Change.undo(self, my_lines: [[u8]], base_lines: [[u8]]) -> List<u8> {
+  :changed(given, mine) = self else return concat(my_lines)
+  aligned = aligned_margins(base_lines)
+  var text = List<u8>(), above = List<u8>()
+  for line in my_lines {
+    margin = aligned.get(above)?.get(line.trim()) else convert(lines.margin(line), mine, given)
+    undone = concat([margin, line[lines.margin(line).size..]])
+    text.extend(undone)
+    if not lines.is_blank(line) { above = lines.key(undone) }
+  }
+
+  text
+}
+
+// Returns a version of the exercise's in the candidate's step, line for line. The inside of a
+// string is left as it is, since its spaces are part of its value.
+pub fn Change.apply(self, next_lines: [[u8]]) -> List<u8> {
+  :changed(given, mine) = self else return concat(next_lines)
+  var text = List<u8>()
+  for number, context in quoting.contexts(next_lines) {
+    line = next_lines[number]
+    margin = if context is :string { line[..0] } else { lines.margin(line) }
+    text.extend(convert(margin, given, mine))
+    text.extend(line[margin.size..])
+  }
+
+  text
+}
+
+// What's left over after the whole steps is kept, such as the space before a comment's `*`.
+fn convert(margin: [u8], from: [u8], to: [u8]) -> List<u8> {
+  require not from.is_empty()
+
+  var rest = margin, converted = List<u8>()
+  while rest.strip_prefix(from) is some(shorter) {
+    converted.extend(to)
+    rest = shorter
+  }
+
+  converted + rest
+}
+
+// Returns the different amounts by which a block is indented further than the one around it.
+fn steps_of(all_lines: [[u8]]) -> List<List<u8>> {
+  var steps = Set<List<u8>>(), levels = List<[u8]>(), above = "".bytes
+  for number, context in quoting.contexts(all_lines) {
+    (margin, text) = (lines.margin(all_lines[number]), all_lines[number].trim())
+    is_comment = quoting.starts_comment(text)
+    if context is not :code or text.is_empty() or (is_comment and margin.is_empty()) { continue }
+
+    while levels.last() is some(level) and not margin.starts_with(level) { _ = levels.pop() }
+    step = margin[(levels.last()?.size else 0)..]
+    if not step.is_empty() {
+      levels.push(margin)
+      if not continues(above, text) { steps.add(step) }
+    }
+
+    if not is_comment { above = text }
+  }
+
+  steps.keys()
+}
+
+// A row that's inside a statement or a string may be lined up by hand, so its margin can't be
+// converted back by steps. This returns each one's, by the row above it and its own text.
+fn aligned_margins(all_lines: [[u8]]) -> Map<List<u8>, Map<List<u8>, List<u8>>> {
+  var margins = Map<List<u8>, Map<List<u8>, List<u8>>>(), above = "".bytes
+  for number, context in quoting.contexts(all_lines) {
+    line = all_lines[number]
+    if lines.is_blank(line) { continue }
+    if context is not :code or continues(above, line.trim()) {
+      margins.get_or_insert(above, Map())[line.trim()] = lines.margin(line)
+    }
+
+    above = lines.key(line)
+  }
+
+  margins
+}
+
+// Whether `text` carries on the statement in the row above it.
+fn continues(above: [u8], text: [u8]) -> Bool {
+  code = above.cut_bytes(" //").0.cut_bytes(" #").0.trim()
+  last = code.last() else return false
+  if last is '{' | '[' | ':' { return false }
+  ends_mid_statement.has(last)
+    or starts_mid_statement.has(text[0])
+    or code.count(byte => byte is '(' | '[' | '{') > code.count(byte => byte is ')' | ']' | '}')
+}
