@@ -16,10 +16,12 @@ const class_words = word_set("class enum interface struct trait type")
 const after_class_name = word_set("extends implements interface struct")
 
 // `if (…) {` has the shape of a method. Some other such words may name one, as in `match(text) {`.
-const never_names = word_set("catch elseif for foreach func function if return switch while")
+const never_names =
+  word_set("catch elseif for foreach func function if return switch synchronized while")
+
 const statement_words = word_set("""
     and assert await case defer do echo elif else except for go guard if in lock match new not or
-    print raise return synchronized throw try unless until using when while with yield
+    print raise return throw try unless until using when while with yield
     """)
 
 const name_marks = ascii_set("_$#.:")
@@ -38,9 +40,11 @@ pub fn of_lines(all_lines: [[u8]]) -> List<Definition?> {
     open.push(number)
 
     outer = parent.map(at => found[at]?.name else Name { text: all_lines[at].trim(), kind: :value })
+    is_in_literal = parent is some(at) and lines.key(all_lines[at]).ends_with("(\{")
+    around = if is_in_literal { Kind.value } else { outer?.kind }
     if with_receiver(text, all_lines[number..]) is some((receiver, name)) {
       found[number] = Definition { name, parent, owner: receiver }
-    } else if name_on(text, all_lines[number..], outer?.kind) is some(name) {
+    } else if name_on(text, all_lines[number..], around) is some(name) {
       found[number] = Definition { name, parent, owner: outer?.text else [] }
     }
   }

@@ -19,6 +19,8 @@ test defined {
   "\u{feff}def total(cart):\r\n  x = 1"                         => "total()"
   "class Cart(Base):\n  TAX: int = 5\n# note\n  def add(self):" => "Cart\{} Cart/TAX Cart/add()"
   "class Cart\n\{\n  int Total();\n}"                           => "Cart\{} Cart/Total"
+  "synchronized int total() \{\n}\nsynchronized(this) \{\n}"    => "total()"
+  "make = () => (\{\n  total() \{"                              => "make() make/total()"
   "type Cart struct \{"                                         => "Cart\{}"
   "struct Cart *make(void) \{"                                  => "make()"
   "int Cart::total() const \{"                                  => "Cart::total()"
