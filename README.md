@@ -33,7 +33,8 @@ candidate's code with the watcher's rights, so give each interview a container o
     ignore              optional gitignore rules, for build output and the like
 
 A check starts in the private copy, and passes by exiting with 0. The candidate isn't given the checks.
-To have a stage merge cleanly, leave the earlier stubs as they were and only add lines. Editors'
+To have a stage merge cleanly, leave the earlier stubs as they were and only add lines, and indent
+every block by the same step, so that additions can follow a candidate who changes it. Editors'
 temporary files, `.git/`, `*.log` and a few others are ignored already (src/ignored.stet).
 
 ## What counts as a definition
@@ -51,7 +52,8 @@ modifiers such as `export` or `static`. **Others may be missed.**
 | An assignment or a declaration, at the top level or directly in a class | `TAX = 5`, `const total = () => {`, `int total();` |
 
 The parameters may run over several lines, and the brace may start the next one. A call isn't a
-definition, and nor is a comment or a line such as `if (…) {`.
+definition, and nor is a comment or a line such as `if (…) {`. An overload of a name that the exercise
+already had is still merged.
 
 ## What's proved
 
