@@ -180,6 +180,31 @@ test "an old buffer gets the additions back, even after a restart" with scenario
   })
 }
 
+test "work that can't be read unlocks nothing, and is waited for" with scenarios {
+  path: Path = each("work", "work/notes")
+  with_exercise(() => {
+    watcher = start_watcher()
+    save("notes", "")
+    write_file("work/a.py", solved_one)
+    on_disk(() => file_details.chmod(path, 0))
+    wait(1m)
+    expect watcher.stderr().count("access is denied") == 1
+    expect times_in_timeline("Passed 0 of 3") == 1
+
+    on_disk(() => file_details.chmod(path, 0o700))
+    wait(20s)
+    expect read_file("work/a.py") == merged_two
+  })
+}
+
+test "the watcher ends if the candidate's folder is removed" with scenarios {
+  with_exercise(() => {
+    watcher = start_watcher()
+    on_disk(() => io.remove_tree("work"))
+    expect watcher.wait_for_exit(1m) == 1 and watcher.stderr().contains("moved or removed")
+  })
+}
+
 // More than the watcher makes between a passing save and its next wait for one.
 const file_operations = 320
 

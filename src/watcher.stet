@@ -27,12 +27,13 @@ type Next = go_again | wait_for_save | retry | finish
 // Returns when the last stage has been passed, or the task is canceled.
 pub fn Watcher.run(self, edit saves: Saves) {
   @announce_stage(session.load(@session_folder).progress.stage())
-  var last_problem = ""
-  while not tasks.is_canceled() {
-    saves.settle(@quiet)
-    if tasks.is_canceled() { return }
-
-    next = @round(edit saves) catch io.Error(e) {
+  var next = Next.go_again, last_problem = ""
+  while next is not :finish {
+    next = {
+      @wait(next, edit saves)
+      if tasks.is_canceled() { return }
+      @round(edit saves)
+    } catch io.Error(e) {
       if tasks.is_canceled() { return }
       if "{e}" != last_problem { Log.line("unfold: {e}. Trying again until that's mended.") }
       last_problem = "{e}"
@@ -40,13 +41,22 @@ pub fn Watcher.run(self, edit saves: Saves) {
     }
 
     if next is not :retry { last_problem = "" }
-    match next {
-      :go_again => {}
-      :wait_for_save => _ = saves.next_change(forever)
-      :retry => _ = saves.next_change(retry_after)
-      :finish => return
+  }
+}
+
+// Waits until the next round is due, and the folder has settled.
+fn Watcher.wait(self, next: Next, edit saves: Saves) {
+  match next {
+    :go_again | :finish => {}
+    :wait_for_save => _ = saves.next_change(forever)
+    :retry => _ = saves.next_change(retry_after) catch io.Error(_) {
+      // The watch fails at once for as long as the folder can't be read.
+      _ = tasks.sleep(retry_after)
+      none
     }
   }
+
+  saves.settle(@quiet)
 }
 
 fn Watcher.round(self, edit saves: Saves) -> Next {

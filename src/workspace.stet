@@ -61,7 +61,8 @@ pub fn place_beside(folder: io.Folder, path: Str, suffix: Str, contents: [u8]) -
   for stem in [path, short_name(path)] {
     var placed = "{stem}.{suffix}", number = 1
     while is_named(folder, placed) {
-      if holds(folder, placed, contents) {
+      is_placed = holds(folder, placed, contents) catch io.Error { reason: :denied, .. } { false }
+      if is_placed {
         make_durable(folder, placed)
         return placed
       }

@@ -49,6 +49,12 @@ test "what goes alongside replaces nothing, and isn't doubled" {
   }
 }
 
+test "what goes alongside passes over a name that can't be read" {
+  folder = drafted()
+  folder.save("a.x", "secret", mode: 0o200)
+  expect place_beside(folder, "a", "x", "one") == "a.x-2"
+}
+
 test "nothing is written through a link or below a file" {
   folder = drafted()
   io.make_folders("elsewhere")

@@ -129,6 +129,23 @@ for hidden in '200 data/notes' '300 data' '600 data'; do
   holds work/data/notes 'notes\n'
 done
 
+begin unreadable-top
+chmod 0 work
+wait_for '"work": access is denied. Trying again'
+chmod 755 work
+solve
+finish_merged
+
+begin unreadable-name-alongside
+echo mine > work/TASK
+echo secret > work/TASK.stage-2
+chmod 0 work/TASK.stage-2
+solve
+finish
+holds work/TASK 'mine\n'
+holds work/TASK.stage-2-2 'task\n'
+grep -qF TASK.stage-2-2 work/TASK.stage-2.note
+
 begin unreadable-but-ignored
 mkdir work/.git
 touch work/debug.log
