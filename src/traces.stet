@@ -124,11 +124,9 @@ fn fate_of(hunk: Hunk, before: Census, after: Census, now: Census, unseen: Unsee
     .filter(((_, header)) => not (unseen is some(rule) and rule.is_withdrawn(header)))
   if wanted.is_empty() {
     first = try added.first_where(line => not lines.is_blank(line))
-    return if unseen is some(rule) and rule.is_withdrawn(first) {
-      none
-    } else {
-      likeness(added, before, now)
-    }
+    rule = unseen else return likeness(added, before, now)
+    if rule.is_withdrawn(first) { return none }
+    return likeness(added.filter(line => not rule.is_withdrawn(line)), before, now)
   }
 
   // The exercise's other definitions of a name, such as overloads, don't stand in for a new one.

@@ -4,6 +4,7 @@ import bytes { Bytes }
 import ./exercise { File, Version }
 import ./lines
 import ./merge
+import ./names
 import ./notes
 import ./timeline { Happening }
 import ./traces { Finding, Unseen }
@@ -69,12 +70,42 @@ spec fn is_offer(step: Step) -> Bool { step.write is not :nothing or step.aside 
 
 // Returns what has become of the additions in `mine`.
 fn Offer.find_in(self, mine: [u8], versions: [Version]) -> Finding {
-  if @standing is not :seen and versions.first_where(each => each.stage == @stage) is some(given) {
-    latest = versions[versions.size - 1]
-    return traces.find(@before, @after, mine, Unseen(given.file.contents, latest.file.contents))
+  if @standing is :seen { return traces.find(@before, @after, mine) }
+  given = versions.first_where(each => each.stage == @stage)
+    else return traces.find(@before, @after, mine)
+
+  latest = versions[versions.size - 1].file.contents
+  finding = traces.find(@before, @after, mine, Unseen(given.file.contents, latest))
+  if finding.fate is not :kept or mine == @after { return finding }
+
+  // Traces go by added lines, and a name can be new without one, as when a comment is removed.
+  undefined = names.missing(@before, @after, latest, mine)
+  if undefined.is_empty() {
+    finding
+  } else {
+    Finding { fate: :doubtful, missing: undefined.values() }
+  }
+}
+
+// Whether the offer still has to be followed once a later stage has made the file `next`. Additions
+// that the stage takes away again aren't lost.
+fn Offer.outlasts(self, next: [u8], versions: [Version]) -> Bool {
+  if @standing is :unseen and not names.missing(@before, @after, next, @before).is_empty() {
+    return true
   }
 
-  traces.find(@before, @after, mine)
+  has_any_left = traces.find(@before, @after, next).fate is not :lost
+  has_any_left and @find_in(next, versions).fate is :kept
+}
+
+// Returns the first line of each definition that `mine` has lost, and that `merged` doesn't
+// restore.
+fn Offer.unrestored(self, mine: [u8], merged: [u8], versions: [Version]) -> List<List<u8>> {
+  latest = versions[versions.size - 1].file.contents
+  restored = names.missing(mine, merged, latest, mine)
+  names.missing(@before, @after, latest, mine).filter_map((name, line) => {
+    if restored.has(name) { none } else { line }
+  })
 }
 
 // Takes note of a settled save.
@@ -163,8 +194,16 @@ fn Track.offer_again(
 
   is_old_buffer = finding.fate is :lost and offer.standing is :unseen
   if is_old_buffer and offer.repeats < max_repeats and index > 0 and can_write {
-    step = @bring_in(versions, index, Offer { ..offer, repeats: offer.repeats + 1 }, mine)
-    if step.write is not :nothing { return Step { ..step, happening: :merged_again(@path) } }
+    var step = @bring_in(versions, index, Offer { ..offer, repeats: offer.repeats + 1 }, mine)
+    if step.write is :rewrite(_, merged) {
+      // A merge leaves out lines that the file has already, even if they're in a comment there.
+      left_out = offer.unrestored(mine, merged, versions)
+      if step.aside is none and not left_out.is_empty() {
+        step.aside = Aside(versions[index], notes.about_missing(left_out), is_repeat: true)
+      }
+
+      return Step { ..step, happening: :merged_again(@path) }
+    }
   }
 
   var track = self
@@ -184,8 +223,11 @@ fn Track.added(self, version: Version, write: Write) -> Step {
 }
 
 fn Track.set_aside(self, version: Version, note: Str, is_repeat: Bool = false) -> Step {
-  aside = Aside { stage: version.stage, contents: version.file.contents, note, is_repeat }
-  Step { track: self, aside }
+  Step { track: self, aside: Aside(version, note, is_repeat) }
+}
+
+fn Aside.new(version: Version, note: Str, is_repeat: Bool) -> Aside {
+  Aside { stage: version.stage, contents: version.file.contents, note, is_repeat }
 }
 
 // Brings `change`, which comes from `versions[index]`, into `mine`.
@@ -197,14 +239,7 @@ fn Track.bring_in(self, versions: [Version], index: Int, change: Offer, mine: [u
   if versions[..index].any(earlier => earlier.file.contents == mine) {
     next = version.file.contents
     var track = self
-
-    // Additions that this stage takes away again aren't lost.
-    track.offers.retain(offer => {
-      if offer.stage >= version.stage { return true }
-      has_any_left = traces.find(offer.before, offer.after, next).fate is not :lost
-      has_any_left and offer.find_in(next, versions).fate is :kept
-    })
-
+    track.offers.retain(offer => offer.stage >= version.stage or offer.outlasts(next, versions))
     track.remember(Offer { ..change, before: mine, after: next })
     return Step { track, write: :rewrite(mine, next), happening: :updated(@path) }
   }

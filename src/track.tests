@@ -320,6 +320,86 @@ test "a stub is still merged again after a later stage has taken away another" {
   expect (story.text() else "").ends_with("{solved}{discount_stub}")
 }
 
+test "a stub is still missed after a later stage has taken away some lines that came with it" {
+  kept = "use(prices);\n\n{total_stub}{discount_stub}"
+  var story = begun_with(total_stub)
+  story.unlock("use(prices);\nuse(rates);\nuse(coupons);\n\n{total_stub}{discount_stub}")
+  story.unlock(kept)
+  expect story.text() == kept and story.asides.is_empty()
+
+  story.save(solved)
+  expect (story.text() else "").ends_with("{solved}{discount_stub}")
+}
+
+test "a stub is missed though a later stage has changed its parameters" {
+  second = "{total_stub}{discount_stub}"
+  var story = begun_with(total_stub)
+  story.unlock(second)
+  story.unlock(second.replace("percent", "percent, limit"))
+  story.save("{solved}\n// function discount(items, percent, limit) \{\n")
+  expect story.offers_definition("function discount(")
+}
+
+test "a stub that a stage brought out of a comment is missed" {
+  hidden = "{total_stub}/*{discount_stub}*/\n"
+  var story = begun_with(hidden)
+  story.unlock("{total_stub}{discount_stub}")
+  story.save("// typed\n{hidden}")
+  expect story.asides.map(aside => aside.contents) == ["{total_stub}{discount_stub}".bytes]
+}
+
+test "a stub that the old buffer has only in a comment is missed, though the rest is merged again" {
+  var story = passed_with(total_stub, "use(prices);\n\n{total_stub}{discount_stub}", solved)
+  mine = "{solved}/*{discount_stub}*/\n"
+  story.save(mine)
+  expect story.text() == "use(prices);\n\n{mine}"
+  expect story.asides.map(aside => aside.stage) == [1]
+}
+
+// Whether a line starts like this in the file, or in a version that went alongside.
+fn Story.offers_definition(self, start: Str) -> Bool {
+  texts = @asides.map(aside => aside.contents.utf8_lossy()) + [@text() else ""]
+  texts.any(text => text.lines().any(line => line.starts_with(start)))
+}
+
+// What a stage does to a file that the candidate hasn't touched.
+type Revision =
+  | add_stub
+  | add_calls
+  | drop_call(which: u8)
+  | drop_stub(which: u8)
+  | widen(which: u8)
+
+test "a buffer from any stage back gets every stub that the exercise still has" (
+  stages: List<List<Revision>>,
+  buffer_stage: u8,
+) {
+  var calls = List<Text>(), stubs = List<Text>(), count = 0
+  var texts: List<Text> = [total_stub], story = begun_with(total_stub)
+  for revisions in stages.first_items(5) {
+    for revision in revisions.first_items(4) {
+      count += 1
+      match revision {
+        :add_stub => stubs.push(discount_stub.replace("discount", "f{count}"))
+        :add_calls => for name in ["a", "b", "c"] { calls.push("use({name}{count});\n") }
+        :drop_call(at) => if calls.size > 0 { _ = calls.remove(Int(at) % calls.size) }
+        :drop_stub(at) => if stubs.size > 0 { _ = stubs.remove(Int(at) % stubs.size) }
+        :widen(at) => if stubs.size > 0 {
+          edit stub = stubs[Int(at) % stubs.size]
+          stub = stub.replace(")", ", p{count})")
+        }
+      }
+    }
+
+    texts.push("{calls.join("")}{total_stub}{stubs.join("")}")
+    story.unlock(texts[texts.size - 1])
+    expect story.text() == texts.last() and story.asides.is_empty()
+  }
+
+  story.save(texts[Int(buffer_stage) % texts.size].replace(total_stub, solved))
+  for stub in stubs { expect story.offers_definition("{stub.trim().cut('(').0}(") }
+}
+
 test "what came with a missing stub isn't doubled" {
   added = "\nuse(prices);\nuse(rates);\n{discount_stub}"
   var story = passed_with(total_stub, "{total_stub}{added}", solved)
