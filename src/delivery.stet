@@ -22,7 +22,7 @@ pub fn deliver(
   unlocked = journal.session.progress.stage() + 1
   for stage in exercise.stages[..unlocked] {
     for source, _ in stage.files {
-      _ = journal.session.tracks.get_or_insert(source, Track { source, path: source })
+      _ = journal.session.tracks.get_or_insert(source, Track(source))
     }
   }
 

@@ -3,13 +3,50 @@
 import ./definitions { Definition, Name }
 import ./lines
 
+// A placeholder such as `total = None` may become a function, but a variable isn't a function.
+pub spec fn defines(text: [u8], name: Name) -> Bool {
+  any line in definitions_in(text) { stands_for(line, name) }
+}
+
+spec fn stands_for(line: Definition?, name: Name) -> Bool {
+  found = line else return false
+  found.name.text == name.text and (found.name.kind == name.kind or name.kind is :value)
+}
+
+// `after` defines the name, other than directly inside a function, and `before` doesn't define it.
+pub spec fn is_new(name: Name, before: [u8], after: [u8]) -> Bool {
+  given = definitions_in(after)
+  not defines(before, name) and any line in given { declares(line, name, given) }
+}
+
+spec fn declares(line: Definition?, name: Name, all: [Definition?]) -> Bool {
+  found = line else return false
+  found.name == name
+    and not (found.parent is some(at)
+      and all.get(at) is some(some(outer))
+      and outer.name.kind is :function)
+}
+
 // Returns each name that `after` adds to `before`, and that `wanted` defines and `mine` doesn't,
 // with the line that defines it.
 pub fn missing(before: [u8], after: [u8], wanted: [u8], mine: [u8]) -> Map<Name, List<u8>> {
+  claim every name: Name {
+    result.has(name)
+      == (is_new(name, before, after) and defines(wanted, name) and not defines(mine, name))
+  }
+
   var found = Map<Name, List<u8>>()
   (in_before, in_wanted, in_mine) = (defined_in(before), defined_in(wanted), defined_in(mine))
   (after_lines, given) = (lines.split(after), definitions_in(after))
   for number, line in given {
+    invariant every name: Name {
+      found.has(name)
+        == (not in_before.has(name)
+          and in_wanted.has(name)
+          and not in_mine.has(name)
+          and any earlier in given[..number] { declares(earlier, name, given) })
+    }
+
     definition = line else continue
     name = definition.name
     if in_before.has(name) or not in_wanted.has(name) or in_mine.has(name) { continue }
@@ -24,10 +61,16 @@ pub fn missing(before: [u8], after: [u8], wanted: [u8], mine: [u8]) -> Map<Name,
 
 fn definitions_in(text: [u8]) -> List<Definition?> { definitions.of_lines(lines.split(text)) }
 
-// A placeholder such as `total = None` may become a function, but a variable isn't a function.
 fn defined_in(text: [u8]) -> Set<Name> {
+  claim every name: Name { result.has(name) == defines(text, name) }
+
   var found = Set<Name>()
-  for line in definitions_in(text) {
+  given = definitions_in(text)
+  for number, line in given {
+    invariant every name: Name {
+      found.has(name) == any earlier in given[..number] { stands_for(earlier, name) }
+    }
+
     definition = line else continue
     found.add(definition.name)
     found.add(Name { text: definition.name.text, kind: :value })

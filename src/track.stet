@@ -1,6 +1,7 @@
 // Follows one of the exercise's files in the candidate's folder, and decides what to do to it next.
 // Nothing here touches the disk.
 import bytes { Bytes }
+import ./definitions { Name }
 import ./exercise { File, Version }
 import ./lines
 import ./merge
@@ -13,12 +14,26 @@ import ./traces { Finding, Unseen }
 // editor that never reloads, or a candidate who really wants them gone.
 const max_repeats = 3
 
-pub data Track {
-  source: Text,         // the file's path in the exercise
-  path: Text,           // its path in the candidate's folder
-  last: List<u8> = [],  // its contents when it was last seen or written
-  next_stage: Int = 0,  // the stages before this one have been dealt with
+pub type Track {
+  pub readonly source: Text,         // the file's path in the exercise
+  pub path: Text,                    // its path in the candidate's folder
+  pub readonly last: List<u8> = [],  // its contents when it was last seen or written
+  pub readonly next_stage: Int = 0,  // the stages before this one have been dealt with
   offers: List<Offer> = [],
+}
+  // A stage has one offer at most, and none until it has been dealt with.
+  claim every offer in @offers { offer.stage < @next_stage }
+  // allow(slow-guard): an exercise has only a few stages.
+  claim every j in 0..@offers.size {
+    every i in 0..j { @offers[i].stage != @offers[j].stage }
+  }
+
+pub Track is Bytes
+
+pub fn Track.new(source: Str) -> Track {
+  claim result.next_stage == 0
+
+  Track { source, path: source }
 }
 
 // A stage's write to the file, which an old buffer could undo.
@@ -52,24 +67,13 @@ pub data Step {
 
 pub Step is Bytes
 
-// A file may be rewritten with all of its lines kept, or if it's just as the exercise gave it.
-pub spec fn is_safe(write: Write, versions: [Version]) -> Bool {
-  :rewrite(before, after) = write else return true
-  lines.loses_no_line(before, after) or versions.any(version => version.file.contents == before)
-}
-
-// The file is back to just what it was before a stage's write, which isn't alongside yet.
-spec fn is_undone(offer: Offer, versions: [Version], mine: [u8]) -> Bool {
-  mine == offer.before
-    and mine != offer.after
-    and offer.standing is not :alongside
-    and versions.any(version => version.stage == offer.stage)
-}
-
-spec fn is_offer(step: Step) -> Bool { step.write is not :nothing or step.aside is not none }
-
 // Returns what has become of the additions in `mine`.
 fn Offer.find_in(self, mine: [u8], versions: [Version]) -> Finding {
+  claim if mine == @before and mine != @after { result.fate is :lost }
+  claim every name: Name {
+    if is_owed(self, name, versions) and not names.defines(mine, name) { result.fate is not :kept }
+  }
+
   if @standing is :seen { return traces.find(@before, @after, mine) }
   given = versions.first_where(each => each.stage == @stage)
     else return traces.find(@before, @after, mine)
@@ -90,6 +94,10 @@ fn Offer.find_in(self, mine: [u8], versions: [Version]) -> Finding {
 // Whether the offer still has to be followed once a later stage has made the file `next`. Additions
 // that the stage takes away again aren't lost.
 fn Offer.outlasts(self, next: [u8], versions: [Version]) -> Bool {
+  claim every name: Name {
+    if brings(self, name) and names.defines(next, name) { result }
+  }
+
   if @standing is :unseen and not names.missing(@before, @after, next, @before).is_empty() {
     return true
   }
@@ -101,6 +109,12 @@ fn Offer.outlasts(self, next: [u8], versions: [Version]) -> Bool {
 // Returns the first line of each definition that `mine` has lost, and that `merged` doesn't
 // restore.
 fn Offer.unrestored(self, mine: [u8], merged: [u8], versions: [Version]) -> List<List<u8>> {
+  claim every name: Name {
+    if result.is_empty() and is_owed(self, name, versions) {
+      names.defines(mine, name) or names.is_new(name, mine, merged)
+    }
+  }
+
   latest = versions[versions.size - 1].file.contents
   restored = names.missing(mine, merged, latest, mine)
   names.missing(@before, @after, latest, mine).filter_map((name, line) => {
@@ -110,6 +124,17 @@ fn Offer.unrestored(self, mine: [u8], merged: [u8], versions: [Version]) -> List
 
 // Takes note of a settled save.
 pub fn Track.observe(edit self, versions: [Version], found: Found) {
+  claim @next_stage == old @next_stage and @offers.size == (old @offers).size
+
+  // Only a save that defines the name can make it count as seen.
+  claim every position, offer in old @offers {
+    every name: Name {
+      if is_owed(offer, name, versions) {
+        @offers[position] == offer or found is :file(mine) and names.defines(mine, name)
+      }
+    }
+  }
+
   :file(mine) = found else return
   if mine == @last { return }
   @last = mine
@@ -128,6 +153,22 @@ pub fn Track.next_step(self, versions: [Version], found: Found, can_write: Bool)
     result is some(step) and is_offer(step)
   }
 
+  // Whatever was typed, the watcher doesn't rest while a save lacks a definition that's owed.
+  claim every offer in @offers {
+    every name: Name {
+      if is_owed(offer, name, versions) and found is :file(mine) and not names.defines(mine, name) {
+        result is some(step) and is_offer(step)
+      }
+    }
+  }
+
+  // Each write after the first stage's is remembered, and what's owed isn't forgotten.
+  claim if result is some(step) and step.write is not :nothing {
+    versions.any(version => is_remembered(step, version.stage) or is_first_file(step, version))
+  }
+
+  claim if result is some(step) { forgets_nothing(self, step, versions) }
+
   // What was lost comes first, since a later stage's additions may build on it.
   if found is :file(mine) {
     for position, _ in @offers {
@@ -141,7 +182,13 @@ pub fn Track.next_step(self, versions: [Version], found: Found, can_write: Bool)
 
 // Offers `versions[index]` for the first time.
 fn Track.offer(self, versions: [Version], index: Int, found: Found, can_write: Bool) -> Step {
+  proved require 0 <= index < versions.size and versions[index].stage < @next_stage
+  proved require every offer in @offers { offer.stage < versions[index].stage }
   claim is_safe(result.write, versions)
+  claim forgets_nothing(self, result, versions)
+  claim result.write is :nothing
+    or is_remembered(result, versions[index].stage)
+    or is_first_file(result, versions[index])
   claim can_write or result.write is :nothing
 
   version = versions[index]
@@ -181,6 +228,16 @@ fn Track.offer_again(
   claim if result is some(step) and not can_write { step.write is :nothing }
   claim if result is some(step) { is_offer(step) }
   claim if is_undone(@offers[position], versions, mine) { result is not none }
+  claim every name: Name {
+    if is_owed(@offers[position], name, versions) and not names.defines(mine, name) {
+      result is not none
+    }
+  }
+
+  claim if result is some(step) { forgets_nothing(self, step, versions) }
+  claim if result is some(step) and step.write is not :nothing {
+    versions.any(version => is_remembered(step, version.stage))
+  }
 
   offer = @offers[position]
   if offer.standing is :alongside { return none }
@@ -212,6 +269,8 @@ fn Track.offer_again(
 }
 
 fn Track.added(self, version: Version, write: Write) -> Step {
+  proved require version.stage < @next_stage
+
   var track = Track { ..self, last: version.file.contents }
 
   // An editor may have a buffer of this name, from before the file was there.
@@ -233,7 +292,21 @@ fn Aside.new(version: Version, note: Str, is_repeat: Bool) -> Aside {
 // Brings `change`, which comes from `versions[index]`, into `mine`.
 fn Track.bring_in(self, versions: [Version], index: Int, change: Offer, mine: [u8]) -> Step {
   require 0 < index < versions.size
+  proved require change.stage == versions[index].stage < @next_stage and change.standing is :unseen
   claim is_safe(result.write, versions)
+  claim result.write is :nothing
+    or (result.write is :rewrite(before, _)
+      and before == mine
+      and is_remembered(result, change.stage))
+  claim result.aside is none or is_alongside(result, versions[index])
+  claim every offer in @offers {
+    every name: Name {
+      if offer.stage != change.stage and brings(offer, name) {
+        result.track.offers.has(offer)
+          or (change.stage > offer.stage and takes_away(result, versions[index], name))
+      }
+    }
+  }
 
   version = versions[index]
   if versions[..index].any(earlier => earlier.file.contents == mine) {
@@ -262,10 +335,91 @@ fn Track.bring_in(self, versions: [Version], index: Int, change: Offer, mine: [u
 
 // Records a write, in place of the same stage's earlier one.
 fn Track.remember(edit self, take offer: Offer) {
+  proved require offer.stage < @next_stage
+  claim @offers.has(old offer) and @next_stage == old @next_stage
+  claim every other in old @offers { other.stage == (old offer).stage or @offers.has(other) }
+
   @last = offer.after
   if @offers.find_where(earlier => earlier.stage == offer.stage) is some(position) {
     @offers[position] = offer
   } else {
     @offers.push(offer)
   }
+}
+
+// A file may be rewritten with all of its lines kept, or if it's just as the exercise gave it.
+pub spec fn is_safe(write: Write, versions: [Version]) -> Bool {
+  :rewrite(before, after) = write else return true
+  lines.loses_no_line(before, after) or versions.any(version => version.file.contents == before)
+}
+
+// The file is back to just what it was before a stage's write, which isn't alongside yet.
+spec fn is_undone(offer: Offer, versions: [Version], mine: [u8]) -> Bool {
+  mine == offer.before
+    and mine != offer.after
+    and offer.standing is not :alongside
+    and versions.any(version => version.stage == offer.stage)
+}
+
+spec fn is_offer(step: Step) -> Bool { step.write is not :nothing or step.aside is not none }
+
+// The offer's write brought in a definition that the candidate hasn't seen.
+spec fn brings(offer: Offer, name: Name) -> Bool {
+  offer.standing is :unseen and names.is_new(name, offer.before, offer.after)
+}
+
+// The candidate is owed it for as long as the exercise still has it.
+spec fn is_owed(offer: Offer, name: Name, versions: [Version]) -> Bool {
+  brings(offer, name)
+    and versions.any(version => version.stage == offer.stage)
+    and names.defines(versions[versions.size - 1].file.contents, name)
+}
+
+// After the step, a name that the stage brought is still looked for in each save, unless it was
+// merged again into a save that defines it, or is alongside, or a later stage has taken it away.
+spec fn keeps_owing(step: Step, stage: Int, name: Name, versions: [Version]) -> Bool {
+  step.track.offers.any(offer => offer.stage == stage and brings(offer, name))
+    or is_merged_over(step, stage, name)
+    or versions.any(version => version.stage == stage and is_alongside(step, version))
+    or versions.any(version => version.stage > stage and takes_away(step, version, name))
+}
+
+spec fn forgets_nothing(track: Track, step: Step, versions: [Version]) -> Bool {
+  every offer in track.offers {
+    every name: Name {
+      if is_owed(offer, name, versions) { keeps_owing(step, offer.stage, name, versions) }
+    }
+  }
+}
+
+// No editor can have a buffer from before the first stage.
+spec fn is_first_file(step: Step, version: Version) -> Bool {
+  version.stage <= 0 and step.write is :create(file) and file == version.file
+}
+
+spec fn is_merged_over(step: Step, stage: Int, name: Name) -> Bool {
+  step.write is :rewrite(mine, _) and names.defines(mine, name) and is_remembered(step, stage)
+}
+
+spec fn is_alongside(step: Step, version: Version) -> Bool {
+  step.aside is some(aside)
+    and aside.stage == version.stage
+    and aside.contents == version.file.contents
+}
+
+spec fn takes_away(step: Step, version: Version, name: Name) -> Bool {
+  step.write is :rewrite(_, after)
+    and after == version.file.contents
+    and not names.defines(after, name)
+}
+
+// The step's write is on record as the stage's, and as unseen.
+spec fn is_remembered(step: Step, stage: Int) -> Bool {
+  step.track.offers.any(offer => {
+    offer.stage == stage and offer.standing is :unseen and match step.write {
+      :nothing => false
+      :create(file) => offer.before.is_empty() and offer.after == file.contents
+      :rewrite(before, after) => offer.before == before and offer.after == after
+    }
+  })
 }
