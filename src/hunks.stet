@@ -9,9 +9,18 @@ pub fn Hunk.only_adds(self) -> Bool { @old_start == @old_end }
 
 // Returns the hunks in order, with at least one unchanged line between any two.
 pub fn between(before: [[u8]], after: [[u8]]) -> List<Hunk> {
+  claim every hunk in result { 0 <= hunk.new_start <= hunk.new_end <= after.size }
+
+  // No line that's new is outside them.
+  claim every number, line in after {
+    result.any(hunk => hunk.new_start <= number < hunk.new_end)
+      or before.any(earlier => earlier.trim() == line.trim())
+  }
+
+  before_keys = before.map(line => lines.key(line))
   after_keys = after.map(line => lines.key(line))
   var hunks = List<Hunk>(), old_at = 0, new_at = 0
-  for change in diff.items(before.map(line => lines.key(line)), after_keys) {
+  for change in diff.items(before_keys, after_keys) {
     old_end = if change is :added(_) { old_at } else { old_at + 1 }
     new_end = if change is :removed(_) { new_at } else { new_at + 1 }
     if change is not :same(_, _) {
@@ -21,7 +30,42 @@ pub fn between(before: [[u8]], after: [[u8]]) -> List<Hunk> {
     (old_at, new_at) = (old_end, new_end)
   }
 
-  align(gather(hunks, after_keys), after_keys)
+  aligned = align(gather(hunks, after_keys), after_keys)
+  if not is_whole_change(aligned, before_keys, after_keys) { panic("the hunks miss a change") }
+  aligned
+}
+
+// Whether the two texts are the same, line for line, outside the hunks. The search for them isn't
+// proved, and a line that it missed would never reach the candidate.
+fn is_whole_change(hunks: [Hunk], before: [[u8]], after: [[u8]]) -> Bool {
+  claim if result {
+    (every hunk in hunks { 0 <= hunk.new_start <= hunk.new_end <= after.size })
+      and every number in 0..after.size { is_covered(number, hunks, before, after) }
+  }
+
+  var old_at = 0, new_at = 0
+  for done, hunk in hunks {
+    invariant 0 <= old_at <= before.size and 0 <= new_at <= after.size
+    invariant every number in 0..new_at { is_covered(number, hunks, before, after) }
+    invariant every earlier in hunks[..done] {
+      0 <= earlier.new_start <= earlier.new_end <= after.size
+    }
+
+    is_in_order = old_at <= hunk.old_start <= hunk.old_end <= before.size
+      and new_at <= hunk.new_start <= hunk.new_end <= after.size
+    if not is_in_order or before[old_at..hunk.old_start] != after[new_at..hunk.new_start] {
+      return false
+    }
+
+    (old_at, new_at) = (hunk.old_end, hunk.new_end)
+  }
+
+  before[old_at..] == after[new_at..]
+}
+
+spec fn is_covered(number: Int, hunks: [Hunk], before: [[u8]], after: [[u8]]) -> Bool {
+  hunks.any(hunk => hunk.new_start <= number < hunk.new_end)
+    or (after.get(number) is some(line) and before.has(line))
 }
 
 fn push_or_join(edit hunks: List<Hunk>, hunk: Hunk) {

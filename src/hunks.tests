@@ -44,3 +44,12 @@ test "the hunks turn the old lines into the new" (before: List<Sample>, after: L
   rebuilt.extend(old_lines[copied..])
   expect rebuilt == new_lines
 }
+
+test "hunks that miss a line, or are out of order, aren't the whole change" {
+  (before, after) = (lines.split("a\nb\n"), lines.split("1\na\nb\n2\n"))
+  top = Hunk { old_start: 0, old_end: 0, new_start: 0, new_end: 1 }
+  bottom = Hunk { old_start: 2, old_end: 2, new_start: 3, new_end: 4 }
+  expect is_whole_change([top, bottom], before, after)
+  expect not is_whole_change([top], before, after) and not is_whole_change([bottom], before, after)
+  expect not is_whole_change([bottom, top], before, after)
+}

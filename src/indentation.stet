@@ -1,9 +1,12 @@
 // Finds a file's step of indentation, and converts between the exercise's and the candidate's.
 import ./lines
 import ./quoting
+import ./rows
 
 // What the candidate has done to the exercise's step. It's `unclear` unless each file has just one.
-pub type Change = unchanged | changed(given: List<u8>, mine: List<u8>) | unclear
+pub type Change = unchanged | changed(given: Margin, mine: Margin) | unclear
+
+pub type Margin = List<u8> where it.all(byte => byte is ' ' | '\t')
 
 const ends_mid_statement = ascii_set(",.\\+-*/&|=?")
 const starts_mid_statement = ascii_set(",.+&|?:)]}")
@@ -15,37 +18,54 @@ pub fn compare(base_lines: [[u8]], my_lines: [[u8]]) -> Change {
 }
 
 // Returns the candidate's file as it would be in the exercise's step, line for line.
-pub fn Change.undo(self, my_lines: [[u8]], base_lines: [[u8]]) -> List<u8> {
-  :changed(given, mine) = self else return concat(my_lines)
+pub fn Change.undo(self, my_lines: [[u8]], base_lines: [[u8]]) -> List<List<u8>> {
+  claim result.map(line => line.trim()) == my_lines.map(line => line.trim())
+
+  :changed(given, mine) = self else return my_lines.map(line => copy line)
   aligned = aligned_margins(base_lines)
-  var text = List<u8>(), above = List<u8>()
-  for line in my_lines {
+  var undone = List<List<u8>>(), above = List<u8>()
+  for number, line in my_lines {
+    invariant undone.map(each => each.trim()) == my_lines[..number].map(each => each.trim())
+
     margin = aligned.get(above)?.get(line.trim()) else convert(lines.margin(line), mine, given)
-    undone = concat([margin, line[lines.margin(line).size..]])
-    text.extend(undone)
-    if not lines.is_blank(line) { above = lines.key(undone) }
+    undone.push(with_margin(line, margin))
+    if not lines.is_blank(line) { above = lines.key(undone[number]) }
   }
 
-  text
+  undone
 }
 
 // Returns a version of the exercise's in the candidate's step, line for line. The inside of a
 // string is left as it is, since its spaces are part of its value.
-pub fn Change.apply(self, next_lines: [[u8]]) -> List<u8> {
-  :changed(given, mine) = self else return concat(next_lines)
-  var text = List<u8>()
-  for number, context in quoting.contexts(next_lines) {
-    line = next_lines[number]
-    margin = if context is :string { line[..0] } else { lines.margin(line) }
-    text.extend(convert(margin, given, mine))
-    text.extend(line[margin.size..])
-  }
+pub fn Change.apply(self, next_lines: [[u8]]) -> List<List<u8>> {
+  claim result.size == next_lines.size
+  claim every number, line in next_lines { is_same_row(result[number], line) }
 
-  text
+  :changed(given, mine) = self else return next_lines.map(line => copy line)
+  contexts = quoting.contexts(next_lines)
+  List.filled_by(next_lines.size, number => {
+    line = next_lines[number]
+    if contexts[number] is :string { return copy line }
+    with_margin(line, convert(lines.margin(line), given, mine))
+  })
+}
+
+fn with_margin(line: [u8], margin: Margin) -> List<u8> {
+  claim is_same_row(result, line)
+
+  rest = line[lines.margin(line).size..]
+  proof rows.ignores_spacing_before(margin, rest)
+  proof rows.ignores_spacing_before(line[..line.size - rest.size], rest)
+  concat([margin, rest])
+}
+
+// Only the indentation differs.
+pub spec fn is_same_row(converted: [u8], line: [u8]) -> Bool {
+  converted.trim() == line.trim() and (rows.is_one_line(converted) or not rows.is_one_line(line))
 }
 
 // What's left over after the whole steps is kept, such as the space before a comment's `*`.
-fn convert(margin: [u8], from: [u8], to: [u8]) -> List<u8> {
+fn convert(margin: [u8], from: [u8], to: [u8]) -> Margin {
   require not from.is_empty()
 
   var rest = margin, converted = List<u8>()
@@ -80,8 +100,8 @@ fn steps_of(all_lines: [[u8]]) -> List<List<u8>> {
 
 // A row that's inside a statement or a string may be lined up by hand, so its margin can't be
 // converted back by steps. This returns each one's, by the row above it and its own text.
-fn aligned_margins(all_lines: [[u8]]) -> Map<List<u8>, Map<List<u8>, List<u8>>> {
-  var margins = Map<List<u8>, Map<List<u8>, List<u8>>>(), above = "".bytes
+fn aligned_margins(all_lines: [[u8]]) -> Map<List<u8>, Map<List<u8>, Margin>> {
+  var margins = Map<List<u8>, Map<List<u8>, Margin>>(), above = "".bytes
   for number, context in quoting.contexts(all_lines) {
     line = all_lines[number]
     if lines.is_blank(line) { continue }

@@ -1,5 +1,6 @@
 // Lines of a file, and the one operation by which a merge changes them: putting whole lines in
 // between. Files are bytes, since a candidate's editor may use any encoding.
+import ./rows
 
 pub const byte_order_mark = "\u{feff}"
 
@@ -12,9 +13,19 @@ pub fn is_whole(text: [u8]) -> Bool {
 
 // Splits a text into lines, each with its line ending.
 pub fn split(text: [u8]) -> List<[u8]> {
+  claim result == lines_of(text)
+  claim every line in result { rows.is_one_line(line) }
+
   var lines = List<[u8]>(), start = 0
   for at, byte in text {
+    invariant 0 <= start <= at and lines == lines_of(text[..start])
+    invariant if at < text.size { ends_line(text[..start]) } else { start == at }
+    invariant every i in start..at { text[i] != '\n' }
+    invariant every line in lines { rows.is_one_line(line) }
+
     if byte == '\n' or at == text.size - 1 {
+      proof rows.of_one_line(text[start..at + 1])
+      proof lines_of_joined(text[..start], text[start..at + 1])
       lines.push(text[start..at + 1])
       start = at + 1
     }
@@ -24,7 +35,11 @@ pub fn split(text: [u8]) -> List<[u8]> {
 }
 
 // What lines are compared by. Editors change line endings and trailing spaces unasked.
-pub fn key(line: [u8]) -> [u8] { line.trim_end() }
+pub fn key(line: [u8]) -> [u8] {
+  claim result.trim() == line.trim() and result.is_empty() == line.trim().is_empty()
+
+  line.trim_end()
+}
 
 pub fn is_blank(line: [u8]) -> Bool { key(line).is_empty() }
 
@@ -33,7 +48,11 @@ pub fn indent(line: [u8]) -> Int { line.size - line.trim_start().size }
 const margin_bytes = ascii_set(" \t")
 
 // The spaces and tabs that a line starts with.
-pub fn margin(line: [u8]) -> [u8] { line[..line.skip(0, margin_bytes)] }
+pub fn margin(line: [u8]) -> [u8] {
+  claim line.starts_with(result) and rows.is_spacing(result)
+
+  line[..line.skip(0, margin_bytes)]
+}
 
 // Whole lines, to be put at the byte offset `at`.
 pub data Insertion { at: Size, text: List<u8> }
@@ -43,11 +62,13 @@ pub fn insert(text: [u8], insertions: [Insertion]) -> List<u8> {
   require is_whole(text)
   claim keeps_lines(text, result)
   claim result.size == text.size + insertions.sum(insertion => insertion.text.size)
+  claim has_insertions(result, insertions)
 
   var merged = List<u8>(), copied = 0
-  for insertion in insertions {
+  for done, insertion in insertions {
     // What's merged so far has every line that was copied so far.
     invariant 0 <= copied <= text.size and keeps_lines(text[..copied], merged)
+    invariant has_insertions(merged, insertions[..done])
 
     at = insertion.at
     if not (copied <= at <= text.size and is_whole(text[..at]) and is_whole(insertion.text)) {
@@ -55,13 +76,16 @@ pub fn insert(text: [u8], insertions: [Insertion]) -> List<u8> {
     }
 
     proof copying_keeps_lines(text[..copied], merged, text[copied..at])
+    proof insertions_stay(merged, insertions[..done], text[copied..at])
     merged.extend(text[copied..at])
     proof adding_keeps_lines(text[..at], merged, insertion.text)
+    proof insertions_stay(merged, insertions[..done], insertion.text)
     merged.extend(insertion.text)
     copied = at
   }
 
   proof copying_keeps_lines(text[..copied], merged, text[copied..])
+  proof insertions_stay(merged, insertions, text[copied..])
   merged.extend(text[copied..])
   merged
 }
@@ -69,6 +93,7 @@ pub fn insert(text: [u8], insertions: [Insertion]) -> List<u8> {
 // Returns the text with an ending on its last line.
 pub fn finish(text: [u8], uses_crlf: Bool) -> List<u8> {
   claim is_finished_as(text, result) and ends_line(result)
+  claim rows.of_text(result) == rows.of_text(text)
 
   if is_whole(text) { copy text } else if uses_crlf { text + ['\r', '\n'] } else { text + ['\n'] }
 }
@@ -81,6 +106,13 @@ pub spec fn loses_no_line(before: [u8], after: [u8]) -> Bool {
     or keeps_lines(before + ['\r', '\n'], after)
 }
 
+// The rows of each insertion are rows of `text`, together and in order.
+pub spec fn has_insertions(text: [u8], insertions: [Insertion]) -> Bool {
+  every insertion in insertions {
+    rows.has_run(rows.of_text(text), rows.of_text(insertion.text))
+  }
+}
+
 spec fn is_finished_as(text: [u8], finished: [u8]) -> Bool {
   if ends_line(text) { return finished == text }
   finished == text + ['\n'] or finished == text + ['\r', '\n']
@@ -91,9 +123,9 @@ spec fn keeps_lines(before: [u8], after: [u8]) -> Bool {
   is_subsequence(lines_of(before), lines_of(after))
 }
 
-spec fn ends_line(text: [u8]) -> Bool { text.size == 0 or text[text.size - 1] == '\n' }
+pub spec fn ends_line(text: [u8]) -> Bool { text.size == 0 or text[text.size - 1] == '\n' }
 
-spec fn lines_of(text: [u8]) -> [[u8]] {
+pub spec fn lines_of(text: [u8]) -> [[u8]] {
   claim (result.size == 0) == (text.size == 0)
 
   byte = text.last() else return []
@@ -111,7 +143,7 @@ spec fn is_subsequence(some_lines: [[u8]], all_lines: [[u8]]) -> Bool {
     or (line == wanted and is_subsequence(some_lines[..some_lines.size - 1], earlier))
 }
 
-proof fn lines_of_joined(first: [u8], second: [u8]) {
+pub proof fn lines_of_joined(first: [u8], second: [u8]) {
   require ends_line(first)
   claim lines_of(first + second) == lines_of(first) + lines_of(second)
 
@@ -146,4 +178,18 @@ proof fn adding_keeps_lines(before: [u8], after: [u8], more: [u8]) {
 
   lines_of_joined(after, more)
   subsequence_grows(lines_of(before), lines_of(after), lines_of(more))
+}
+
+proof fn insertions_stay(text: [u8], insertions: [Insertion], more: [u8]) {
+  require ends_line(text), has_insertions(text, insertions)
+  claim has_insertions(text + more, insertions)
+  claim rows.has_run(rows.of_text(text + more), rows.of_text(more))
+
+  rows.of_joined(text, more)
+  rows.has_run_after(rows.of_text(text), rows.of_text(more))
+  prove every insertion in insertions {
+    rows.has_run(rows.of_text(text + more), rows.of_text(insertion.text))
+  } by {
+    rows.run_stays(rows.of_text(text), rows.of_text(more), rows.of_text(insertion.text))
+  }
 }

@@ -6,6 +6,7 @@ import ./hunks
 import ./indentation
 import ./lines { Insertion }
 import ./placing { Alignment }
+import ./rows
 
 pub table Reason  | explanation: Str {
   no_place        | "You've changed or re-indented the lines around the place where this goes."
@@ -22,6 +23,9 @@ pub data Merged { text: List<u8>, clashes: List<Clash> }
 // Takes what `next` adds to `base`, and adds it to `mine`.
 pub fn merge(base: [u8], next: [u8], mine: [u8]) -> Merged {
   claim lines.loses_no_line(mine, result.text)
+  claim result.clashes.any(clash => clash.reason is :not_text)
+    or offers_additions(base, next, mine, result.text, result.clashes)
+  claim if result.clashes.is_empty() { has_new_rows(base, next, mine, result.text) }
 
   if next == base or next == mine { return Merged { text: copy mine, clashes: [] } }
   if base.has(0) or next.has(0) or mine.has(0) {
@@ -32,7 +36,36 @@ pub fn merge(base: [u8], next: [u8], mine: [u8]) -> Merged {
   whole = lines.finish(mine, uses_crlf)
   (insertions, clashes) = propose(base, next, whole, uses_crlf)
   text = if insertions.is_empty() { copy mine } else { lines.insert(whole, insertions) }
+  proof insertions_bring_rows(text, insertions)
   Merged { text, clashes }
+}
+
+// Each run of lines that `next` adds is whole in `text`, or was in `mine` already, or is a clash.
+pub spec fn offers_additions(
+  base: [u8],
+  next: [u8],
+  mine: [u8],
+  text: [u8],
+  clashes: [Clash],
+) -> Bool {
+  next == base
+    or next == mine
+    or every hunk in hunks.between(lines.split(base), lines.split(next)) {
+      added = lines.split(next)[hunk.new_start..hunk.new_end]
+      is_dealt_with(added, mine, clashes) or rows.has_run(rows.of_text(text), rows.of_lines(added))
+    }
+}
+
+spec fn is_dealt_with(added: [[u8]], mine: [u8], clashes: [Clash]) -> Bool {
+  rows.has_run(rows.of_text(mine), rows.of_lines(added))
+    or clashes.any(clash => clash.added == joined_end_to_end(added))
+}
+
+// However the texts were lined up, no row that's new in `next` is left out.
+pub spec fn has_new_rows(base: [u8], next: [u8], mine: [u8], text: [u8]) -> Bool {
+  every row in rows.of_text(next) {
+    rows.of_text(base).has(row) or rows.of_text(mine).has(row) or rows.of_text(text).has(row)
+  }
 }
 
 type Verdict = not_needed | insert_above(line: Int) | clash(Reason)
@@ -52,15 +85,30 @@ type Judge {
 }
 
 fn propose(base: [u8], next: [u8], mine: [u8], uses_crlf: Bool) -> (List<Insertion>, List<Clash>) {
+  claim every hunk in hunks.between(lines.split(base), lines.split(next)) {
+    is_proposed(lines.split(next)[hunk.new_start..hunk.new_end], mine, result.0, result.1)
+  }
+
+  claim if result.1.is_empty() {
+    every row in rows.of_text(next) {
+      rows.of_text(base).has(row) or is_row_proposed(row, mine, result.0)
+    }
+  }
+
   (base_lines, next_lines, my_lines) = (lines.split(base), lines.split(next), lines.split(mine))
 
   // Every hunk is judged as if the candidate had kept the exercise's step, and then takes theirs.
   step = indentation.compare(base_lines, my_lines)
-  (mine_as_given, next_as_mine) = (step.undo(my_lines, base_lines), step.apply(next_lines))
-  new_lines = lines.split(next_as_mine)
-  judge = Judge(base_lines, next_lines, lines.split(mine_as_given), step is :unclear)
+  (mine_as_given, new_lines) = (step.undo(my_lines, base_lines), step.apply(next_lines))
+  judge = Judge(base_lines, next_lines, mine_as_given.map(line => line[..]), step is :unclear)
+  prove judge.alignment.mine.keys.map(key => key.trim()) == rows.of_text(mine)
+  changes = hunks.between(base_lines, next_lines)
   var insertions = List<Insertion>(), clashes = List<Clash>(), line = 0, at = 0
-  for hunk in hunks.between(base_lines, next_lines) {
+  for done, hunk in changes {
+    invariant every earlier in changes[..done] {
+      is_proposed(next_lines[earlier.new_start..earlier.new_end], mine, insertions, clashes)
+    }
+
     added = next_lines[hunk.new_start..hunk.new_end]
     reason: Reason = match judge.verdict(hunk, added) {
       :not_needed => continue
@@ -71,6 +119,9 @@ fn propose(base: [u8], next: [u8], mine: [u8], uses_crlf: Bool) -> (List<Inserti
         at += my_lines[line..target].sum(each => each.size)
         line = target
         text = with_endings(new_lines[hunk.new_start..hunk.new_end], uses_crlf)
+        prove new_lines[hunk.new_start..hunk.new_end].map(each => each.trim())
+          == added.map(each => each.trim())
+        prove rows.of_text(text) == rows.of_lines(added)
         insertions.push(Insertion { at, text })
         continue
       }
@@ -80,14 +131,38 @@ fn propose(base: [u8], next: [u8], mine: [u8], uses_crlf: Bool) -> (List<Inserti
     clashes.push(Clash { reason, removed, added: concat(added) })
   }
 
+  proof if clashes.is_empty() {
+    hunks_have_new_rows(base_lines, next_lines, changes, mine, insertions)
+  }
+
   (insertions, clashes)
 }
 
-fn with_endings(added: [[u8]], uses_crlf: Bool) -> List<u8> {
+spec fn is_proposed(added: [[u8]], mine: [u8], insertions: [Insertion], clashes: [Clash]) -> Bool {
+  is_dealt_with(added, mine, clashes)
+    or insertions.any(insertion => rows.of_text(insertion.text) == rows.of_lines(added))
+}
+
+spec fn is_row_proposed(row: [u8], mine: [u8], insertions: [Insertion]) -> Bool {
+  rows.of_text(mine).has(row) or insertions.any(insertion => rows.of_text(insertion.text).has(row))
+}
+
+fn with_endings(added: [List<u8>], uses_crlf: Bool) -> List<u8> {
+  proved require every line in added { rows.is_one_line(line) }
+  claim rows.of_text(result) == added.map(line => line.trim()).filter(row => row.size > 0)
+
   var text = List<u8>()
-  for line in added {
-    text.extend(line.strip_suffix("\r\n") else line.strip_suffix("\n") else line)
-    text.extend(if uses_crlf { "\r\n" } else { "\n" })
+  for done, line in added {
+    invariant lines.ends_line(text)
+    invariant rows.of_text(text)
+      == added[..done].map(each => each.trim()).filter(row => row.size > 0)
+
+    bare = line.strip_suffix("\r\n") else line.strip_suffix("\n") else line
+    ending = if uses_crlf { "\r\n" } else { "\n" }
+    proof rows.ignores_spacing_after(bare, line[bare.size..])
+    proof rows.of_line_added(text, bare, ending)
+    text.extend(bare)
+    text.extend(ending)
   }
 
   text
@@ -99,6 +174,8 @@ fn Judge.new(
   my_lines: [[u8]],
   is_step_unclear: Bool,
 ) -> Judge {
+  claim result.alignment.mine.keys.map(key => key.trim()) == rows.of_lines(my_lines)
+
   alignment = Alignment(base_lines, my_lines, is_step_unclear)
   var my_rows = Map<List<u8>, List<Int>>()
   for row, key in alignment.mine.keys { my_rows.get_or_insert(key, []).push(row) }
@@ -124,14 +201,19 @@ fn owners_in(text_lines: [[u8]]) -> Owners {
 }
 
 fn Judge.verdict(self, hunk: hunks.Hunk, added: [[u8]]) -> Verdict {
+  claim if result is :not_needed {
+    rows.has_run(@alignment.mine.keys.map(key => key.trim()), rows.of_lines(added))
+  }
+
   (start, end) = (@alignment.base.slot_of(hunk.old_start), @alignment.base.slot_of(hunk.old_end))
   for row in start..end {
     if @alignment.survives(row) { return :clash(:rewrites) }
   }
 
-  rows = added.map(line => lines.key(line)).filter(key => not key.is_empty())
+  keys = added.map(line => lines.key(line)).filter(key => not key.is_empty())
+  prove keys.map(key => key.trim()) == rows.of_lines(added)
   names = headings.of_block(added, @base_headings)
-  if rows.is_empty() or @has_written(rows, start, not names.is_empty()) { return :not_needed }
+  if keys.is_empty() or @has_written(keys, start, not names.is_empty()) { return :not_needed }
   if start < end { return :clash(:rewrites) }
 
   // A second definition could silently take the place of the candidate's.
@@ -170,18 +252,66 @@ fn is_owned(owners: Owners, name: Name, owner: [u8]) -> Bool {
 
 // Whether the candidate has written these very rows. Ones that could be anything, such as
 // `return 0`, only count in the place where the stage puts them.
-fn Judge.has_written(self, rows: [[u8]], slot: Int, are_named: Bool) -> Bool {
+fn Judge.has_written(self, keys: [[u8]], slot: Int, are_named: Bool) -> Bool {
+  claim if result {
+    rows.has_run(@alignment.mine.keys.map(key => key.trim()), keys.map(key => key.trim()))
+  }
+
   mine = @alignment.mine.keys
-  counts_anywhere = are_named and lines.indent(rows[0]) == 0
-  for start in @my_rows.get(rows[0]) else return false {
-    end = start + rows.size
+  counts_anywhere = are_named and lines.indent(keys[0]) == 0
+  for start in @my_rows.get(keys[0]) else return false {
+    end = start + keys.size
     if (counts_anywhere or @alignment.is_near(slot, start, end))
         and end <= mine.size
-        and mine[start..end] == rows
+        and mine[start..end] == keys
         and @alignment.has_own_row(start, end) {
+      prove mine.map(key => key.trim())[start..end] == keys.map(key => key.trim())
       return true
     }
   }
 
   false
+}
+
+proof fn hunks_have_new_rows(
+  base: [[u8]],
+  next: [[u8]],
+  changes: [hunks.Hunk],
+  mine: [u8],
+  insertions: [Insertion],
+) {
+  require every hunk in changes { 0 <= hunk.new_start <= hunk.new_end <= next.size }
+  require every number, line in next {
+    changes.any(hunk => hunk.new_start <= number < hunk.new_end)
+      or base.any(earlier => earlier.trim() == line.trim())
+  }
+
+  require every hunk in changes {
+    is_proposed(next[hunk.new_start..hunk.new_end], mine, insertions, [])
+  }
+
+  claim every row in rows.of_lines(next) {
+    rows.of_lines(base).has(row) or is_row_proposed(row, mine, insertions)
+  }
+
+  prove every number, line in next {
+    row = line.trim()
+    row.size == 0 or rows.of_lines(base).has(row) or is_row_proposed(row, mine, insertions)
+  } by {
+    if changes.first_where(hunk => hunk.new_start <= number < hunk.new_end) is some(hunk) {
+      added = next[hunk.new_start..hunk.new_end]
+      prove added[number - hunk.new_start] == line
+      prove line.trim().size == 0 or rows.of_lines(added).has(line.trim())
+      rows.run_has_rows(rows.of_text(mine), rows.of_lines(added))
+    }
+  }
+}
+
+proof fn insertions_bring_rows(text: [u8], insertions: [Insertion]) {
+  require lines.has_insertions(text, insertions)
+  claim every insertion in insertions {
+    every row in rows.of_text(insertion.text) { rows.of_text(text).has(row) }
+  } by {
+    rows.run_has_rows(rows.of_text(text), rows.of_text(insertion.text))
+  }
 }

@@ -3,6 +3,7 @@
 // A *row* is a line that isn't blank, and *slot* n is the place just above row n. Blank lines are
 // left out because any two look alike, so they say nothing about where a place has moved to.
 import ./lines
+import ./rows
 
 pub type Outline {
   pub readonly keys: List<[u8]>,  // each row, as `lines.key` gives it
@@ -12,8 +13,12 @@ pub type Outline {
 }
 
 pub fn Outline.new(all_lines: [[u8]]) -> Outline {
+  claim result.keys.map(key => key.trim()) == rows.of_lines(all_lines)
+
   var outline = Outline { keys: [], line_numbers: [], parents: [], line_count: all_lines.size }
   for number, line in all_lines {
+    invariant outline.keys.map(key => key.trim()) == rows.of_lines(all_lines[..number])
+
     if lines.is_blank(line) { continue }
     parent = outline.parent_at(outline.size(), lines.indent(line))
     outline.parents.push(parent)
