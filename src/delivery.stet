@@ -18,16 +18,34 @@ pub fn deliver(
   save: io.Folder,
   work: io.Folder,
 ) -> Bool {
+  // If it returns false, there was no step left to take for any file of an unlocked stage.
+  claim if succeeds and not result {
+    every stage in 0..=(old journal).session.progress.stage() {
+      every source, _ in exercise.stages[stage].files { is_caught_up(source, stage) }
+    }
+  }
+
   follow_renames(edit journal, save, exercise.ignored)
   unlocked = journal.session.progress.stage() + 1
-  for stage in exercise.stages[..unlocked] {
+  for done, stage in exercise.stages[..unlocked] {
+    invariant every earlier in 0..done {
+      every source, _ in exercise.stages[earlier].files { journal.session.tracks.has(source) }
+    }
+
     for source, _ in stage.files {
       _ = journal.session.tracks.get_or_insert(source, Track(source))
     }
   }
 
   var has_written = false
-  for source in journal.session.tracks.keys() {
+  sources = journal.session.tracks.keys()
+  for done, source in sources {
+    invariant has_written or every earlier in sources[..done] {
+      every stage in 0..unlocked {
+        if exercise.stages[stage].files.has(earlier) { is_caught_up(earlier, stage) }
+      }
+    }
+
     versions = exercise.versions(source, unlocked)
     if deliver_file(edit journal, source, versions, save, work) { has_written = true }
   }
@@ -67,6 +85,10 @@ fn deliver_file(
   save: io.Folder,
   work: io.Folder,
 ) -> Bool {
+  proved require exercise.are_in_order(versions)
+  claim before carry_out(_, step, _, _) { was_decided(step, versions, save) }
+  claim if succeeds and not result { was_decided(none, versions, save) }
+
   found = workspace.look(save, journal.session.tracks[source].path)
   journal.session.tracks[source].observe(versions, found)
   var can_write = true
@@ -92,6 +114,9 @@ fn carry_out(edit journal: Journal, step: Step, versions: [Version], work: io.Fo
     step.write is :rewrite(before, _) and text == before
   }
 
+  claim before record(_, done, _) { has_landed(done) }
+  claim identical(journal.session.tracks, old journal.session.tracks) or record returned _
+
   path = step.track.path
   match step.write {
     :nothing => {}
@@ -113,6 +138,9 @@ fn carry_out(edit journal: Journal, step: Step, versions: [Version], work: io.Fo
 // Records how the pending rewrite went, if there is one, and clears away the draft. The draft is
 // the only evidence of that, so it stays until the session is saved.
 pub fn finish_pending(edit journal: Journal, work: io.Folder) {
+  claim before record(_, step, _) { has_landed(step) }
+  claim identical(journal.session.tracks, old journal.session.tracks) or record returned _
+
   if journal.session.pending.take() is some(step) {
     :rewrite(before, after) = step.write else panic("only a rewrite is ever pending")
     path = step.track.path
@@ -131,6 +159,23 @@ pub fn finish_pending(edit journal: Journal, work: io.Folder) {
 
 // Does the rest of a step whose write has landed.
 fn record(edit journal: Journal, step: Step, work: io.Folder) {
+  // It only counts as done once what goes alongside is there, with its note.
+  claim if fails {
+    identical(journal.session.tracks, old journal.session.tracks)
+  }
+
+  claim if succeeds and step.aside is some(aside) {
+    any workspace.place_beside(_, path, _, contents) returned placed {
+      path == step.track.path
+        and contents == aside.contents
+        and any notes.whole(_, _, named, body) returned note {
+          named == placed
+            and body == aside.note
+            and workspace.place_beside(path: path, contents: note.bytes) returned _
+        }
+    }
+  }
+
   path = step.track.path
   if step.happening is some(happening) {
     workspace.make_durable(work, path)
@@ -148,4 +193,28 @@ fn record(edit journal: Journal, step: Step, work: io.Folder) {
   }
 
   journal.session.tracks[step.track.source] = step.track
+}
+
+// This is the latest answer to what should be done about the file, as it is in `save`.
+spec fn was_decided(step: Step?, versions: [Version], save: io.Folder) -> Bool {
+  last Track.next_step(_, given, found, _) returned answer
+    and answer == step
+    and given == versions
+    and workspace.look(save) returned found
+}
+
+spec fn is_caught_up(source: Str, stage: Int) -> Bool {
+  any deliver_file(_, name, versions, _, _) returned false {
+    name == source and versions.any(version => version.stage == stage)
+  }
+}
+
+// The disk has just been found to have the step's write.
+spec fn has_landed(step: Step) -> Bool {
+  path = step.track.path
+  step.write is :nothing
+    or (step.write is :create(file) and last workspace.create(_, path, file) returned true)
+    or (step.write is :rewrite(before, after)
+      and last workspace.conclude(_, path, before, after) returned conclusion
+      and conclusion.has_landed)
 }

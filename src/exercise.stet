@@ -20,12 +20,29 @@ pub data Version { stage: Int, file: read File }
 
 // Returns the file's versions in the first `stage_count` stages, oldest first.
 pub fn Exercise.versions(self, path: Str, stage_count: Int) -> List<Version> {
+  claim are_in_order(result)
+  claim every version in result {
+    0 <= version.stage < stage_count
+      and @stages[version.stage].files.get(path) is some(file)
+      and file == version.file
+  }
+
+  claim every index in 0..stage_count {
+    if @stages[index].files.has(path) { result.any(version => version.stage == index) }
+  }
+
   var found = List<Version>()
   for index, stage in @stages[..stage_count] {
     if stage.files.get(path) is some(file) { found.push(Version { stage: index, file }) }
   }
 
   found
+}
+
+pub spec fn are_in_order(versions: [Version]) -> Bool {
+  every j in 0..versions.size {
+    every i in 0..j { versions[i].stage < versions[j].stage }
+  }
 }
 
 pub fn load(top: io.Folder) -> Exercise {

@@ -8,6 +8,7 @@ import system
 import ./checks { Checker }
 import ./delivery
 import ./exercise
+import ./progress
 import ./session
 import ./settling { Saves }
 import ./timeline
@@ -17,6 +18,11 @@ import ./workspace
 // The only way to a swap is through `carry_out`, whose callers prove that the rewrite is safe.
 claim never uses io.Folder.swap except [workspace.swap_in, workspace.can_swap]
 claim never uses workspace.swap_in except [delivery.carry_out]
+
+// Nor is there any way round the proofs of when a step counts as done, and when a stage is passed.
+claim never uses delivery.record except [delivery.carry_out, delivery.finish_pending]
+claim never uses progress.Progress.record except [watcher.Watcher.check]
+claim never uses watcher.Watcher.check except [watcher.Watcher.round]
 
 // Gives a candidate a coding exercise in stages, in the folder that they're editing.
 data Options { command: Command }

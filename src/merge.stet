@@ -25,7 +25,7 @@ pub fn merge(base: [u8], next: [u8], mine: [u8]) -> Merged {
   claim lines.loses_no_line(mine, result.text)
   claim result.clashes.any(clash => clash.reason is :not_text)
     or offers_additions(base, next, mine, result.text, result.clashes)
-  claim if result.clashes.is_empty() { has_new_rows(base, next, mine, result.text) }
+  claim if result.clashes.is_empty() { has_additions(base, next, mine, result.text) }
 
   if next == base or next == mine { return Merged { text: copy mine, clashes: [] } }
   if base.has(0) or next.has(0) or mine.has(0) {
@@ -40,14 +40,13 @@ pub fn merge(base: [u8], next: [u8], mine: [u8]) -> Merged {
   Merged { text, clashes }
 }
 
+// Nothing that `next` adds to `base` is left out of `text`, unless `mine` had it already.
+pub spec fn has_additions(base: [u8], next: [u8], mine: [u8], text: [u8]) -> Bool {
+  offers_additions(base, next, mine, text, []) and has_new_rows(base, next, mine, text)
+}
+
 // Each run of lines that `next` adds is whole in `text`, or was in `mine` already, or is a clash.
-pub spec fn offers_additions(
-  base: [u8],
-  next: [u8],
-  mine: [u8],
-  text: [u8],
-  clashes: [Clash],
-) -> Bool {
+spec fn offers_additions(base: [u8], next: [u8], mine: [u8], text: [u8], clashes: [Clash]) -> Bool {
   next == base
     or next == mine
     or every hunk in hunks.between(lines.split(base), lines.split(next)) {
@@ -62,7 +61,7 @@ spec fn is_dealt_with(added: [[u8]], mine: [u8], clashes: [Clash]) -> Bool {
 }
 
 // However the texts were lined up, no row that's new in `next` is left out.
-pub spec fn has_new_rows(base: [u8], next: [u8], mine: [u8], text: [u8]) -> Bool {
+spec fn has_new_rows(base: [u8], next: [u8], mine: [u8], text: [u8]) -> Bool {
   every row in rows.of_text(next) {
     rows.of_text(base).has(row) or rows.of_text(mine).has(row) or rows.of_text(text).has(row)
   }

@@ -153,6 +153,17 @@ pub fn Track.next_step(self, versions: [Version], found: Found, can_write: Bool)
     result is some(step) and is_offer(step)
   }
 
+  // A stage counts as dealt with only by a step that puts it in the file, or alongside.
+  claim if result is some(step) and exercise.are_in_order(versions) {
+    every index, version in versions {
+      if @next_stage <= version.stage < step.track.next_stage {
+        delivers(step, versions, index, found)
+      }
+    }
+  }
+
+  claim if result is some(step) { step.track.path == @path and step.track.source == @source }
+
   // Whatever was typed, the watcher doesn't rest while a save lacks a definition that's owed.
   claim every offer in @offers {
     every name: Name {
@@ -190,6 +201,7 @@ fn Track.offer(self, versions: [Version], index: Int, found: Found, can_write: B
     or is_remembered(result, versions[index].stage)
     or is_first_file(result, versions[index])
   claim can_write or result.write is :nothing
+  claim delivers(result, versions, index, found) and is_same_place(result.track, self)
 
   version = versions[index]
   next = version.file.contents
@@ -226,7 +238,7 @@ fn Track.offer_again(
 ) -> Step? {
   claim if result is some(step) { is_safe(step.write, versions) }
   claim if result is some(step) and not can_write { step.write is :nothing }
-  claim if result is some(step) { is_offer(step) }
+  claim if result is some(step) { is_offer(step) and is_same_place(step.track, self) }
   claim if is_undone(@offers[position], versions, mine) { result is not none }
   claim every name: Name {
     if is_owed(@offers[position], name, versions) and not names.defines(mine, name) {
@@ -298,7 +310,10 @@ fn Track.bring_in(self, versions: [Version], index: Int, change: Offer, mine: [u
     or (result.write is :rewrite(before, _)
       and before == mine
       and is_remembered(result, change.stage))
-  claim result.aside is none or is_alongside(result, versions[index])
+  claim is_same_place(result.track, self)
+  claim is_alongside(result, versions[index])
+    or (result.aside is none
+      and is_in_file(result, change.before, change.after, versions[index], mine))
   claim every offer in @offers {
     every name: Name {
       if offer.stage != change.stage and brings(offer, name) {
@@ -336,7 +351,7 @@ fn Track.bring_in(self, versions: [Version], index: Int, change: Offer, mine: [u
 // Records a write, in place of the same stage's earlier one.
 fn Track.remember(edit self, take offer: Offer) {
   proved require offer.stage < @next_stage
-  claim @offers.has(old offer) and @next_stage == old @next_stage
+  claim @offers.has(old offer) and is_same_place(self, old self)
   claim every other in old @offers { other.stage == (old offer).stage or @offers.has(other) }
 
   @last = offer.after
@@ -359,6 +374,35 @@ spec fn is_undone(offer: Offer, versions: [Version], mine: [u8]) -> Bool {
     and mine != offer.after
     and offer.standing is not :alongside
     and versions.any(version => version.stage == offer.stage)
+}
+
+// The stage changes nothing, or its version goes alongside, or the step leaves it in the file.
+spec fn delivers(step: Step, versions: [Version], index: Int, found: Found) -> Bool {
+  version = versions.get(index) else return false
+  next = version.file.contents
+  earlier = versions.get(index - 1)?.file.contents
+  if earlier == next or is_alongside(step, version) { return true }
+  match found {
+    :other => false
+    :missing => step.write is :create(file) and file == version.file
+    :file(mine) => (mine == next and step.write is :nothing)
+      or (earlier is some(base) and is_in_file(step, base, next, version, mine))
+  }
+}
+
+// The step turns `mine` into the stage's version, or into a file with all that `next` adds to
+// `base`.
+spec fn is_in_file(step: Step, base: [u8], next: [u8], version: Version, mine: [u8]) -> Bool {
+  match step.write {
+    :nothing => merge.has_additions(base, next, mine, mine)
+    :create(_) => false
+    :rewrite(before, after) => before == mine
+      and (after == version.file.contents or merge.has_additions(base, next, mine, after))
+  }
+}
+
+spec fn is_same_place(track: Track, other: Track) -> Bool {
+  track.source == other.source and track.path == other.path and track.next_stage == other.next_stage
 }
 
 spec fn is_offer(step: Step) -> Bool { step.write is not :nothing or step.aside is not none }

@@ -60,6 +60,9 @@ fn Watcher.wait(self, next: Next, edit saves: Saves) {
 }
 
 fn Watcher.round(self, edit saves: Saves) -> Next {
+  // A stage can't be checked, and so can't be passed, until all of it has been delivered.
+  claim before Watcher.check(_, _, _) { last delivery.deliver returned false }
+
   var journal = Journal.open(@session_folder)
   if journal.session.progress.stage() == @exercise.stages.size { return :finish }
   delivery.finish_pending(edit journal, @work)

@@ -35,6 +35,8 @@ fn is_refusal(reason: system.FsError) -> Bool {
 
 // Returns false if the name is taken, or can't be written.
 pub fn create(folder: io.Folder, path: Str, file: File) -> Bool {
+  claim if succeeds and result { io.Folder.save_new(folder, path, file.contents) returned _ }
+
   {
     if path.cut_last('/') is (parent, some(_)) { folder.make_folders(parent) }
     folder.save_new(path, file.contents, mode: if file.is_executable { 0o777 } else { 0o666 })
@@ -58,6 +60,11 @@ pub fn make_durable(folder: io.Folder, path: Str) {
 // Puts `contents` in a file that's named after `path`, and returns its path. It goes at the top of
 // the folder if it can't go beside `path`. Doing this twice, as after a crash, makes just one file.
 pub fn place_beside(folder: io.Folder, path: Str, suffix: Str, contents: [u8]) -> Text {
+  claim if succeeds {
+    io.Folder.save_new(folder, result, contents) returned _
+      or holds(folder, result, contents) returned true
+  }
+
   for stem in [path, short_name(path)] {
     var placed = "{stem}.{suffix}", number = 1
     while is_named(folder, placed) {
