@@ -1,11 +1,26 @@
 // Private copies of the candidate's folder. No link is followed, in either folder.
+import bytes { Bytes }
 import codec
 import file_details
 import io
 import sha256
 import system
 import ./exercise
+import ./hashed { HashedFile }
 import ./ignored { Ignored }
+
+// One thing that a copy holds.
+data Item { name: Text, kind: Kind }
+type Kind = folder | file(mode: Int, hash: [u8; 32]) | link(target: Text)
+
+data Manifest { items: List<Item> }
+
+Manifest is Bytes
+
+// Copies that differ are hashed from different bytes.
+claim every manifest: Manifest {
+  bytes.try_decode<Manifest>(bytes.encode(manifest)) == manifest
+}
 
 // Lists what a copy would hold. Two listings differ if something was saved in between.
 pub fn list(folder: io.Folder, ignored: Ignored) -> List<io.Entry> {
@@ -17,43 +32,103 @@ pub fn list(folder: io.Folder, ignored: Ignored) -> List<io.Entry> {
 // Copies the listed entries into the empty folder `to`. Returns a digest of the names, contents and
 // executable bits that it wrote. Files are streamed, since a candidate's may be of any size.
 pub fn copy_entries(from: io.Folder, entries: [io.Entry], to: io.Folder) -> Text {
-  var digest = sha256.Sha256.new()
-  for entry in entries {
-    description: Text = match entry.stat.kind {
-      :folder => {
-        to.make_folders(entry.name, durable: false)
-        "folder"
-      }
-      :file => copy_file(from, entry.name, to)
-      :link => copy_link(from, entry.name, to) else continue
-      :pipe | :socket | :char_device | :block_device | :unknown => continue
-    }
+  claim never uses files except [copy_entry]
+  claim if succeeds { copy_entry never failed }
 
-    digest.add("{entry.name}\0{description}\0")
+  // The digest is of all that was put in `to`, and of nothing else.
+  claim if succeeds {
+    any digest_of(manifest) returned digest {
+      digest == result and is_all_copied(manifest.items, to)
+    }
   }
 
-  codec.hex(digest.digest())
+  var items = List<Item>()
+  for entry in entries {
+    invariant is_all_copied(items, to)
+
+    if copy_entry(from, entry, to) is some(item) { items.push(item) }
+  }
+
+  digest_of(Manifest { items })
 }
 
-fn copy_file(from: io.Folder, path: Str, to: io.Folder) -> Text {
-  mode = if exercise.is_executable(from, path) { 0o755 } else { 0o644 }
-  var digest = sha256.Sha256.new()
-  target = to.create_new(path, replacing: none, mode: mode)
-  from.open(path).read_with(chunk => {
-    digest.add(chunk)
-    target.add(chunk)
-  })
-
-  "file {mode} {codec.hex(digest.digest())}"
+spec fn is_all_copied(items: [Item], to: io.Folder) -> Bool {
+  (every item in items { copy_entry(to: to) returned some(item) })
+    and every copy_entry(_, _, _) returned copied {
+      if copied is some(item) { items.has(item) }
+    }
 }
 
-// Returns none for a link that leads out of the folder. It's left out, since through it a check
-// could read or change the live files.
+fn digest_of(manifest: Manifest) -> Text {
+  claim result == codec.hex(sha256.sha256(bytes.encode(manifest)))
+
+  codec.hex(sha256.sha256(bytes.encode(manifest)))
+}
+
+// Returns what it put in `to`, or none for an entry that's left out.
+fn copy_entry(from: io.Folder, entry: io.Entry, to: io.Folder) -> Item? {
+  claim never uses files except [
+    files.read,
+    io.Folder.make_folders,
+    copy_file,
+    file_details.make_symlink_below,
+  ]
+  claim io.Folder.make_folders.calls.size
+      + copy_file.calls.size
+      + file_details.make_symlink_below.calls.size
+    <= 1
+  claim if succeeds and result is some(item) { was_made(item, to) }
+  claim if succeeds and result is none {
+    io.Folder.make_folders never called
+      and copy_file never called
+      and file_details.make_symlink_below never returned _
+  }
+
+  kind: Kind = match entry.stat.kind {
+    :folder => {
+      to.make_folders(entry.name, durable: false)
+      :folder
+    }
+    :file => {
+      mode = if exercise.is_executable(from, entry.name) { 0o755 } else { 0o644 }
+      :file(mode, copy_file(from, entry.name, to, mode))
+    }
+    :link => :link(try copy_link(from, entry.name, to))
+    :pipe | :socket | :char_device | :block_device | :unknown => return none
+  }
+
+  Item { name: entry.name, kind }
+}
+
+spec fn was_made(item: Item, to: io.Folder) -> Bool {
+  (item.kind is :folder and io.Folder.make_folders(to, item.name) returned _)
+    or (item.kind is :file(mode, hash) and copy_file(_, item.name, to, mode) returned hash)
+    or (item.kind is :link(target)
+      and file_details.make_symlink_below(to, item.name, target) returned _)
+}
+
+// Returns the hash of what it wrote.
+fn copy_file(from: io.Folder, path: Str, to: io.Folder, mode: Int) -> [u8; 32] {
+  claim never uses files except [files.read, HashedFile.create, HashedFile.add]
+  claim HashedFile.create.calls.size <= 1
+  claim if succeeds {
+    HashedFile.create(to, path, mode) returned _
+      and HashedFile.add never failed
+      and HashedFile.finish returned result
+  }
+
+  var target = HashedFile.create(to, path, mode)
+  from.open(path).read_with(chunk => target.add(chunk))
+  target.finish()
+}
+
+// Returns the link's target, or none if that leads out of the folder. Such a link is left out,
+// since through it a check could read or change the live files.
 fn copy_link(from: io.Folder, path: Str, to: io.Folder) -> Text? {
   target = system.decode_file_name(file_details.link_target_in(from, path))
   file_details.make_symlink_below(to, path, target) catch io.Error { reason: :invalid, .. } {
     return none
   }
 
-  "link {target}"
+  target
 }

@@ -42,3 +42,36 @@ test "the digest changes with a file's contents, name or executable bit" {
 
   expect copied(from, "second") != first
 }
+
+test "the digest is that of what can be read back from the copy" {
+  from = work()
+  long = List.filled_by(each(0, 1, 300_000), at => u8(at % 251))
+  from.save("long", long)
+  file_details.make_symlink("src/a", "work/link")
+  digest = copied(from, "copy")
+
+  to = io.Folder.open_to_read("copy")
+  items = to.walk(enter: _ => true).map(entry => read_back(to, entry))
+  expect items.size == 6 and to.read("long") == long
+  expect digest == digest_of(Manifest { items })
+}
+
+fn read_back(folder: io.Folder, entry: io.Entry) -> Item {
+  name = entry.name
+  kind: Kind = match entry.stat.kind {
+    :folder => :folder
+    :link => :link(file_details.link_target_in(folder, name).utf8_lossy())
+    else =>
+      :file(file_details.metadata_in(folder, name)?.mode else 0, sha256.sha256(folder.read(name)))
+  }
+
+  Item { name, kind }
+}
+
+test "no chain of links leads out of a copy" {
+  from = work()
+  file_details.make_symlink("..", "work/src/top")
+  file_details.make_symlink("src/top/../work", "work/live")
+  _ = copied(from, "copy")
+  expect io.list_names("copy") == ["run", "src"]
+}
