@@ -32,32 +32,81 @@ pub fn Checker.take_copy(self, work: io.Folder, ignored: Ignored) -> PrivateCopy
   PrivateCopy { folder, entries: snapshot.list(folder, ignored), digest }
 }
 
-// Runs the checks in order, as far as the first that doesn't pass. Each one gets the copy laid out
-// afresh, so that nothing which one check does to its files can help the next.
+// Runs the checks in order, as far as the first that doesn't pass.
 pub fn Checker.run(self, exercise: Exercise, stage: Int, save: PrivateCopy) -> Report {
+  claim if succeeds {
+    result.run.stage == stage
+      and result.run.copy_digest == save.digest
+      and every each in result.run.results {
+        Checker.run_check(stage: exercise.stages[stage].name) returned each
+      }
+  }
+
   var results = List<CheckResult>(), output = List<u8>()
   for check in exercise.stages[stage].checks {
-    copy_digest = snapshot.copy_entries(save.folder, save.entries, @empty_folder("run"))
+    invariant every each in results {
+      Checker.run_check(stage: exercise.stages[stage].name) returned each
+    }
+
     output.clear()
-    outcome = @run_one("{exercise.stages[stage].name}/checks/{check}", edit output)
-    results.push(CheckResult { check, copy_digest, outcome })
-    if outcome is not :passed { break }
+    ran = @run_check(exercise.stages[stage].name, check, save, edit output)
+    results.push(ran)
+    if ran.outcome is not :passed { break }
   }
 
   Report { run: Run { stage, copy_digest: save.digest, results }, output }
 }
 
+// Each check gets the copy laid out afresh, so that nothing which one does to its files can help
+// the next.
+fn Checker.run_check(
+  self,
+  stage: Str,
+  check: Str,
+  save: PrivateCopy,
+  edit output: List<u8>,
+) -> CheckResult {
+  // The check starts in a folder that was emptied and then filled, and its result has that digest.
+  claim never uses files except [Checker.empty_folder, snapshot.copy_entries, exec.run_streaming]
+  claim Checker.empty_folder.calls.size <= 1
+  claim snapshot.copy_entries.calls.size <= 1
+  claim Checker.run_program.calls.size <= 1
+  claim before Checker.run_program(_, _, start_in, _) {
+    any Checker.empty_folder(_, name) returned folder {
+      start_in == @path_of(name) and snapshot.copy_entries(to: folder) returned _
+    }
+  }
+
+  claim if succeeds {
+    result.check == check
+      and snapshot.copy_entries returned result.copy_digest
+      and Checker.run_program(program: @program_of(stage, check)) returned result.outcome
+  }
+
+  copy_digest = snapshot.copy_entries(save.folder, save.entries, @empty_folder("run"))
+  outcome = @run_program(@program_of(stage, check), @path_of("run"), edit output)
+  CheckResult { check, copy_digest, outcome }
+}
+
+fn Checker.program_of(self, stage: Str, check: Str) -> Text {
+  "{@exercise_folder}/{stage}/checks/{check}"
+}
+
+fn Checker.path_of(self, name: Str) -> Path { "{@scratch}/{name}" }
+
 // The watcher is stopping, which says nothing about the candidate's work.
 pub data Interrupted {}
 
-fn Checker.run_one(self, check: Str, edit output: List<u8>) -> Outcome {
+fn Checker.run_program(self, program: Str, start_in: Path, edit output: List<u8>) -> Outcome {
+  claim before exec.run_streaming(_, options) { options.folder == start_in }
+
   options = exec.Start {
-    folder: "{@scratch}/run",
+    folder: start_in,
     error: :same_as_output,
     group: :tree(0s),  // Nothing that it starts lives on to meddle with the next check.
   }
 
-  command = exec.any_program("{@exercise_folder}/{check}")
+  command = exec.any_program(program)
   result = exec.run_streaming(command, options, timeout: @time_limit, on_output: chunk => {
     output.extend(chunk)
     if output.size > shown_output_bytes { output.remove_range(0, output.size - shown_output_bytes) }
@@ -78,6 +127,13 @@ fn Checker.run_one(self, check: Str, edit output: List<u8>) -> Outcome {
 }
 
 fn Checker.empty_folder(self, name: Str) -> io.Folder {
+  claim if succeeds { io.Folder.open_to_edit(@path_of(name)) returned result }
+  claim if succeeds {
+    any io.Folder.open_or_create(path) returned scratch {
+      path == @scratch and io.Folder.remove_tree(scratch, name) returned _
+    }
+  }
+
   scratch = io.Folder.open_or_create(@scratch)
   scratch.remove_tree(name, durable: false) catch io.Error { reason: :denied, .. } {
     // Build tools leave read-only folders behind.
@@ -90,5 +146,5 @@ fn Checker.empty_folder(self, name: Str) -> io.Folder {
   }
 
   scratch.make_folders(name, durable: false)
-  scratch.subfolder(name)
+  io.Folder.open_to_edit(@path_of(name))
 }

@@ -16,6 +16,11 @@ const merged_two = "def a():\n  solved 1\n\ndef b():\n  todo\n"
 fn fake_check(program: Str) -> u8 {
   number = program.split('/').first_where(name => name.ends_with("-part")) else panic("{program}")
   _ = tasks.sleep(1s)
+  if program.ends_with("/meddle") {
+    io.save("../copy/a.py", solved_one) catch _ { return 2 }
+    return 0
+  }
+
   is_solved = io.list_names(".").any(name => {
     io.read_text("./{name}").contains("solved {number.cut('-').0}")
   }) catch _ {
@@ -96,6 +101,16 @@ test "a save during the checks doesn't change their copy, and isn't lost in the 
     wait(1s)
     save("a.py", "def a():\n  typed later\n")
     expect read_file("work/a.py") == "def a():\n  typed later\n\ndef b():\n  todo\n"
+  })
+}
+
+test "checks that pass on two different copies unlock nothing" with scenarios {
+  with_exercise(() => {
+    write_file("ex/1-part/checks/meddle", "#!")
+    on_disk(() => file_details.chmod("ex/1-part/checks/meddle", 0o755))
+    _ = start_watcher()
+    expect times_in_timeline("a check altered the private copy") == 1
+    expect times_in_timeline("Passed 0 of 3") == 1 and read_file("work/a.py") == stage_one
   })
 }
 

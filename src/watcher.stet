@@ -6,6 +6,7 @@ import tasks
 import ./checks { Checker, PrivateCopy }
 import ./delivery
 import ./exercise { Exercise }
+import ./progress
 import ./session { Journal }
 import ./settling { Saves }
 import ./timeline
@@ -84,6 +85,11 @@ fn Watcher.settled_copy(self, edit saves: Saves) -> PrivateCopy? {
 
 // A save that comes meanwhile doesn't stop the checks. It gets a round of its own afterward.
 fn Watcher.check(self, edit journal: Journal, save: PrivateCopy) -> Next {
+  // What's judged is the run that was just made, as the checker reported it.
+  claim before progress.Progress.record(_, _, run, _) {
+    last Checker.run returned report and report.run == run
+  }
+
   stage = journal.session.progress.stage()
   Console.print("running the checks")
   report = @checker.run(@exercise, stage, save)
