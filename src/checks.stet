@@ -44,10 +44,6 @@ pub fn Checker.run(self, exercise: Exercise, stage: Int, save: PrivateCopy) -> R
 
   var results = List<CheckResult>(), output = List<u8>()
   for check in exercise.stages[stage].checks {
-    invariant every each in results {
-      Checker.run_check(stage: exercise.stages[stage].name) returned each
-    }
-
     output.clear()
     ran = @run_check(exercise.stages[stage].name, check, save, edit output)
     results.push(ran)

@@ -31,16 +31,13 @@ pub fn HashedFile.add(edit self, chunk: [u8]) {
   claim if io.File.add failed _ { fails }
 
   @file.add(chunk)
-  spec was = @hash
   @hash.add(chunk)
-  proof if not is_too_long(@written + chunk) { @hash.add_appends_input(was, @written, chunk) }
   @written = proof_only(@written + chunk)
 }
 
 pub fn HashedFile.finish(take self) -> [u8; 32] {
   claim result == sha256.sha256_of(@written) or is_too_long(@written)
 
-  proof if not is_too_long(@written) { @hash.digest_matches_spec(@written) }
   @hash.digest()
 }
 

@@ -44,12 +44,8 @@ fn is_whole_change(hunks: [Hunk], before: [[u8]], after: [[u8]]) -> Bool {
   }
 
   var old_at = 0, new_at = 0
-  for done, hunk in hunks {
-    invariant 0 <= old_at <= before.size and 0 <= new_at <= after.size
+  for hunk in hunks {
     invariant every number in 0..new_at { is_covered(number, hunks, before, after) }
-    invariant every earlier in hunks[..done] {
-      0 <= earlier.new_start <= earlier.new_end <= after.size
-    }
 
     is_in_order = old_at <= hunk.old_start <= hunk.old_end <= before.size
       and new_at <= hunk.new_start <= hunk.new_end <= after.size

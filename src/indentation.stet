@@ -25,8 +25,6 @@ pub fn Change.undo(self, my_lines: [[u8]], base_lines: [[u8]]) -> List<List<u8>>
   aligned = aligned_margins(base_lines)
   var undone = List<List<u8>>(), above = List<u8>()
   for number, line in my_lines {
-    invariant undone.map(each => each.trim()) == my_lines[..number].map(each => each.trim())
-
     margin = aligned.get(above)?.get(line.trim()) else convert(lines.margin(line), mine, given)
     undone.push(with_margin(line, margin))
     if not lines.is_blank(line) { above = lines.key(undone[number]) }
@@ -54,8 +52,6 @@ fn with_margin(line: [u8], margin: Margin) -> List<u8> {
   claim is_same_row(result, line)
 
   rest = line[lines.margin(line).size..]
-  proof rows.ignores_spacing_before(margin, rest)
-  proof rows.ignores_spacing_before(line[..line.size - rest.size], rest)
   concat([margin, rest])
 }
 

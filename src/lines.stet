@@ -20,8 +20,6 @@ pub fn split(text: [u8]) -> List<[u8]> {
   for at, byte in text {
     invariant 0 <= start <= at and lines == lines_of(text[..start])
     invariant if at < text.size { ends_line(text[..start]) } else { start == at }
-    invariant every i in start..at { text[i] != '\n' }
-    invariant every line in lines { rows.is_one_line(line) }
 
     if byte == '\n' or at == text.size - 1 {
       proof rows.of_one_line(text[start..at + 1])
@@ -68,7 +66,6 @@ pub fn insert(text: [u8], insertions: [Insertion]) -> List<u8> {
   for done, insertion in insertions {
     // What's merged so far has every line that was copied so far.
     invariant 0 <= copied <= text.size and keeps_lines(text[..copied], merged)
-    invariant has_insertions(merged, insertions[..done])
 
     at = insertion.at
     if not (copied <= at <= text.size and is_whole(text[..at]) and is_whole(insertion.text)) {
@@ -76,7 +73,6 @@ pub fn insert(text: [u8], insertions: [Insertion]) -> List<u8> {
     }
 
     proof copying_keeps_lines(text[..copied], merged, text[copied..at])
-    proof insertions_stay(merged, insertions[..done], text[copied..at])
     merged.extend(text[copied..at])
     proof adding_keeps_lines(text[..at], merged, insertion.text)
     proof insertions_stay(merged, insertions[..done], insertion.text)
@@ -186,10 +182,4 @@ proof fn insertions_stay(text: [u8], insertions: [Insertion], more: [u8]) {
   claim rows.has_run(rows.of_text(text + more), rows.of_text(more))
 
   rows.of_joined(text, more)
-  rows.has_run_after(rows.of_text(text), rows.of_text(more))
-  prove every insertion in insertions {
-    rows.has_run(rows.of_text(text + more), rows.of_text(insertion.text))
-  } by {
-    rows.run_stays(rows.of_text(text), rows.of_text(more), rows.of_text(insertion.text))
-  }
 }

@@ -120,7 +120,6 @@ fn propose(base: [u8], next: [u8], mine: [u8], uses_crlf: Bool) -> (List<Inserti
         text = with_endings(new_lines[hunk.new_start..hunk.new_end], uses_crlf)
         prove new_lines[hunk.new_start..hunk.new_end].map(each => each.trim())
           == added.map(each => each.trim())
-        prove rows.of_text(text) == rows.of_lines(added)
         insertions.push(Insertion { at, text })
         continue
       }
@@ -299,9 +298,7 @@ proof fn hunks_have_new_rows(
   } by {
     if changes.first_where(hunk => hunk.new_start <= number < hunk.new_end) is some(hunk) {
       added = next[hunk.new_start..hunk.new_end]
-      prove added[number - hunk.new_start] == line
       prove line.trim().size == 0 or rows.of_lines(added).has(line.trim())
-      rows.run_has_rows(rows.of_text(mine), rows.of_lines(added))
     }
   }
 }
@@ -310,7 +307,5 @@ proof fn insertions_bring_rows(text: [u8], insertions: [Insertion]) {
   require lines.has_insertions(text, insertions)
   claim every insertion in insertions {
     every row in rows.of_text(insertion.text) { rows.of_text(text).has(row) }
-  } by {
-    rows.run_has_rows(rows.of_text(text), rows.of_text(insertion.text))
   }
 }

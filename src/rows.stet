@@ -24,11 +24,6 @@ pub spec fn is_one_line(line: [u8]) -> Bool {
   every at in 0..line.size - 1 { line[at] != '\n' }
 }
 
-pub proof fn ignores_spacing_before(spacing: [u8], line: [u8]) {
-  require is_spacing(spacing)
-  claim (spacing + line).trim() == line.trim()
-}
-
 pub proof fn ignores_spacing_after(line: [u8], spacing: [u8]) {
   require is_spacing(spacing)
   claim (line + spacing).trim() == line.trim()
@@ -55,17 +50,4 @@ pub proof fn of_line_added(text: [u8], bare: [u8], ending: [u8]) {
   ignores_spacing_after(bare, ending)
   of_one_line(bare + ending)
   of_joined(text, bare + ending)
-}
-
-pub proof fn has_run_after(all: [[u8]], run: [[u8]]) { claim has_run(all + run, run) }
-
-pub proof fn run_stays(all: [[u8]], more: [[u8]], run: [[u8]]) {
-  require has_run(all, run)
-  claim has_run(all + more, run)
-}
-
-pub proof fn run_has_rows(all: [[u8]], run: [[u8]]) {
-  claim if has_run(all, run) {
-    every row in run { all.has(row) }
-  }
 }
