@@ -18,6 +18,10 @@ pub fn deliver(
   save: io.Folder,
   work: io.Folder,
 ) -> Bool {
+  claim before deliver_file(_, source, versions, _, _) {
+    versions == exercise.versions(source, (old journal).session.progress.stage() + 1)
+  }
+
   // If it returns false, there was no step left to take for any file of an unlocked stage.
   claim if succeeds and not result {
     every stage in 0..=(old journal).session.progress.stage() {

@@ -102,6 +102,7 @@ fn aligned_margins(all_lines: [[u8]]) -> Map<List<u8>, Map<List<u8>, Margin>> {
     line = all_lines[number]
     if lines.is_blank(line) { continue }
     if context is not :code or continues(above, line.trim()) {
+      // allow(slow-guard): a margin is only a few bytes long.
       margins.get_or_insert(above, Map())[line.trim()] = lines.margin(line)
     }
 
