@@ -1,5 +1,11 @@
 # Notes
 
+## Open questions
+- Should a file or folder that can't be read be left out of the copy? Today it holds up the checks and
+  all deliveries until it's mended or ignored, since a stage could otherwise unlock on part of the work.
+- Should a file that the candidate has made read-only get its stage alongside? Today it's merged if its
+  folder can be written, and it stays read-only.
+
 ## Rules that must always hold
 1. A merge never removes or alters a line that I wrote, even if I save while it's happening.
 2. Each stage unlocks once, and in order, even across a crash or a restart.
@@ -49,10 +55,14 @@
 - Until then, an added definition is missing from any save that doesn't define its name, whatever other
   lines it has, so a stub that's renamed in that first save is offered again. A variable doesn't stand in
   for a function, and nor does an earlier overload. One that a later stage takes away isn't missed.
+  One that the save has only inside a comment goes alongside.
 - If a crash or a second save stops a racing save from being put back, it's kept at the top of the
   folder as `NAME.rescued-N`, with a note.
-- After a disk error the watcher says so, and tries again every 5 s. It ends if the candidate's folder is
-  removed, and won't start on a disk that can't swap two files, such as NFS.
+- After a disk error, or while it can't read the work, the watcher says so once, and tries again every
+  5 s. It ends if the candidate's folder is removed. It won't start if it can't read the whole exercise
+  or write in the candidate's folder, or on a disk that can't swap two files, such as NFS.
+- While the top of the candidate's folder is read-only, no file can be merged. A stage's file goes beside
+  the candidate's if its own folder can be written, and otherwise the stage waits.
 - The three folders have to be apart, and one watcher at a time may use a session or a candidate's
   folder. A session resumes with mended files or checks, but not with other stage names.
 - The timeline's times are from the session's start, and include time when the watcher wasn't running.

@@ -23,6 +23,7 @@ arguments or the exercise, and with 1 if a folder or the session can't be used.
 
 Run it as the user who owns the candidate's files. **It's not a sandbox:** the checks run the
 candidate's code with the watcher's rights, so give each interview a container or machine of its own.
+If that user can't read some of the work, the watcher names it, and waits until that's mended.
 
 ## Writing an exercise
 
@@ -57,24 +58,49 @@ already had is still merged.
 
 ## What's proved
 
-- A merge keeps every line of the candidate's file, byte for byte and in order. At most, an unended
-  last line gains its line ending. Every rewrite that the watcher sets out to make is such a merge, or
-  is of a file that's exactly one of the exercise's versions. Looking those up is only tested.
-- A stage is recorded as passed exactly when it's the current one, and a run reports that each of its
-  checks passed against the same copy. Passes are recorded in order, once each, and are never removed
-  from the progress.
-- If a file is back to exactly what it was before a stage was merged, the watcher's next step for it
-  is a write or a note, unless those additions are alongside already.
+- **No line is lost.** A merge keeps every line of the candidate's file, byte for byte and in order.
+  At most, an unended last line gains its line ending. Every rewrite that the watcher sets out to make
+  is such a merge, or is of a file that's exactly one of the exercise's versions of it.
+- **A stage passes once.** It's recorded as passed exactly when it's the current one, and the run that
+  was just made reports that each of its checks passed with the same digest. Passes are recorded in
+  order, once each, and are never removed from the progress.
+- **A digest is of the check's own files.** Each check starts in a folder that was removed, made again
+  and filled. Its result carries the SHA-256 of the names, contents, modes and links that were written
+  there, and the watcher writes nothing else there. This trusts the disk to keep what's written, no
+  other program to change it, and SHA-256. That the copy matches the candidate's folder is only tested.
+- **What a stage adds is delivered.** The watcher moves past a stage's change to a file only by a step
+  that puts the stage's whole version in place or alongside, or that leaves each run of added lines
+  whole in the file. A step counts as done only once its write is found to have landed, and what goes
+  alongside is saved with its note. No check runs while an unlocked file has a step left.
+  - Blank lines and the whitespace at a line's ends are left out of this, and so are removals.
+  - A run that the candidate's file has already, anywhere, counts as there. That a common line such as
+    `return 0` is still added in its own place is only tested.
+  - The diff that finds the runs isn't proved. That it missed no line is checked on every call.
+- **An old buffer can't hide a new definition, whatever is typed in it.** After the first stage, a name
+  that a write brings into a file is owed until a save defines it, the stage's version goes alongside,
+  or a later stage takes it away. While a save lacks an owed name, the watcher's next step for that file
+  is a write or a note.
+  - This covers a name that the file didn't define before, and that isn't directly inside a function.
+    Recognizing definitions is only tested, and so are overloads and a name that another class had.
+  - Any other addition is covered only if the file is back to exactly what it was before the merge,
+    and the addition isn't alongside already.
+
+These say that the watcher takes no wrong step. That its steps come to an end is only tested.
 
 ## What's only tested
 
-- That the swap loses no save that races with it, and that a kill, a power cut or a failing disk
-  loses or repeats no stage. Simulations try these at each file operation.
-- Copying the folder, running the checks, waiting for saves to settle and printing the timeline.
-- Where additions go, that they take the candidate's step of indentation, and that each one is merged
-  or reported. That an insertion doesn't split a line is checked on every call.
-- Recognizing definitions, finding renamed files, and noticing an old buffer that was typed in. These
-  go by names and likeness, so they can be wrong, which never removes a line. A clean merge can still
-  make a program that doesn't run.
+- That the swap loses no save that races with it, that the watcher tells correctly whether it landed,
+  and that a kill, a power cut or a failing disk loses or repeats no stage. Simulations try these at
+  each file operation.
+- Reading the exercise, copying the folder, reading a check's exit code, waiting for saves to settle,
+  the wording of the notes and printing the timeline.
+- Where additions go, and that they take the candidate's step of indentation. That an insertion doesn't
+  split a line is checked on every call.
+- Finding renamed files, and noticing that a typed-in buffer lacks additions which define no new name,
+  or which were seen already. These go by likeness, so they can be wrong, which never removes a line.
+  A clean merge can still make a program that doesn't run.
+- Files and folders that their owner can't read or write. test/permissions.sh tries them on the built
+  program, which under root it starts without the privilege to ignore permissions. Files that belong
+  to another user aren't tried.
 
 test/large.py takes 2,000 files, a 60,000-line merge and a 100 MB file through two stages in about 13 s.
