@@ -61,8 +61,9 @@
 - After a disk error, or while it can't read the work, the watcher says so once, and tries again every
   5 s. It ends if the candidate's folder is removed. It won't start if it can't read the whole exercise
   or write in the candidate's folder, or on a disk that can't swap two files, such as NFS.
-- While the top of the candidate's folder is read-only, no file can be merged. A stage's file goes beside
-  the candidate's if its own folder can be written, and otherwise the stage waits.
+- While the top of the candidate's folder is read-only, no file can be merged. A change goes beside its
+  file if that folder can be written, and otherwise the stage waits. If it had to wait, such a change may
+  be merged as well.
 - The three folders have to be apart, and one watcher at a time may use a session or a candidate's
   folder. A session resumes with mended files or checks, but not with other stage names.
 - The timeline's times are from the session's start, and include time when the watcher wasn't running.

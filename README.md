@@ -76,10 +76,10 @@ already had is still merged.
   - A run that the candidate's file has already, anywhere, counts as there. That a common line such as
     `return 0` is still added in its own place is only tested.
   - The diff that finds the runs isn't proved. That it missed no line is checked on every call.
-- **An old buffer can't hide a new definition, whatever is typed in it.** After the first stage, a name
-  that a write brings into a file is owed until a save defines it, the stage's version goes alongside,
-  or a later stage takes it away. While a save lacks an owed name, the watcher's next step for that file
-  is a write or a note.
+- **An old buffer can't hide a new definition, whatever is typed in it.** After the first stage, a name of
+  the exercise's that a write brings into a file is owed until a save defines it, the stage's version
+  goes alongside, or a later stage takes it away. While a save lacks an owed name, the watcher's next
+  step for that file is a write or a note.
   - This covers a name that the file didn't define before, and that isn't directly inside a function.
     Recognizing definitions is only tested, and so are overloads and a name that another class had.
   - Any other addition is covered only if the file is back to exactly what it was before the merge,

@@ -123,6 +123,15 @@ fn Checker.run_program(self, program: Str, start_in: Path, edit output: List<u8>
 }
 
 fn Checker.empty_folder(self, name: Str) -> io.Folder {
+  claim never uses files except [
+    files.read,
+    io.Folder.open_or_create,
+    io.Folder.open_to_edit,
+    io.Folder.remove_tree,
+    io.Folder.make_folders,
+    file_details.set_metadata,
+  ]
+  claim before io.Folder.make_folders(_, made) { made == name }
   claim if succeeds { io.Folder.open_to_edit(@path_of(name)) returned result }
   claim if succeeds {
     any io.Folder.open_or_create(path) returned scratch {

@@ -92,6 +92,9 @@ fn deliver_file(
   proved require exercise.are_in_order(versions)
   claim before carry_out(_, step, _, _) { was_decided(step, versions, save) }
   claim if succeeds and not result { was_decided(none, versions, save) }
+  claim journal.session.tracks.get(source)?.next_stage
+      == (old journal).session.tracks.get(source)?.next_stage
+    or record returned _
 
   found = workspace.look(save, journal.session.tracks[source].path)
   journal.session.tracks[source].observe(versions, found)

@@ -22,6 +22,7 @@ claim never uses workspace.swap_in except [delivery.carry_out]
 // Nor is there any way round the proofs of when a step counts as done, and when a stage is passed.
 claim never uses delivery.record except [delivery.carry_out, delivery.finish_pending]
 claim never uses progress.Progress.record except [watcher.Watcher.check]
+claim never uses checks.Checker.run except [watcher.Watcher.check]
 claim never uses watcher.Watcher.check except [watcher.Watcher.round]
 
 // Gives a candidate a coding exercise in stages, in the folder that they're editing.

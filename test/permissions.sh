@@ -106,6 +106,15 @@ holds work/new.stage-2 'new\n'
 grep -q "couldn't be written" work/a.stage-2.note
 grep -q "couldn't be written" work/new.stage-2.note
 
+begin read-only-top
+chmod 555 work
+solve
+wait_for 'work/TASK": access is denied. Trying again'
+holds work/src/a 'mine\na\n'
+holds work/src/a.stage-2 'a\nb\n'
+chmod 755 work
+finish_merged
+
 begin everything-read-only
 chmod 555 work work/src
 solve
