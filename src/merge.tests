@@ -277,3 +277,35 @@ test "a file that the exercise hadn't indented gets its additions as they are" {
   (mine, added) = ("import os\n\ndef own():\n  x\n", "\ndef b():\n    pass\n")
   expect merged("import os\n", "import os\n{added}", mine) == ("{mine}{added}", [])
 }
+
+const cart_stub = "class Cart:\n    def total(self):\n        todo\n"
+const discount_method = "\n    def discount(self):\n        todo\n"
+
+test "a method goes below the candidate's, though that has a line at the left edge" {
+  odd = each("#        print(t)\n", "        t += '''\nReceipt\n'''\n")
+  mine = "class Cart:\n    def total(self):\n        t = ''\n{odd}        return t\n"
+  expect merged(cart_stub, "{cart_stub}{discount_method}", mine) == ("{mine}{discount_method}", [])
+}
+
+test "a method isn't merged into the candidate's list" {
+  mine = "class Cart:\n    def total(self):\n        t = [\n1, 2,\n]\n        return t\n"
+  expect merged(cart_stub, "{cart_stub}{discount_method}", mine) == (mine, [:no_place])
+}
+
+test "a function isn't merged at a blank line inside the candidate's string or statement" {
+  own = each("T = '''\nx\n\ny\n'''\n", "try:\n  x\n\nexcept E:\n  y\n")
+  expect merged("import a\n\nmain()\n", "import a\n\n{stub}\nmain()\n", "import a\n\n{own}main()\n")
+    == ("import a\n\n{stub}\n{own}main()\n", [])
+}
+
+test "a function isn't merged into stubs that the candidate has commented out" {
+  (base, added) = ("{stub}\ndef c():\n  pass\n", "\ndef b():\n  pass\n")
+  mine = "'''\n{base}'''\n"
+  expect merged(base, "{stub}{added}\ndef c():\n  pass\n", mine) == (mine, [:no_place])
+}
+
+test "an import goes below a line of the candidate's that has to come first" {
+  first = each("#!/usr/bin/env python3\n", "from __future__ import annotations\n")
+  expect merged("import os\n", "import re\nimport os\n", "{first}import os\n")
+    == ("{first}import re\nimport os\n", [])
+}
