@@ -309,3 +309,48 @@ test "an import goes below a line of the candidate's that has to come first" {
   expect merged("import os\n", "import re\nimport os\n", "{first}import os\n")
     == ("{first}import re\nimport os\n", [])
 }
+
+// Ways to lay out one statement, with `>` for its margin. Where a row of code is further left than
+// its block, the block's end is unclear.
+table Layout        | text: Str                                      | hides_end: Bool {
+  plain             | ">x = N\n"                                     | false
+  hash_comment      | ">if a:\n#  print(N)\n>  x\n"                  | false
+  slash_comment     | ">if (a) \{\n// log(N);\n\n>  x;\n>}\n"        | false
+  block_comment     | "/*\nlog(N);\n\n*/\n>x;\n"                     | false
+  string            | ">x = '''\nN\n\n>y\n\n'''\n"                   | false
+  template          | ">x = `\n\n>N (\n>`;\n"                        | false
+  spaced_else       | ">if N:\n>  x\n\n>else:\n>  y\n"               | false
+  commented_else    | ">if N:\n>  x\n\n># Otherwise\n>else:\n>  y\n" | false
+  spaced_end        | ">if N\n>  x\n\n>end\n"                        | false
+  brace_below       | ">while (N)\n>\{\n>  x;\n\n>}\n"               | false
+  decorated         | ">@cache\n\n>def fN():\n>  x\n"                | false
+  flat_list         | ">x = [\n>N, ']',  # :)\n\n>2]\n"              | false
+  list_at_edge      | ">x = [\nN,\n]\n"                              | true
+  continued_at_edge | ">x = 1 + \\\nN\n"                             | true
+}
+
+fn Layout.at(self, margin: Str, number: Int) -> Text {
+  @text.replace(">", margin).replace("N", "{number}")
+}
+
+test "a merge splits no statement or method of the candidate's, however it's laid out" (
+  body: List<Layout>,
+  below: List<Layout>,
+  ends_with_blank: Bool,
+) {
+  var method = "    def total(self):\n", statements = List<Text>()
+  for number, layout in body { method += layout.at("        ", number) }
+  method += "        return 5\n"
+  for number, layout in below { statements.push(layout.at("", body.size + number)) }
+
+  (function, gap) = ("def receipt():\n    stub\n\n", if ends_with_blank { "\n" } else { "" })
+  (text, clashes) = merged(
+    "{cart_stub}\nimport a\n\nmain()\n",
+    "{cart_stub}{discount_method}\nimport a\n\n{function}main()\n",
+    "class Cart:\n{method}\nimport a\n\n{statements.join("")}{gap}main()\n",
+  )
+
+  for piece in statements + [method, function] { expect text.contains(piece) }
+  expect (text.contains("{method}{discount_method}") and clashes.is_empty())
+    or (body.any(layout => layout.hides_end) and clashes == [:no_place])
+}
