@@ -35,6 +35,9 @@
   added if the name is taken. They go at the top of the folder if they can't go beside the file.
 - An addition clashes if the lines on both sides of it were changed, if its block is gone, or if the
   candidate has a definition of the same name. The file's other additions are still merged.
+- An addition doesn't go inside a string, a comment or a statement of the candidate's, or above a line
+  that has to come first, such as `#!`. A comment or a string at the left edge doesn't end a block. If a
+  row of code there hides where the block ends, the addition clashes.
 - An overload of a name that the exercise already had is merged. Giving that name to another class or
   receiver clashes only if the candidate has defined it there. A variable is in the way of a function of
   its name only if both are at the top level, or in the same class.

@@ -2,31 +2,70 @@
 //
 // A *row* is a line that isn't blank, and *slot* n is the place just above row n. Blank lines are
 // left out because any two look alike, so they say nothing about where a place has moved to.
+//
+// A row's *depth* is its indent, unless that says nothing about its block. A comment is at least as
+// deep as the code below it, and the inside of a string or a comment is deeper than its first row.
 import ./lines
+import ./quoting
 import ./rows
+import ./statements
 
 pub type Outline {
   pub readonly keys: List<[u8]>,  // each row, as `lines.key` gives it
   line_numbers: List<Int>,
   pub readonly parents: List<Int?>,  // for each row, the one that opens its block
+  depths: List<Int>,
+  floors: List<Int>,  // for each row, the depth of the left edge, which is 0 unless it's quoted
+  unfinished: List<Int?>,  // for each line, as `statements.unfinished` gives it
   line_count: Int,
 }
 
 pub fn Outline.new(all_lines: [[u8]]) -> Outline {
   claim result.keys.map(key => key.trim()) == rows.of_lines(all_lines)
 
-  var outline = Outline { keys: [], line_numbers: [], parents: [], line_count: all_lines.size }
+  var outline = Outline {
+    keys: [],
+    line_numbers: [],
+    parents: [],
+    depths: [],
+    floors: [],
+    unfinished: statements.unfinished(all_lines),
+    line_count: all_lines.size,
+  }
+
+  contexts = quoting.contexts(all_lines)
+  indents = code_indents(all_lines, contexts)
+  var quoted_floor = 0
   for number, line in all_lines {
     invariant outline.keys.map(key => key.trim()) == rows.of_lines(all_lines[..number])
 
     if lines.is_blank(line) { continue }
-    parent = outline.parent_at(outline.size(), lines.indent(line))
-    outline.parents.push(parent)
+    floor = if contexts[number] is :code { 0 } else { quoted_floor }
+    depth = floor + indents[number]
+    if contexts[number] is :code { quoted_floor = depth + 1 }
+    outline.parents.push(outline.shallower_row(outline.size(), depth))
+    outline.depths.push(depth)
+    outline.floors.push(floor)
     outline.keys.push(lines.key(line))
     outline.line_numbers.push(number)
   }
 
   outline
+}
+
+// Returns each line's indent, or for a comment that of the code below it, if that's greater.
+fn code_indents(all_lines: [[u8]], contexts: [quoting.Context]) -> List<Int> {
+  var indents = all_lines.map(line => lines.indent(line)), below = 0
+  for number, line in reverse all_lines {
+    if contexts[number] is not :code or lines.is_blank(line) { continue }
+    if quoting.is_comment(line.trim()) {
+      indents[number] = max(indents[number], below)
+    } else {
+      below = indents[number]
+    }
+  }
+
+  indents
 }
 
 pub fn Outline.size(self) -> Int { @keys.size }
@@ -47,11 +86,23 @@ pub fn Outline.inner_margins(self) -> Map<Int, Set<List<u8>>> {
 
 // The row that opens the block which a line with this indent would belong to, if put in `slot`.
 pub fn Outline.parent_at(self, slot: Int, indent: Int) -> Int? {
+  @shallower_row(slot, @floor(slot) + indent)
+}
+
+// The nearest row above the slot that's less deep than this.
+fn Outline.shallower_row(self, slot: Int, depth: Int) -> Int? {
   if slot == 0 { return none }
   var row = slot - 1
-  while @indent(row) >= indent { row = try @parents[row] }
+  while @depths[row] >= depth { row = try @parents[row] }
   row
 }
+
+fn Outline.floor(self, slot: Int) -> Int {
+  if slot == @size() { 0 } else { @floors[slot] }
+}
+
+// Whether the slot is inside a string or a comment of several lines.
+pub fn Outline.is_quoted(self, slot: Int) -> Bool { @floor(slot) > 0 }
 
 // The slot that the place just above this line is in.
 pub fn Outline.slot_of(self, line: Int) -> Int {
@@ -74,5 +125,10 @@ pub fn Outline.is_break(self, slot: Int) -> Bool {
 
 // Whether a line with this indent, if put in `slot`, would take over the rows below it.
 pub fn Outline.splits_block(self, slot: Int, indent: Int) -> Bool {
-  slot < @size() and @indent(slot) > indent
+  slot < @size() and @depths[slot] > @floor(slot) + indent
+}
+
+// Whether a line with this indent, if put in `slot`, would come between two parts of a statement.
+pub fn Outline.splits_statement(self, slot: Int, indent: Int) -> Bool {
+  @unfinished[@end_line(slot)] is some(unfinished) and unfinished >= indent
 }

@@ -98,7 +98,8 @@ fn Alignment.choose_slot(self, slot: Int, rows: [[u8]], follows_closely: Bool) -
 
   indent = lines.indent(rows[0])
   (low, high) = (@lowest[slot], @highest[slot])
-  is_undisturbed = has_above and has_below and low == high
+  is_undisturbed =
+    has_above and has_below and low == high and @mine.is_quoted(low) == @base.is_quoted(slot)
 
   // An addition that isn't a whole block changes which block the lines around it are in.
   if @base.splits_block(slot, indent) or rows.any(row => lines.indent(row) < indent) {
@@ -109,6 +110,7 @@ fn Alignment.choose_slot(self, slot: Int, rows: [[u8]], follows_closely: Bool) -
   for my_slot in low..=high {
     if @is_same_block(slot, my_slot, indent, has_above)
         and not @mine.splits_block(my_slot, indent)
+        and (is_undisturbed or not @splits_own_text(slot, my_slot, indent))
         and (my_slot == high or not @continues_block(my_slot, indent)) {
       slots.push(my_slot)
     }
@@ -122,6 +124,13 @@ fn Alignment.choose_slot(self, slot: Int, rows: [[u8]], follows_closely: Bool) -
   }
 
   slots.last()
+}
+
+// Whether a line with this indent would be inside a string, a comment or a statement in the
+// candidate's file, though the stage doesn't put it in one.
+fn Alignment.splits_own_text(self, slot: Int, my_slot: Int, indent: Int) -> Bool {
+  @mine.is_quoted(my_slot) != @base.is_quoted(slot)
+    or (@mine.splits_statement(my_slot, indent) and not @base.splits_statement(slot, indent))
 }
 
 // Whether a line with this indent would be in the same block in both files.

@@ -25,6 +25,13 @@ pub fn starts_comment(text: [u8]) -> Bool {
   text.starts_with("//") or text.starts_with("/*") or text.starts_with("#")
 }
 
+// `#hide() {` is a private method, and `#main {` a rule of a style sheet.
+pub fn is_comment(text: [u8]) -> Bool {
+  is_header =
+    text.strip_prefix("#")?.first() is some(first) and first.is_letter() and text.ends_with("\{")
+  starts_comment(text) and not is_header
+}
+
 // Returns the mark that will close what this line leaves open.
 fn opened_by(text: [u8]) -> (Str, Context)? {
   if text.starts_with("/*") and not text.contains("*/") { return ("*/", :comment) }
