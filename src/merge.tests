@@ -354,3 +354,11 @@ test "a merge splits no statement or method of the candidate's, however it's lai
   expect (text.contains("{method}{discount_method}") and clashes.is_empty())
     or (body.any(layout => layout.hides_end) and clashes == [:no_place])
 }
+
+test "a function's new line isn't merged into another that the candidate has moved to its place" {
+  first = "function a() \{\n  const out = [];\n  return out;\n}\n"
+  second = first.replace("a()", "b()")
+  mine = "{second}\n{first}"
+  next = "{first}\n{second.replace("  return", "  out.push(1);\n  return")}"
+  expect merged("{first}\n{second}", next, mine) == (mine, [:no_place])
+}
