@@ -362,3 +362,47 @@ test "a function's new line isn't merged into another that the candidate has mov
   next = "{first}\n{second.replace("  return", "  out.push(1);\n  return")}"
   expect merged("{first}\n{second}", next, mine) == (mine, [:no_place])
 }
+
+// Where a function's name is, above the block that gets an addition.
+table Shape   | header: Str                             | margin: Str | footer: Str {
+  plain       | "def NAME(x):\n"                        | "  "        | ""
+  braced      | "int NAME(x) \{\n"                      | "  "        | "}\n"
+  brace_below | "int NAME(x)\n\{\n"                     | "  "        | "}\n"
+  wrapped     | "def NAME(\n  x,\n):\n"                 | "  "        | ""
+  nested      | "def NAME(x):\n  for a in b:\n"         | "    "      | ""
+  method      | "class NAME(x):\n  def __init__(me):\n" | "    "      | ""
+  unnamed     | "test('NAME', (x) => \{\n"              | "  "        | "});\n"
+}
+
+fn Shape.function(self, number: Int, addition: Str = "") -> Text {
+  body = "{@margin}start\n{addition}{@margin}work\n{@margin}end()\n"
+  "{@header.replace("NAME", "f{number}")}{body}{@footer}\n"
+}
+
+// What the candidate does with one function. Theirs are in the order of `rank`.
+data Handling { rank: u8, is_deleted: Bool, has_new_parameter: Bool }
+
+test "a line goes into its own function or clashes, however the candidate arranges them" (
+  shape: Shape,
+  handlings: List<Handling>,
+) {
+  var base = "", next = "", kept = List<(u8, Text, Text)>()
+  for number, handling in handlings.first_items(5) {
+    given = shape.function(number)
+    grown = shape.function(number, "{shape.margin}log({number})\n")
+    base += given
+    next += grown
+    header = if handling.has_new_parameter and shape is not :unnamed { "(x, y)" } else { "(x)" }
+    if not handling.is_deleted {
+      kept.push((handling.rank, given.replace("(x)", header), grown.replace("(x)", header)))
+    }
+  }
+
+  is_in_order = kept.map(each => each.0).is_sorted() and kept.size == min(handlings.size, 5)
+  kept.sort_by(each => each.0)
+  (text, clashes) = merged(base, next, kept.map(each => each.1).join(""))
+  for (_, own, grown) in kept { expect text.contains(own) or text.contains(grown) }
+  if is_in_order {
+    expect text == kept.map(each => each.2).join("") and clashes.is_empty()
+  }
+}
