@@ -34,7 +34,8 @@
 - A clash leaves the stage's version as `FILE.stage-N` and the note as `FILE.stage-N.note`, with a number
   added if the name is taken. They go at the top of the folder if they can't go beside the file.
 - An addition clashes if the lines on both sides of it were changed, if its block is gone, or if the
-  candidate has a definition of the same name. The file's other additions are still merged.
+  candidate has a definition of the same name. It may if its block was moved past others. The file's
+  other additions are still merged.
 - An addition doesn't go inside a string, a comment or a statement of the candidate's, or above a line
   that has to come first, such as `#!`. A comment or a string at the left edge doesn't end a block. If a
   row of code there hides where the block ends, the addition clashes.

@@ -371,6 +371,7 @@ table Shape   | header: Str                             | margin: Str | footer: 
   wrapped     | "def NAME(\n  x,\n):\n"                 | "  "        | ""
   nested      | "def NAME(x):\n  for a in b:\n"         | "    "      | ""
   method      | "class NAME(x):\n  def __init__(me):\n" | "    "      | ""
+  receiver    | "func (c NAME) Sum(x) \{\n"             | "  "        | "}\n"
   unnamed     | "test('NAME', (x) => \{\n"              | "  "        | "});\n"
 }
 

@@ -104,6 +104,18 @@ fn Outline.floor(self, slot: Int) -> Int {
 // Whether the slot is inside a string or a comment of several lines.
 pub fn Outline.is_quoted(self, slot: Int) -> Bool { @floor(slot) > 0 }
 
+// The row that a block is known by, where `row` opens it but may be only the end of its header.
+pub fn Outline.header_of(self, row: Int) -> Int {
+  var header = row
+  while "\{)".has(@keys[header].trim()[0]) and @splits_statement(header, @indent(header)) {
+    above = @shallower_row(header, @depths[header] + 1) else break
+    if @depths[above] < @depths[header] { break }
+    header = above
+  }
+
+  header
+}
+
 // The slot that the place just above this line is in.
 pub fn Outline.slot_of(self, line: Int) -> Int {
   @line_numbers.partition_point(number => number < line)

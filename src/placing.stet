@@ -1,5 +1,6 @@
 // Finds the place in the candidate's file that matches a place in the exercise's.
 import diff
+import ./definitions { Name }
 import ./headings
 import ./lines
 import ./outline { Outline }
@@ -15,6 +16,35 @@ pub type Alignment {
   highest: List<Int>,
   written: List<Bool>,      // for each of the candidate's rows, whether it's their own
   reindented: Reindented?,  // none if the two files have the same step of indentation
+  base_labels: Labels,
+  my_labels: Labels,
+}
+
+// What a row is known by. A definition keeps its label when its parameters change.
+type Label = name(Name, owner: List<u8>) | text(List<u8>)
+
+type Labels { of_rows: List<Label>, counts: Map<Label, Int> }
+
+fn Labels.new(all_lines: [[u8]]) -> Labels {
+  var labels = Labels { of_rows: [], counts: Map() }
+  for number, found in definitions.of_lines(all_lines) {
+    text = all_lines[number].trim()
+    if text.is_empty() { continue }
+    label: Label = if found is some(definition) {
+      :name(definition.name, definition.owner)
+    } else {
+      :text(text)
+    }
+
+    labels.counts.increment(label)
+    labels.of_rows.push(label)
+  }
+
+  labels
+}
+
+fn Labels.has_more_of(self, label: Label, other: Labels) -> Bool {
+  (@counts.get(label) else 0) > (other.counts.get(label) else 0)
 }
 
 // What shows which blocks were re-indented, in a file that has no clear step.
@@ -41,7 +71,17 @@ pub fn Alignment.new(
   for row, found in reverse matches { highest[row] = found else highest[row + 1] }
 
   reindented = if is_step_unclear { Reindented(base, mine, matches, written) } else { none }
-  Alignment { base, mine, matches, lowest, highest, written, reindented }
+  Alignment {
+    base,
+    mine,
+    matches,
+    lowest,
+    highest,
+    written,
+    reindented,
+    base_labels: Labels(base_lines),
+    my_labels: Labels(my_lines),
+  }
 }
 
 fn Reindented.new(base: Outline, mine: Outline, matches: [Int?], written: [Bool]) -> Reindented {
@@ -83,6 +123,7 @@ pub fn Alignment.place(self, line: Int, added: [[u8]]) -> Int? {
   follows_closely = slot > 0 and blanks_above == 0 and not lines.is_blank(added[0])
   rows = added.filter(each => not lines.is_blank(each))
   chosen = try @choose_slot(slot, rows, follows_closely)
+  if @is_in_other_block(slot, chosen, lines.indent(rows[0])) { return none }
   if @is_reindented(slot, chosen, lines.margin(rows[0])) { return none }
 
   // The addition keeps its spacing on the side where it doesn't bring a blank line of its own.
@@ -141,6 +182,22 @@ fn Alignment.is_same_block(self, slot: Int, my_slot: Int, indent: Int, has_above
 
   // The candidate has reworded the line that opens the block, so go by the row above instead.
   has_above and my_parent is not none and my_parent == @mine.parent_at(@lowest[slot], indent)
+}
+
+// Blocks with the same rows line up just as well if the candidate has moved or deleted one. So each
+// block around the line has to have the same label in both files, or a new one in place of the old.
+fn Alignment.is_in_other_block(self, slot: Int, my_slot: Int, indent: Int) -> Bool {
+  var parent = @base.parent_at(slot, indent), my_parent = @mine.parent_at(my_slot, indent)
+  while parent is some(row) and my_parent is some(my_row) {
+    given = @base_labels.of_rows[@base.header_of(row)]
+    own = @my_labels.of_rows[@mine.header_of(my_row)]
+    is_reworded =
+      @base_labels.has_more_of(given, @my_labels) and @my_labels.has_more_of(own, @base_labels)
+    if given != own and not is_reworded { return true }
+    (parent, my_parent) = (@base.parents[row], @mine.parents[my_row])
+  }
+
+  false
 }
 
 // Whether a line with this margin would be inside a block that the candidate has re-indented.
