@@ -437,3 +437,10 @@ test "additions that are merged again take the step that the old buffer was save
   expect story.text() == "{solved_start}{method_stub}}\n".replace("  ", "\t")
   expect story.asides.is_empty()
 }
+
+test "a method is missed though the old buffer has another class with one of that name" {
+  var story = passed_cart_with("{solved_start}}\n")
+  mine = "{solved_start}}\n\nclass Item \{\n  discount(p) \{\n    return p;\n  }\n}\n"
+  story.save(mine)
+  expect story.text() == mine and story.asides.map(aside => aside.stage) == [1]
+}
