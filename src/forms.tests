@@ -35,7 +35,7 @@ pub fn Mention.of(self, name: Str, argument: Str = "1") -> Text {
 }
 
 // Puts `margin` before each line that isn't empty.
-fn indented(text: Str, margin: Str) -> Text {
+pub fn indented(text: Str, margin: Str) -> Text {
   text.lines().map(line => if line.is_empty() { "\n" } else { "{margin}{line}\n" }).join("")
 }
 

@@ -444,3 +444,52 @@ test "a method is missed though the old buffer has another class with one of tha
   story.save(mine)
   expect story.text() == mine and story.asides.map(aside => aside.stage) == [1]
 }
+
+table Scope | opener: Str {
+  cart      | "class Cart \{\n"
+  item      | "class Item \{\n"
+  function  | "function helper() \{\n"
+  top_level | ""
+}
+
+// A file that defines `discount` in some of the scopes, with each of these parameters.
+fn scoped_file(form: Form, discounts: [(Scope, Str)]) -> Text {
+  Scope.all
+    .map(scope => {
+      members = [Form.keyword.define("in_{scope.name}", "", "work();")]
+        + discounts.filter_map(((at, parameter)) => {
+          if at == scope { form.define("discount", parameter, "return 0;") } else { none }
+        })
+
+      text = members.join("\n")
+      if scope is :top_level { text } else { "{scope.opener}{forms.indented(text, "  ")}}\n" }
+    })
+    .join("\n")
+}
+
+test "only a definition in the stub's own scope stands in for it" {
+  form = each(Form.all.filter(each => each is not :receiver))
+  (added, own) = (each(Scope.cart, Scope.top_level), each(Scope.all))
+  given: List<(Scope, Str)> = if each(false, true) { [(:item, "given")] } else { [] }
+  first = scoped_file(form, given)
+  var story = passed_with(first, scoped_file(form, given + [(added, "stub")]), "// mine\n{first}")
+  expect (story.text() else "").contains("stub") and story.asides.is_empty()
+
+  story.save("// mine\n{scoped_file(form, given + [(own, "own")])}")
+  times = (story.text() else "").count("stub") + story.asides.size
+  expect times == if own == added { 0 } else { 1 }
+}
+
+test "a method isn't missed once a later stage has moved it to another class" {
+  var story = begun_with(scoped_file(:bare, []))
+  for scope in [Scope.cart, Scope.item] { story.unlock(scoped_file(:bare, [(scope, "p")])) }
+  story.save("// typed\n{story.text() else ""}")
+  expect story.asides.is_empty()
+}
+
+test "a class may be renamed once its new method has been seen" {
+  var story = passed_cart_with("{solved_start}}\n")
+  story.save("// typed\n{solved_start}{method_stub}}\n")
+  story.save(own_method.replace("Cart", "Basket"))
+  expect story.asides.is_empty()
+}
