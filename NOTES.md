@@ -12,7 +12,8 @@
 3. A stage unlocks only when all of its predecessor's checks passed against the same copy of my work.
 4. Everything that a stage adds reaches me: in my file, or alongside it with a note.
 5. If my editor saves an old buffer over the additions, they are offered again. A new definition that I
-   haven't seen comes back or is placed alongside, whatever else I typed, unless I defined its name.
+   haven't seen comes back or is placed alongside, whatever else I typed, unless I defined its name
+   in the same scope.
 6. The checks run on a copy, so what they write doesn't land in my folder.
 7. Changing my file's step of indentation never changes which block an addition goes into.
 
@@ -58,8 +59,9 @@
   before that, they go alongside once. After that, removing some of them is the candidate's business.
 - Until then, an added definition is missing from any save that doesn't define its name, whatever other
   lines it has, so a stub that's renamed in that first save is offered again. A variable doesn't stand in
-  for a function, and nor does an earlier overload. One that a later stage takes away isn't missed.
-  One that the save has only inside a comment goes alongside.
+  for a function, and nor does an earlier overload, or a definition in another class or inside a
+  function. One that a later stage takes away isn't missed. One that the save has only inside a comment
+  goes alongside.
 - If a crash or a second save stops a racing save from being put back, it's kept at the top of the
   folder as `NAME.rescued-N`, with a note.
 - After a disk error, or while it can't read the work, the watcher says so once, and tries again every

@@ -13,20 +13,30 @@ pub type Fate = kept | doubtful | lost
 pub data Finding { fate: Fate, missing: List<List<u8>> = [] }
 
 // Says that the candidate may not have seen the additions. Then lines like a definition's are no
-// sign of it, and only its name is. `withdrawn` has the lines that later stages take away again.
-pub type Unseen { withdrawn: Set<List<u8>> }
+// sign of it, and only its name is, in the same class.
+pub type Unseen {
+  // What later stages take away again.
+  withdrawn: Set<List<u8>> = Set(),
+  withdrawn_names: Set<Sought> = Set(),
+}
+
+// A name to look for in one class, or with no `owner`, anywhere. The top level's owner is empty.
+data Sought { name: Name, owner: List<u8>? }
 
 // `given` is the exercise's version that the additions came from, and `latest` is its newest.
 pub fn Unseen.new(given: [u8], latest: [u8]) -> Unseen {
-  var withdrawn = Set<List<u8>>()
-  if given != latest {
-    remaining = count_lines(lines.split(latest))
-    for line, count in count_lines(lines.split(given)) {
-      if count > (remaining.get(line) else 0) { withdrawn.add(line) }
-    }
+  var unseen = Unseen {}
+  if given == latest { return unseen }
+  (earlier, later) = (Census(given), Census(latest))
+  for line, _ in earlier.counts {
+    if earlier.has_more_of(line, later) { unseen.withdrawn.add(line) }
   }
 
-  Unseen { withdrawn }
+  for name, _ in earlier.name_counts {
+    if later.times_defined(name) == 0 { unseen.withdrawn_names.add(name) }
+  }
+
+  unseen
 }
 
 fn Unseen.is_withdrawn(self, line: [u8]) -> Bool { @withdrawn.has(line.trim()) }
@@ -61,19 +71,24 @@ type Census {
   counts: Map<List<u8>, Int>,
   headings: Set<List<u8>>,
   definitions: List<Definition?>,
-  name_counts: Map<Name, Int>,
+  name_counts: Map<Sought, Int>,
 }
 
 fn Census.new(text: [u8]) -> Census {
   text_lines = lines.split(text)
   found = definitions.of_lines(text_lines)
-  var name_counts = Map<Name, Int>()
+  var name_counts = Map<Sought, Int>()
   for line in found {
-    var name = copy (line else continue).name
-    name_counts.increment(name)
+    definition = line else continue
 
-    // A placeholder such as `total = None` may become a function, but a variable isn't a function.
-    if replace(edit name.kind, :value) is not :value { name_counts.increment(name) }
+    var sought = Sought { name: definition.name, owner: none }
+    for owner in [none, some(definition.owner)] {
+      (sought.name.kind, sought.owner) = (definition.name.kind, owner)
+      name_counts.increment(sought)
+
+      // A placeholder such as `total = None` may become a function, but a variable isn't one.
+      if replace(edit sought.name.kind, :value) is not :value { name_counts.increment(sought) }
+    }
   }
 
   Census {
@@ -94,7 +109,7 @@ fn count_lines(text_lines: [[u8]]) -> Map<List<u8>, Int> {
   counts
 }
 
-fn Census.times_defined(self, name: Name) -> Int { @name_counts.get(name) else 0 }
+fn Census.times_defined(self, name: Sought) -> Int { @name_counts.get(name) else 0 }
 
 fn Census.has_more_of(self, line: [u8], other: Census) -> Bool {
   (@counts.get(line.trim()) else 0) > (other.counts.get(line.trim()) else 0)
@@ -102,15 +117,21 @@ fn Census.has_more_of(self, line: [u8], other: Census) -> Bool {
 
 // Returns the definitions that the hunk adds, each with its first line. Those that are inside an
 // added function are left out, since they go when its body is filled in.
-fn added_definitions(hunk: Hunk, before: Census, after: Census) -> List<(Name, [u8])> {
-  var added = List<(Name, [u8])>()
+fn added_definitions(
+  hunk: Hunk,
+  before: Census,
+  after: Census,
+  is_by_class: Bool,
+) -> List<(Sought, [u8])> {
+  var added = List<(Sought, [u8])>()
   for number in hunk.new_start..hunk.new_end {
     found = after.definitions[number] else continue
     is_local = found.parent is some(parent)
       and parent >= hunk.new_start
       and after.definitions[parent]?.name.kind == :function
-    if not is_local and after.times_defined(found.name) > before.times_defined(found.name) {
-      added.push((found.name, after.lines[number]))
+    name = Sought { name: found.name, owner: if is_by_class { found.owner } else { none } }
+    if not is_local and after.times_defined(name) > before.times_defined(name) {
+      added.push((name, after.lines[number]))
     }
   }
 
@@ -120,8 +141,10 @@ fn added_definitions(hunk: Hunk, before: Census, after: Census) -> List<(Name, [
 // Returns none if the exercise has withdrawn this addition before it was seen.
 fn fate_of(hunk: Hunk, before: Census, after: Census, now: Census, unseen: Unseen?) -> Fate? {
   added = after.lines[hunk.new_start..hunk.new_end]
-  wanted = added_definitions(hunk, before, after)
-    .filter(((_, header)) => not (unseen is some(rule) and rule.is_withdrawn(header)))
+  wanted = added_definitions(hunk, before, after, unseen is not none).filter(((name, header)) => {
+    not (unseen is some(rule) and (rule.is_withdrawn(header) or rule.withdrawn_names.has(name)))
+  })
+
   if wanted.is_empty() {
     first = try added.first_where(line => not lines.is_blank(line))
     rule = unseen else return likeness(added, before, now)

@@ -262,7 +262,9 @@ test "each unseen stub comes back or goes alongside, whatever else is typed" (
       :other_function(own) => others.push(own.define("other{index}", "x", "return 0;"))
       :own_version(own) => {
         others.push(own.define("discount", "p", "return p;"))
-        has_own = true
+
+        // At the top level, a method with a receiver and a plain function are different things.
+        if is_in_class or (own is :receiver) == (form is :receiver) { has_own = true }
       }
     }
   }
