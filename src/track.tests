@@ -495,3 +495,15 @@ test "a class may be renamed once its new method has been seen" {
   story.save(own_method.replace("Cart", "Basket"))
   expect story.asides.is_empty()
 }
+
+test "an added statement is missed though the old buffer has one that's like it" {
+  (added, typed) = each(
+    ("  assert coupon([], 5) == 0\n", "  assert coupon(items, 10) == 809\n"),
+    ("  if (percent < 0) \{\n    return 0;\n  }\n", "  if (!items) \{\n    return 0;\n  }\n"),
+  )
+
+  var story = passed_with("a:\n  x\n", "a:\n  x\n{added}", "mine\na:\n  x\n")
+  mine = "mine\na:\n  x\n{typed}"
+  story.save(mine)
+  expect story.text() == mine and story.asides.map(aside => aside.stage) == [1]
+}
