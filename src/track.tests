@@ -507,3 +507,24 @@ test "an added statement is missed though the old buffer has one that's like it"
   story.save(mine)
   expect story.text() == mine and story.asides.map(aside => aside.stage) == [1]
 }
+
+test "an unseen statement comes back or goes alongside, whatever others are typed" (
+  added: Mention,
+  typings: List<Mention>,
+) {
+  (start, end) = ("function total() \{\n  start();\n", "  finish();\n}\n")
+  statement = added.of("log", "stage")
+  var story = passed_with("{start}{end}", "{start}{statement}{end}", "// mine\n{start}{end}")
+  typed = typings.first_items(3).map(mention => mention.of("log", "own")).join("")
+  story.save("// mine\n{start}{typed}{end}")
+  times = (story.text() else "").count(statement)
+  expect times + story.asides.count(aside => aside.note.contains("log(stage)")) == 1
+}
+
+test "a first save may edit some of what was added" {
+  added = "Write total.\nWrite discount.\n  limit = 0\n"
+  var story = passed_with("a\n", "a\n{added}", "mine\na\n")
+  mine = "mine\na\n{each(added.replace("Write total", "Done"), added.replace("0", "5"))}"
+  story.save(mine)
+  expect story.text() == mine and story.asides.is_empty()
+}
