@@ -62,6 +62,8 @@
   for a function, and nor does an earlier overload, or a definition in another class or inside a
   function. One that a later stage takes away isn't missed. One that the save has only inside a comment
   goes alongside.
+- An unseen addition that defines nothing is missing unless the save has half of the outermost lines
+  that are new in it. So a call whose arguments are changed in that first save goes alongside, once.
 - If a crash or a second save stops a racing save from being put back, it's kept at the top of the
   folder as `NAME.rescued-N`, with a note.
 - After a disk error, or while it can't read the work, the watcher says so once, and tries again every

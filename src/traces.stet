@@ -149,7 +149,9 @@ fn fate_of(hunk: Hunk, before: Census, after: Census, now: Census, unseen: Unsee
     first = try added.first_where(line => not lines.is_blank(line))
     rule = unseen else return likeness(added, before, now)
     if rule.is_withdrawn(first) { return none }
-    return likeness(added.filter(line => not rule.is_withdrawn(line)), before, now)
+    remaining = added.filter(line => not rule.is_withdrawn(line))
+    fate = likeness(remaining, before, now)
+    return if fate is :kept and not has_marks(remaining, before, now) { :doubtful } else { fate }
   }
 
   // The exercise's other definitions of a name, such as overloads, don't stand in for a new one.
@@ -171,6 +173,13 @@ fn fate_of(hunk: Hunk, before: Census, after: Census, now: Census, unseen: Unsee
   })
 
   if has_company { :doubtful } else { :lost }
+}
+
+// Whether `now` has half of what identifies the addition. Its common lines are no sign of it, and
+// nor is another call of the same function.
+fn has_marks(added: [[u8]], before: Census, now: Census) -> Bool {
+  marks = headings.of_block(added, before.headings, keeps_calls_whole: true)
+  marks.count(mark => now.headings.has(mark)) * 2 >= marks.size
 }
 
 // Judges an addition by its text alone.

@@ -518,7 +518,7 @@ test "an unseen statement comes back or goes alongside, whatever others are type
   typed = typings.first_items(3).map(mention => mention.of("log", "own")).join("")
   story.save("// mine\n{start}{typed}{end}")
   times = (story.text() else "").count(statement)
-  expect times + story.asides.count(aside => aside.note.contains("log(stage)")) == 1
+  expect times + story.asides.count(aside => aside.note.contains("log(stage")) == 1
 }
 
 test "a first save may edit some of what was added" {
