@@ -280,3 +280,31 @@ test "a kill, a power cut or a failing disk loses no work and no stage" with sce
     }
   })
 }
+
+test "nothing that's done to an ignored file delays the checks, whenever it comes" with scenarios {
+  set_time_limit(300s)
+  (operation, action) = (each(1..=80), each(0..3))
+  with_exercise(() => {
+    _ = start_command("watch ex work session --settle 5s")
+    wait(20s)
+    write_file("work/db/old.log", "")
+    wait(20s)
+
+    // There's time to settle once, and not twice.
+    (_, interruption) = sim.pause_at_file_operation(
+      operation,
+      1m,
+      () => {
+        write_file("work/a.py", solved_one)
+        wait(8s)
+      },
+      _ => on_disk(() => match action {
+        0 => io.save("work/db/new.log", "")
+        1 => io.rename("work/db/old.log", "work/db/new.log")
+        else => io.remove("work/db/old.log")
+      }),
+    )
+
+    expect interruption is not none and times_in_timeline("Passed 1 of 3") == 1
+  })
+}
