@@ -28,7 +28,7 @@ pub fn Checker.take_copy(self, work: io.Folder, ignored: Ignored) -> PrivateCopy
   folder = @empty_folder("copy")
   entries = snapshot.list(work, ignored)
   digest = snapshot.copy_entries(work, entries, folder)
-  if snapshot.list(work, ignored) != entries { return none }
+  if not snapshot.is_unchanged(entries, snapshot.list(work, ignored)) { return none }
   PrivateCopy { folder, entries: snapshot.list(folder, ignored), digest }
 }
 

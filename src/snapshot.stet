@@ -22,11 +22,21 @@ claim every manifest: Manifest {
   bytes.try_decode<Manifest>(bytes.encode(manifest)) == manifest
 }
 
-// Lists what a copy would hold. Two listings differ if something was saved in between.
+// Lists what a copy would hold.
 pub fn list(folder: io.Folder, ignored: Ignored) -> List<io.Entry> {
   folder
     .walk(enter: path => not ignored.has(path, true))
     .filter(entry => not ignored.has(entry.name, entry.stat.kind is :folder))
+}
+
+// Whether nothing was saved between two listings.
+pub fn is_unchanged(earlier: [io.Entry], later: [io.Entry]) -> Bool {
+  earlier.map(stamp) == later.map(stamp)
+}
+
+// A folder's time and size are left out, since an ignored file changes them too.
+fn stamp(entry: io.Entry) -> (Text, system.Stat?) {
+  (entry.name, if entry.stat.kind is :folder { none } else { entry.stat })
 }
 
 // Copies the listed entries into the empty folder `to`. Returns a digest of the names, contents and

@@ -75,3 +75,18 @@ test "no chain of links leads out of a copy" {
   _ = copied(from, "copy")
   expect io.list_names("copy") == ["run", "src"]
 }
+
+test "two listings show a save in a subfolder, unless it's of an ignored file" {
+  from = work()
+  earlier = list(from, Ignored())
+  from.save("src/a.log", "")
+  expect is_unchanged(earlier, list(from, Ignored()))
+  match each(0..4) {
+    0 => from.save("src/a", "two")
+    1 => from.save("src/empty/b", "")
+    2 => from.rename("src/empty", "src/other")
+    else => from.remove("src/a")
+  }
+
+  expect not is_unchanged(earlier, list(from, Ignored()))
+}
