@@ -5,6 +5,25 @@
   all deliveries until it's mended or ignored, since a stage could otherwise unlock on part of the work.
 - Should a file that the candidate has made read-only get its stage alongside? Today it's merged if its
   folder can be written, and it stays read-only.
+- Which file gets the stage when a name is used again? After `mv cart.py old.py` and, a moment later, a
+  fresh cart.py, it's old.py, with no note. That suits a cart.py that only imports the other, but not a
+  candidate who started over. And a file that's renamed to another exercise file's name gets that one's
+  additions. Both could go alongside instead.
+- Should new files follow a renamed folder? Today they go to the exercise's path, which is made again.
+- Should unseen additions go alongside when their file is deleted? Today nothing is offered until a stage
+  changes that file again. So an old buffer that's saved under a new name, with the old file removed,
+  loses them if it has half of the merged text or less.
+- Should additions that were seen go alongside whenever a definition's name is gone? Today an old buffer
+  with lines like theirs passes for the candidate's tidying, and a formatter's save counts as seeing them.
+- Should a fix that restores an earlier stage's file exactly be left alone? If a stage plants a bug and the
+  candidate undoes it in their first save, that's taken for an old buffer and overwritten, three times.
+- Should an import count as defining a name? Today a stub is merged below `from mine import discount`,
+  and overrides it.
+- Should a session refuse another candidate's folder, or an empty one? Today it resumes there at the same
+  stage, and takes every file to have been deleted.
+- Should a mend to a file that's been delivered reach the candidate? Today it doesn't, and there's no note.
+- Should a misnamed stage such as `3_receipt` be refused? Today it's passed over like any other folder, so
+  if it's the last, the interview ends a stage early.
 
 ## Rules that must always hold
 1. A merge never removes or alters a line that I wrote, even if I save while it's happening.
@@ -31,7 +50,8 @@
 - A save doesn't stop checks that are running. If they pass, the stage unlocks on the earlier copy.
 - A file that was written to and is still open gets 5 s more to settle. A file that never stops changing
   holds up the checks, and the watcher names it every 15 s.
-- The copy leaves out ignored files, pipes, devices and links that lead out of the folder.
+- The copy leaves out ignored files, pipes, devices and links that lead out of the folder. It also leaves
+  out a link whose target starts with `/`, or has `.` or `..` after a name, wherever that leads.
 - A clash leaves the stage's version as `FILE.stage-N` and the note as `FILE.stage-N.note`, with a number
   added if the name is taken. They go at the top of the folder if they can't go beside the file.
 - An addition clashes if the lines on both sides of it were changed, if its block is gone, or if the

@@ -41,8 +41,9 @@ temporary files, `.git/`, `*.log` and a few others are ignored already (src/igno
 ## What counts as a definition
 
 A stub isn't merged into a file where the candidate has defined its name. Until they've seen it, it's
-offered again after any save that doesn't define its name. These forms are recognized, after any
-modifiers such as `export` or `static`. **Others may be missed.**
+offered again after any save that doesn't define its name in the same class, or at the top level if
+that's where it was. These forms are recognized, after any modifiers such as `export` or `static`.
+**Others may be missed,** and an import isn't one.
 
 | Form | Examples |
 |-|-|
@@ -76,12 +77,13 @@ already had is still merged.
   - A run that the candidate's file has already, anywhere, counts as there. That a common line such as
     `return 0` is still added in its own place is only tested.
   - The diff that finds the runs isn't proved. That it missed no line is checked on every call.
-- **An old buffer can't hide a new definition, whatever is typed in it.** After the first stage, a name of
+- **An old buffer that lacks a new name gets it offered again.** After the first stage, a name of
   the exercise's that a write brings into a file is owed until a save defines it, the stage's version
   goes alongside, or a later stage takes it away. While a save lacks an owed name, the watcher's next
-  step for that file is a write or a note.
+  step for that file is a write or a note, whatever else was typed.
   - This covers a name that the file didn't define before, and that isn't directly inside a function.
-    Recognizing definitions is only tested, and so are overloads and a name that another class had.
+  - In the proof, a definition of the name anywhere in the save will do. That it has to be in the same
+    class is only tested, and so are overloads and recognizing definitions.
   - Any other addition is covered only if the file is back to exactly what it was before the merge,
     and the addition isn't alongside already.
 
@@ -95,7 +97,8 @@ These say that the watcher takes no wrong step. That its steps come to an end is
 - Reading the exercise, copying the folder, reading a check's exit code, waiting for saves to settle,
   the wording of the notes and printing the timeline.
 - Where additions go, and that they take the candidate's step of indentation. That an insertion doesn't
-  split a line is checked on every call.
+  split a line is checked on every call. Keeping them out of the candidate's comments and strings
+  goes by `#`, `//`, `/* */`, backticks and triple quotes, so one can still land in a shell's here-document.
 - Finding renamed files, and noticing that a typed-in buffer lacks additions which define no new name,
   or which were seen already. These go by likeness, so they can be wrong, which never removes a line.
   A clean merge can still make a program that doesn't run.
