@@ -1,0 +1,20 @@
+import system { FakeDisk }
+
+with Fs, Disk, FileInfo, FileControl = FakeDisk.new()
+
+fn saved_session() -> io.Folder {
+  folder = io.Folder.open_or_create("session")
+  _ = load_or_start(folder, ["1-a", "2-b"])
+  var journal = Journal.open(folder)
+  journal.session.tracks["cart.py"] = Track("cart.py")
+  journal.save()
+  folder
+}
+
+test "a session in which a file's name is damaged isn't resumed" {
+  folder = saved_session()
+  var saved = folder.read(file_name)
+  saved[saved.find_bytes("cart.py") else panic("it's saved")] = 'H'
+  folder.save(file_name, saved)
+  expect load(folder) fails Damaged {}
+}
