@@ -18,3 +18,25 @@ test "a session in which a file's name is damaged isn't resumed" {
   folder.save(file_name, saved)
   expect load(folder) fails Damaged {}
 }
+
+test "a session is read back as it was saved, or not at all" (place: u16, damage: u8, cuts: Bool) {
+  folder = saved_session()
+  original = load(folder)
+  var saved = folder.read(file_name)
+  at = Int(place) % saved.size
+  if cuts { saved.truncate(at) } else { saved[at] ^= damage }
+  folder.save(file_name, saved)
+  loaded = load(folder) catch Damaged(_) {
+    expect cuts or damage != 0
+    return
+  }
+
+  expect loaded == original
+}
+
+test "a session that was saved with no checksum is resumed" {
+  folder = saved_session()
+  original = load(folder)
+  folder.save(file_name, bytes.encode(original))
+  expect load(folder) == original
+}
