@@ -93,5 +93,6 @@
   file if that folder can be written, and otherwise the stage waits. If it had to wait, such a change may
   be merged as well.
 - The three folders have to be apart, and one watcher at a time may use a session or a candidate's
-  folder. A session resumes with mended files or checks, but not with other stage names.
+  folder. A session resumes with mended files or checks, but not with other stage names, or if its state
+  is damaged.
 - The timeline's times are from the session's start, and include time when the watcher wasn't running.

@@ -1,6 +1,7 @@
 // All that's known about one interview. It's one file that is replaced whole, so a pass, what the
 // pass leaves to be delivered and the timeline can never disagree.
 import bytes { Bytes }
+import crc
 import io
 import ./progress { Progress }
 import ./timeline { Event, Happening }
@@ -20,17 +21,36 @@ Session is Bytes { is_saved = true }
 
 pub data Damaged {}
 
+// It ends with a checksum, since most damage would still decode.
+fn encode(session: Session) -> List<u8> {
+  var saved = bytes.encode(session)
+  saved.put_le32(crc.crc32(0, saved))
+  saved
+}
+
 pub fn load(folder: io.Folder) -> Session {
-  bytes.try_decode<Session>(folder.read(file_name)) else fail Damaged {}
+  saved = folder.read(file_name)
+  end = saved.size - 4
+  is_checked = saved.le32(end) is some(checksum) and checksum == crc.crc32(0, saved[..end])
+
+  // Older builds wrote no checksum. One that's wrong is left over, and so fails to decode.
+  encoded = if is_checked { saved[..end] } else { saved }
+  session = bytes.try_decode<Session>(encoded) else fail Damaged {}
+  if not session.is_consistent() { fail Damaged {} }
+  session
+}
+
+// What the watcher takes for granted, which matters where there's no checksum.
+fn Session.is_consistent(self) -> Bool {
+  @progress.stage() <= @stage_names.size
+    and @tracks.all((source, each) => each.source == source)
+    and (@pending is none or @pending is some(step) and step.write is :rewrite(_, _))
 }
 
 // Starts a session in the folder, unless it has one already.
 pub fn load_or_start(folder: io.Folder, stage_names: [Text]) -> Session {
   if not folder.exists(file_name) {
-    folder.save_new(file_name, bytes.encode(Session {
-      stage_names,
-      progress: Progress(Clock.now()),
-    }))
+    folder.save_new(file_name, encode(Session { stage_names, progress: Progress(Clock.now()) }))
   }
 
   load(folder)
@@ -50,7 +70,7 @@ pub fn Journal.note(edit self, what: Happening) {
 }
 
 pub fn Journal.save(edit self) {
-  @folder.save(file_name, bytes.encode(@session))
+  @folder.save(file_name, encode(@session))
   for event in @session.events[@saved_events..] { Console.print(event.what.describe()) }
   @saved_events = @session.events.size
 }

@@ -11,9 +11,9 @@ fn saved_session() -> io.Folder {
   folder
 }
 
-test "a session in which a file's name is damaged isn't resumed" {
+test "a session in which a file's name is damaged isn't resumed, with or without a checksum" {
   folder = saved_session()
-  var saved = folder.read(file_name)
+  var saved = each(folder.read(file_name), bytes.encode(load(folder)))
   saved[saved.find_bytes("cart.py") else panic("it's saved")] = 'H'
   folder.save(file_name, saved)
   expect load(folder) fails Damaged {}
