@@ -1,3 +1,4 @@
+import ./cart
 import ./forms { Form, Mention, file_of }
 
 // One file through an exercise, with each step carried out at once.
@@ -527,4 +528,29 @@ test "a first save may edit some of what was added" {
   mine = "mine\na\n{each(added.replace("Write total", "Done"), added.replace("0", "5"))}"
   story.save(mine)
   expect story.text() == mine and story.asides.is_empty()
+}
+
+const good_tax = "def tax(c):\n    return c // 10\n"
+const bad_tax = "def tax(c):\n    return c // 100\n"
+const fee = "\n\ndef fee(c):\n    return 0\n"
+
+test "a fix that restores an earlier version stays, through the next stage too" {
+  var story = passed_with(good_tax, bad_tax, good_tax)
+  expect story.text() == bad_tax
+  for _ in 0..2 {
+    story.save(good_tax)
+    expect story.text() == good_tax
+    expect story.asides.map(aside => aside.contents) == [bad_tax.bytes]
+  }
+
+  story.unlock("{bad_tax}{fee}")
+  expect story.text() == "{good_tax}{fee}" and story.asides.size == 1
+}
+
+test "a file that's been brought back to the stage's version is replaced by the next" {
+  var story = passed_with(cart.first, cart.second, cart.first)
+  story.save(cart.first)
+  expect story.text() == cart.second
+  story.unlock(cart.merged)
+  expect story.text() == cart.merged and story.asides.is_empty()
 }

@@ -1,0 +1,7 @@
+// The cart.py that several modules' tests take through two stages.
+
+pub const first = "def total(cart):\n    return 0\n"
+pub const solved = "def total(cart):\n    return sum(cart)\n"
+pub const stub = "\n\ndef discount(cart, percent):\n    return 0\n"
+pub const second = "{first}{stub}"
+pub const merged = "{solved}{stub}"
