@@ -236,7 +236,7 @@ fn Track.offer_again(
   mine: [u8],
   can_write: Bool,
 ) -> Step? {
-  claim if result is some(step) { is_safe(step.write, versions) }
+  claim if result is some(step) { only_adds(step.write) }
   claim if result is some(step) and not can_write { step.write is :nothing }
   claim if result is some(step) { is_offer(step) and is_same_place(step.track, self) }
   claim if is_undone(@offers[position], versions, mine) { result is not none }
@@ -366,6 +366,11 @@ fn Track.remember(edit self, take offer: Offer) {
 pub spec fn is_safe(write: Write, versions: [Version]) -> Bool {
   :rewrite(before, after) = write else return true
   lines.loses_no_line(before, after) or versions.any(version => version.file.contents == before)
+}
+
+spec fn only_adds(write: Write) -> Bool {
+  :rewrite(before, after) = write else return true
+  lines.loses_no_line(before, after)
 }
 
 // The file is back to just what it was before a stage's write, which isn't alongside yet.

@@ -554,3 +554,73 @@ test "a file that's been brought back to the stage's version is replaced by the 
   story.unlock(cart.merged)
   expect story.text() == cart.merged and story.asides.is_empty()
 }
+
+// What a stage does to the exercise's lines, or which version the candidate saves.
+type Turn =
+  | add_line
+  | change_line(which: u8)
+  | remove_line(which: u8)
+  | restore(stage: u8)
+  | type_into(stage: u8)
+
+fn has_lines_of(text: Str, earlier: Str) -> Bool {
+  earlier.lines().all(line => text.lines().has(line))
+}
+
+test "a save loses no line, and a stage takes lines only from the newest version" (
+  turns: List<Turn>,
+) {
+  var rows: List<Text> = ["a = 0\n", "b = 0\n"], story = begun_with(rows.join(""))
+  for count, turn in turns.first_items(12) {
+    if turn is :restore(stage) | :type_into(stage) {
+      version = story.files[Int(stage) % story.files.size].contents.utf8_lossy()
+      mine = if turn is :restore(_) { version } else { "mine{count}\n{version}" }
+      story.save(mine)
+      expect has_lines_of(story.text() else "", mine)
+      continue
+    }
+
+    (newest, mine) = (rows.join(""), story.text() else "")
+    match turn {
+      :change_line(at) => rows[Int(at) % rows.size] = "changed{count} = 1\n"
+      :remove_line(at) if rows.size > 1 => _ = rows.remove(Int(at) % rows.size)
+      else => rows.push("added{count} = 0\n")
+    }
+
+    story.unlock(rows.join(""))
+    if mine != newest { expect has_lines_of(story.text() else "", mine) }
+  }
+}
+
+test "a change or a removal that's undone goes alongside once, and what was added comes back" {
+  (changed, added) = (each("V = 2\na\n", "a\n"), each("", "def b():\n"))
+  var story = passed_with("V = 1\na\n", "{changed}{added}", "V = 1\na\n")
+  for _ in 0..max_repeats {
+    story.save("V = 1\na\n")
+    expect story.text() == "V = 1\na\n{added}"
+    expect story.asides.map(aside => aside.contents) == ["{changed}{added}".bytes]
+  }
+}
+
+test "a version that the candidate wrote before its stage gave it is their own" {
+  var story = passed_with(bad_tax, good_tax, good_tax)
+  story.unlock(bad_tax)
+  expect story.text() == good_tax and story.asides.map(aside => aside.stage) == [2]
+}
+
+test "a file that missed a stage is replaced, as it stands or once the stage's version is taken" {
+  var story = begun_with("one\n")
+  story.can_write = false
+  story.unlock("two\n")
+  story.can_write = true
+  story.save(each("one\n", "two\n"))
+  story.unlock("three\n")
+  expect story.text() == "three\n" and story.asides.size == 1
+}
+
+test "an old buffer becomes just the stage's version, if that only adds lines" {
+  second = each("a\n\nb\n", "a\nb\nc", "\0\na\nb\n")
+  var story = passed_with("a\nb\n", second, "a\nb\n")
+  story.save("a\nb\n")
+  expect story.text() == second and story.asides.is_empty()
+}
