@@ -15,8 +15,6 @@
   loses them if it has half of the merged text or less.
 - Should additions that were seen go alongside whenever a definition's name is gone? Today an old buffer
   with lines like theirs passes for the candidate's tidying, and a formatter's save counts as seeing them.
-- Should a fix that restores an earlier stage's file exactly be left alone? If a stage plants a bug and the
-  candidate undoes it in their first save, that's taken for an old buffer and overwritten, three times.
 - Should an import count as defining a name? Today a stub is merged below `from mine import discount`,
   and overrides it.
 - Should a session refuse another candidate's folder, or an empty one? Today it resumes there at the same
@@ -26,7 +24,8 @@
   if it's the last, the interview ends a stage early.
 
 ## Rules that must always hold
-1. A merge never removes or alters a line that I wrote, even if I save while it's happening.
+1. No line that I wrote is removed or altered, even one that restores an earlier version, and even if I
+   save during a merge.
 2. Each stage unlocks once, and in order, even across a crash or a restart.
 3. A stage unlocks only when all of its predecessor's checks passed against the same copy of my work.
 4. Everything that a stage adds reaches me: in my file, or alongside it with a note.
@@ -39,8 +38,11 @@
 ## Other rules
 - An old buffer looks just like additions that were deleted on purpose. So they're merged again while
   the candidate seems not to have seen them, three times at most. Otherwise they go alongside with a note.
-- A stage may change or remove lines only in a file that's still, byte for byte, as the exercise gave
-  it, which is taken to hold no line of the candidate's. In any other file that's a clash.
+- A stage may change or remove lines only in a file that is, byte for byte, the last of the exercise's
+  versions to have been put there, which is taken to hold no line of the candidate's. In any other file
+  that's a clash. A version counts as put there if it's the newest delivered one when the file becomes it,
+  by the watcher's write or by a save. An earlier or a later one that the candidate saves is their own.
+- Offering again only adds lines. A change or a removal that's been undone goes alongside, once.
 - Only the current stage's checks run, so a check that should go on applying has to be in each stage.
 - There's no sandbox. The checks, and so the candidate's code, run with the watcher's rights.
 - The checks run when the watcher starts and after each delivery too, so work that already meets the

@@ -61,7 +61,9 @@ already had is still merged.
 
 - **No line is lost.** A merge keeps every line of the candidate's file, byte for byte and in order.
   At most, an unended last line gains its line ending. Every rewrite that the watcher sets out to make
-  is such a merge, or is of a file that's exactly one of the exercise's versions of it.
+  is such a merge, or is of a file that's exactly one of the exercise's versions of it. Only a stage's
+  first offer can be the second kind, and not straight after a save of any version but the newest that's
+  been delivered. That such a save stays the candidate's through later stages is only tested.
 - **A stage passes once.** It's recorded as passed exactly when it's the current one, and the run that
   was just made reports that each of its checks passed with the same digest. Passes are recorded in
   order, once each, and are never removed from the progress.

@@ -94,6 +94,22 @@ pub fn finish(text: [u8], uses_crlf: Bool) -> List<u8> {
   if is_whole(text) { copy text } else if uses_crlf { text + ['\r', '\n'] } else { text + ['\n'] }
 }
 
+// Whether `after` is just `before` with more lines.
+pub fn is_extended(before: [u8], after: [u8]) -> Bool {
+  claim if result { loses_no_line(before, after) }
+
+  whole = finish(before, after.contains("\r\n"))
+  (wanted, all_lines) = (split(whole), split(after))
+  var found = 0
+  for done, line in all_lines {
+    invariant 0 <= found <= wanted.size and is_subsequence(wanted[..found], all_lines[..done])
+
+    if found < wanted.size and line == wanted[found] { found += 1 }
+  }
+
+  found == wanted.size
+}
+
 // `after` has every line of `before`. A last line with no ending may have been given one.
 pub spec fn loses_no_line(before: [u8], after: [u8]) -> Bool {
   if ends_line(before) { return after == before or keeps_lines(before, after) }

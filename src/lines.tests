@@ -1,6 +1,9 @@
 expect split("").is_empty()
 expect split("a\r\n\nb") == ["a\r\n".bytes, "\n".bytes, "b".bytes]
 
+expect is_extended("a\nb", "x\na\n\nb\nc") and is_extended("", "")
+expect not is_extended("a\nb\n", "b\na\n") and not is_extended("a\n", "a \n")
+
 test "the lines of a text add up to it" (text: List<u8>) { expect concat(split(text)) == text }
 
 test "lines go in at the start, in the middle and at the end" {

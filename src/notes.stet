@@ -4,6 +4,10 @@ import ./merge { Clash }
 
 pub const name_taken = "You already have something of that name, so it was left alone.\n"
 pub const file_gone = "The file seems to have been deleted, and so it wasn't put back.\n"
+
+const change_undone =
+  "Your file is back to what it was before this stage. If you meant that, there's nothing to do.\n"
+
 pub const not_writable = "The file couldn't be written. It may be in a read-only folder, or held open by another program.\n"
 
 pub fn whole(path: Str, stage: Int, placed_at: Str, body: Str) -> Text {
@@ -33,6 +37,7 @@ pub fn about_clashes(clashes: [Clash]) -> Text {
 }
 
 pub fn about_missing(additions: [List<u8>]) -> Text {
+  if additions.is_empty() { return change_undone }
   """
     These additions are no longer in your file. If your editor saved an old buffer over them, copy
     them back in. If you took them out yourself, there's nothing to do.

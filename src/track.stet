@@ -20,6 +20,10 @@ pub type Track {
   pub readonly last: List<u8> = [],  // its contents when it was last seen or written
   pub readonly next_stage: Int = 0,  // the stages before this one have been dealt with
   offers: List<Offer> = [],
+
+  // Whether `last` was the newest version that had been dealt with when it got there. Anything else
+  // is the candidate's own work. It's none in a session from an older build.
+  is_given: Bool? = none,
 }
   // A stage has one offer at most, and none until it has been dealt with.
   claim every offer in @offers { offer.stage < @next_stage }
@@ -126,6 +130,9 @@ fn Offer.unrestored(self, mine: [u8], merged: [u8], versions: [Version]) -> List
 pub fn Track.observe(edit self, versions: [Version], found: Found) {
   claim @next_stage == old @next_stage and @offers.size == (old @offers).size
 
+  // An earlier version that the candidate saves is their own.
+  claim if found is :file(mine) and mine != old @last { @is_given == @is_newest(mine, versions) }
+
   // Only a save that defines the name can make it count as seen.
   claim every position, offer in old @offers {
     every name: Name {
@@ -138,9 +145,14 @@ pub fn Track.observe(edit self, versions: [Version], found: Found) {
   :file(mine) = found else return
   if mine == @last { return }
   @last = mine
+  @is_given = @is_newest(mine, versions)
   for edit offer in @offers {
     if offer.find_in(mine, versions).fate is :kept { offer.standing = :seen }
   }
+}
+
+fn Track.is_newest(self, text: [u8], versions: [Version]) -> Bool {
+  versions.last_where(version => version.stage < @next_stage)?.file.contents == text
 }
 
 // `versions` are those of the unlocked stages. Returns none if there's nothing left to offer.
@@ -148,6 +160,10 @@ pub fn Track.observe(edit self, versions: [Version], found: Found) {
 pub fn Track.next_step(self, versions: [Version], found: Found, can_write: Bool) -> Step? {
   claim if result is some(step) { is_safe(step.write, versions) }
   claim if result is some(step) and not can_write { step.write is :nothing }
+  claim if result is some(step) and not only_adds(step.write) {
+    @is_given != false and step.track.next_stage > @next_stage
+  }
+
   claim if result is none { versions.all(version => version.stage < @next_stage) }
   claim if found is :file(mine) and @offers.any(offer => is_undone(offer, versions, mine)) {
     result is some(step) and is_offer(step)
@@ -196,6 +212,7 @@ fn Track.offer(self, versions: [Version], index: Int, found: Found, can_write: B
   proved require 0 <= index < versions.size and versions[index].stage < @next_stage
   proved require every offer in @offers { offer.stage < versions[index].stage }
   claim is_safe(result.write, versions)
+  claim only_adds(result.write) or @is_given != false
   claim forgets_nothing(self, result, versions)
   claim result.write is :nothing
     or is_remembered(result, versions[index].stage)
@@ -223,7 +240,9 @@ fn Track.offer(self, versions: [Version], index: Int, found: Found, can_write: B
         after: next,
       }
 
-      @bring_in(versions, index, change, mine)
+      may_replace = (@is_given else (mine == change.before))
+        and versions[..index].any(earlier => earlier.file.contents == mine)
+      @bring_in(versions, index, change, mine, may_replace)
     }
   }
 }
@@ -263,7 +282,8 @@ fn Track.offer_again(
 
   is_old_buffer = finding.fate is :lost and offer.standing is :unseen
   if is_old_buffer and offer.repeats < max_repeats and index > 0 and can_write {
-    var step = @bring_in(versions, index, Offer { ..offer, repeats: offer.repeats + 1 }, mine)
+    again = Offer { ..offer, repeats: offer.repeats + 1 }
+    var step = @bring_in(versions, index, again, mine, may_replace: false)
     if step.write is :rewrite(_, merged) {
       // A merge leaves out lines that the file has already, even if they're in a comment there.
       left_out = offer.unrestored(mine, merged, versions)
@@ -283,7 +303,7 @@ fn Track.offer_again(
 fn Track.added(self, version: Version, write: Write) -> Step {
   proved require version.stage < @next_stage
 
-  var track = Track { ..self, last: version.file.contents }
+  var track = Track { ..self, last: version.file.contents, is_given: true }
 
   // An editor may have a buffer of this name, from before the file was there.
   if version.stage > 0 {
@@ -301,11 +321,19 @@ fn Aside.new(version: Version, note: Str, is_repeat: Bool) -> Aside {
   Aside { stage: version.stage, contents: version.file.contents, note, is_repeat }
 }
 
-// Brings `change`, which comes from `versions[index]`, into `mine`.
-fn Track.bring_in(self, versions: [Version], index: Int, change: Offer, mine: [u8]) -> Step {
+// Brings `change`, which comes from `versions[index]`, into `mine`. Without `may_replace`, it only
+// adds lines.
+fn Track.bring_in(
+  self,
+  versions: [Version],
+  index: Int,
+  change: Offer,
+  mine: [u8],
+  may_replace: Bool,
+) -> Step {
   require 0 < index < versions.size
   proved require change.stage == versions[index].stage < @next_stage and change.standing is :unseen
-  claim is_safe(result.write, versions)
+  claim may_replace or only_adds(result.write)
   claim result.write is :nothing
     or (result.write is :rewrite(before, _)
       and before == mine
@@ -324,9 +352,10 @@ fn Track.bring_in(self, versions: [Version], index: Int, change: Offer, mine: [u
   }
 
   version = versions[index]
-  if versions[..index].any(earlier => earlier.file.contents == mine) {
-    next = version.file.contents
-    var track = self
+  next = version.file.contents
+  is_as_before = mine == change.before and next == change.after
+  if may_replace or (is_as_before and lines.is_extended(mine, next)) {
+    var track = Track { ..self, is_given: @is_newest(next, versions) }
     track.offers.retain(offer => offer.stage >= version.stage or offer.outlasts(next, versions))
     track.remember(Offer { ..change, before: mine, after: next })
     return Step { track, write: :rewrite(mine, next), happening: :updated(@path) }
@@ -341,6 +370,7 @@ fn Track.bring_in(self, versions: [Version], index: Int, change: Offer, mine: [u
 
   if merged.text != mine {
     step.track.remember(Offer { ..change, before: mine, after: merged.text })
+    step.track.is_given = @is_newest(merged.text, versions)
     step.write = :rewrite(mine, merged.text)
     step.happening = :merged(@path)
   }

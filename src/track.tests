@@ -125,11 +125,12 @@ test "additions that the candidate has worked on, and that then go missing, go a
   expect story.text() == "mine\na\n" and story.asides.map(aside => aside.is_repeat) == [true]
 }
 
-test "an old buffer of an unchanged file is updated again" {
+test "an old buffer of an unchanged file stays, and what replaced it goes alongside" {
   var story = begun_with("one\n")
   for text in ["two\n", "three\n"] { story.unlock(text) }
-  story.save(each("one\n", "two\n"))
-  expect story.text() == "three\n" and story.asides.is_empty()
+  mine = each("one\n", "two\n")
+  story.save(mine)
+  expect story.text() == mine and story.asides.map(aside => aside.stage) == [2]
 }
 
 // What the candidate, their editor or the exercise does next.
@@ -623,4 +624,13 @@ test "an old buffer becomes just the stage's version, if that only adds lines" {
   var story = passed_with("a\nb\n", second, "a\nb\n")
   story.save("a\nb\n")
   expect story.text() == second and story.asides.is_empty()
+}
+
+test "in a session from an older build, only the newest version is replaced" {
+  var story = passed_with(good_tax, bad_tax, good_tax)
+  mine = each(good_tax, bad_tax)
+  story.save(mine)
+  story.track.is_given = none
+  story.unlock(fee)
+  expect story.text() == if mine == bad_tax { fee } else { mine }
 }
