@@ -2,6 +2,7 @@
 import file_details
 import sim
 import tasks
+import ./cart
 import server/scenarios {
   HostProcess, main_host, read_file, run_command, start_command, wait, write_file,
 }
@@ -38,6 +39,24 @@ fn with_exercise(scene: fn()) {
     ("ex/3-part/files/a.py", stage_three),
   ]
 
+  with_files(files, scene)
+}
+
+const receipt_stub = "\n\ndef receipt(cart):\n    return ''\n"
+
+fn with_cart(scene: fn()) {
+  third = "{cart.second}{receipt_stub}"
+  files: List<(Str, [u8])> = [
+    ("ex/1-part/files/cart.py", cart.first),
+    ("ex/2-part/files/cart.py", cart.second),
+    ("ex/2-part/files/coupons.py", "def codes():\n    return []\n"),
+    ("ex/3-part/files/cart.py", third),
+  ]
+
+  with_files(files, scene)
+}
+
+fn with_files(files: List<(Str, [u8])>, scene: fn()) {
   scenarios.run(main, autostart: false, files: files, other_programs: fake_check, () => {
     for number in 1..=3 {
       write_file("ex/{number}-part/checks/test", "#!")
@@ -63,6 +82,19 @@ fn start_watcher() -> HostProcess {
 fn save(name: Str, contents: Str) {
   write_file("work/{name}", contents)
   wait(10s)
+}
+
+fn pass(stage: Int) { save("answers", "solved {stage}") }
+
+fn rename(from: Str, to: Str) {
+  on_disk(() => io.rename("work/{from}", "work/{to}"))
+  wait(10s)
+}
+
+fn files_alongside() -> List<Text> {
+  var names = List<Text>()
+  on_disk(() => { names = io.list_names("work") })
+  names.filter(name => name.contains(".stage-"))
 }
 
 fn times_in_timeline(words: Str) -> Int { run_command("timeline session").stdout.count(words) }
@@ -306,5 +338,32 @@ test "nothing that's done to an ignored file delays the checks, whenever it come
     )
 
     expect interruption is not none and times_in_timeline("Passed 1 of 3") == 1
+  })
+}
+
+test "a fresh file of the exercise's name gets the stage, and the renamed one is left alone"
+    with scenarios {
+  with_cart(() => {
+    _ = start_watcher()
+    rename("cart.py", "old.py")
+    expect times_in_timeline("cart.py is now old.py") == 1
+    save("cart.py", cart.solved)
+    pass(1)
+    expect read_file("work/cart.py") == cart.merged and read_file("work/old.py") == cart.first
+    expect files_alongside().is_empty()
+  })
+}
+
+test "a fresh file of the exercise's name gets the additions that the renamed one had"
+    with scenarios {
+  with_cart(() => {
+    _ = start_watcher()
+    save("cart.py", cart.solved)
+    rename("cart.py", "old.py")
+    pass(1)
+    expect read_file("work/old.py") == cart.merged
+    save("cart.py", cart.solved)
+    expect read_file("work/cart.py") == cart.merged and read_file("work/old.py") == cart.merged
+    expect files_alongside().is_empty()
   })
 }
