@@ -5,10 +5,6 @@
   all deliveries until it's mended or ignored, since a stage could otherwise unlock on part of the work.
 - Should a file that the candidate has made read-only get its stage alongside? Today it's merged if its
   folder can be written, and it stays read-only.
-- Which file gets the stage when a name is used again? After `mv cart.py old.py` and, a moment later, a
-  fresh cart.py, it's old.py, with no note. That suits a cart.py that only imports the other, but not a
-  candidate who started over. And a file that's renamed to another exercise file's name gets that one's
-  additions. Both could go alongside instead.
 - Should new files follow a renamed folder? Today they go to the exercise's path, which is made again.
 - Should unseen additions go alongside when their file is deleted? Today nothing is offered until a stage
   changes that file again. So an old buffer that's saved under a new name, with the old file removed,
@@ -77,6 +73,10 @@
 - Additions take the file's line endings. A stage can't delete a file or change its permissions.
 - A file counts as renamed once its name is gone, and one other file is the best match and has more
   than half of its text. A file of over four times its size, plus 100 kB, may be passed over.
+- A file that has the exercise's own name is the exercise's file, whenever it appeared, and even if it
+  was renamed from another of the exercise's files. Additions that it lacks are offered again by the usual
+  rules. The file that was renamed from that name is left alone, and while it stays as it was then, it
+  isn't taken for a rename again.
 - Additions count as seen once the candidate saves a change with them in it. If only some are missing
   before that, they go alongside once. After that, removing some of them is the candidate's business.
 - Until then, an added definition is missing from any save that doesn't define its name, whatever other

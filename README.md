@@ -21,6 +21,9 @@ If it's stopped or killed, the same command resumes it. `--settle 500ms` is how 
 to hold still, and `--timeout 60s` is each check's time limit. It exits with 2 if it refuses its
 arguments or the exercise, and with 1 if a folder or the session can't be used.
 
+Stages follow a file that's renamed, but a file that has the exercise's own name always comes first.
+So after `mv cart.py shop.py`, a new cart.py that only imports shop.py gets the additions.
+
 Run it as the user who owns the candidate's files. **It's not a sandbox:** the checks run the
 candidate's code with the watcher's rights, so give each interview a container or machine of its own.
 If that user can't read some of the work, the watcher names it, and waits until that's mended.

@@ -61,6 +61,7 @@ pub fn deliver(
 fn follow_renames(edit journal: Journal, save: io.Folder, ignored: Ignored) {
   files = snapshot.list(save, ignored).filter(entry => entry.stat.kind is :file)
   present = Set.of(files.map(entry => entry.name))
+  return_to_own_names(edit journal, save, present)
   lost =
     journal.session.tracks.filter_map((_, each) => if present.has(each.path) { none } else { each })
   largest = lost.map(each => each.last.size).max() else return
@@ -71,6 +72,7 @@ fn follow_renames(edit journal: Journal, save: io.Folder, ignored: Ignored) {
       entry => not taken.has(entry.name) and renames.is_plausible_size(entry.stat.size, largest)
     )
     .map(entry => Named { path: entry.name, contents: save.read(entry.name) })
+    .filter(other => journal.session.given_up.get(other.path) != other.contents)
   for rename in renames.find(
     lost.map(each => Named { path: each.path, contents: each.last }),
     others,
@@ -78,6 +80,21 @@ fn follow_renames(edit journal: Journal, save: io.Folder, ignored: Ignored) {
     (moved, path) = (lost[rename.gone], others[rename.other].path)
     journal.session.tracks[moved.source].path = path
     journal.note(:renamed(moved.path, path))
+  }
+}
+
+// A file that has the exercise's own name is the exercise's, though another was renamed from it.
+fn return_to_own_names(edit journal: Journal, save: io.Folder, present: Set<Text>) {
+  for source in journal.session.tracks.keys() {
+    renamed = journal.session.tracks[source].path
+    if renamed == source or not present.has(source) { continue }
+    journal.session.tracks[source].path = source
+    if present.has(renamed) {
+      journal.session.given_up[renamed] = save.read(renamed)
+      journal.note(:started_over(source, renamed))
+    } else {
+      journal.note(:renamed(renamed, source))
+    }
   }
 }
 

@@ -350,7 +350,7 @@ test "a fresh file of the exercise's name gets the stage, and the renamed one is
     save("cart.py", cart.solved)
     pass(1)
     expect read_file("work/cart.py") == cart.merged and read_file("work/old.py") == cart.first
-    expect files_alongside().is_empty()
+    expect files_alongside().is_empty() and times_in_timeline("old.py is left alone") == 1
   })
 }
 
@@ -365,5 +365,16 @@ test "a fresh file of the exercise's name gets the additions that the renamed on
     save("cart.py", cart.solved)
     expect read_file("work/cart.py") == cart.merged and read_file("work/old.py") == cart.merged
     expect files_alongside().is_empty()
+  })
+}
+
+test "a file that's renamed back is followed" with scenarios {
+  with_cart(() => {
+    _ = start_watcher()
+    rename("cart.py", "old.py")
+    rename("old.py", "cart.py")
+    pass(1)
+    expect read_file("work/cart.py") == cart.second
+    expect times_in_timeline("old.py is now cart.py") == 1
   })
 }

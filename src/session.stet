@@ -15,6 +15,9 @@ pub data Session {
   events: List<Event> = [],
   tracks: Map<Text, Track> = Map(),
   pending: Step? = none,  // a rewrite that has begun, and may or may not have landed
+
+  // Renamed files whose old name was used again, as they were then.
+  given_up: Map<Text, List<u8>> = Map(),
 }
 
 Session is Bytes { is_saved = true }

@@ -19,6 +19,7 @@ pub type Happening =
   | merged_again(path: Text)
   | offered_again(path: Text, note: Text)
   | rescued(path: Text, kept_as: Text)
+  | started_over(path: Text, given_up: Text)
 
 // Says why a run didn't pass its stage.
 pub fn failure_of(run: Run) -> Happening {
@@ -39,6 +40,7 @@ pub fn Happening.describe(self) -> Text {
     :merged_again(path) => "an old buffer was saved over {path}, so the additions are merged again"
     :offered_again(path, note) => "additions are missing from {path}, see {note}"
     :rescued(path, kept_as) => "a save of {path} crossed with a merge, and is kept as {kept_as}"
+    :started_over(path, given_up) => "{path} is there again, so {given_up} is left alone"
   })
 }
 
