@@ -378,3 +378,32 @@ test "a file that's renamed back is followed" with scenarios {
     expect times_in_timeline("old.py is now cart.py") == 1
   })
 }
+
+test "a stub that's lost with its file goes alongside, once" with scenarios {
+  with_cart(() => {
+    watcher = start_watcher()
+    save("cart.py", cart.solved)
+    pass(1)
+    on_disk(() => io.remove("work/cart.py"))
+    save("shop.py", cart.solved)
+    expect read_file("work/shop.py") == cart.solved
+    expect files_alongside() == ["cart.py.stage-2", "cart.py.stage-2.note"]
+    expect read_file("work/cart.py.stage-2") == cart.second
+
+    watcher.signal(:kill)
+    for name in files_alongside() { on_disk(() => io.remove("work/{name}")) }
+    _ = start_watcher()
+    expect files_alongside().is_empty()
+  })
+}
+
+test "deleting a file that a stage was the first to give brings no note" with scenarios {
+  with_cart(() => {
+    _ = start_watcher()
+    pass(1)
+    expect read_file("work/coupons.py") is not none
+    on_disk(() => io.remove("work/coupons.py"))
+    wait(10s)
+    expect files_alongside().is_empty()
+  })
+}

@@ -634,3 +634,17 @@ test "in a session from an older build, only the newest version is replaced" {
   story.unlock(fee)
   expect story.text() == if mine == bad_tax { fee } else { mine }
 }
+
+test "a stub that's lost after a formatter's save goes alongside, once" {
+  var story = given_discount()
+  story.save("'use strict';\n{solved}{discount_stub}")
+  guarded =
+    "function total(items) \{\n  if (!items) \{\n    return 0;\n  }\n  return sum(items);\n}\n"
+  for mine in [guarded, "// typed\n{guarded}", solved] {
+    story.save(mine)
+    expect story.text() == mine
+    expect story.asides.map(aside => aside.contents) == ["{total_stub}{discount_stub}".bytes]
+  }
+
+  expect story.asides[0].note.contains("+ function discount(items, percent) \{\n")
+}
