@@ -21,6 +21,11 @@ fn Story.save(edit self, contents: Str) {
   @catch_up()
 }
 
+fn Story.delete(edit self) {
+  @found = :missing
+  @catch_up()
+}
+
 fn Story.catch_up(edit self) {
   files = copy @files
   var versions = List<Version>()
@@ -647,4 +652,33 @@ test "a stub that's lost after a formatter's save goes alongside, once" {
   }
 
   expect story.asides[0].note.contains("+ function discount(items, percent) \{\n")
+}
+
+// What a save has in place of the stub.
+type Outcome = as_given | filled_in | renamed | elsewhere | removed | no_file
+
+test "a stub that's gone brings just one note, however it goes and whatever came before" (
+  form: Form,
+  is_in_class: Bool,
+  saves: List<Outcome>,
+) {
+  total = form.define("total", "items", "return 0;")
+  stub = form.define("discount", "staged", "return 0;")
+  (first, second) = (file_of([total], is_in_class), file_of([total, stub], is_in_class))
+  var story = passed_with(first, second, "// mine\n{first}"), has_gone = false
+  for count, outcome in saves.first_items(8) {
+    members: List<Text> = match outcome {
+      :as_given => [total, stub]
+      :filled_in => [total, form.define("discount", "staged, limit", "return limit;")]
+      :renamed => [total, form.define("rebate", "own", "return 0;")]
+      :elsewhere | :removed | :no_file => [total]
+    }
+
+    var mine = "// {count}\n{file_of(members, is_in_class)}"
+    if outcome is :elsewhere { mine += "\nclass Item \{\n  discount(own) \{\n  }\n}\n" }
+    if outcome is :no_file { story.delete() } else { story.save(mine) }
+    if not (story.text() else "").contains("staged") { has_gone = true }
+    expect story.asides.map(aside => aside.contents.utf8_lossy())
+      == if has_gone { [second] } else { List<Text>() }
+  }
 }
