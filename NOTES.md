@@ -6,11 +6,6 @@
 - Should a file that the candidate has made read-only get its stage alongside? Today it's merged if its
   folder can be written, and it stays read-only.
 - Should new files follow a renamed folder? Today they go to the exercise's path, which is made again.
-- Should unseen additions go alongside when their file is deleted? Today nothing is offered until a stage
-  changes that file again. So an old buffer that's saved under a new name, with the old file removed,
-  loses them if it has half of the merged text or less.
-- Should additions that were seen go alongside whenever a definition's name is gone? Today an old buffer
-  with lines like theirs passes for the candidate's tidying, and a formatter's save counts as seeing them.
 - Should an import count as defining a name? Today a stub is merged below `from mine import discount`,
   and overrides it.
 - Should a session refuse another candidate's folder, or an empty one? Today it resumes there at the same
@@ -30,6 +25,7 @@
    in the same scope.
 6. The checks run on a copy, so what they write doesn't land in my folder.
 7. Changing my file's step of indentation never changes which block an addition goes into.
+8. A definition that the latest stage added to my existing file is never lost without a note.
 
 ## Other rules
 - An old buffer looks just like additions that were deleted on purpose. So they're merged again while
@@ -78,12 +74,18 @@
   rules. The file that was renamed from that name is left alone, and while it stays as it was then, it
   isn't taken for a rename again.
 - Additions count as seen once the candidate saves a change with them in it. If only some are missing
-  before that, they go alongside once. After that, removing some of them is the candidate's business.
+  before that, they go alongside once. After that, removing some of them is the candidate's business,
+  apart from the latest stage's definitions.
 - Until then, an added definition is missing from any save that doesn't define its name, whatever other
   lines it has, so a stub that's renamed in that first save is offered again. A variable doesn't stand in
   for a function, and nor does an earlier overload, or a definition in another class or inside a
   function. One that a later stage takes away isn't missed. One that the save has only inside a comment
   goes alongside.
+- The definitions that were added by the latest stage to write to a file are watched, seen or not, unless
+  that stage was the first to give it. If a save lacks one, judged as for an unseen one, or the file is gone
+  and no rename is found, the stage's version goes alongside with a note, unless it's merged again. That
+  happens once for each file and stage, so removing or renaming a stub or its class costs one note. Unseen
+  additions are still merged again if the file comes back.
 - An unseen addition that defines nothing is missing unless the save has half of the outermost lines
   that are new in it. So a call whose arguments are changed in that first save goes alongside, once.
 - If a crash or a second save stops a racing save from being put back, it's kept at the top of the

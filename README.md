@@ -91,6 +91,11 @@ already had is still merged.
     class is only tested, and so are overloads and recognizing definitions.
   - Any other addition is covered only if the file is back to exactly what it was before the merge,
     and the addition isn't alongside already.
+- **The latest stage's definitions aren't lost without a note.** Seen or not, if a save lacks a name that
+  the latest write brought into an existing file, or the file is gone, the watcher's next step for it is a
+  write or a note. That holds until the stage's version has gone alongside because something was missing,
+  or a later stage takes the name away. It has the same limits on names and classes as the rule above.
+  That there's only one such note is only tested.
 
 These say that the watcher takes no wrong step. That its steps come to an end is only tested.
 
@@ -105,7 +110,7 @@ These say that the watcher takes no wrong step. That its steps come to an end is
   split a line is checked on every call. Keeping them out of the candidate's comments and strings
   goes by `#`, `//`, `/* */`, backticks and triple quotes, so one can still land in a shell's here-document.
 - Finding renamed files, and noticing that a typed-in buffer lacks additions which define no new name,
-  or which were seen already. These go by likeness, so they can be wrong, which never removes a line.
+  or an earlier stage's that were seen already. These go by likeness, so they can be wrong, which never removes a line.
   A clean merge can still make a program that doesn't run.
 - Files and folders that their owner can't read or write. test/permissions.sh tries them on the built
   program, which under root it starts without the privilege to ignore permissions. Files that belong

@@ -65,6 +65,20 @@ pub fn find(before: [u8], after: [u8], now: [u8], unseen: Unseen? = none) -> Fin
   }
 }
 
+// Returns the first line of each definition that `after` adds to `before`, and that `now` doesn't
+// have in the same class.
+pub fn undefined(before: [u8], after: [u8], now: [u8], rule: Unseen) -> List<List<u8>> {
+  (old_text, new_text, my_text) = (Census(before), Census(after), Census(now))
+  var missing = List<List<u8>>()
+  for hunk in hunks.between(old_text.lines, new_text.lines) {
+    for (name, header) in wanted_definitions(hunk, old_text, new_text, rule) {
+      if not my_text.defines_added(name, header, old_text, new_text) { missing.push(header) }
+    }
+  }
+
+  missing
+}
+
 // A text's lines, how often each occurs at any indentation, and how often each name is defined.
 type Census {
   lines: List<[u8]>,
@@ -115,6 +129,12 @@ fn Census.has_more_of(self, line: [u8], other: Census) -> Bool {
   (@counts.get(line.trim()) else 0) > (other.counts.get(line.trim()) else 0)
 }
 
+// The exercise's other definitions of a name, such as overloads, don't stand in for a new one.
+fn Census.defines_added(self, name: Sought, header: [u8], before: Census, after: Census) -> Bool {
+  @times_defined(name) >= after.times_defined(name)
+    or (before.times_defined(name) > 0 and @has_more_of(header, before))
+}
+
 // Returns the definitions that the hunk adds, each with its first line. Those that are inside an
 // added function are left out, since they go when its body is filled in.
 fn added_definitions(
@@ -138,13 +158,21 @@ fn added_definitions(
   added
 }
 
+fn wanted_definitions(
+  hunk: Hunk,
+  before: Census,
+  after: Census,
+  unseen: Unseen?,
+) -> List<(Sought, [u8])> {
+  added_definitions(hunk, before, after, unseen is not none).filter(((name, header)) => {
+    not (unseen is some(rule) and (rule.is_withdrawn(header) or rule.withdrawn_names.has(name)))
+  })
+}
+
 // Returns none if the exercise has withdrawn this addition before it was seen.
 fn fate_of(hunk: Hunk, before: Census, after: Census, now: Census, unseen: Unseen?) -> Fate? {
   added = after.lines[hunk.new_start..hunk.new_end]
-  wanted = added_definitions(hunk, before, after, unseen is not none).filter(((name, header)) => {
-    not (unseen is some(rule) and (rule.is_withdrawn(header) or rule.withdrawn_names.has(name)))
-  })
-
+  wanted = wanted_definitions(hunk, before, after, unseen)
   if wanted.is_empty() {
     first = try added.first_where(line => not lines.is_blank(line))
     rule = unseen else return likeness(added, before, now)
@@ -154,12 +182,7 @@ fn fate_of(hunk: Hunk, before: Census, after: Census, now: Census, unseen: Unsee
     return if fate is :kept and not has_marks(remaining, before, now) { :doubtful } else { fate }
   }
 
-  // The exercise's other definitions of a name, such as overloads, don't stand in for a new one.
-  defined = wanted.count(((name, header)) => {
-    now.times_defined(name) >= after.times_defined(name)
-      or (before.times_defined(name) > 0 and now.has_more_of(header, before))
-  })
-
+  defined = wanted.count(((name, header)) => now.defines_added(name, header, before, after))
   if defined == wanted.size { return :kept }
   fate = likeness(added, before, now)
   if unseen is none and fate is :kept { return :kept }

@@ -47,6 +47,7 @@ pub data Offer {
   after: List<u8>,
   standing: Standing = :unseen,
   repeats: Int = 0,
+  is_noted: Bool = false,  // a note has told of a definition that's gone, and once is enough
 }
 
 // Additions are `seen` once the candidate has saved a change with them in it, and `alongside` if
@@ -189,6 +190,15 @@ pub fn Track.next_step(self, versions: [Version], found: Found, can_write: Bool)
     }
   }
 
+  // Seen or not, a definition that the latest stage added isn't lost without a note.
+  claim every name: Name {
+    if @offers.last() is some(offer) and is_watched(offer, name, versions) {
+      found is :file(mine) and names.defines(mine, name) or result is some(step) and is_offer(step)
+    }
+  }
+
+  claim if result is some(step) { notes_truly(self, step) }
+
   // Each write after the first stage's is remembered, and what's owed isn't forgotten.
   claim if result is some(step) and step.write is not :nothing {
     versions.any(version => is_remembered(step, version.stage) or is_first_file(step, version))
@@ -203,6 +213,7 @@ pub fn Track.next_step(self, versions: [Version], found: Found, can_write: Bool)
     }
   }
 
+  if @note_loss(versions, found) is some(step) { return step }
   index = try versions.find_where(version => version.stage >= @next_stage)
   Track { ..self, next_stage: versions[index].stage + 1 }.offer(versions, index, found, can_write)
 }
@@ -213,7 +224,7 @@ fn Track.offer(self, versions: [Version], index: Int, found: Found, can_write: B
   proved require every offer in @offers { offer.stage < versions[index].stage }
   claim is_safe(result.write, versions)
   claim only_adds(result.write) or @is_given != false
-  claim forgets_nothing(self, result, versions)
+  claim forgets_nothing(self, result, versions) and notes_truly(self, result)
   claim result.write is :nothing
     or is_remembered(result, versions[index].stage)
     or is_first_file(result, versions[index])
@@ -266,6 +277,7 @@ fn Track.offer_again(
   }
 
   claim if result is some(step) { forgets_nothing(self, step, versions) }
+  claim if result is some(step) { notes_truly(self, step) }
   claim if result is some(step) and step.write is not :nothing {
     versions.any(version => is_remembered(step, version.stage))
   }
@@ -295,9 +307,45 @@ fn Track.offer_again(
     }
   }
 
+  if offer.is_noted { return none }
   var track = self
   track.offers[position].standing = if finding.fate is :lost { :alongside } else { :seen }
+  track.offers[position].is_noted = not @losses(position, versions, mine).is_empty()
   track.set_aside(versions[index], notes.about_missing(finding.missing), is_repeat: true)
+}
+
+// Returns none unless a definition of the latest stage's is gone, and no note has said so.
+fn Track.note_loss(self, versions: [Version], found: Found) -> Step? {
+  position = try Size.of(@offers.size - 1)
+  lost = @losses(position, versions, if found is :file(mine) { mine } else { [] })
+  if lost.is_empty() { return none }
+  given = try versions.first_where(version => version.stage == @offers[position].stage)
+  var track = self
+  track.offers[position].is_noted = true
+  reason = if found is :missing { notes.file_gone } else { "" }
+  track.set_aside(given, "{reason}{notes.about_missing(lost)}", is_repeat: true)
+}
+
+// Returns the first line of each definition that's due a note, seen or not, because `mine` lacks
+// it. That's only for the latest offer, and only if the file was there before it.
+fn Track.losses(self, position: Int, versions: [Version], mine: [u8]) -> List<List<u8>> {
+  claim every name: Name {
+    if position == @offers.size - 1 and is_watched(@offers[position], name, versions) {
+      names.defines(mine, name) or not result.is_empty()
+    }
+  }
+
+  offer = @offers[position]
+  if position < @offers.size - 1 or offer.is_noted or offer.standing is :alongside { return [] }
+  index = versions.find_where(version => version.stage == offer.stage) else return []
+  if index == 0 or mine == offer.after { return [] }
+  (given, latest) = (versions[index].file.contents, versions[versions.size - 1].file.contents)
+  lost = traces.undefined(offer.before, offer.after, mine, Unseen(given, latest))
+  if lost.is_empty() {
+    names.missing(offer.before, offer.after, latest, mine).values()
+  } else {
+    lost
+  }
 }
 
 fn Track.added(self, version: Version, write: Write) -> Step {
@@ -408,6 +456,7 @@ spec fn is_undone(offer: Offer, versions: [Version], mine: [u8]) -> Bool {
   mine == offer.before
     and mine != offer.after
     and offer.standing is not :alongside
+    and not offer.is_noted
     and versions.any(version => version.stage == offer.stage)
 }
 
@@ -444,7 +493,26 @@ spec fn is_offer(step: Step) -> Bool { step.write is not :nothing or step.aside 
 
 // The offer's write brought in a definition that the candidate hasn't seen.
 spec fn brings(offer: Offer, name: Name) -> Bool {
-  offer.standing is :unseen and names.is_new(name, offer.before, offer.after)
+  offer.standing is :unseen and not offer.is_noted and names.is_new(name, offer.before, offer.after)
+}
+
+// The offer's write brought a definition into a file that was there, and it hasn't gone alongside.
+spec fn is_watched(offer: Offer, name: Name, versions: [Version]) -> Bool {
+  offer.standing is not :alongside
+    and not offer.is_noted
+    and names.is_new(name, offer.before, offer.after)
+    and versions.any(version => version.stage == offer.stage)
+    and versions[0].stage != offer.stage
+    and names.defines(versions[versions.size - 1].file.contents, name)
+}
+
+// An offer only comes to count as noted in a step that places its stage alongside.
+spec fn notes_truly(track: Track, step: Step) -> Bool {
+  every offer in step.track.offers {
+    not offer.is_noted
+      or track.offers.any(earlier => earlier.stage == offer.stage and earlier.is_noted)
+      or step.aside?.stage == offer.stage
+  }
 }
 
 // The candidate is owed it for as long as the exercise still has it.

@@ -303,13 +303,13 @@ test "any kind of definition is missed, though the old buffer has the rest of it
   expect (story.text() else "").ends_with(added) or story.asides.size == 1
 }
 
-test "a stub that has been seen may be renamed, or removed in part" {
+test "a stub that has been seen may be renamed or removed, at the cost of a note" {
   both = "{discount_stub}{discount_stub.replace("discount", "receipt")}"
   var story = passed_with(total_stub, "{total_stub}{both}", solved)
   story.save("// typed\n{solved}{both}")
   mine = "{solved}{each(both.replace("discount", "rebate"), Text(discount_stub))}"
   story.save(mine)
-  expect story.text() == mine and story.asides.is_empty()
+  expect story.text() == mine and story.asides.map(aside => aside.stage) == [1]
 }
 
 test "a stub that a later stage renames doesn't come back" {
@@ -496,11 +496,12 @@ test "a method isn't missed once a later stage has moved it to another class" {
   expect story.asides.is_empty()
 }
 
-test "a class may be renamed once its new method has been seen" {
+test "a class may be renamed once its new method has been seen, at the cost of a note" {
   var story = passed_cart_with("{solved_start}}\n")
   story.save("// typed\n{solved_start}{method_stub}}\n")
-  story.save(own_method.replace("Cart", "Basket"))
-  expect story.asides.is_empty()
+  mine = own_method.replace("Cart", "Basket")
+  story.save(mine)
+  expect story.text() == mine and story.asides.map(aside => aside.stage) == [1]
 }
 
 test "an added statement is missed though the old buffer has one that's like it" {
@@ -681,4 +682,29 @@ test "a stub that's gone brings just one note, however it goes and whatever came
     expect story.asides.map(aside => aside.contents.utf8_lossy())
       == if has_gone { [second] } else { List<Text>() }
   }
+}
+
+test "a stub that has been seen may be renamed with no note once a later stage changes the file" {
+  var story = given_discount()
+  story.save("// typed\n{solved}{discount_stub}")
+  story.unlock("{total_stub}{discount_stub}\nfunction receipt() \{\n}\n")
+  story.save((story.text() else "").replace("discount", "rebate"))
+  expect story.asides.is_empty()
+}
+
+test "a file that's deleted and comes back gets its unseen stub again, after one note" {
+  var story = given_discount()
+  for _ in 0..2 {
+    story.delete()
+    story.save(solved)
+    expect story.text() == "{solved}{discount_stub}" and story.asides.size == 1
+  }
+}
+
+test "a note about something else doesn't stand for one about a stub" {
+  var story =
+    passed_with("V = 1\n{total_stub}", "V = 2\n{total_stub}{discount_stub}", "V = 1\n{solved}")
+  story.save("// typed\nV = 1\n{solved}{discount_stub}")
+  story.delete()
+  expect story.asides.map(aside => aside.is_repeat) == [false, true]
 }
