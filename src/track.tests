@@ -708,3 +708,23 @@ test "a note about something else doesn't stand for one about a stub" {
   story.delete()
   expect story.asides.map(aside => aside.is_repeat) == [false, true]
 }
+
+const imported = "from coupons import discount\n\n\n{cart.solved}"
+
+test "a stub isn't merged again below the candidate's import of its name" {
+  var story = passed_with(cart.first, cart.second, cart.solved)
+  story.save(imported)
+  expect story.text() == imported and story.asides.is_empty()
+}
+
+test "a stub goes alongside the candidate's import of its name" {
+  story = passed_with(cart.first, cart.second, imported)
+  expect story.text() == imported
+  expect story.asides.map(aside => aside.contents) == [cart.second.bytes]
+}
+
+test "a stub is merged if its name is imported as another" {
+  mine = imported.replace("discount", "discount as cut")
+  story = passed_with(cart.first, cart.second, mine)
+  expect story.text() == "{mine}{cart.stub}" and story.asides.is_empty()
+}
