@@ -1,5 +1,5 @@
 import ./cart
-import ./forms { Form, Mention, file_of }
+import ./forms { Form, Import, Mention, file_of }
 
 // One file through an exercise, with each step carried out at once.
 data Story {
@@ -727,4 +727,47 @@ test "a stub is merged if its name is imported as another" {
   mine = imported.replace("discount", "discount as cut")
   story = passed_with(cart.first, cart.second, mine)
   expect story.text() == "{mine}{cart.stub}" and story.asides.is_empty()
+}
+
+// When the candidate imports a name that a stage defines.
+type Timing = before_stage | unseen | seen
+
+test "an import stands in for a stub just if it gives the file that name" {
+  (form, timing) = (each(Import.all), each(Timing.all))
+  stub = each(Text(cart.stub), "\n\nclass discount:\n    pass\n", "\n\ndiscount = None\n")
+  mine = "{form.of("discount")}\n\n{cart.solved}"
+  passing = if timing is :before_stage { mine } else { Text(cart.solved) }
+  var story = passed_with(cart.first, "{cart.first}{stub}", passing)
+  if timing is :seen { story.save("# typed\n{cart.solved}{stub}") }
+  if timing is not :before_stage { story.save(mine) }
+
+  is_merged = not form.binds and timing is not :seen
+  expect story.text() == if is_merged { "{mine}{stub}" } else { mine }
+  is_alongside = if form.binds { timing is :before_stage } else { timing is :seen }
+  expect story.asides.size == if is_alongside { 1 } else { 0 }
+}
+
+test "an import doesn't stand in for a method" {
+  mine = "import \{ discount } from 'm';\n{solved_start}"
+  var story = passed_cart_with("{mine}}\n")
+  story.save("// typed\n{mine}}\n")
+  expect story.text() == "// typed\n{mine}{method_stub}}\n" and story.asides.is_empty()
+}
+
+test "the exercise's own import doesn't stand in for a stub, though the candidate's does" {
+  given = "from library import discount\n\n\n"
+  var story = passed_with("{given}{cart.first}", "{given}{cart.second}", "{given}{cart.solved}")
+  story.save("# typed\n{given}{cart.solved}")
+  expect story.text() == "# typed\n{given}{cart.merged}"
+  story.save(imported)
+  expect story.text() == imported and story.asides.is_empty()
+}
+
+test "an import that a stage adds isn't a definition" {
+  added = "from library import total\n"
+  var story = passed_with(cart.first, "{added}{cart.first}", cart.solved)
+  expect story.text() == "{added}{cart.solved}"
+  story.save("# typed\n{added}{cart.solved}")
+  story.delete()
+  expect story.asides.is_empty()
 }
