@@ -6,8 +6,6 @@
 - Should a file that the candidate has made read-only get its stage alongside? Today it's merged if its
   folder can be written, and it stays read-only.
 - Should new files follow a renamed folder? Today they go to the exercise's path, which is made again.
-- Should an import count as defining a name? Today a stub is merged below `from mine import discount`,
-  and overrides it.
 - Should a session refuse another candidate's folder, or an empty one? Today it resumes there at the same
   stage, and takes every file to have been deleted.
 - Should a mend to a file that's been delivered reach the candidate? Today it doesn't, and there's no note.
@@ -22,7 +20,7 @@
 4. Everything that a stage adds reaches me: in my file, or alongside it with a note.
 5. If my editor saves an old buffer over the additions, they are offered again. A new definition that I
    haven't seen comes back or is placed alongside, whatever else I typed, unless I defined its name
-   in the same scope.
+   in the same scope, or imported it there.
 6. The checks run on a copy, so what they write doesn't land in my folder.
 7. Changing my file's step of indentation never changes which block an addition goes into.
 8. A definition that the latest stage added to my existing file is never lost without a note.

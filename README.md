@@ -46,7 +46,7 @@ temporary files, `.git/`, `*.log` and a few others are ignored already (src/igno
 A stub isn't merged into a file where the candidate has defined its name. Until they've seen it, it's
 offered again after any save that doesn't define its name in the same class, or at the top level if
 that's where it was. These forms are recognized, after any modifiers such as `export` or `static`.
-**Others may be missed,** and an import isn't one.
+**Others may be missed.**
 
 | Form | Examples |
 |-|-|
@@ -59,6 +59,10 @@ that's where it was. These forms are recognized, after any modifiers such as `ex
 The parameters may run over several lines, and the brace may start the next one. A call isn't a
 definition, and nor is a comment or a line such as `if (…) {`. An overload of a name that the exercise
 already had is still merged.
+
+The candidate's own import at the top level counts as defining a name there, as any kind of thing. The
+forms are `from m import a, b as c` and `import { a, b as c } from 'm'`, on one line or several, and they
+define `a` and `c`. A `*` defines nothing, and nor does an indented import, or one that a stage gave.
 
 ## What's proved
 
@@ -87,8 +91,9 @@ already had is still merged.
   goes alongside, or a later stage takes it away. While a save lacks an owed name, the watcher's next
   step for that file is a write or a note, whatever else was typed.
   - This covers a name that the file didn't define before, and that isn't directly inside a function.
-  - In the proof, a definition of the name anywhere in the save will do. That it has to be in the same
-    class is only tested, and so are overloads and recognizing definitions.
+  - In the proof, a definition of the name anywhere in the save will do, and so will the candidate's
+    import of it. That it has to be in the same class is only tested, and so are overloads, and
+    recognizing definitions and imports.
   - Any other addition is covered only if the file is back to exactly what it was before the merge,
     and the addition isn't alongside already.
 - **The latest stage's definitions aren't lost without a note.** Seen or not, if a save lacks a name that

@@ -46,25 +46,25 @@ pub fn file_of(definitions: [Text], is_in_class: Bool) -> Text {
 }
 
 // Lines that name something in an import, and whether that gives the name to the whole file.
-pub table Import | rows: Str | binds: Bool {
-  plain          | "from m import NAME\n"                                        | true
-  listed         | "from .a.b import x, NAME, y as z  # Mine.\n"                 | true
-  aliased        | "from m import x as NAME\r\n"                                 | true
-  bracketed      | "from m import (\n    x,  # (1), 2\n\n    NAME,\n)\n"         | true
-  continued      | "from m import x, \\\n    NAME\n"                             | true
-  braced         | "import \{ x, NAME } from 'm';\n"                             | true
-  tight          | "import\{x as NAME}from\"m\"\n"                               | true
-  wrapped        | "import \{\n  x, // }\n  /* a, */ NAME,\n}\n  from './m';\n"  | true
-  after_default  | "import x, \{ type NAME } from 'm';\n"                        | true
-  renamed        | "from m import NAME as x\n"                                   | false
-  renamed_braced | "import \{ NAME as x } from 'm';\n"                           | false
-  star           | "from NAME import *\n"                                        | false
-  star_braced    | "import * as x from 'NAME';\n"                                | false
-  in_comment     | "from m import x  # , NAME\n# from m import NAME\n"           | false
-  in_string      | "'''\nfrom m import NAME\n'''\n"                              | false
-  in_function    | "def helper():\n    from m import NAME\n"                     | false
-  passed_on      | "export \{ NAME } from 'm';\n"                                | false
-  longer         | "from m import NAME_rate\n"                                   | false
+pub table Import | rows: Str                                     | binds: Bool {
+  plain          | "from m import NAME\n"                        | true
+  listed         | "from .a.b import x, NAME, y as z  # Mine.\n" | true
+  aliased        | "from m import x as NAME\r\n"                 | true
+  bracketed      | "from m import (\n    x,  # (1), 2\n\n    NAME,\n)\n" | true
+  continued      | "from m import x, \\\n    NAME\n"             | true
+  braced         | "import \{ x, NAME } from 'm';\n"             | true
+  tight          | "import\{x as NAME}from\"m\"\n"               | true
+  wrapped        | "import \{\n  x, // }\n  /* a, */ NAME,\n}\n  from './m';\n" | true
+  after_default  | "import x, \{ type NAME } from 'm';\n"        | true
+  renamed        | "from m import NAME as x\n"                   | false
+  renamed_braced | "import \{ NAME as x } from 'm';\n"           | false
+  star           | "from NAME import *\n"                        | false
+  star_braced    | "import * as x from 'NAME';\n"                | false
+  in_comment     | "from m import x  # , NAME\n# from m import NAME\n" | false
+  in_string      | "'''\nfrom m import NAME\n'''\n"              | false
+  in_function    | "def helper():\n    from m import NAME\n"     | false
+  passed_on      | "export \{ NAME } from 'm';\n"                | false
+  longer         | "from m import NAME_rate\n"                   | false
 }
 
 pub fn Import.of(self, name: Str) -> Text { @rows.replace("NAME", name) }

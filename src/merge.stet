@@ -3,6 +3,7 @@
 import ./definitions { Definition, Name }
 import ./headings
 import ./hunks
+import ./imports
 import ./indentation
 import ./lines { Insertion }
 import ./placing { Alignment }
@@ -81,6 +82,7 @@ type Judge {
   next_definitions: List<Definition?>,
   base_owners: Owners,
   my_owners: Owners,
+  my_imports: Set<List<u8>>,
 }
 
 fn propose(base: [u8], next: [u8], mine: [u8], uses_crlf: Bool) -> (List<Insertion>, List<Clash>) {
@@ -99,7 +101,9 @@ fn propose(base: [u8], next: [u8], mine: [u8], uses_crlf: Bool) -> (List<Inserti
   // Every hunk is judged as if the candidate had kept the exercise's step, and then takes theirs.
   step = indentation.compare(base_lines, my_lines)
   (mine_as_given, new_lines) = (step.undo(my_lines, base_lines), step.apply(next_lines))
-  judge = Judge(base_lines, next_lines, mine_as_given.map(line => line[..]), step is :unclear)
+  my_imports = imports.own(mine, base, next)
+  judge =
+    Judge(base_lines, next_lines, mine_as_given.map(line => line[..]), my_imports, step is :unclear)
   prove judge.alignment.mine.keys.map(key => key.trim()) == rows.of_text(mine)
   changes = hunks.between(base_lines, next_lines)
   var insertions = List<Insertion>(), clashes = List<Clash>(), line = 0, at = 0
@@ -170,6 +174,7 @@ fn Judge.new(
   base_lines: [[u8]],
   next_lines: [[u8]],
   my_lines: [[u8]],
+  take my_imports: Set<List<u8>>,
   is_step_unclear: Bool,
 ) -> Judge {
   claim result.alignment.mine.keys.map(key => key.trim()) == rows.of_lines(my_lines)
@@ -186,6 +191,7 @@ fn Judge.new(
     next_definitions: definitions.of_lines(next_lines),
     base_owners: owners_in(base_lines),
     my_owners: owners_in(my_lines),
+    my_imports,
   }
 }
 
@@ -235,6 +241,7 @@ fn Judge.redefines(self, hunk: hunks.Hunk) -> Bool {
 // A name that the exercise has already is being overloaded, or is being given to another class.
 // That, or a name of another kind, is only in the way if it's the candidate's and in this class.
 fn Judge.has_own_version(self, added: Definition) -> Bool {
+  if added.owner.is_empty() and @my_imports.has(added.name.text) { return true }
   if not @base_owners.has(added.name) and @my_owners.has(added.name) { return true }
   if is_owned(@base_owners, added.name, added.owner) { return false }
   var name = copy added.name

@@ -1,11 +1,17 @@
 // Finds the names that a write brought into a file, and that a later save lacks. This goes by names
 // alone, so it doesn't depend on how two texts line up, or on what else was typed.
 import ./definitions { Definition, Name }
+import ./imports
 import ./lines
 
 // A placeholder such as `total = None` may become a function, but a variable isn't a function.
 pub spec fn defines(text: [u8], name: Name) -> Bool {
   any line in definitions_in(text) { stands_for(line, name) }
+}
+
+// `mine` defines the name, or has an import of it that isn't from `before` or `after`.
+pub spec fn supplies(mine: [u8], name: Name, before: [u8], after: [u8]) -> Bool {
+  defines(mine, name) or imports.own(mine, before, after).has(name.text)
 }
 
 spec fn stands_for(line: Definition?, name: Name) -> Bool {
@@ -27,16 +33,19 @@ spec fn declares(line: Definition?, name: Name, all: [Definition?]) -> Bool {
       and outer.name.kind is :function)
 }
 
-// Returns each name that `after` adds to `before`, and that `wanted` defines and `mine` doesn't,
-// with the line that defines it.
+// Returns each name that `after` adds to `before`, and that `wanted` defines and `mine` doesn't
+// supply, with the line that defines it.
 pub fn missing(before: [u8], after: [u8], wanted: [u8], mine: [u8]) -> Map<Name, List<u8>> {
   claim every name: Name {
     result.has(name)
-      == (is_new(name, before, after) and defines(wanted, name) and not defines(mine, name))
+      == (is_new(name, before, after)
+        and defines(wanted, name)
+        and not supplies(mine, name, before, after))
   }
 
   var found = Map<Name, List<u8>>()
   (in_before, in_wanted, in_mine) = (defined_in(before), defined_in(wanted), defined_in(mine))
+  imported = imports.own(mine, before, after)
   (after_lines, given) = (lines.split(after), definitions_in(after))
   for number, line in given {
     invariant every name: Name {
@@ -44,12 +53,14 @@ pub fn missing(before: [u8], after: [u8], wanted: [u8], mine: [u8]) -> Map<Name,
         == (not in_before.has(name)
           and in_wanted.has(name)
           and not in_mine.has(name)
+          and not imported.has(name.text)
           and any earlier in given[..number] { declares(earlier, name, given) })
     }
 
     definition = line else continue
     name = definition.name
     if in_before.has(name) or not in_wanted.has(name) or in_mine.has(name) { continue }
+    if imported.has(name.text) { continue }
 
     // What's inside a stub goes when its body is filled in.
     is_local = definition.parent is some(at) and given[at]?.name.kind == :function

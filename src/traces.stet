@@ -3,6 +3,7 @@
 import ./definitions { Definition, Name }
 import ./headings
 import ./hunks { Hunk }
+import ./imports
 import ./lines
 
 // - `kept`: every addition is there, perhaps edited.
@@ -48,7 +49,8 @@ pub fn find(before: [u8], after: [u8], now: [u8], unseen: Unseen? = none) -> Fin
   claim if now == after { result.fate == :kept }
 
   if now == after { return Finding { fate: :kept } }
-  (old_text, new_text, my_text) = (Census(before), Census(after), Census(now))
+  (old_text, new_text) = (Census(before), Census(after))
+  my_text = Census(now, imports.own(now, before, after))
   var missing = List<List<u8>>(), has_trace = false
   for hunk in hunks.between(old_text.lines, new_text.lines) {
     added = new_text.lines[hunk.new_start..hunk.new_end]
@@ -68,7 +70,8 @@ pub fn find(before: [u8], after: [u8], now: [u8], unseen: Unseen? = none) -> Fin
 // Returns the first line of each definition that `after` adds to `before`, and that `now` doesn't
 // have in the same class.
 pub fn undefined(before: [u8], after: [u8], now: [u8], rule: Unseen) -> List<List<u8>> {
-  (old_text, new_text, my_text) = (Census(before), Census(after), Census(now))
+  (old_text, new_text) = (Census(before), Census(after))
+  my_text = Census(now, imports.own(now, before, after))
   var missing = List<List<u8>>()
   for hunk in hunks.between(old_text.lines, new_text.lines) {
     for (name, header) in wanted_definitions(hunk, old_text, new_text, rule) {
@@ -86,9 +89,10 @@ type Census {
   headings: Set<List<u8>>,
   definitions: List<Definition?>,
   name_counts: Map<Sought, Int>,
+  own_imports: Set<List<u8>>,
 }
 
-fn Census.new(text: [u8]) -> Census {
+fn Census.new(text: [u8], take own_imports: Set<List<u8>> = Set()) -> Census {
   text_lines = lines.split(text)
   found = definitions.of_lines(text_lines)
   var name_counts = Map<Sought, Int>()
@@ -111,6 +115,7 @@ fn Census.new(text: [u8]) -> Census {
     lines: text_lines,
     definitions: found,
     name_counts,
+    own_imports,
   }
 }
 
@@ -131,7 +136,9 @@ fn Census.has_more_of(self, line: [u8], other: Census) -> Bool {
 
 // The exercise's other definitions of a name, such as overloads, don't stand in for a new one.
 fn Census.defines_added(self, name: Sought, header: [u8], before: Census, after: Census) -> Bool {
+  is_in_class = name.owner is some(owner) and not owner.is_empty()
   @times_defined(name) >= after.times_defined(name)
+    or (not is_in_class and @own_imports.has(name.name.text))
     or (before.times_defined(name) > 0 and @has_more_of(header, before))
 }
 

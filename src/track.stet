@@ -76,7 +76,7 @@ pub Step is Bytes
 fn Offer.find_in(self, mine: [u8], versions: [Version]) -> Finding {
   claim if mine == @before and mine != @after { result.fate is :lost }
   claim every name: Name {
-    if is_owed(self, name, versions) and not names.defines(mine, name) { result.fate is not :kept }
+    if is_owed(self, name, versions) and not supplies(mine, name, self) { result.fate is not :kept }
   }
 
   if @standing is :seen { return traces.find(@before, @after, mine) }
@@ -116,7 +116,7 @@ fn Offer.outlasts(self, next: [u8], versions: [Version]) -> Bool {
 fn Offer.unrestored(self, mine: [u8], merged: [u8], versions: [Version]) -> List<List<u8>> {
   claim every name: Name {
     if result.is_empty() and is_owed(self, name, versions) {
-      names.defines(mine, name) or names.is_new(name, mine, merged)
+      supplies(mine, name, self) or names.is_new(name, mine, merged)
     }
   }
 
@@ -134,11 +134,11 @@ pub fn Track.observe(edit self, versions: [Version], found: Found) {
   // An earlier version that the candidate saves is their own.
   claim if found is :file(mine) and mine != old @last { @is_given == @is_newest(mine, versions) }
 
-  // Only a save that defines the name can make it count as seen.
+  // Only a save that supplies the name can make it count as seen.
   claim every position, offer in old @offers {
     every name: Name {
       if is_owed(offer, name, versions) {
-        @offers[position] == offer or found is :file(mine) and names.defines(mine, name)
+        @offers[position] == offer or found is :file(mine) and supplies(mine, name, offer)
       }
     }
   }
@@ -184,7 +184,9 @@ pub fn Track.next_step(self, versions: [Version], found: Found, can_write: Bool)
   // Whatever was typed, the watcher doesn't rest while a save lacks a definition that's owed.
   claim every offer in @offers {
     every name: Name {
-      if is_owed(offer, name, versions) and found is :file(mine) and not names.defines(mine, name) {
+      if is_owed(offer, name, versions)
+          and found is :file(mine)
+          and not supplies(mine, name, offer) {
         result is some(step) and is_offer(step)
       }
     }
@@ -193,7 +195,8 @@ pub fn Track.next_step(self, versions: [Version], found: Found, can_write: Bool)
   // Seen or not, a definition that the latest stage added isn't lost without a note.
   claim every name: Name {
     if @offers.last() is some(offer) and is_watched(offer, name, versions) {
-      found is :file(mine) and names.defines(mine, name) or result is some(step) and is_offer(step)
+      found is :file(mine) and supplies(mine, name, offer)
+        or result is some(step) and is_offer(step)
     }
   }
 
@@ -271,7 +274,7 @@ fn Track.offer_again(
   claim if result is some(step) { is_offer(step) and is_same_place(step.track, self) }
   claim if is_undone(@offers[position], versions, mine) { result is not none }
   claim every name: Name {
-    if is_owed(@offers[position], name, versions) and not names.defines(mine, name) {
+    if is_owed(@offers[position], name, versions) and not supplies(mine, name, @offers[position]) {
       result is not none
     }
   }
@@ -331,7 +334,7 @@ fn Track.note_loss(self, versions: [Version], found: Found) -> Step? {
 fn Track.losses(self, position: Int, versions: [Version], mine: [u8]) -> List<List<u8>> {
   claim every name: Name {
     if position == @offers.size - 1 and is_watched(@offers[position], name, versions) {
-      names.defines(mine, name) or not result.is_empty()
+      supplies(mine, name, @offers[position]) or not result.is_empty()
     }
   }
 
@@ -491,6 +494,11 @@ spec fn is_same_place(track: Track, other: Track) -> Bool {
 
 spec fn is_offer(step: Step) -> Bool { step.write is not :nothing or step.aside is not none }
 
+// The save defines the name, or has the candidate's own import of it.
+spec fn supplies(mine: [u8], name: Name, offer: Offer) -> Bool {
+  names.supplies(mine, name, offer.before, offer.after)
+}
+
 // The offer's write brought in a definition that the candidate hasn't seen.
 spec fn brings(offer: Offer, name: Name) -> Bool {
   offer.standing is :unseen and not offer.is_noted and names.is_new(name, offer.before, offer.after)
@@ -523,10 +531,11 @@ spec fn is_owed(offer: Offer, name: Name, versions: [Version]) -> Bool {
 }
 
 // After the step, a name that the stage brought is still looked for in each save, unless it was
-// merged again into a save that defines it, or is alongside, or a later stage has taken it away.
-spec fn keeps_owing(step: Step, stage: Int, name: Name, versions: [Version]) -> Bool {
+// merged again into a save that supplies it, or is alongside, or a later stage has taken it away.
+spec fn keeps_owing(step: Step, owed: Offer, name: Name, versions: [Version]) -> Bool {
+  stage = owed.stage
   step.track.offers.any(offer => offer.stage == stage and brings(offer, name))
-    or is_merged_over(step, stage, name)
+    or is_merged_over(step, owed, name)
     or versions.any(version => version.stage == stage and is_alongside(step, version))
     or versions.any(version => version.stage > stage and takes_away(step, version, name))
 }
@@ -534,7 +543,7 @@ spec fn keeps_owing(step: Step, stage: Int, name: Name, versions: [Version]) -> 
 spec fn forgets_nothing(track: Track, step: Step, versions: [Version]) -> Bool {
   every offer in track.offers {
     every name: Name {
-      if is_owed(offer, name, versions) { keeps_owing(step, offer.stage, name, versions) }
+      if is_owed(offer, name, versions) { keeps_owing(step, offer, name, versions) }
     }
   }
 }
@@ -544,8 +553,10 @@ spec fn is_first_file(step: Step, version: Version) -> Bool {
   version.stage <= 0 and step.write is :create(file) and file == version.file
 }
 
-spec fn is_merged_over(step: Step, stage: Int, name: Name) -> Bool {
-  step.write is :rewrite(mine, _) and names.defines(mine, name) and is_remembered(step, stage)
+spec fn is_merged_over(step: Step, offer: Offer, name: Name) -> Bool {
+  step.write is :rewrite(mine, _)
+    and supplies(mine, name, offer)
+    and is_remembered(step, offer.stage)
 }
 
 spec fn is_alongside(step: Step, version: Version) -> Bool {
