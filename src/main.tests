@@ -407,3 +407,15 @@ test "deleting a file that a stage was the first to give brings no note" with sc
     expect files_alongside().is_empty()
   })
 }
+
+test "a misnamed last stage is refused, though another folder isn't" with scenarios {
+  with_cart(() => {
+    on_disk(() => io.rename("ex/3-part", "ex/3_receipt"))
+    watcher = start_watcher()
+    expect watcher.wait_for_exit(1s) == 2 and watcher.stderr().contains("3_receipt")
+    on_disk(() => { expect not io.exists("work") and not io.exists("session") })
+
+    on_disk(() => io.rename("ex/3_receipt", "ex/drafts"))
+    expect start_watcher().stdout().starts_with("== Stage 1 of 2")
+  })
+}
