@@ -49,3 +49,29 @@ test "a file that the ignore rules would hide isn't silently left out" {
   put("ignore", "!sample.log\n")
   expect loaded().stages[0].files.keys() == ["sample.log"]
 }
+
+test "a folder that starts with a digit is a stage, or else the exercise is refused" {
+  start = each("2", "02", "3", "0", "2a", "99999999999999999999")
+  name = "{start}{each("", "-", "_", ".", " ")}{each("", "b", "b-c")}"
+  put("1-a/checks/run", "", 0o755)
+  put("{name}/checks/run", "", 0o755)
+  exercise = loaded() catch Invalid(invalid) {
+    expect invalid.problem.contains(name)
+    return
+  }
+
+  expect exercise.stages.map(stage => stage.name) == ["1-a", name]
+}
+
+test "other folders are passed over, and so are files that start with a digit" {
+  put("1-a/checks/run", "", 0o755)
+  put(each("drafts/a", "v2/a", "2_notes.txt"), "")
+  expect loaded().stages.size == 1
+}
+
+test "a link can't hide a misnamed stage" {
+  put("1-a/checks/run", "", 0o755)
+  put("drafts/checks/run", "", 0o755)
+  file_details.make_symlink_below(io.Folder.open_or_create("exercise"), "2_b", "drafts")
+  expect loaded() fails Invalid { .. }
+}
