@@ -9,8 +9,6 @@
 - Should a session refuse another candidate's folder, or an empty one? Today it resumes there at the same
   stage, and takes every file to have been deleted.
 - Should a mend to a file that's been delivered reach the candidate? Today it doesn't, and there's no note.
-- Should a misnamed stage such as `3_receipt` be refused? Today it's passed over like any other folder, so
-  if it's the last, the interview ends a stage early.
 
 ## Rules that must always hold
 1. No line that I wrote is removed or altered, even one that restores an earlier version, and even if I

@@ -36,6 +36,9 @@ If that user can't read some of the work, the watcher names it, and waits until 
     2-coupons/checks/
     ignore              optional gitignore rules, for build output and the like
 
+A stage's name is its number, alone or with a `-` and any text after it. The exercise is refused if any
+other folder or link at its top starts with a digit, as `3_receipt` does.
+
 A check starts in the private copy, and passes by exiting with 0. The candidate isn't given the checks.
 To have a stage merge cleanly, leave the earlier stubs as they were and only add lines, and indent
 every block by the same step, so that additions can follow a candidate who changes it. Editors'

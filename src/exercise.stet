@@ -58,7 +58,15 @@ pub fn load(top: io.Folder) -> Exercise {
 fn stage_names(top: io.Folder) -> List<Text> {
   var numbered = List<(Int, Text)>()
   for entry in top.list() {
-    number = entry.name.cut('-').0.to_int() else continue
+    number = entry.name.cut('-').0.to_int() else {
+      // Links aren't followed, so one may be a folder too.
+      if entry.name[0].is_digit() and entry.stat.kind is :folder | :link {
+        fail Invalid { problem: "{entry.name} starts with a digit, but isn't named like 1-basics" }
+      }
+
+      continue
+    }
+
     if entry.stat.kind is not :folder { fail Invalid { problem: "{entry.name} isn't a folder" } }
     numbered.push((number, entry.name))
   }
