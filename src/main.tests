@@ -419,3 +419,28 @@ test "a misnamed last stage is refused, though another folder isn't" with scenar
     expect start_watcher().stdout().starts_with("== Stage 1 of 2")
   })
 }
+
+test "a session under way refuses a missing or empty folder, and resumes in one that was moved"
+    with scenarios {
+  with_cart(() => {
+    watcher = start_watcher()
+    pass(1)
+    watcher.signal(:kill)
+    timeline = run_command("timeline session").stdout
+    on_disk(() => io.make_folders("empty"))
+    for folder in ["missing", "empty"] {
+      refused = start_command("watch ex {folder} session")
+      expect refused.wait_for_exit(10s) == 1 and refused.stderr().contains("missing or empty")
+      expect run_command("timeline session").stdout == timeline
+    }
+
+    on_disk(() => {
+      expect not io.exists("missing") and io.list_names("empty").is_empty()
+    })
+
+    on_disk(() => io.rename("work", "moved"))
+    resumed = start_command("watch ex moved session")
+    wait(10s)
+    expect resumed.stdout().starts_with("== Stage 2 of 3") and resumed.stdout().contains("running")
+  })
+}
