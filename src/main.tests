@@ -4,7 +4,7 @@ import sim
 import tasks
 import ./cart
 import server/scenarios {
-  HostProcess, main_host, read_file, run_command, start_command, wait, write_file,
+  HostProcess, main_host, read_file, read_file_bytes, run_command, start_command, wait, write_file,
 }
 
 const stage_one = "def a():\n  todo\n"
@@ -442,5 +442,36 @@ test "a session under way refuses a missing or empty folder, and resumes in one 
     resumed = start_command("watch ex moved session")
     wait(10s)
     expect resumed.stdout().starts_with("== Stage 2 of 3") and resumed.stdout().contains("running")
+  })
+}
+
+test "a new folder gets the first stage's files or is refused, wherever the session stopped"
+    with scenarios {
+  set_time_limit(300s)
+  (operation, is_made) = (each(1..=250), each(false, true))
+  with_cart(() => {
+    watcher = start_command("watch ex work session")
+    _ = sim.pause_at_file_operation(operation, 1m, () => wait(10s), _ => watcher.signal(:kill))
+    has_delivered = times_in_timeline("added cart.py") == 1
+    if operation is 1 | 250 { expect has_delivered == (operation == 250) }
+
+    state = read_file_bytes("session/state")
+    if is_made { on_disk(() => io.make_folders("new")) }
+    next = start_command("watch ex new session")
+    if has_delivered {
+      expect next.wait_for_exit(10s) == 1 and read_file_bytes("session/state") == state
+      on_disk(() => { expect io.exists("new") == is_made })
+    } else {
+      wait(10s)
+      expect read_file("new/cart.py") == cart.first
+    }
+  })
+}
+
+test "a session resumes in a folder that has anything in it" with scenarios {
+  with_cart(() => {
+    start_watcher().signal(:kill)
+    write_file("other/.DS_Store", "")
+    expect start_command("watch ex other session").wait_for_exit(10s) is none
   })
 }
