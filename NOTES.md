@@ -6,8 +6,6 @@
 - Should a file that the candidate has made read-only get its stage alongside? Today it's merged if its
   folder can be written, and it stays read-only.
 - Should new files follow a renamed folder? Today they go to the exercise's path, which is made again.
-- Should a session refuse another candidate's folder, or an empty one? Today it resumes there at the same
-  stage, and takes every file to have been deleted.
 - Should a mend to a file that's been delivered reach the candidate? Today it doesn't, and there's no note.
 
 ## Rules that must always hold

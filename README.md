@@ -21,6 +21,9 @@ If it's stopped or killed, the same command resumes it. `--settle 500ms` is how 
 to hold still, and `--timeout 60s` is each check's time limit. It exits with 2 if it refuses its
 arguments or the exercise, and with 1 if a folder or the session can't be used.
 
+Each candidate needs a session of their own. Once a session has delivered a file, it won't start on a
+candidate's folder that's missing or empty. It can't tell whose any other folder is, and resumes there.
+
 Stages follow a file that's renamed, but a file that has the exercise's own name always comes first.
 So after `mv cart.py shop.py`, a new cart.py that only imports shop.py gets the additions.
 

@@ -53,7 +53,7 @@ Watch is cli.Cli {
 type Positive = Duration where it > 0s, "has to be more than 0s"
 
 // Why the watcher won't start.
-data Refusal { reason: Text }
+data Refusal { reason: Text, exit_code: u8 = 2 }
 
 fn watch(options: Watch) {
   (exercise_path, work_path, session_path) =
@@ -67,6 +67,7 @@ fn watch(options: Watch) {
   file_changes.claim_folder(session_path, "unfold-session", "This folder belongs to unfold.")
   session_folder = io.Folder.open_to_edit(session_path)
   _session_lock = lock(session_folder)
+  if session.has_delivered(session_folder) { expect_not_empty(work_path) }
   work = io.Folder.open_or_create(work_path)
   _work_lock = lock(work)
   if not workspace.can_swap(work) {
@@ -96,6 +97,18 @@ fn expect_apart(a: Path, b: Path) {
   }
 }
 
+// Otherwise a new candidate who was given an old session would start partway, with no files.
+fn expect_not_empty(work: Path) {
+  names = io.list_names(work) catch io.Error { reason: :missing, .. } { List<Text>() }
+  if names.is_empty() {
+    fail Refusal {
+      reason: "{work.display()} is missing or empty, but this session has delivered files already. "
+        + "A new candidate needs a new session",
+      exit_code: 1,
+    }
+  }
+}
+
 fn lock(folder: io.Folder) -> io.Lock {
   folder.lock(wait: 0s) catch io.Error { reason: :busy, .. } {
     fail Refusal { reason: "another watcher is using {folder.name}" }
@@ -121,7 +134,7 @@ fn run(command: Command) -> u8 {
   } catch failure {
     return match failure {
       checks.Interrupted(_) => 1
-      Refusal(refusal) => report(2, refusal.reason)
+      Refusal(refusal) => report(refusal.exit_code, refusal.reason)
       exercise.Invalid(invalid) => report(2, "the exercise can't be used: {invalid.problem}")
       session.Damaged(_) => report(1, "the session's state is damaged")
       settling.FolderGone(_) => report(1, "the candidate's folder was moved or removed")

@@ -59,6 +59,11 @@ pub fn load_or_start(folder: io.Folder, stage_names: [Text]) -> Session {
   load(folder)
 }
 
+// Whether the folder has a session that has given the candidate a file.
+pub fn has_delivered(folder: io.Folder) -> Bool {
+  folder.exists(file_name) and load(folder).tracks.any((_, each) => each.next_stage > 0)
+}
+
 // A session that's being changed. Events are printed only once they're saved.
 pub type Journal { pub session: Session, folder: read io.Folder, saved_events: Size }
 
