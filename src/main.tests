@@ -475,3 +475,15 @@ test "a session resumes in a folder that has anything in it" with scenarios {
     expect start_command("watch ex other session").wait_for_exit(10s) is none
   })
 }
+
+test "a file of the exercise's name gets the additions, though it only imports the renamed one"
+    with scenarios {
+  with_cart(() => {
+    _ = start_watcher()
+    rename("cart.py", "shop.py")
+    save("cart.py", "from shop import *\n")
+    pass(1)
+    expect read_file("work/cart.py") == "from shop import *\n{cart.stub}"
+    expect read_file("work/shop.py") == cart.first
+  })
+}
