@@ -1,12 +1,14 @@
 # Notes
 
 ## Open questions
-- Should a file or folder that can't be read be left out of the copy? Today it holds up the checks and
-  all deliveries until it's mended or ignored, since a stage could otherwise unlock on part of the work.
-- Should a file that the candidate has made read-only get its stage alongside? Today it's merged if its
-  folder can be written, and it stays read-only.
-- Should new files follow a renamed folder? Today they go to the exercise's path, which is made again.
-- Should a mend to a file that's been delivered reach the candidate? Today it doesn't, and there's no note.
+- May a stage change lines that the candidate typed, if the file has become exactly the newest version?
+  Today it may. Say that they fix a planted bug, and stage 3 has the same fix and adds a function. The
+  merge then makes the file exactly stage 3's, and stage 4 can replace it.
+- If a stage's change went alongside, and the candidate then goes back to the version before it, may the
+  next stage replace that? It's the last that the watcher put there, but it's also an earlier version that
+  they saved. Today it's their own work, so a change to it goes alongside.
+- Is a stage that went alongside whole "the latest to change a file"? Today it isn't, so the definitions
+  of the last stage that did write to the file are still watched.
 
 ## Rules that must always hold
 1. No line that I wrote is removed or altered, even one that restores an earlier version, and even if I
@@ -38,8 +40,12 @@
 - A save doesn't stop checks that are running. If they pass, the stage unlocks on the earlier copy.
 - A file that was written to and is still open gets 5 s more to settle. A file that never stops changing
   holds up the checks, and the watcher names it every 15 s.
-- The copy leaves out ignored files, pipes, devices and links that lead out of the folder. It also leaves
-  out a link whose target starts with `/`, or has `.` or `..` after a name, wherever that leads.
+- The copy leaves out ignored files, pipes, devices and links that lead out of the folder.
+- A file or folder that can't be read holds up the checks and all deliveries until it's mended or ignored,
+  since a stage could otherwise unlock on part of the work.
+- A file that the candidate has made read-only is merged if its folder can be written, and stays read-only.
+- New files don't follow a renamed folder. They go to the exercise's path, which is made again.
+- A mend to a file that's been delivered doesn't reach the candidate, and there's no note.
 - A clash leaves the stage's version as `FILE.stage-N` and the note as `FILE.stage-N.note`, with a number
   added if the name is taken. They go at the top of the folder if they can't go beside the file.
 - An addition clashes if the lines on both sides of it were changed, if its block is gone, or if the
@@ -88,8 +94,7 @@
   5 s. It ends if the candidate's folder is removed. It won't start if it can't read the whole exercise
   or write in the candidate's folder, or on a disk that can't swap two files, such as NFS.
 - While the top of the candidate's folder is read-only, no file can be merged. A change goes beside its
-  file if that folder can be written, and otherwise the stage waits. If it had to wait, such a change may
-  be merged as well.
+  file if that folder can be written, and otherwise the stage waits.
 - The three folders have to be apart, and one watcher at a time may use a session or a candidate's
   folder. A session resumes with mended files or checks, but not with other stage names, or if its state
   is damaged.

@@ -70,13 +70,25 @@ The candidate's own import at the top level counts as defining a name there, as 
 forms are `from m import a, b as c` and `import { a, b as c } from 'm'`, on one line or several, and they
 define `a` and `c`. A `*` defines nothing, and nor does an indented import, or one that a stage gave.
 
+## Limits
+
+- An addition can land inside a shell's here-document.
+- The checks' copy leaves out a link whose target starts with `/`, or has `.` or `..` after a name, even
+  if it stays inside the folder.
+- A check that makes the session's scratch folder read-only holds up the watcher, with a message.
+- While the top of the candidate's folder is read-only, a change can go alongside and later be merged as
+  well, which leaves a stale note.
+- If the watcher isn't the files' owner, new files are its own, and so are merged ones unless it may
+  change a file's owner.
+
 ## What's proved
 
 - **No line is lost.** A merge keeps every line of the candidate's file, byte for byte and in order.
   At most, an unended last line gains its line ending. Every rewrite that the watcher sets out to make
   is such a merge, or is of a file that's exactly one of the exercise's versions of it. Only a stage's
   first offer can be the second kind, and not straight after a save of any version but the newest that's
-  been delivered. That such a save stays the candidate's through later stages is only tested.
+  been delivered. Telling which is the newest is only tested, and so is that such a save stays the
+  candidate's through later stages.
 - **A stage passes once.** It's recorded as passed exactly when it's the current one, and the run that
   was just made reports that each of its checks passed with the same digest. Passes are recorded in
   order, once each, and are never removed from the progress.
@@ -106,7 +118,7 @@ define `a` and `c`. A `*` defines nothing, and nor does an indented import, or o
   the latest write brought into an existing file, or the file is gone, the watcher's next step for it is a
   write or a note. That holds until the stage's version has gone alongside because something was missing,
   or a later stage takes the name away. It has the same limits on names and classes as the rule above.
-  That there's only one such note is only tested.
+  That the write stays on record once it's been seen is only tested, and so is that there's just one note.
 
 These say that the watcher takes no wrong step. That its steps come to an end is only tested.
 
@@ -115,11 +127,12 @@ These say that the watcher takes no wrong step. That its steps come to an end is
 - That the swap loses no save that races with it, that the watcher tells correctly whether it landed,
   and that a kill, a power cut or a failing disk loses or repeats no stage. Simulations try these at
   each file operation.
+- Refusing a misnamed stage or an empty folder, and giving the stages back to a file of the exercise's name.
 - Reading the exercise, copying the folder, reading a check's exit code, waiting for saves to settle,
   the wording of the notes and printing the timeline.
 - Where additions go, and that they take the candidate's step of indentation. That an insertion doesn't
   split a line is checked on every call. Keeping them out of the candidate's comments and strings
-  goes by `#`, `//`, `/* */`, backticks and triple quotes, so one can still land in a shell's here-document.
+  goes by `#`, `//`, `/* */`, backticks and triple quotes.
 - Finding renamed files, and noticing that a typed-in buffer lacks additions which define no new name,
   or an earlier stage's that were seen already. These go by likeness, so they can be wrong, which never removes a line.
   A clean merge can still make a program that doesn't run.
