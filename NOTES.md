@@ -1,14 +1,13 @@
 # Notes
 
 ## Open questions
-- May a stage change lines that the candidate typed, if the file has become exactly the newest version?
-  Today it may. Say that they fix a planted bug, and stage 3 has the same fix and adds a function. The
-  merge then makes the file exactly stage 3's, and stage 4 can replace it.
-- If a stage's change went alongside, and the candidate then goes back to the version before it, may the
-  next stage replace that? It's the last that the watcher put there, but it's also an earlier version that
-  they saved. Today it's their own work, so a change to it goes alongside.
-- Is a stage that went alongside whole "the latest to change a file"? Today it isn't, so the definitions
-  of the last stage that did write to the file are still watched.
+- What does a stage show between its unlocking and its first run of the checks? It has no end yet. Today
+  its diff is `no changes`, and its export exits with 1.
+- If a stage's file can't be written and goes alongside, is it in the stage's start? Today it isn't, since
+  the diff would otherwise show the candidate removing it. For the same reason, a file that a mended
+  exercise brings partway through a stage joins that stage's start.
+- Does a copy equal the stage's start if it differs only by an empty folder? Today it doesn't, so a failed
+  run on it is counted, though the diff is `no changes`.
 
 ## Rules that must always hold
 1. No line that I wrote is removed or altered, even one that restores an earlier version, and even if I
@@ -22,6 +21,10 @@
 6. The checks run on a copy, so what they write doesn't land in my folder.
 7. Changing my file's step of indentation never changes which block an addition goes into.
 8. A definition that the latest stage added to my existing file is never lost without a note.
+9. A passed stage's export is exactly the copy that its checks passed on, whatever was saved since, and
+   wherever the watcher was killed. A stage isn't passed until that copy is kept.
+10. No change of mine falls between two stages' diffs, and a stage in which I saved nothing shows no change.
+11. Reviewing never changes the session, or overwrites a file. A damaged copy is never shown or exported.
 
 ## Other rules
 - An old buffer looks just like additions that were deleted on purpose. So they're merged again while
@@ -30,6 +33,8 @@
   versions to have been put there, which is taken to hold no line of the candidate's. In any other file
   that's a clash. A version counts as put there if it's the newest delivered one when the file becomes it,
   by the watcher's write or by a save. An earlier or a later one that the candidate saves is their own.
+  So a later stage may replace a line of theirs once a merge has made the file exactly the newest version.
+  If a change went alongside and they go back to the version before it, that's their own work.
 - Offering again only adds lines. A change or a removal that's been undone goes alongside, once.
 - Only the current stage's checks run, so a check that should go on applying has to be in each stage.
 - There's no sandbox. The checks, and so the candidate's code, run with the watcher's rights.
@@ -85,7 +90,8 @@
   that stage was the first to give it. If a save lacks one, judged as for an unseen one, or the file is gone
   and no rename is found, the stage's version goes alongside with a note, unless it's merged again. That
   happens once for each file and stage, so removing or renaming a stub or its class costs one note. Unseen
-  additions are still merged again if the file comes back.
+  additions are still merged again if the file comes back. A stage that went alongside whole didn't write
+  to the file, so the one before it is still watched.
 - An unseen addition that defines nothing is missing unless the save has half of the outermost lines
   that are new in it. So a call whose arguments are changed in that first save goes alongside, once.
 - If a crash or a second save stops a racing save from being put back, it's kept at the top of the
@@ -99,3 +105,11 @@
   folder. A session resumes with mended files or checks, but not with other stage names, or if its state
   is damaged.
 - The timeline's times are from the session's start, and include time when the watcher wasn't running.
+- A file that was renamed and then given up, because its old name was used again, isn't a rename in the diff.
+- A renamed file that would get one line in the diff has its two names, and then `changed NEW` if it changed.
+  A new or removed file that's empty has its two names and no hunks.
+- A line ends with LF or CR LF. Gaining or losing the last line's ending is a change of line endings.
+- Damage to any file of a stage's start or end takes away its diff and its counts. `diff` still prints the
+  other stages. The watcher goes on, and a stage whose start it can't work out for damage has none.
+- An older session's stage that's under way gets an end and no start, unless it's the first stage.
+- An export has the copy's empty folders too. FOLDER is made if it's missing, with any folders above it.
