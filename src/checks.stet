@@ -6,7 +6,7 @@ import tasks
 import ./exercise { Exercise }
 import ./ignored { Ignored }
 import ./progress { CheckResult, Outcome, Run }
-import ./snapshot
+import ./snapshot { Manifest }
 
 const shown_output_bytes = 4000
 
@@ -17,7 +17,7 @@ pub data Checker { exercise_folder: Text, scratch: Path, time_limit: Duration }
 pub type PrivateCopy {
   pub readonly folder: io.Folder,
   pub readonly entries: List<io.Entry>,
-  digest: Text,
+  pub readonly manifest: Manifest,
 }
 
 // `output` is the end of what the last check printed.
@@ -27,16 +27,16 @@ pub data Report { run: Run, output: List<u8> }
 pub fn Checker.take_copy(self, work: io.Folder, ignored: Ignored) -> PrivateCopy? {
   folder = @empty_folder("copy")
   entries = snapshot.list(work, ignored)
-  digest = snapshot.copy_entries(work, entries, folder)
+  manifest = snapshot.copy_entries(work, entries, folder)
   if not snapshot.is_unchanged(entries, snapshot.list(work, ignored)) { return none }
-  PrivateCopy { folder, entries: snapshot.list(folder, ignored), digest }
+  PrivateCopy { folder, entries: snapshot.list(folder, ignored), manifest }
 }
 
 // Runs the checks in order, as far as the first that doesn't pass.
 pub fn Checker.run(self, exercise: Exercise, stage: Int, save: PrivateCopy) -> Report {
   claim if succeeds {
     result.run.stage == stage
-      and result.run.copy_digest == save.digest
+      and result.run.copy_digest == snapshot.digest_of(save.manifest)
       and every each in result.run.results {
         Checker.run_check(stage: exercise.stages[stage].name) returned each
       }
@@ -50,7 +50,7 @@ pub fn Checker.run(self, exercise: Exercise, stage: Int, save: PrivateCopy) -> R
     if ran.outcome is not :passed { break }
   }
 
-  Report { run: Run { stage, copy_digest: save.digest, results }, output }
+  Report { run: Run { stage, copy_digest: snapshot.digest_of(save.manifest), results }, output }
 }
 
 // Each check gets the copy laid out afresh, so that nothing which one does to its files can help
@@ -75,13 +75,15 @@ fn Checker.run_check(
 
   claim if succeeds {
     result.check == check
-      and snapshot.copy_entries returned result.copy_digest
+      and (any snapshot.copy_entries(_, _, _) returned written {
+        result.copy_digest == snapshot.digest_of(written)
+      })
       and Checker.run_program(program: @program_of(stage, check)) returned result.outcome
   }
 
-  copy_digest = snapshot.copy_entries(save.folder, save.entries, @empty_folder("run"))
+  written = snapshot.copy_entries(save.folder, save.entries, @empty_folder("run"))
   outcome = @run_program(@program_of(stage, check), @path_of("run"), edit output)
-  CheckResult { check, copy_digest, outcome }
+  CheckResult { check, copy_digest: snapshot.digest_of(written), outcome }
 }
 
 fn Checker.program_of(self, stage: Str, check: Str) -> Text {

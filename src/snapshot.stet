@@ -10,23 +10,25 @@ import ./hashed { HashedFile }
 import ./ignored { Ignored }
 
 // One thing that a copy holds.
-data Item { name: Text, kind: Kind }
-type Kind = folder | file(mode: Int, hash: [u8; 32]) | link(target: Text)
+pub data Item { name: Text, kind: Kind }
+pub type Kind = folder | file(mode: Int, hash: [u8; 32]) | link(target: Text)
 
-data Manifest { items: List<Item> }
+// The items are in order of name, so that equal copies have equal manifests.
+pub data Manifest { items: List<Item> }
 
-Manifest is Bytes
+pub Manifest is Bytes
 
 // Copies that differ are hashed from different bytes.
 claim every manifest: Manifest {
   bytes.try_decode<Manifest>(bytes.encode(manifest)) == manifest
 }
 
-// Lists what a copy would hold.
+// Lists what a copy would hold, in order of name, which puts each folder before its contents.
 pub fn list(folder: io.Folder, ignored: Ignored) -> List<io.Entry> {
   folder
     .walk(enter: path => not ignored.has(path, true))
     .filter(entry => not ignored.has(entry.name, entry.stat.kind is :folder))
+    .sorted_by(entry => entry.name[..])
 }
 
 // Whether nothing was saved between two listings.
@@ -39,18 +41,14 @@ fn stamp(entry: io.Entry) -> (Text, system.Stat?) {
   (entry.name, if entry.stat.kind is :folder { none } else { entry.stat })
 }
 
-// Copies the listed entries into the empty folder `to`. Returns a digest of the names, contents and
-// executable bits that it wrote. Files are streamed, since a candidate's may be of any size.
-pub fn copy_entries(from: io.Folder, entries: [io.Entry], to: io.Folder) -> Text {
+// Copies the listed entries into the empty folder `to`. Returns the names, hashes and executable
+// bits that it wrote. Files are streamed, since a candidate's may be of any size.
+pub fn copy_entries(from: io.Folder, entries: [io.Entry], to: io.Folder) -> Manifest {
   claim never uses files except [copy_entry]
   claim if succeeds { copy_entry never failed }
 
-  // The digest is of all that was put in `to`, and of nothing else.
-  claim if succeeds {
-    any digest_of(manifest) returned digest {
-      digest == result and is_all_copied(manifest.items, to)
-    }
-  }
+  // It lists all that was put in `to`, and nothing else.
+  claim if succeeds { is_all_copied(result.items, to) }
 
   var items = List<Item>()
   for entry in entries {
@@ -59,7 +57,7 @@ pub fn copy_entries(from: io.Folder, entries: [io.Entry], to: io.Folder) -> Text
     if copy_entry(from, entry, to) is some(item) { items.push(item) }
   }
 
-  digest_of(Manifest { items })
+  Manifest { items }
 }
 
 spec fn is_all_copied(items: [Item], to: io.Folder) -> Bool {
@@ -69,7 +67,7 @@ spec fn is_all_copied(items: [Item], to: io.Folder) -> Bool {
     }
 }
 
-fn digest_of(manifest: Manifest) -> Text {
+pub fn digest_of(manifest: Manifest) -> Text {
   claim result == codec.hex(sha256.sha256(bytes.encode(manifest)))
 
   codec.hex(sha256.sha256(bytes.encode(manifest)))

@@ -11,7 +11,7 @@ fn work() -> io.Folder {
 }
 
 fn copied(from: io.Folder, name: Str) -> Text {
-  copy_entries(from, list(from, Ignored()), io.Folder.open_or_create("./{name}"))
+  digest_of(copy_entries(from, list(from, Ignored()), io.Folder.open_or_create("./{name}")))
 }
 
 test "a copy has the work, without editors' files, pipes or links that lead out" {
@@ -51,7 +51,8 @@ test "the digest is that of what can be read back from the copy" {
   digest = copied(from, "copy")
 
   to = io.Folder.open_to_read("copy")
-  items = to.walk(enter: _ => true).map(entry => read_back(to, entry))
+  items =
+    to.walk(enter: _ => true).sorted_by(entry => entry.name[..]).map(entry => read_back(to, entry))
   expect items.size == 6 and to.read("long") == long
   expect digest == digest_of(Manifest { items })
 }
@@ -89,4 +90,11 @@ test "two listings show a save in a subfolder, unless it's of an ignored file" {
   }
 
   expect not is_unchanged(earlier, list(from, Ignored()))
+}
+
+test "a listing is in order of whole paths" {
+  from = work()
+  from.save("src.txt", "")
+  expect list(from, Ignored()).map(entry => entry.name)
+    == ["run", "src", "src.txt", "src/a", "src/empty"]
 }
