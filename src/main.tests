@@ -253,7 +253,7 @@ test "the watcher ends if the candidate's folder is removed" with scenarios {
 }
 
 // More than the watcher makes between a passing save and its next wait for one.
-const file_operations = 320
+const file_operations = 500
 
 // Saves a solution, and calls `meanwhile` just before one of the file operations that follow.
 // Returns false if there weren't that many.
@@ -485,5 +485,21 @@ test "a file of the exercise's name gets the additions, though it only imports t
     pass(1)
     expect read_file("work/cart.py") == "from shop import *\n{cart.stub}"
     expect read_file("work/shop.py") == cart.first
+  })
+}
+
+test "the session keeps each stage's latest copy, and no earlier one" with scenarios {
+  with_exercise(() => {
+    _ = start_watcher()
+    for text in ["first try", "second try", solved_one] { save("a.py", text) }
+    var kept = List<Text>()
+    on_disk(() => {
+      for name in io.list_names("session/copies") {
+        kept.push(io.read("session/copies/{name}").utf8_lossy())
+      }
+    })
+
+    expect kept.has(solved_one) and kept.has(merged_two)
+    expect not kept.any(text => text.ends_with(" try"))
   })
 }

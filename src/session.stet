@@ -3,6 +3,7 @@
 import bytes { Bytes }
 import crc
 import io
+import ./copies { Copies }
 import ./progress { Progress }
 import ./timeline { Event, Happening }
 import ./track { Step, Track }
@@ -18,6 +19,8 @@ pub data Session {
 
   // Renamed files whose old name was used again, as they were then.
   given_up: Map<Text, List<u8>> = Map(),
+
+  copies: Map<Int, Copies> = Map(),  // by stage
 }
 
 Session is Bytes { is_saved = true }

@@ -4,11 +4,13 @@ import io
 import printf
 import tasks
 import ./checks { Checker, PrivateCopy }
+import ./copies
 import ./delivery
 import ./exercise { Exercise }
 import ./progress
 import ./session { Journal }
 import ./settling { Saves }
+import ./store { Store }
 import ./timeline
 
 const retry_after = 5s
@@ -91,6 +93,8 @@ fn Watcher.check(self, edit journal: Journal, save: PrivateCopy) -> Next {
   }
 
   stage = journal.session.progress.stage()
+  store = Store { session_folder: @session_folder }
+  copies.keep(edit journal, store, save)
   Console.print("running the checks")
   report = @checker.run(@exercise, stage, save)
   if not journal.session.progress.record(@exercise, report.run, Clock.now()) {
