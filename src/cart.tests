@@ -5,3 +5,6 @@ pub const solved = "def total(cart):\n    return sum(cart)\n"
 pub const stub = "\n\ndef discount(cart, percent):\n    return 0\n"
 pub const second = "{first}{stub}"
 pub const merged = "{solved}{stub}"
+
+pub const done =
+  "{solved}\n\ndef discount(cart, percent):\n    return total(cart) * percent // 100\n"

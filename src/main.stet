@@ -1,7 +1,9 @@
 // unfold watch EXERCISE WORK SESSION [--settle DURATION] [--timeout DURATION]
 // unfold timeline SESSION
+// unfold export SESSION STAGE FOLDER
 import cli
 import file_changes
+import file_details
 import io
 import sockets
 import system
@@ -9,8 +11,10 @@ import ./checks { Checker }
 import ./delivery
 import ./exercise
 import ./progress
-import ./session
+import ./review
+import ./session { Session }
 import ./settling { Saves }
+import ./store
 import ./timeline
 import ./watcher { Watcher }
 import ./workspace
@@ -33,6 +37,8 @@ Options is cli.Cli { command as "COMMAND" }
 type Command =
   | watch(Watch)                 // check each save, and bring in each stage
   | timeline(session: cli.File)  // print what has happened so far
+  // write a stage's code into a new folder
+  | export(session: cli.File, stage: Int, folder: cli.File)
 
 data Watch {
   exercise: cli.File,        // the folder with the stages
@@ -52,7 +58,7 @@ Watch is cli.Cli {
 
 type Positive = Duration where it > 0s, "has to be more than 0s"
 
-// Why the watcher won't start.
+// Why a command won't start.
 data Refusal { reason: Text, exit_code: u8 = 2 }
 
 fn watch(options: Watch) {
@@ -127,16 +133,50 @@ fn print_timeline(folder: Path) {
   io.write_stdout(timeline.render(saved.stage_names, saved.progress, saved.events))
 }
 
+fn export(session_path: Path, number: Int, target: Path) {
+  session_folder = io.Folder.open_to_read(session_path)
+  saved = session.load(session_folder)
+  stage = unlocked_stage(saved, number)
+  if io.is_within(target, session_path) {
+    fail Refusal { reason: "{target.display()} is inside the session" }
+  }
+
+  if not is_missing_or_empty(target) {
+    fail Refusal { reason: "{target.display()} is there already, and isn't an empty folder" }
+  }
+
+  review.export(session_folder, saved, stage, target)
+}
+
+// The interviewer counts stages from 1.
+fn unlocked_stage(saved: Session, number: Int) -> Int {
+  if not (1 <= number <= saved.stage_names.size) {
+    fail Refusal { reason: "there's no stage {number}. They go from 1 to {saved.stage_names.size}" }
+  }
+
+  if number - 1 > saved.progress.stage() { fail Refusal { reason: "stage {number} is locked" } }
+  number - 1
+}
+
+// A link that leads nowhere is neither.
+fn is_missing_or_empty(path: Path) -> Bool {
+  file_details.metadata(path, follow: false) is none
+    or (io.stat(path)?.kind == :folder and io.list_names(path).is_empty())
+}
+
 fn run(command: Command) -> u8 {
   match command {
     :watch(options) => watch(options)
     :timeline(folder) => print_timeline(folder.path())
+    :export(folder, number, target) => export(folder.path(), number, target.path())
   } catch failure {
     return match failure {
       checks.Interrupted(_) => 1
       Refusal(refusal) => report(refusal.exit_code, refusal.reason)
       exercise.Invalid(invalid) => report(2, "the exercise can't be used: {invalid.problem}")
       session.Damaged(_) => report(1, "the session's state is damaged")
+      store.Damaged(_) => report(1, "the copy that was kept of this stage is damaged")
+      review.NoEnd(_) => report(1, "no copy was kept of this stage")
       settling.FolderGone(_) => report(1, "the candidate's folder was moved or removed")
       io.Error(e) => report(1, "{e}")
     }
@@ -149,7 +189,7 @@ fn report(exit_code: u8, message: Str) -> u8 {
   io.report(exit_code, "unfold: {system.unquoted_line(message)}")
 }
 
-fn main() -> u8 {
+pub fn main() -> u8 {
   options = cli.read<Options>("unfold") catch e { return cli.report(e) }
 
   // A signal cancels the work, which then needs long enough to stop a running check.

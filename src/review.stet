@@ -1,0 +1,83 @@
+// What the interviewer sees of the candidate's work. It comes from the session alone, and takes no
+// lock, so the watcher may be running.
+import codec
+import file_details
+import io
+import ./session { Session }
+import ./snapshot { Item, Manifest }
+import ./store { Store }
+
+pub data NoEnd {}
+
+// Writes the stage's end into `target`, which has to be missing or empty.
+pub fn export(session_folder: io.Folder, saved: Session, stage: Int, target: Path) {
+  store = Store { session_folder }
+  with_latest(session_folder, saved, stage, latest => {
+    copies = latest.copies.get(stage) else fail NoEnd {}
+    manifest = store.manifest(copies.end)
+    store.verify([manifest])
+    write_copy(store, manifest, target)
+  })
+}
+
+// The watcher removes an end once it has kept a later one. To a reader who was partway through it,
+// that looks like damage, so `read` is then tried again on the session as it has become.
+fn with_latest<T: Owned>(
+  session_folder: io.Folder,
+  saved: Session,
+  stage: Int,
+  read: fn(Session) -> T fails store.Damaged | NoEnd | io.Error,
+) -> T {
+  var latest = saved
+  loop {
+    return read(latest) catch store.Damaged(damage) {
+      later = session.load(session_folder)
+      if later.copies.get(stage) == latest.copies.get(stage) { fail damage }
+      latest = later
+      continue
+    }
+  }
+}
+
+// If it fails, it removes what it made, and nothing that anyone else has put there meanwhile.
+fn write_copy(store: Store, manifest: Manifest, target: Path) {
+  was_there = io.exists(target)
+  folder = io.Folder.open_or_create(target)
+  var made = List<Item>()
+  for item in manifest.items {
+    write_item(store, item, folder, edit made) catch e {
+      as_cleanup(() => {
+        for each in reverse made { remove_item(each, folder) }
+        if not was_there { _ = io.remove_folder_if_empty(target) }
+      })
+
+      fail e
+    }
+  }
+}
+
+fn write_item(store: Store, item: Item, folder: io.Folder, edit made: List<Item>) {
+  match item.kind {
+    :folder => {
+      folder.make_folders(item.name, durable: false)
+      made.push(item)
+    }
+    :link(target) => {
+      file_details.make_symlink_below(folder, item.name, target)
+      made.push(item)
+    }
+    :file(mode, hash) => {
+      file = folder.create_new(item.name, replacing: none, mode: mode)
+      made.push(item)
+      store.read_with(codec.hex(hash), chunk => file.add(chunk))
+    }
+  }
+}
+
+fn remove_item(item: Item, folder: io.Folder) {
+  if item.kind is :folder {
+    _ = folder.remove_folder_if_empty(item.name, durable: false)
+  } else {
+    folder.remove(item.name, durable: false)
+  }
+}
