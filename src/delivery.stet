@@ -7,6 +7,7 @@ import ./notes
 import ./renames { Named }
 import ./session { Journal }
 import ./snapshot
+import ./timeline { Happening }
 import ./track { Step, Track }
 import ./workspace
 
@@ -29,7 +30,7 @@ pub fn deliver(
     }
   }
 
-  follow_renames(edit journal, save, exercise.ignored)
+  note_renames(edit journal, save, exercise.ignored)
   unlocked = journal.session.progress.stage() + 1
   for done, stage in exercise.stages[..unlocked] {
     invariant every earlier in 0..done {
@@ -58,44 +59,67 @@ pub fn deliver(
   has_written
 }
 
-fn follow_renames(edit journal: Journal, save: io.Folder, ignored: Ignored) {
+fn note_renames(edit journal: Journal, save: io.Folder, ignored: Ignored) {
   files = snapshot.list(save, ignored).filter(entry => entry.stat.kind is :file)
-  present = Set.of(files.map(entry => entry.name))
-  return_to_own_names(edit journal, save, present)
-  lost =
-    journal.session.tracks.filter_map((_, each) => if present.has(each.path) { none } else { each })
-  largest = lost.map(each => each.last.size).max() else return
+  sizes = Map.of(files, entry => (entry.name, entry.stat.size))
+  moves = follow_renames(
+    edit journal.session.tracks,
+    edit journal.session.given_up,
+    sizes,
+    path => save.read(path),
+  )
+  for happening in moves { journal.note(happening) }
+}
 
-  taken = Set.of(journal.session.tracks.map((_, each) => each.path))
-  others = files
-    .filter(
-      entry => not taken.has(entry.name) and renames.is_plausible_size(entry.stat.size, largest)
-    )
-    .map(entry => Named { path: entry.name, contents: save.read(entry.name) })
-    .filter(other => journal.session.given_up.get(other.path) != other.contents)
+// Points each track at its file, in a folder whose files have these `sizes`. Returns what moved.
+pub fn follow_renames<E>(
+  edit tracks: Map<Text, Track>,
+  edit given_up: Map<Text, List<u8>>,
+  sizes: Map<Text, Int>,
+  read: fn(Str) -> List<u8> fails E,
+) -> List<Happening> {
+  var moves = return_to_own_names(edit tracks, edit given_up, sizes, read)
+  lost = tracks.filter_map((_, each) => if sizes.has(each.path) { none } else { each })
+  largest = lost.map(each => each.last.size).max() else return moves
+
+  taken = Set.of(tracks.map((_, each) => each.path))
+  others = sizes.keys()
+    .filter(path => not taken.has(path) and renames.is_plausible_size(sizes[path], largest))
+    .map(path => Named { path, contents: read(path) })
+    .filter(other => given_up.get(other.path) != other.contents)
   for rename in renames.find(
     lost.map(each => Named { path: each.path, contents: each.last }),
     others,
   ) {
     (moved, path) = (lost[rename.gone], others[rename.other].path)
-    journal.session.tracks[moved.source].path = path
-    journal.note(:renamed(moved.path, path))
+    tracks[moved.source].path = path
+    moves.push(:renamed(moved.path, path))
   }
+
+  moves
 }
 
 // A file that has the exercise's own name is the exercise's, though another was renamed from it.
-fn return_to_own_names(edit journal: Journal, save: io.Folder, present: Set<Text>) {
-  for source in journal.session.tracks.keys() {
-    renamed = journal.session.tracks[source].path
-    if renamed == source or not present.has(source) { continue }
-    journal.session.tracks[source].path = source
-    if present.has(renamed) {
-      journal.session.given_up[renamed] = save.read(renamed)
-      journal.note(:started_over(source, renamed))
+fn return_to_own_names<E>(
+  edit tracks: Map<Text, Track>,
+  edit given_up: Map<Text, List<u8>>,
+  sizes: Map<Text, Int>,
+  read: fn(Str) -> List<u8> fails E,
+) -> List<Happening> {
+  var moves = List<Happening>()
+  for source in tracks.keys() {
+    renamed = tracks[source].path
+    if renamed == source or not sizes.has(source) { continue }
+    tracks[source].path = source
+    if sizes.has(renamed) {
+      given_up[renamed] = read(renamed)
+      moves.push(:started_over(source, renamed))
     } else {
-      journal.note(:renamed(renamed, source))
+      moves.push(:renamed(renamed, source))
     }
   }
+
+  moves
 }
 
 // Takes the file's steps, as far as the first that writes to it.
