@@ -60,8 +60,7 @@ pub fn deliver(
 }
 
 fn note_renames(edit journal: Journal, save: io.Folder, ignored: Ignored) {
-  files = snapshot.list(save, ignored).filter(entry => entry.stat.kind is :file)
-  sizes = Map.of(files, entry => (entry.name, entry.stat.size))
+  sizes = snapshot.sizes_of(snapshot.list(save, ignored))
   moves = follow_renames(
     edit journal.session.tracks,
     edit journal.session.given_up,

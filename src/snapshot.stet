@@ -31,6 +31,11 @@ pub fn list(folder: io.Folder, ignored: Ignored) -> List<io.Entry> {
     .sorted_by(entry => entry.name[..])
 }
 
+// The size of each plain file, by its path.
+pub fn sizes_of(entries: [io.Entry]) -> Map<Text, Int> {
+  Map.of(entries.filter(entry => entry.stat.kind is :file), entry => (entry.name, entry.stat.size))
+}
+
 // Whether nothing was saved between two listings.
 pub fn is_unchanged(earlier: [io.Entry], later: [io.Entry]) -> Bool {
   earlier.map(stamp) == later.map(stamp)
@@ -98,7 +103,7 @@ fn copy_entry(from: io.Folder, entry: io.Entry, to: io.Folder) -> Item? {
       :folder
     }
     :file => {
-      mode = if exercise.is_executable(from, entry.name) { 0o755 } else { 0o644 }
+      mode = mode_of(exercise.is_executable(from, entry.name))
       :file(mode, copy_file(from, entry.name, to, mode))
     }
     :link => :link(try copy_link(from, entry.name, to))
@@ -107,6 +112,8 @@ fn copy_entry(from: io.Folder, entry: io.Entry, to: io.Folder) -> Item? {
 
   Item { name: entry.name, kind }
 }
+
+pub fn mode_of(is_executable: Bool) -> Int { if is_executable { 0o755 } else { 0o644 } }
 
 spec fn was_made(item: Item, to: io.Folder) -> Bool {
   (item.kind is :folder and io.Folder.make_folders(to, item.name) returned _)
