@@ -6,8 +6,8 @@
 - If a stage's file can't be written and goes alongside, is it in the stage's start? Today it isn't, since
   the diff would otherwise show the candidate removing it. For the same reason, a file that a mended
   exercise brings partway through a stage joins that stage's start.
-- Does a copy equal the stage's start if it differs only by an empty folder? Today it doesn't, so a failed
-  run on it is counted, though the diff is `no changes`.
+- Does a copy equal the stage's start if it differs only by an empty folder? Today it does, so a failed
+  run on it isn't counted. Placing a file alongside can make such a folder with no save of the candidate's.
 
 ## Rules that must always hold
 1. No line that I wrote is removed or altered, even one that restores an earlier version, and even if I

@@ -140,6 +140,10 @@ fn deliver_file(
   journal.session.tracks[source].observe(versions, found)
   var can_write = true
   while journal.session.tracks[source].next_step(versions, found, can_write) is some(step) {
+    if not can_write or (found is :other and is_bare_folder(save, step.track.path)) {
+      journal.session.unwritable.add(source)
+    }
+
     if not carry_out(edit journal, step, versions, work) {
       can_write = false
     } else if step.write is not :nothing {
@@ -148,6 +152,13 @@ fn deliver_file(
   }
 
   false
+}
+
+// A folder with no files needn't be the candidate's doing, since placing a file alongside makes
+// one.
+fn is_bare_folder(save: io.Folder, path: Str) -> Bool {
+  kind = save.stat(path)?.kind catch io.Error { reason: :link, .. } { return false }
+  kind == :folder and save.walk(path, enter: _ => true).all(entry => entry.stat.kind is :folder)
 }
 
 // Returns false if the file can't be written.

@@ -37,10 +37,10 @@ pub fn Rehearsal.from(save: PrivateCopy, session: Session) -> Rehearsal {
   }
 }
 
+// It has no folders, since placing a file alongside can make one at any time, with no save.
 pub fn Rehearsal.manifest(self) -> Manifest {
-  Manifest {
-    items: @listing.map((name, kind) => Item { name, kind }).sorted_by(item => item.name[..]),
-  }
+  items = @listing.map((name, kind) => Item { name, kind }).sorted_by(item => item.name[..])
+  Manifest { items }.without_folders()
 }
 
 // Brings in what's left of the first `unlocked` stages, and stores the files that this writes. The
@@ -110,11 +110,6 @@ fn Rehearsal.deliver_file(
       }
     }
 
-    // A copy leaves out what goes alongside, but not the folders that are made for it.
-    if step.aside is not none and is_writable and not is_blocked(@listing, path) {
-      @make_parents(path)
-    }
-
     @tracks[source] = step.track
     if step.write is not :nothing { return true }
   }
@@ -125,13 +120,9 @@ fn Rehearsal.deliver_file(
 fn Rehearsal.put(edit self, path: Str, mode: Int, contents: [u8], edit texts: Texts) {
   hash = sha256.sha256(contents)
   texts[hash] = copy contents
-  @make_parents(path)
+  for parent in parents(path) { @listing[parent] = :folder }
   @listing[path] = :file(mode, hash)
   @sizes[path] = contents.size
-}
-
-fn Rehearsal.make_parents(edit self, path: Str) {
-  for parent in parents(path) { @listing[parent] = :folder }
 }
 
 fn look(listing: Listing, path: Str, texts: Texts, store: Store) -> Found {

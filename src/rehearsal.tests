@@ -25,6 +25,8 @@ type Move =
   | rename(Place, Place)
   | delete(Place)
   | link(Place)
+  | link_out(Place)
+  | lock(Place)
   | make_executable(Place)
   | pass
 
@@ -69,6 +71,11 @@ fn make(move: Move, work: io.Folder) {
     :rename(from, to) => work.rename(from.path, to.path)
     :delete(place) => work.remove_tree(place.path)
     :link(place) => file_details.make_symlink_below(work, place.path, "elsewhere")
+    :link_out(place) => {
+      top: Path = "work"
+      file_details.make_symlink("/elsewhere", top.inside(place.path) else panic("it's inside"))
+    }
+    :lock(place) => file_details.set_metadata(work, place.path, mode: 0o555)
     :make_executable(place) => file_details.set_metadata(work, place.path, mode: 0o755)
     :pass => {}
   }
@@ -81,7 +88,7 @@ fn expect_same_as_delivery(moves: [Move]) {
   _ = session.load_or_start(session_folder, exercise.stages.map(stage => stage.name))
   var journal = Journal.open(session_folder), first = Rehearsal {}
   first.deliver(exercise, 1, Set(), store)
-  expect first.manifest() == catch_up(edit journal, exercise, work).manifest
+  expect first.manifest() == catch_up(edit journal, exercise, work).manifest.without_folders()
 
   for move in moves + [Move.pass, :pass, :pass] {
     make(move, work) catch _ {}  // Many moves can't be made, such as renaming what isn't there.
@@ -97,22 +104,29 @@ fn expect_same_as_delivery(moves: [Move]) {
       Run { stage, copy_digest: "", results },
       Clock.now(),
     )
-    rehearsal.deliver(exercise, stage + 2, Set(), store)
+    journal.session.unwritable.clear()
+    delivered = catch_up(edit journal, exercise, work)
+    rehearsal.deliver(exercise, stage + 2, journal.session.unwritable, store)
     store.verify([rehearsal.manifest()])
-    expect rehearsal.manifest() == catch_up(edit journal, exercise, work).manifest
+    expect rehearsal.manifest() == delivered.manifest.without_folders()
   }
 }
 
-test "a rehearsal gives just the copy that the real delivery does" (moves: List<Move>) {
+test "a rehearsal gives just the files that the real delivery does" (moves: List<Move>) {
   set_time_limit(120s)
   expect_same_as_delivery(moves.first_items(10))
 }
 
-test "that holds where files share a path, or a folder is gone or in the way" {
-  moves: List<Move> = match each(0..4) {
+test "that holds where files share a path, or a folder is gone, read-only or in the way" {
+  moves: List<Move> = match each(0..9) {
     0 => [:rename(:a, :b)]
     1 => [:delete(:folder)]
     2 => [:delete(:folder), :type_in(:folder)]
+    3 => [:delete(:a), :link(:b), :delete(:folder)]
+    4 => [:rename(:folder, :b), :delete(:b)]
+    5 => [:rename(:folder, :beside), :pass, :delete(:beside)]
+    6 => [:lock(:folder)]
+    7 => [:link_out(:b)]
     else => [:type_in(:a), :rename(:a, :spare), :pass, :type_in(:a), :link(:beside)]
   }
 

@@ -21,6 +21,10 @@ pub data Session {
   given_up: Map<Text, List<u8>> = Map(),
 
   copies: Map<Int, Copies> = Map(),  // by stage
+
+  // Files of the exercise that were kept from their place since the checks last began, by something
+  // that a copy doesn't show, such as a read-only folder.
+  unwritable: Set<Text> = Set(),
 }
 
 Session is Bytes { is_saved = true }

@@ -23,6 +23,10 @@ claim every manifest: Manifest {
   bytes.try_decode<Manifest>(bytes.encode(manifest)) == manifest
 }
 
+pub fn Manifest.without_folders(self) -> Manifest {
+  Manifest { items: @items.filter(item => item.kind is not :folder) }
+}
+
 // Lists what a copy would hold, in order of name, which puts each folder before its contents.
 pub fn list(folder: io.Folder, ignored: Ignored) -> List<io.Entry> {
   folder
@@ -113,7 +117,9 @@ fn copy_entry(from: io.Folder, entry: io.Entry, to: io.Folder) -> Item? {
   Item { name: entry.name, kind }
 }
 
-pub fn mode_of(is_executable: Bool) -> Int { if is_executable { 0o755 } else { 0o644 } }
+pub fn mode_of(is_executable: Bool) -> Int {
+  if is_executable { 0o755 } else { 0o644 }
+}
 
 spec fn was_made(item: Item, to: io.Folder) -> Bool {
   (item.kind is :folder and io.Folder.make_folders(to, item.name) returned _)
