@@ -5,6 +5,7 @@ import codec
 import file_changes { SaveOptions }
 import io
 import sha256 { Sha256 }
+import system
 import ./snapshot { Manifest }
 
 const folder_name = "copies"
@@ -61,10 +62,10 @@ fn Store.has(self, digest: Str) -> Bool {
   true
 }
 
-pub fn Store.read(self, digest: Str) -> List<u8> {
+pub fn Store.read(self, digest: Str, max_bytes: Int = system.no_limit) -> List<u8> {
   claim if succeeds { digest_of(result) == digest }
 
-  contents = @session_folder.read(path_of(digest)) catch e {
+  contents = @session_folder.read(path_of(digest), max_bytes) catch e {
     if is_gone(e) { fail Damaged {} }
     fail e
   }
