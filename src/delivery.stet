@@ -4,6 +4,7 @@ import io
 import ./exercise { Exercise, Version }
 import ./ignored { Ignored }
 import ./notes
+import ./rehearsal { Offered }
 import ./renames { Named }
 import ./session { Journal }
 import ./snapshot
@@ -140,8 +141,9 @@ fn deliver_file(
   journal.session.tracks[source].observe(versions, found)
   var can_write = true
   while journal.session.tracks[source].next_step(versions, found, can_write) is some(step) {
-    if not can_write or (found is :other and is_bare_folder(save, step.track.path)) {
-      journal.session.unwritable.add(source)
+    if step.track.next_stage > journal.session.tracks[source].next_stage {
+      is_blocked = not can_write or (found is :other and is_bare_folder(save, step.track.path))
+      journal.session.offered[source] = Offered(versions, is_writable: not is_blocked)
     }
 
     if not carry_out(edit journal, step, versions, work) {

@@ -6,7 +6,7 @@ import codec
 import sha256
 import ./checks { PrivateCopy }
 import ./delivery
-import ./exercise { Exercise, Version }
+import ./exercise { Exercise, File, Version }
 import ./session { Session }
 import ./snapshot { Item, Kind, Manifest }
 import ./store { Store }
@@ -21,6 +21,15 @@ pub data Rehearsal {
 }
 
 pub Rehearsal is Bytes
+
+// What a rehearsal has to take from the real delivery of a file. Its versions are by stage, as they
+// were then, since the exercise may be mended. And something that no copy shows, such as a
+// read-only folder, may have kept it from its place.
+pub data Offered { versions: List<(Int, File)>, is_writable: Bool }
+
+pub fn Offered.new(versions: [Version], is_writable: Bool) -> Offered {
+  Offered { versions: versions.map(version => (version.stage, copy version.file)), is_writable }
+}
 
 type Listing = Map<Text, Kind>
 
@@ -43,13 +52,12 @@ pub fn Rehearsal.manifest(self) -> Manifest {
   Manifest { items }.without_folders()
 }
 
-// Brings in what's left of the first `unlocked` stages, and stores the files that this writes. The
-// `unwritable` files are those that the real delivery had to place alongside.
+// Brings in what's left of the first `unlocked` stages, and stores the files that this writes.
 pub fn Rehearsal.deliver(
   edit self,
   exercise: Exercise,
   unlocked: Int,
-  unwritable: Set<Text>,
+  offered: Map<Text, Offered>,
   store: Store,
 ) {
   before = copy @listing
@@ -63,15 +71,22 @@ pub fn Rehearsal.deliver(
       read(hash, texts, store)
     })
 
-    for stage in exercise.stages[..unlocked] {
-      for source, _ in stage.files { _ = @tracks.get_or_insert(source, Track(source)) }
+    for source in offered.keys()
+        + exercise.stages[..unlocked].flat_map(stage => stage.files.keys()) {
+      _ = @tracks.get_or_insert(source, Track(source))
     }
 
     has_written = false
     for source in @tracks.keys() {
-      versions = exercise.versions(source, unlocked)
+      real = offered.get(source)
+      versions = if real is some(given) {
+        given.versions.map(((stage, file)) => Version { stage, file })
+      } else {
+        exercise.versions(source, unlocked)
+      }
+
       found = look(save, @tracks[source].path, texts, store)
-      if @deliver_file(source, versions, found, not unwritable.has(source), edit texts) {
+      if @deliver_file(source, versions, found, real?.is_writable else true, edit texts) {
         has_written = true
       }
     }

@@ -87,7 +87,7 @@ fn expect_same_as_delivery(moves: [Move]) {
   store = Store { session_folder }
   _ = session.load_or_start(session_folder, exercise.stages.map(stage => stage.name))
   var journal = Journal.open(session_folder), first = Rehearsal {}
-  first.deliver(exercise, 1, Set(), store)
+  first.deliver(exercise, 1, Map(), store)
   expect first.manifest() == catch_up(edit journal, exercise, work).manifest.without_folders()
 
   for move in moves + [Move.pass, :pass, :pass] {
@@ -104,9 +104,9 @@ fn expect_same_as_delivery(moves: [Move]) {
       Run { stage, copy_digest: "", results },
       Clock.now(),
     )
-    journal.session.unwritable.clear()
+    journal.session.offered.clear()
     delivered = catch_up(edit journal, exercise, work)
-    rehearsal.deliver(exercise, stage + 2, journal.session.unwritable, store)
+    rehearsal.deliver(exercise, stage + 2, journal.session.offered, store)
     store.verify([rehearsal.manifest()])
     expect rehearsal.manifest() == delivered.manifest.without_folders()
   }
@@ -131,4 +131,15 @@ test "that holds where files share a path, or a folder is gone, read-only or in 
   }
 
   expect_same_as_delivery(moves)
+}
+
+test "a rehearsal goes by what was delivered, though the exercise has been mended since" {
+  var exercise = four_stages()
+  (work, session_folder) = (io.Folder.open_or_create("work"), io.Folder.open_or_create("session"))
+  _ = session.load_or_start(session_folder, exercise.stages.map(stage => stage.name))
+  var journal = Journal.open(session_folder), rehearsal = Rehearsal {}
+  delivered = catch_up(edit journal, exercise, work)
+  exercise.stages[0].files = Map.of_pairs([("a", File { contents: "mended" })])
+  rehearsal.deliver(exercise, 1, journal.session.offered, Store { session_folder })
+  expect rehearsal.manifest() == delivered.manifest.without_folders()
 }

@@ -5,6 +5,7 @@ import crc
 import io
 import ./copies { Copies }
 import ./progress { Progress }
+import ./rehearsal { Offered }
 import ./timeline { Event, Happening }
 import ./track { Step, Track }
 
@@ -22,9 +23,8 @@ pub data Session {
 
   copies: Map<Int, Copies> = Map(),  // by stage
 
-  // Files of the exercise that were kept from their place since the checks last began, by something
-  // that a copy doesn't show, such as a read-only folder.
-  unwritable: Set<Text> = Set(),
+  // The files that have had a first offer since the checks last began.
+  offered: Map<Text, Offered> = Map(),
 }
 
 Session is Bytes { is_saved = true }
