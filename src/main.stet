@@ -1,5 +1,6 @@
 // unfold watch EXERCISE WORK SESSION [--settle DURATION] [--timeout DURATION]
 // unfold timeline SESSION
+// unfold diff SESSION [STAGE]
 // unfold export SESSION STAGE FOLDER
 import cli
 import file_changes
@@ -35,8 +36,9 @@ data Options { command: Command }
 Options is cli.Cli { command as "COMMAND" }
 
 type Command =
-  | watch(Watch)                 // check each save, and bring in each stage
-  | timeline(session: cli.File)  // print what has happened so far
+  | watch(Watch)                          // check each save, and bring in each stage
+  | timeline(session: cli.File)           // print what has happened so far
+  | diff(session: cli.File, stage: Int?)  // print what the candidate changed
   // write a stage's code into a new folder
   | export(session: cli.File, stage: Int, folder: cli.File)
 
@@ -58,7 +60,7 @@ Watch is cli.Cli {
 
 type Positive = Duration where it > 0s, "has to be more than 0s"
 
-// Why a command won't start.
+// Why a command won't do what it was asked.
 data Refusal { reason: Text, exit_code: u8 = 2 }
 
 fn watch(options: Watch) {
@@ -129,8 +131,31 @@ fn absolute(path: Path) -> Text {
 }
 
 fn print_timeline(folder: Path) {
-  saved = session.load(io.Folder.open_to_read(folder))
-  io.write_stdout(timeline.render(saved.stage_names, saved.progress, saved.events))
+  session_folder = io.Folder.open_to_read(folder)
+  saved = session.load(session_folder)
+  changes = review.readable_changes(session_folder, saved)
+  io.write_stdout(timeline.render(saved.stage_names, saved.progress, saved.events, changes))
+}
+
+// A stage that's damaged is left out, and the others are still printed.
+fn print_diff(session_path: Path, number: Int?) {
+  session_folder = io.Folder.open_to_read(session_path)
+  saved = session.load(session_folder)
+  only = if number is some(given) { some(unlocked_stage(saved, given)) } else { none }
+  var damaged = List<Text>()
+  for stage, name in saved.unlocked_names() {
+    if only is not none and only != stage { continue }
+    changes = review.changes_in(session_folder, saved, stage) catch store.Damaged(_) {
+      damaged.push(name)
+      continue
+    }
+
+    io.write_stdout(review.render(name, changes))
+  }
+
+  if not damaged.is_empty() {
+    fail Refusal { reason: "what was kept of {damaged.join(" and ")} is damaged", exit_code: 1 }
+  }
 }
 
 fn export(session_path: Path, number: Int, target: Path) {
@@ -168,6 +193,7 @@ fn run(command: Command) -> u8 {
   match command {
     :watch(options) => watch(options)
     :timeline(folder) => print_timeline(folder.path())
+    :diff(folder, number) => print_diff(folder.path(), number)
     :export(folder, number, target) => export(folder.path(), number, target.path())
   } catch failure {
     return match failure {

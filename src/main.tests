@@ -104,7 +104,8 @@ test "an interview goes from the first stage to the last" with scenarios {
     watcher = start_watcher()
     expect read_file("work/a.py") == stage_one and read_file("work/TASK") is none
     save("a.py", "def a():\n  wrong\n")
-    expect times_in_timeline("1-part: in progress, with 2 failed runs") == 1
+    expect times_in_timeline("1-part: in progress, with 1 failed run (+1 -1)") == 1
+    expect times_in_timeline("exit code 1 (2 times") == 1
 
     save("a.py", solved_one)
     expect read_file("work/a.py") == merged_two and read_file("work/TASK") == "Write b.\n"
@@ -121,7 +122,8 @@ test "a burst of saves is checked once, as it ends up" with scenarios {
     write_file("work/a.py", solved_one)
     wait(100ms)
     save("a.py", "def a():\n  wrong\n")
-    expect times_in_timeline("1-part: in progress, with 2 failed runs") == 1
+    expect times_in_timeline("1-part: in progress, with 1 failed run (+1 -1)") == 1
+    expect times_in_timeline("exit code 1 (2 times") == 1
   })
 }
 
@@ -253,7 +255,7 @@ test "the watcher ends if the candidate's folder is removed" with scenarios {
 }
 
 // More than the watcher makes between a passing save and its next wait for one.
-const file_operations = 500
+const file_operations = 750
 
 // Saves a solution, and calls `meanwhile` just before one of the file operations that follow.
 // Returns false if there weren't that many.

@@ -3,11 +3,45 @@
 import codec
 import file_details
 import io
+import printf
+import ./changes { Changes }
 import ./session { Session }
 import ./snapshot { Item, Manifest }
 import ./store { Store }
 
 pub data NoEnd {}
+
+// Returns none if the stage lacks its start or its end.
+pub fn changes_in(session_folder: io.Folder, saved: Session, stage: Int) -> Changes? {
+  store = Store { session_folder }
+  with_latest(session_folder, saved, stage, latest => {
+    copies = latest.copies.get(stage) else {
+      is_just_unlocked = latest.keeps_copies and stage == latest.progress.stage()
+      return if is_just_unlocked { some(Changes {}) } else { none }
+    }
+
+    (start, end) = (store.manifest(try copies.start), store.manifest(copies.end))
+    store.verify([start, end])
+    changes.between(store, start, end, copies.renames)
+  })
+}
+
+// For the timeline, which prints whatever has become of the copies.
+pub fn readable_changes(session_folder: io.Folder, saved: Session) -> Map<Int, Changes> {
+  var readable = Map<Int, Changes>()
+  for stage, _ in saved.unlocked_names() {
+    found = changes_in(session_folder, saved, stage) catch _ { continue }
+    if found is some(each) { readable[stage] = each }
+  }
+
+  readable
+}
+
+pub fn render(stage_name: Str, changes: Changes?) -> Text {
+  heading = "== {printf.replace_control_chars(stage_name)} ==\n"
+  text = changes?.text else return "{heading}no copy was kept\n"
+  if text.is_empty() { "{heading}no changes\n" } else { heading + text }
+}
 
 // Writes the stage's end into `target`, which has to be missing or empty.
 pub fn export(session_folder: io.Folder, saved: Session, stage: Int, target: Path) {
@@ -22,11 +56,11 @@ pub fn export(session_folder: io.Folder, saved: Session, stage: Int, target: Pat
 
 // The watcher removes an end once it has kept a later one. To a reader who was partway through it,
 // that looks like damage, so `read` is then tried again on the session as it has become.
-fn with_latest<T: Owned>(
+fn with_latest<T: Owned, E>(
   session_folder: io.Folder,
   saved: Session,
   stage: Int,
-  read: fn(Session) -> T fails store.Damaged | NoEnd | io.Error,
+  read: fn(Session) -> T fails store.Damaged | E,
 ) -> T {
   var latest = saved
   loop {

@@ -4,6 +4,7 @@ import tasks
 import ./cart
 import ./checks
 import ./copies
+import ./exercise
 import ./ignored
 import ./main
 import server/scenarios {
@@ -64,6 +65,11 @@ fn save(name: Str, contents: [u8]) {
   wait(10s)
 }
 
+fn rename(from: Str, to: Str) {
+  on_disk(() => io.rename("work/{from}", "work/{to}"))
+  wait(10s)
+}
+
 type Files = Map<Text, List<u8>>
 
 fn files_in(path: Path) -> Files {
@@ -94,6 +100,29 @@ fn is_refused(command: Str, exit_code: Int, words: Str) -> Bool {
   result.exit_code == exit_code and result.stdout == "" and result.stderr.contains(words)
 }
 
+fn diff(stage: Str) -> Text {
+  result = run_command("diff session {stage}")
+  expect result.exit_code == 0 and result.stderr == ""
+  result.stdout
+}
+
+// The timeline's heading for the stage.
+fn heading(stage: Int) -> Text {
+  result = run_command("timeline session")
+  expect result.exit_code == 0 and result.stderr == ""
+  result.stdout.lines().first_where(line => line.starts_with("{stage}-")) else panic("no heading")
+}
+
+const cart_names = "--- a/cart.py\n+++ b/cart.py\n"
+const first_hunk = "@@ -1,2 +1,2 @@\n def total(cart):\n-    return 0\n+    return sum(cart)\n"
+
+const second_hunk = "@@ -3,4 +3,4 @@\n \n \n def discount(cart, percent):\n-    return 0\n"
+  + "+    return total(cart) * percent // 100\n"
+
+const first_diff = "== 1-totals ==\n{cart_names}{first_hunk}"
+const second_diff = "== 2-coupons ==\n{cart_names}{second_hunk}"
+const untouched = "== 2-coupons ==\nno changes\n"
+
 fn damage(contents: Str) {
   write_file("session/copies/{store.digest_of(contents)}", "?")
 }
@@ -104,8 +133,91 @@ test "each stage can be reviewed after the exercise and the work are gone" with 
     save("cart.py", cart.done)
     expect watcher.wait_for_exit(1s) == 0
     on_disk(() => for name in ["ex", "work"] { io.remove_tree("./{name}") })
+    expect diff("") == "{first_diff}{second_diff}"
+    for stage in 1..=2 {
+      expect heading(stage).ends_with("after 0 failed runs (+1 -1)")
+    }
+
     expect exported(1) == task_and_cart(first_task, cart.solved)
     expect exported(2) == task_and_cart(second_task, cart.done)
+  })
+}
+
+test "a save during the passing run belongs to the next stage" with scenarios {
+  with_interview(_ => {
+    write_file("work/cart.py", cart.solved)
+    wait(1s)
+    save("cart.py", "# mine\n{cart.solved}")
+    expect exported(1) == task_and_cart(first_task, cart.solved) and diff("1") == first_diff
+    expect diff("2")
+      == "== 2-coupons ==\n{cart_names}@@ -1,3 +1,4 @@\n+# mine\n def total(cart):\n"
+        + "     return sum(cart)\n \n"
+  })
+}
+
+test "additions that are merged again aren't the candidate's, and a failed run's copy is kept"
+    with scenarios {
+  with_interview(_ => {
+    save("cart.py", cart.solved)
+    save("cart.py", cart.solved)
+    expect diff("2") == untouched
+    expect heading(2).ends_with("in progress, with 0 failed runs (+0 -0)")
+    wrong = cart.done.replace("100", "10")
+    save("cart.py", wrong)
+    expect heading(2).ends_with("with 1 failed run (+1 -1)")
+    expect exported(2) == task_and_cart(second_task, wrong)
+  })
+}
+
+test "a rename that was followed is one file" with scenarios {
+  with_interview(_ => {
+    save("cart.py", cart.solved)
+    rename("cart.py", "shop.py")
+    renamed = "== 2-coupons ==\n--- a/cart.py\n+++ b/shop.py\n"
+    expect diff("2") == renamed
+    save("shop.py", cart.done)
+    expect diff("2") == "{renamed}{second_hunk}"
+    expect exported(1) == task_and_cart(first_task, cart.solved)
+  })
+}
+
+test "a rename is followed through several names, until its old name is used again" with scenarios {
+  with_interview(_ => {
+    rename("cart.py", "a.py")
+    rename("a.py", "b.py")
+    expect diff("1") == "== 1-totals ==\n--- a/cart.py\n+++ b/b.py\n"
+    rename("b.py", "cart.py")
+    expect diff("1") == "== 1-totals ==\nno changes\n"
+    rename("cart.py", "old.py")
+    save("cart.py", cart.solved)
+    expect diff("")
+      == "{first_diff}--- /dev/null\n+++ b/old.py\n@@ -0,0 +1,2 @@\n+def total(cart):\n"
+        + "+    return 0\n{untouched}"
+  })
+}
+
+test "a copy has the candidate's other files, and not what's ignored or a check wrote"
+    with scenarios {
+  with_interview(_ => {
+    var expected = task_and_cart(first_task, cart.solved)
+    expected["logo.png"] = "PNG\0"
+    expected["notes.txt"] = "to \u{1b}do\r\n"
+    for name in ["logo.png", "notes.txt"] { save(name, expected[name]) }
+    save("debug.log", "noise")
+    save("cart.py", cart.solved)
+    expect diff("1")
+      == "{first_diff}added logo.png\n--- /dev/null\n+++ b/notes.txt\n@@ -0,0 +1 @@\n+to \u{fffd}do\n"
+    expect exported(1) == expected and heading(1).ends_with("(+2 -1)")
+  })
+}
+
+test "a stage that's passed with no save shows no changes, though its stub went alongside"
+    with scenarios {
+  with_interview(watcher => {
+    save("cart.py", cart.done)
+    expect watcher.wait_for_exit(1s) == 0 and read_file("work/cart.py.stage-2") == cart.second
+    expect heading(1).ends_with("(+5 -1)")
+    expect diff("2") == untouched and exported(2) == task_and_cart(second_task, cart.done)
   })
 }
 
@@ -130,6 +242,9 @@ test "an export has executable bits, links and empty folders" with scenarios {
 
 test "a stage or a folder that can't be used is refused, and nothing is written" with scenarios {
   (command, words) = each(
+    ("diff session 2", "locked"),
+    ("diff session 0", "no stage 0"),
+    ("diff session one", "has to be an integer"),
     ("export session 2 out", "locked"),
     ("export session 0 out", "no stage 0"),
     ("export session 3 out", "no stage 3"),
@@ -158,7 +273,11 @@ test "a damaged copy isn't shown or exported" with scenarios {
     save("cart.py", cart.solved)
     watcher.signal(:kill)
     damage(each(cart.solved, first_task))
+    expect is_refused("diff session 1", 1, "damaged")
     expect is_refused("export session 1 out", 1, "damaged")
+    every_stage = run_command("diff session")
+    expect every_stage.exit_code == 1 and every_stage.stdout == untouched
+    expect heading(1).ends_with("after 0 failed runs") and heading(2).ends_with("(+0 -0)")
     on_disk(() => { expect not io.exists("out") })
     expect exported(2) == task_and_cart(second_task, cart.merged)
   })
@@ -203,5 +322,10 @@ fn keep_end(text: Str) {
   taken = checker.take_copy(other, ignored.Ignored()) else panic("nothing else writes")
   session_folder = io.Folder.open_to_edit("session")
   var journal = session.Journal.open(session_folder) catch session.Damaged(_) { panic("damaged") }
-  copies.keep(edit journal, Store { session_folder }, taken)
+  copies.keep(
+    edit journal,
+    exercise.Exercise { stages: [], ignored: ignored.Ignored() },
+    Store { session_folder },
+    taken,
+  )
 }

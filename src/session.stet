@@ -22,6 +22,9 @@ pub data Session {
   given_up: Map<Text, List<u8>> = Map(),
 
   copies: Map<Int, Copies> = Map(),  // by stage
+  // false in an older build's session, until this one has run its checks
+  keeps_copies: Bool = false,
+  rehearsal: Text? = none,  // the digest of the one that the current stage's start comes from
 
   // The files that have had a first offer since the checks last began.
   offered: Map<Text, Offered> = Map(),
@@ -57,10 +60,13 @@ fn Session.is_consistent(self) -> Bool {
     and (@pending is none or @pending is some(step) and step.write is :rewrite(_, _))
 }
 
+pub fn Session.unlocked_names(self) -> [Text] { @stage_names.first_items(@progress.stage() + 1) }
+
 // Starts a session in the folder, unless it has one already.
 pub fn load_or_start(folder: io.Folder, stage_names: [Text]) -> Session {
   if not folder.exists(file_name) {
-    folder.save_new(file_name, encode(Session { stage_names, progress: Progress(Clock.now()) }))
+    started = Session { stage_names, progress: Progress(Clock.now()), keeps_copies: true }
+    folder.save_new(file_name, encode(started))
   }
 
   load(folder)
@@ -80,8 +86,13 @@ pub fn Journal.open(folder: io.Folder) -> Journal {
   Journal { saved_events: session.events.size, session, folder }
 }
 
-pub fn Journal.note(edit self, what: Happening) {
-  @session.events.push(Event { at: Clock.now(), stage: @session.progress.stage(), what })
+pub fn Journal.note(edit self, what: Happening, is_on_start: Bool = false) {
+  @session.events.push(Event {
+    at: Clock.now(),
+    stage: @session.progress.stage(),
+    what,
+    is_on_start,
+  })
 }
 
 pub fn Journal.save(edit self) {

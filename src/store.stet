@@ -32,8 +32,14 @@ pub fn Store.keep(self, from: io.Folder, manifest: Manifest) -> Text {
     }
   })
 
-  @add([bytes.encode(manifest)])
-  snapshot.digest_of(manifest)
+  @put(bytes.encode(manifest))
+}
+
+// Durably stores `contents`, and returns its digest.
+pub fn Store.put(self, take contents: List<u8>) -> Text {
+  digest = digest_of(contents)
+  @add([contents])
+  digest
 }
 
 // Durably stores each of `all` under its digest.
@@ -95,8 +101,8 @@ pub fn Store.verify(self, manifests: [Manifest]) {
   }
 }
 
-// Removes everything but these copies, along with whatever a killed save left behind.
-pub fn Store.retain(self, copies: [Text]) {
+// Removes everything but these copies and one other file, even what a killed save left behind.
+pub fn Store.retain(self, copies: [Text], also: Text? = none) {
   var needed = Set.of(copies)
   for digest in copies {
     manifest = @manifest(digest) catch Damaged(_) { continue }
@@ -104,7 +110,9 @@ pub fn Store.retain(self, copies: [Text]) {
   }
 
   for name in @session_folder.list_names(folder_name) {
-    if not needed.has(name) { @session_folder.remove_tree(path_of(name), durable: false) }
+    if not needed.has(name) and also != name {
+      @session_folder.remove_tree(path_of(name), durable: false)
+    }
   }
 }
 

@@ -1,10 +1,16 @@
 // What happened in each stage, for the interviewer.
 import bytes { Bytes }
 import printf
+import ./changes { Changes }
 import ./progress { Outcome, Progress, Run }
 
 // `stage` is the one that the candidate was working on.
-pub data Event { at: Moment, stage: Int, what: Happening }
+pub data Event {
+  at: Moment,
+  stage: Int,
+  what: Happening,
+  is_on_start: Bool = false,  // it's a failed run on a copy that equals the stage's start
+}
 
 pub Event is Bytes
 
@@ -54,26 +60,36 @@ fn describe_outcome(outcome: Outcome) -> Text {
   }
 }
 
-pub fn render(stage_names: [Text], progress: Progress, events: [Event]) -> Text {
+// `changes` has each stage whose diff can be given.
+pub fn render(
+  stage_names: [Text],
+  progress: Progress,
+  events: [Event],
+  changes: Map<Int, Changes>,
+) -> Text {
   var text = "Started {progress.started}. "
   text += "Passed {progress.stage()} of {stage_names.size.with_noun("stage", "stages")}.\n"
   for stage, name in stage_names {
-    text += "\n{name}: {render_stage(stage, progress, events.filter(event => event.stage == stage))}"
+    own_events = events.filter(event => event.stage == stage)
+    text += "\n{name}: {render_stage(stage, progress, own_events, changes.get(stage))}"
   }
 
   text
 }
 
-fn render_stage(stage: Int, progress: Progress, events: [Event]) -> Text {
+fn render_stage(stage: Int, progress: Progress, events: [Event], changes: Changes?) -> Text {
   if stage > progress.stage() { return "locked\n" }
   unlocked = if stage == 0 { progress.started } else { progress.passes[stage - 1].at }
-  failures = events.count(event => event.what is :check_failed(_, _) | :copy_changed)
+  failures = events.count(
+    event => event.what is :check_failed(_, _) | :copy_changed and not event.is_on_start
+  )
   tries = failures.with_noun("failed run", "failed runs")
+  counts: Text = if changes is some(each) { " (+{each.added} -{each.removed})" } else { "" }
   pass = progress.passes.get(stage)
   var text: Text = if pass is some(passed) {
-    "passed in {clock_time(passed.at - unlocked)}, after {tries}\n"
+    "passed in {clock_time(passed.at - unlocked)}, after {tries}{counts}\n"
   } else {
-    "in progress, with {tries}\n"
+    "in progress, with {tries}{counts}\n"
   }
 
   text += "  {clock_time(unlocked - progress.started)}  unlocked\n"

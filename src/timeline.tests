@@ -12,17 +12,19 @@ test "the timeline has each stage's times and events, with repeats folded" {
 
   failure = Happening.check_failed("test", :failed(1))
   events = [
+    Event { at: start + 1s, stage: 0, what: failure, is_on_start: true },
     Event { at: start + 5s, stage: 0, what: failure },
     Event { at: start + 2m, stage: 0, what: failure },
     Event { at: start + 62m, stage: 1, what: :renamed("a", "b\n") },
   ]
 
-  expect render(["1-a", "2-b", "3-c"], progress, events) == """
+  changes = Map.of_pairs([(0, Changes { added: 7, removed: 1 })])
+  expect render(["1-a", "2-b", "3-c"], progress, events, changes) == """
     Started 1970-01-01T00:00:00.000Z. Passed 1 of 3 stages.
 
-    1-a: passed in 1:01:00, after 2 failed runs
+    1-a: passed in 1:01:00, after 2 failed runs (+7 -1)
       0:00:00  unlocked
-      0:00:05  check test failed with exit code 1 (2 times, until 0:02:00)
+      0:00:01  check test failed with exit code 1 (3 times, until 0:02:00)
       1:01:00  passed
 
     2-b: in progress, with 0 failed runs

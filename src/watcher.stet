@@ -94,11 +94,14 @@ fn Watcher.check(self, edit journal: Journal, save: PrivateCopy) -> Next {
 
   stage = journal.session.progress.stage()
   store = Store { session_folder: @session_folder }
-  copies.keep(edit journal, store, save)
+  copies.keep(edit journal, @exercise, store, save)
   Console.print("running the checks")
   report = @checker.run(@exercise, stage, save)
   if not journal.session.progress.record(@exercise, report.run, Clock.now()) {
-    journal.note(timeline.failure_of(report.run))
+    journal.note(
+      timeline.failure_of(report.run),
+      is_on_start: copies.is_start(journal.session, save),
+    )
     journal.save()
     for line in report.output.utf8_lossy().lines() {
       Console.print("  | {printf.replace_control_chars(line.replace("\t", "    "))}")
@@ -107,6 +110,7 @@ fn Watcher.check(self, edit journal: Journal, save: PrivateCopy) -> Next {
     return :wait_for_save
   }
 
+  if stage + 1 < @exercise.stages.size { copies.hand_on(edit journal.session, store, save) }
   journal.save()
   Console.print("all checks passed")
   @announce_stage(stage + 1)
