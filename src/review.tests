@@ -329,3 +329,148 @@ fn keep_end(text: Str) {
     taken,
   )
 }
+
+// More than the watcher makes between a passing save and its next wait for one.
+const file_operations = 900
+
+test "a passed stage's export is what passed, and the next shows no changes, wherever the watcher is killed"
+    with scenarios {
+  set_time_limit(300s)
+  operation = each(1..=file_operations)
+  with_interview(watcher => {
+    save("data", "old data")
+    (_, interruption) = sim.pause_at_file_operation(
+      operation,
+      1m,
+      () => {
+        write_file("work/data", "new data")
+        save("cart.py", cart.solved)
+      },
+      _ => watcher.signal(:kill),
+    )
+
+    if operation == 600 { expect interruption is not none }
+    if operation == file_operations { expect interruption is none }
+    var passed = task_and_cart(first_task, cart.solved)
+    passed["data"] = "new data"
+    if heading(1).contains("passed") {
+      expect exported(1) == passed and diff("2") == untouched
+    } else {
+      expect exported(1) == passed or exported(1)["data"] == "old data"
+    }
+
+    watcher.signal(:kill)
+    _ = start_watcher()
+    expect exported(1) == passed and diff("2") == untouched
+    expect heading(2).ends_with("with 0 failed runs (+0 -0)")
+  })
+}
+
+test "a kill, a power cut or a failing disk damages no copy" with scenarios {
+  set_time_limit(300s)
+  with_interview(watcher => {
+    on_disk(() => io.save("work/cart.py", cart.solved))
+    simulate(() => wait(10s))
+    watcher.signal(:kill)
+    expect diff("1") == first_diff or diff("1") == "== 1-totals ==\nno changes\n"
+    _ = start_watcher()
+    expect diff("") == "{first_diff}{untouched}"
+    expect exported(1) == task_and_cart(first_task, cart.solved)
+    expect exported(2) == task_and_cart(second_task, cart.merged)
+  })
+}
+
+test "reviewing changes nothing in the session" with scenarios {
+  with_interview(_ => {
+    save("cart.py", cart.solved)
+    before = files_in("session")
+    expect diff("") == "{first_diff}{untouched}" and heading(1).ends_with("(+1 -1)")
+    expect exported(2).size == 2 and files_in("session") == before
+  })
+}
+
+test "a stage that couldn't be written isn't shown as removed by the candidate" with scenarios {
+  with_interview(_ => {
+    write_file("work/cart.py", cart.solved)
+    on_disk(() => {
+      _held_open = io.open_to_write("work/cart.py")
+      _ = tasks.sleep(1m)
+    })
+
+    wait(10s)
+    expect read_file("work/cart.py") == cart.solved
+    expect read_file("work/cart.py.stage-2") == cart.second and diff("2") == untouched
+  })
+}
+
+test "a mend to the exercise isn't shown as the candidate's, whether or not it's delivered"
+    with scenarios {
+  with_interview(watcher => {
+    save("cart.py", cart.solved)
+    watcher.signal(:kill)
+    write_file("ex/2-coupons/files/TASK.md", "Mended.\n")
+    write_file("ex/2-coupons/files/codes.txt", "SPRING\n")
+    _ = start_watcher()
+    expect read_file("work/codes.txt") == "SPRING\n" and diff("2") == untouched
+    expect heading(2).ends_with("with 0 failed runs (+0 -0)")
+    save("cart.py", cart.done)
+    expect diff("2") == second_diff
+  })
+}
+
+test "the interview goes on after all that was kept is lost" with scenarios {
+  is_mended = each(false, true)
+  with_interview(watcher => {
+    save("cart.py", cart.solved)
+    watcher.signal(:kill)
+    on_disk(() => io.remove_tree("session/copies"))
+    if is_mended { write_file("ex/2-coupons/files/codes.txt", "") }
+    resumed = start_watcher()
+    save("cart.py", cart.done)
+    expect resumed.wait_for_exit(1s) == 0 and exported(2)["cart.py"] == cart.done
+    expect is_refused("diff session 1", 1, "damaged")
+
+    // The first copy after the restart is the start over again, unless the start has to grow.
+    expect diff("2") == if is_mended { "== 2-coupons ==\nno copy was kept\n" } else { second_diff }
+  })
+}
+
+// The build before copies were kept saved these, for this exercise with a third stage.
+const older_states = embed "older/"
+
+fn with_older_session(stage: Int, scene: fn()) {
+  with_interview(watcher => {
+    if stage == 2 { save("cart.py", cart.solved) }
+    watcher.signal(:kill)
+    write_file("session/state", older_states[stage - 1].1)
+    write_file("ex/3-last/checks/test", "#!")
+    on_disk(() => {
+      file_details.chmod("ex/3-last/checks/test", 0o755)
+      io.remove_tree("session/copies")
+    })
+
+    scene()
+  })
+}
+
+test "an older session resumes, and keeps copies from then on" with scenarios {
+  with_older_session(2, () => {
+    lacking = "== 1-totals ==\nno copy was kept\n== 2-coupons ==\nno copy was kept\n"
+    expect diff("") == lacking and is_refused("export session 2 out", 1, "no copy was kept")
+    _ = start_watcher()
+    save("cart.py", cart.done)
+    expect diff("") == "{lacking}== 3-last ==\nno changes\n"
+    expect is_refused("export session 1 out", 1, "no copy was kept")
+    expect exported(2) == task_and_cart(second_task, cart.done)
+    expect heading(2).ends_with("after 2 failed runs") and heading(3).ends_with("(+0 -0)")
+  })
+}
+
+test "an older session's first stage starts from the exercise's files" with scenarios {
+  with_older_session(1, () => {
+    expect diff("") == "== 1-totals ==\nno copy was kept\n"
+    save("cart.py", cart.solved)
+    _ = start_watcher()
+    expect diff("") == "{first_diff}{untouched}"
+  })
+}
