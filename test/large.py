@@ -33,6 +33,13 @@ def wait_for(words):
     raise SystemExit(f"the watcher ended before it said: {words}")
 
 
+def review(*arguments):
+    started = time.monotonic()
+    printed = subprocess.check_output([os.environ["PROGRAM"], *arguments], text=True)
+    print(f"{time.monotonic() - started:5.1f} s for: {arguments[0]}")
+    return printed
+
+
 every, even = range(FUNCTIONS), range(0, FUNCTIONS, 2)
 for n in range(FILES):
     put(f"ex/1-one/files/src/m{n}.py", module(n))
@@ -69,6 +76,14 @@ try:
     put("work/big.py", mine.replace("    ", "\t"))
     wait_for("merged again")
     assert Path("work/big.py").read_text() == merged.replace("    ", "\t")
+
+    # The interviewer looks, with the watcher still running.
+    assert f"(+{len(even)} -{len(even)})" in review("timeline", "session")
+    assert "--- a/src/m7.py\n+++ b/lib/m7.py\n---" in review("diff", "session")
+    assert review("export", "session", "1", "out") == ""
+    assert Path("out/big.py").read_text() == mine
+    assert os.path.getsize(os.fsdecode(b"out/not \xff utf-8")) == 100_000_000
+    assert len(os.listdir("out/lib")) == FILES
 finally:
     watcher.terminate()
     watcher.wait()

@@ -69,6 +69,9 @@ finish() {
   wait $watcher 2> /dev/null || true
   test ! -e work/.unfold-draft
   test "$("$PROGRAM" timeline session | grep -c unlocked)" = 2
+
+  # Wherever the second stage's files went, the candidate has changed nothing since.
+  test "$("$PROGRAM" diff session 2 | tail -n +2)" = 'no changes'
 }
 
 finish_merged() {
