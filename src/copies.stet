@@ -20,6 +20,19 @@ pub Copies is Bytes
 
 // Makes `save` the current stage's end. This comes before the checks, which could alter it.
 pub fn keep(edit journal: Journal, exercise: Exercise, store: Store, save: PrivateCopy) {
+  claim before Journal.save(_) { Store.keep(manifest: save.manifest) returned _ }
+  claim if succeeds {
+    journal.session.copies.get(journal.session.progress.stage())?.end
+      == snapshot.digest_of(save.manifest)
+  }
+
+  // Nothing is cleared away until the session is saved, and no copy that it names is.
+  claim before Store.retain(_, retained, _) {
+    last Journal.save(saved) returned _ and every _, each in saved.session.copies {
+      retained.has(each.end) and (if each.start is some(digest) { retained.has(digest) })
+    }
+  }
+
   stage = journal.session.progress.stage()
   earlier = copy journal.session.copies.get(stage)
   end = store.keep(save.folder, save.manifest)

@@ -9,6 +9,7 @@ import io
 import sockets
 import system
 import ./checks { Checker }
+import ./copies
 import ./delivery
 import ./exercise
 import ./progress
@@ -29,6 +30,10 @@ claim never uses delivery.record except [delivery.carry_out, delivery.finish_pen
 claim never uses progress.Progress.record except [watcher.Watcher.check]
 claim never uses checks.Checker.run except [watcher.Watcher.check]
 claim never uses watcher.Watcher.check except [watcher.Watcher.round]
+
+// Only the checks' beginning replaces a copy, or clears one away.
+claim never uses copies.keep except [watcher.Watcher.check]
+claim never uses store.Store.retain except [copies.keep]
 
 // Gives a candidate a coding exercise in stages, in the folder that they're editing.
 data Options { command: Command }
@@ -131,6 +136,8 @@ fn absolute(path: Path) -> Text {
 }
 
 fn print_timeline(folder: Path) {
+  claim never uses files except [files.read]
+
   session_folder = io.Folder.open_to_read(folder)
   saved = session.load(session_folder)
   changes = review.readable_changes(session_folder, saved)
@@ -139,6 +146,8 @@ fn print_timeline(folder: Path) {
 
 // A stage that's damaged is left out, and the others are still printed.
 fn print_diff(session_path: Path, number: Int?) {
+  claim never uses files except [files.read]
+
   session_folder = io.Folder.open_to_read(session_path)
   saved = session.load(session_folder)
   only = if number is some(given) { some(unlocked_stage(saved, given)) } else { none }
@@ -159,6 +168,11 @@ fn print_diff(session_path: Path, number: Int?) {
 }
 
 fn export(session_path: Path, number: Int, target: Path) {
+  claim never uses files except [files.read, review.write_copy]
+  claim before review.write_copy(_, _, into) {
+    io.is_within(into, session_path) returned false and is_missing_or_empty(into) returned true
+  }
+
   session_folder = io.Folder.open_to_read(session_path)
   saved = session.load(session_folder)
   stage = unlocked_stage(saved, number)

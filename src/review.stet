@@ -13,6 +13,10 @@ pub data NoEnd {}
 
 // Returns none if the stage lacks its start or its end.
 pub fn changes_in(session_folder: io.Folder, saved: Session, stage: Int) -> Changes? {
+  claim before changes.between(_, start, end, _) {
+    any Store.verify(_, verified) returned _ { verified.has(start) and verified.has(end) }
+  }
+
   store = Store { session_folder }
   with_latest(session_folder, saved, stage, latest => {
     copies = latest.copies.get(stage) else {
@@ -45,6 +49,10 @@ pub fn render(stage_name: Str, changes: Changes?) -> Text {
 
 // Writes the stage's end into `target`, which has to be missing or empty.
 pub fn export(session_folder: io.Folder, saved: Session, stage: Int, target: Path) {
+  claim before write_copy(_, manifest, _) {
+    any Store.verify(_, verified) returned _ { verified.has(manifest) }
+  }
+
   store = Store { session_folder }
   with_latest(session_folder, saved, stage, latest => {
     copies = latest.copies.get(stage) else fail NoEnd {}
@@ -75,6 +83,19 @@ fn with_latest<T: Owned, E>(
 
 // If it fails, it removes what it made, and nothing that anyone else has put there meanwhile.
 fn write_copy(store: Store, manifest: Manifest, target: Path) {
+  // None of these replaces a file.
+  claim never uses files except [
+    files.read,
+    io.Folder.open_or_create,
+    io.Folder.make_folders,
+    io.Folder.create_new,
+    io.File.add,
+    file_details.make_symlink_below,
+    remove_item,
+    io.remove_folder_if_empty,
+  ]
+  claim if succeeds { remove_item never called and write_item never failed }
+
   was_there = io.exists(target)
   folder = io.Folder.open_or_create(target)
   var made = List<Item>()

@@ -92,6 +92,22 @@ fn Watcher.check(self, edit journal: Journal, save: PrivateCopy) -> Next {
     last Checker.run returned report and report.run == run
   }
 
+  // The checks begin only on a copy that's been kept, and a pass is saved with that copy as its
+  // end.
+  claim before Checker.run(_, _, _, checked) { copies.keep(save: checked) returned _ }
+  claim if succeeds {
+    every index, pass in journal.session.progress.passes {
+      if index >= (old journal).session.progress.stage() {
+        journal.session.copies.get(index)?.end == pass.run.copy_digest
+      }
+    }
+  }
+
+  // What was kept of a stage that's been passed is never replaced.
+  claim every index in 0..(old journal).session.progress.stage() {
+    identical(journal.session.copies.get(index), (old journal).session.copies.get(index))
+  }
+
   stage = journal.session.progress.stage()
   store = Store { session_folder: @session_folder }
   copies.keep(edit journal, @exercise, store, save)
