@@ -15,6 +15,8 @@ you save, the next function appears below it. The example's checks need Python 3
 interviewer can run:
 
     tmp/main timeline tmp/session
+    tmp/main diff tmp/session                     # what the candidate changed in each stage
+    tmp/main export tmp/session 1 tmp/stage-1     # stage 1's code, to run
 
 `watch` prints the checks' results for the candidate, and exits with 0 when the last stage is passed.
 If it's stopped or killed, the same command resumes it. `--settle 500ms` is how long the folder has
@@ -30,6 +32,34 @@ So after `mv cart.py shop.py`, a new cart.py that only imports shop.py gets the 
 Run it as the user who owns the candidate's files. **It's not a sandbox:** the checks run the
 candidate's code with the watcher's rights, so give each interview a container or machine of its own.
 If that user can't read some of the work, the watcher names it, and waits until that's mended.
+
+## Reviewing the code
+
+The session keeps two copies for each unlocked stage, with the files that the checks are given.
+
+- Its **end** is the copy that passed. Until then it's the latest on which its checks began.
+- Its **start** is the previous stage's end, with this stage brought in as if the candidate hadn't saved
+  since. The first stage's is the exercise's files.
+
+So a save during the passing run belongs to the next stage. A file that several copies have is stored
+once, and an end that's replaced is cleared away.
+
+`diff SESSION [STAGE]` compares start with end, for the stage of that number or for every unlocked one.
+Text is in unified form, without its line endings, and with control characters other than tabs made safe.
+A rename that the watcher followed is one file under both names. A link, a file over 1,000,000 bytes, or
+one that has a NUL or isn't UTF-8 gets just `added PATH`, `removed PATH` or `changed PATH`. So does a file
+in which only line endings or the executable bit changed. Empty folders aren't shown.
+
+`export SESSION STAGE FOLDER` writes the stage's end into a missing or empty folder outside the session,
+with its executable bits and links.
+
+In the timeline, a stage's heading ends with its diff's counts of lines, as in `after 2 failed runs (+7 -1)`.
+A failed run on a copy that equals the stage's start is listed, but isn't counted.
+
+All three need only the session, and work while the watcher runs. `diff` and `export` exit with 2 if they
+refuse the stage or the folder, and with 1 if a copy is damaged, which the timeline shows by leaving out
+the counts. A stage from before copies were kept has the diff `no copy was kept`, and exporting an end
+that's missing exits with 1.
 
 ## Writing an exercise
 
@@ -72,6 +102,9 @@ define `a` and `c`. A `*` defines nothing, and nor does an indented import, or o
 
 ## Limits
 
+- What the candidate copies in from alongside counts as theirs in the diff.
+- A save during the last stage's passing run is in no copy.
+- An export that's ended by SIGKILL or a power cut can leave some of its files.
 - An addition can land inside a shell's here-document.
 - The checks' copy leaves out a link whose target starts with `/`, or has `.` or `..` after a name, even
   if it stays inside the folder.
@@ -119,6 +152,14 @@ define `a` and `c`. A `*` defines nothing, and nor does an indented import, or o
   write or a note. That holds until the stage's version has gone alongside because something was missing,
   or a later stage takes the name away. It has the same limits on names and classes as the rule above.
   That the write stays on record once it's been seen is only tested, and so is that there's just one note.
+- **A stage passes only with its copy kept.** The checks begin only after the step that keeps their copy has
+  succeeded. A pass is recorded with that copy's digest as its stage's end, and later runs don't replace a
+  passed stage's start or end. Clearing away comes after the session is saved, and is told to spare every
+  copy that the session names. That the store then holds and spares those files is only tested.
+- **Reviewing only reads the session.** `diff` and `timeline` change no file. `export` writes only after
+  finding its folder to be outside the session, and missing or empty, and by no call that replaces a file.
+  Neither `diff` nor `export` uses a copy until the search for damage in it has passed. That this search
+  finds all damage is only tested, and so is that a failed export removes just what it made.
 
 These say that the watcher takes no wrong step. That its steps come to an end is only tested.
 
@@ -127,6 +168,10 @@ These say that the watcher takes no wrong step. That its steps come to an end is
 - That the swap loses no save that races with it, that the watcher tells correctly whether it landed,
   and that a kill, a power cut or a failing disk loses or repeats no stage. Simulations try these at
   each file operation.
+- That an export has exactly the copy that passed, and that a kill, a power cut or a failing disk damages
+  no copy. test/review.py reviews a session while it's being saved to, and measures its size.
+- That a stage's start is what delivery would have made of the previous end, which is tried against the
+  real delivery on generated interviews. Also the diff's text, its renames and its counts.
 - Refusing a misnamed stage or an empty folder, and giving the stages back to a file of the exercise's name.
 - Reading the exercise, copying the folder, reading a check's exit code, waiting for saves to settle,
   the wording of the notes and printing the timeline.
@@ -141,3 +186,4 @@ These say that the watcher takes no wrong step. That its steps come to an end is
   to another user aren't tried.
 
 test/large.py takes 2,000 files, a 60,000-line merge and a 100 MB file through two stages in about 13 s.
+Its timeline, diff and export each take under a second.

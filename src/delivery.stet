@@ -1,5 +1,6 @@
 // Brings the candidate's folder up to date with the unlocked stages. It goes by the saved session
-// and the folder alone, so it's also what finishes the job after a crash.
+// and the folder alone, so it's also what finishes the job after a crash. rehearsal.stet takes the
+// same steps in memory, and has to change along with this.
 import io
 import ./exercise { Exercise, Version }
 import ./ignored { Ignored }

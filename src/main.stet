@@ -41,11 +41,10 @@ data Options { command: Command }
 Options is cli.Cli { command as "COMMAND" }
 
 type Command =
-  | watch(Watch)                          // check each save, and bring in each stage
-  | timeline(session: cli.File)           // print what has happened so far
+  | watch(Watch)  // check each save, and bring in each stage
+  | timeline(session: cli.File)  // print what has happened so far
   | diff(session: cli.File, stage: Int?)  // print what the candidate changed
-  // write a stage's code into a new folder
-  | export(session: cli.File, stage: Int, folder: cli.File)
+  | export(session: cli.File, stage: Int, folder: cli.File)  // write out a stage's code
 
 data Watch {
   exercise: cli.File,        // the folder with the stages

@@ -1,5 +1,6 @@
-// All that's known about one interview. It's one file that is replaced whole, so a pass, what the
-// pass leaves to be delivered and the timeline can never disagree.
+// All that's known about one interview, apart from the copies that it names in the store. It's one
+// file that is replaced whole, so a pass, what the pass leaves to be delivered and the timeline can
+// never disagree.
 import bytes { Bytes }
 import crc
 import io
@@ -22,9 +23,10 @@ pub data Session {
   given_up: Map<Text, List<u8>> = Map(),
 
   copies: Map<Int, Copies> = Map(),  // by stage
-  // false in an older build's session, until this one has run its checks
-  keeps_copies: Bool = false,
-  rehearsal: Text? = none,  // the digest of the one that the current stage's start comes from
+  keeps_copies: Bool = false,        // false for as long as only an older build has run the checks
+
+  // The digest of the stored Rehearsal that gives the current stage's start.
+  rehearsal: Text? = none,
 
   // The files that have had a first offer since the checks last began.
   offered: Map<Text, Offered> = Map(),
