@@ -1,13 +1,10 @@
 # Notes
 
 ## Open questions
-- What does a stage show between its unlocking and its first run of the checks? It has no end yet. Today
-  its diff is `no changes`, and its export exits with 1.
-- If a stage's file can't be written and goes alongside, is it in the stage's start? Today it isn't, since
-  the diff would otherwise show the candidate removing it. For the same reason, a file that a mended
-  exercise brings partway through a stage joins that stage's start.
-- Does a copy equal the stage's start if it differs only by an empty folder? Today it does, so a failed
-  run on it isn't counted. Placing a file alongside can make such a folder with no save of the candidate's.
+- What follows a picked-up run whose last check passes? The ticket doesn't say. Rule 3 needs the earlier
+  checks to pass on that copy too, so today the same run goes round to them, and the passing save waits for all.
+- Where does a run begin after one in which no check failed, but one altered the private copy? Today it's
+  with the stage's first. From the old place, a last check that alters the copy would spoil every run.
 
 ## Rules that must always hold
 1. No line that I wrote is removed or altered, even one that restores an earlier version, and even if I
@@ -25,6 +22,8 @@
    wherever the watcher was killed. A stage isn't passed until that copy is kept.
 10. No change of mine falls between two stages' diffs, and a stage in which I saved nothing shows no change.
 11. Reviewing never changes the session, or overwrites a file. A damaged copy is never shown or exported.
+12. While the check that failed last goes on failing, a save runs no other check, even after a restart.
+13. The failure that I'm shown is from the run that was just made.
 
 ## Other rules
 - An old buffer looks just like additions that were deleted on purpose. So they're merged again while
@@ -40,8 +39,13 @@
 - There's no sandbox. The checks, and so the candidate's code, run with the watcher's rights.
 - The checks run when the watcher starts and after each delivery too, so work that already meets the
   next stage passes it at once.
-- Checks run in the order of their names, and stop at the first that doesn't pass. Each gets the copy
-  afresh, so one can't use what another built. The last 4,000 bytes of a failing one's output are shown.
+- A run begins with the check that failed last in this stage, or with the first if there's none or the
+  exercise no longer has it. It goes on in order of name, then round to those it skipped, and stops at the
+  first that doesn't pass. Running out of time, being killed and not starting are failures too.
+- A run that's cut short by stopping or killing the watcher doesn't move the place. An older session picks up
+  from the last failure in its timeline.
+- Each check gets the copy afresh, so one can't use what another built. The last 4,000 bytes of a failing
+  one's output are shown.
 - A save doesn't stop checks that are running. If they pass, the stage unlocks on the earlier copy.
 - A file that was written to and is still open gets 5 s more to settle. A file that never stops changing
   holds up the checks, and the watcher names it every 15 s.
@@ -113,3 +117,8 @@
   other stages. The watcher goes on, and a stage whose start it can't work out for damage has none.
 - An older session's stage that's under way gets an end and no start, unless it's the first stage.
 - An export has the copy's empty folders too. FOLDER is made if it's missing, with any folders above it.
+- A stage has no end between its unlocking and its first run of the checks. Its diff is then `no changes`,
+  and its export exits with 1.
+- A stage's file that can't be written and goes alongside isn't in the stage's start. A file that a mended
+  exercise brings partway through a stage joins that stage's start.
+- A copy that differs from the stage's start only by an empty folder equals it, so a failed run on it isn't counted.
