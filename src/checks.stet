@@ -32,8 +32,9 @@ pub fn Checker.take_copy(self, work: io.Folder, ignored: Ignored) -> PrivateCopy
   PrivateCopy { folder, entries: snapshot.list(folder, ignored), manifest }
 }
 
-// Runs the checks in order, as far as the first that doesn't pass.
-pub fn Checker.run(self, exercise: Exercise, stage: Int, save: PrivateCopy) -> Report {
+// Runs the checks in order from the one at `first`, as far as one that doesn't pass. After the last
+// it goes round to those that it skipped, since what they made of an earlier copy doesn't count.
+pub fn Checker.run(self, exercise: Exercise, stage: Int, save: PrivateCopy, first: Size) -> Report {
   claim if succeeds {
     result.run.stage == stage
       and result.run.copy_digest == snapshot.digest_of(save.manifest)
@@ -42,11 +43,13 @@ pub fn Checker.run(self, exercise: Exercise, stage: Int, save: PrivateCopy) -> R
       }
   }
 
+  checks = exercise.stages[stage].checks
   var results = List<CheckResult>(), output = List<u8>()
-  for check in exercise.stages[stage].checks {
+  for turn in 0..checks.size {
+    index = (first + turn) % checks.size
     output.clear()
-    ran = @run_check(exercise.stages[stage].name, check, save, edit output)
-    results.push(ran)
+    ran = @run_check(exercise.stages[stage].name, checks[index], save, edit output)
+    if index < first { results.insert(index, ran) } else { results.push(ran) }
     if ran.outcome is not :passed { break }
   }
 

@@ -6,7 +6,7 @@ with Fs, Disk, FileInfo, FileControl = FakeDisk.new(),
   Exec, Scripts = FakeExec.new(),
   Net = FakeStreams.new()
 
-fn run_three(second: Script) -> Report {
+fn run_three(second: Script, first: Size = 0) -> Report {
   for name in ["a", "c"] {
     Exec.register("/ex/1-x/checks/{name}", Script { steps: [:stdout(name)] })
   }
@@ -18,7 +18,7 @@ fn run_three(second: Script) -> Report {
   checker = Checker { exercise_folder: "/ex", scratch: "scratch", time_limit: 30s }
   save = checker.take_copy(work, Ignored()) else panic("nothing else writes")
   work.save("answer", "a later save")
-  checker.run(Exercise { stages: [stage], ignored: Ignored() }, 0, save)
+  checker.run(Exercise { stages: [stage], ignored: Ignored() }, 0, save, first)
 }
 
 test "every check gets the same copy, whatever is saved meanwhile" {
@@ -35,6 +35,19 @@ test "the run ends at a check that fails, hangs or can't start" {
     (Script { runnable: false }, Outcome.not_started),
   )
   expect run_three(script).run.results.map(result => result.outcome) == [:passed, outcome]
+}
+
+test "a run that begins partway goes round to every check, and lists them in order of name" {
+  (first, last_output) = each((1, "a"), (2, "b"))
+  report = run_three(Script { steps: [:stdout("b")] }, first)
+  expect report.run.results.map(each => each.check) == ["a", "b", "c"]
+  expect report.output == last_output
+}
+
+test "a run that begins partway ends at a failure, with that check's output alone" {
+  (first, count) = each((1, 1), (2, 3))
+  report = run_three(Script { code: 1, steps: [:stdout("b")] }, first)
+  expect report.run.results.size == count and report.output == "b"
 }
 
 test "only the end of a long output is kept" {

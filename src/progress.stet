@@ -7,7 +7,7 @@ pub type Outcome = passed | failed(exit_code: Int) | killed(signal: Int) | timed
 // `copy_digest` identifies the files that the check was given.
 pub data CheckResult { check: Text, copy_digest: Text, outcome: Outcome }
 
-// One stage's checks, run on one save.
+// One stage's checks, run on one save. The results are in order of name, whichever ran first.
 pub data Run { stage: Int, copy_digest: Text, results: List<CheckResult> }
 
 pub data Pass { at: Moment, run: Run }

@@ -94,7 +94,7 @@ fn Watcher.check(self, edit journal: Journal, save: PrivateCopy) -> Next {
 
   // The checks begin only on a copy that's been kept, and a pass is saved with that copy as its
   // end.
-  claim before Checker.run(_, _, _, checked) { copies.keep(save: checked) returned _ }
+  claim before Checker.run(_, _, _, checked, _) { copies.keep(save: checked) returned _ }
   claim if succeeds {
     every index, pass in journal.session.progress.passes {
       if index >= (old journal).session.progress.stage() {
@@ -112,7 +112,7 @@ fn Watcher.check(self, edit journal: Journal, save: PrivateCopy) -> Next {
   store = Store { session_folder: @session_folder }
   copies.keep(edit journal, @exercise, store, save)
   Console.print("running the checks")
-  report = @checker.run(@exercise, stage, save)
+  report = @checker.run(@exercise, stage, save, 0)
   if not journal.session.progress.record(@exercise, report.run, Clock.now()) {
     journal.note(
       timeline.failure_of(report.run),
