@@ -33,6 +33,15 @@ pub fn failure_of(run: Run) -> Happening {
   :check_failed(failed.check, failed.outcome)
 }
 
+// The check that ended the stage's latest failed run. If that run's checks all passed, but one
+// altered the copy, there's none.
+pub fn last_failed_check(events: [Event], stage: Int) -> Text? {
+  latest = try events.last_where(event => event.stage == stage and event.what.is_failed_run())
+  if latest.what is :check_failed(check, _) { check } else { none }
+}
+
+fn Happening.is_failed_run(self) -> Bool { self is :check_failed(_, _) | :copy_changed }
+
 // The candidate chooses file names, so this is made safe for the interviewer's terminal.
 pub fn Happening.describe(self) -> Text {
   printf.replace_control_chars(match self {
@@ -80,9 +89,7 @@ pub fn render(
 fn render_stage(stage: Int, progress: Progress, events: [Event], changes: Changes?) -> Text {
   if stage > progress.stage() { return "locked\n" }
   unlocked = if stage == 0 { progress.started } else { progress.passes[stage - 1].at }
-  failures = events.count(
-    event => event.what is :check_failed(_, _) | :copy_changed and not event.is_on_start
-  )
+  failures = events.count(event => event.what.is_failed_run() and not event.is_on_start)
   tries = failures.with_noun("failed run", "failed runs")
   counts: Text = if changes is some(each) { " (+{each.added} -{each.removed})" } else { "" }
   pass = progress.passes.get(stage)

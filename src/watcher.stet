@@ -109,10 +109,12 @@ fn Watcher.check(self, edit journal: Journal, save: PrivateCopy) -> Next {
   }
 
   stage = journal.session.progress.stage()
+  checks = @exercise.stages[stage].checks
+  first = first_check(checks, timeline.last_failed_check(journal.session.events, stage))
   store = Store { session_folder: @session_folder }
   copies.keep(edit journal, @exercise, store, save)
-  Console.print("running the checks")
-  report = @checker.run(@exercise, stage, save, 0)
+  announce_run(checks, first)
+  report = @checker.run(@exercise, stage, save, first)
   if not journal.session.progress.record(@exercise, report.run, Clock.now()) {
     journal.note(
       timeline.failure_of(report.run),
@@ -131,6 +133,20 @@ fn Watcher.check(self, edit journal: Journal, save: PrivateCopy) -> Next {
   Console.print("all checks passed")
   @announce_stage(stage + 1)
   :go_again
+}
+
+// Where a run begins. A mended exercise may no longer have the check that failed.
+fn first_check(checks: [Text], last_failed: Text?) -> Size {
+  name = last_failed else return 0
+  checks.find(name) else 0
+}
+
+fn announce_run(checks: [Text], first: Size) {
+  if first == 0 {
+    Console.print("running the checks")
+  } else {
+    Console.print("running the checks, from {printf.replace_control_chars(checks[first])}")
+  }
 }
 
 fn Watcher.announce_stage(self, stage: Int) {

@@ -1,0 +1,177 @@
+// These tests follow which checks the real main starts, on a simulated machine.
+import file_details
+import ./main
+import server/scenarios {
+  HostProcess, main_host, read_file, run_command, start_command, wait, write_file,
+}
+
+// Each check adds its name to a list as it starts. In stage 1, `a` and `b` take 2 s and pass, `c`
+// wants "sum" and `d` wants "100". In stage 2, `a` passes and `d` fails.
+fn fake_check(program: Str) -> u8 {
+  name = program.split('/').last() else panic("{program}")
+  cart = {
+    io.append_lines("../../../started", "{name}\n")
+    io.read_text("cart.py")
+  } catch _ {
+    return 2
+  }
+
+  if program.contains("2-next") {
+    return if name == "a" { 0 } else { 1 }
+  }
+
+  match name {
+    "c" => {
+      if cart.contains("loop") { _ = tasks.sleep(1h) }
+      if cart.contains("sum") { return 0 }
+      Console.print(cart)
+      1
+    }
+    "d" => if cart.contains("100") { 0 } else { 1 }
+    else => {
+      _ = tasks.sleep(2s)
+      0
+    }
+  }
+}
+
+fn with_checks(names: [Str], scene: fn()) {
+  files: List<(Str, [u8])> = [("ex/1-cart/files/cart.py", "todo")]
+  scenarios.run(main.main, autostart: false, files: files, other_programs: fake_check, () => {
+    for name in names { add_check("1-cart", name) }
+    for name in ["a", "d"] { add_check("2-next", name) }
+    write_file("started", "")
+    on_disk(() => io.sync_tree("ex"))
+    scene()
+  })
+}
+
+fn add_check(stage: Str, name: Str) {
+  write_file("ex/{stage}/checks/{name}", "#!")
+  on_disk(() => file_details.chmod("ex/{stage}/checks/{name}", 0o755))
+}
+
+fn on_disk(action: fn() fails io.Error) {
+  main_host().run_function(() => action() catch e { panic("{e}") })
+}
+
+fn start_watcher() -> HostProcess {
+  watcher = start_command("watch ex work session --timeout 3s")
+  wait(20s)
+  watcher
+}
+
+// Saves cart.py, and gives the watcher time to do all that follows from it.
+fn save(contents: Str) {
+  write_file("work/cart.py", contents)
+  wait(20s)
+}
+
+fn stop(watcher: HostProcess) {
+  watcher.signal(:term)
+  expect watcher.wait_for_exit(10s) == 143
+}
+
+// The checks that have started since this was last called.
+fn newly_started() -> Text {
+  list = read_file("started") else panic("it's made first")
+  write_file("started", "")
+  list.lines().join(" ")
+}
+
+fn timeline_has(words: Str) -> Bool { run_command("timeline session").stdout.contains(words) }
+
+const first_stage = "== Stage 1 of 2: 1-cart ==\n"
+const from_the_top = "running the checks\n"
+const from_c = "running the checks, from c\n"
+const from_d = "running the checks, from d\n"
+const c_failed = "check c failed with exit code 1\n"
+const d_failed = "check d failed with exit code 1\n"
+
+// The candidate has made one save, and `c` has failed twice.
+fn stuck_on_c(scene: fn(HostProcess)) {
+  with_checks(["a", "b", "c", "d"], () => {
+    watcher = start_watcher()
+    expect newly_started() == "a b c"
+    save("# try")
+    expect newly_started() == "c"
+    scene(watcher)
+  })
+}
+
+test "a save runs just the check that failed, and shows its new output" with scenarios {
+  stuck_on_c(watcher => {
+    expect watcher.stdout()
+      == "{first_stage}added cart.py\n{from_the_top}{c_failed}  | todo\n{from_c}{c_failed}  | # try\n"
+    expect timeline_has("1-cart: in progress, with 1 failed run (")
+  })
+}
+
+test "the place moves with each failure, and a new stage begins with its first check"
+    with scenarios {
+  stuck_on_c(watcher => {
+    save("sum")
+    expect newly_started() == "c d" and watcher.stdout().ends_with("{from_c}{d_failed}")
+    save("sum 10")
+    expect newly_started() == "d" and watcher.stdout().ends_with("{from_d}{d_failed}")
+
+    save("sum 100")
+    expect newly_started() == "d a b c a d"
+    expect watcher.stdout()
+      .ends_with("{from_d}all checks passed\n== Stage 2 of 2: 2-next ==\n{from_the_top}{d_failed}")
+    expect watcher.stdout().count("== Stage 2") == 1 and timeline_has("Passed 1 of 2")
+    expect run_command("export session 1 out").exit_code == 0
+    expect read_file("out/cart.py") == "sum 100"
+  })
+}
+
+test "a save that mends the failing check and breaks an earlier one unlocks nothing"
+    with scenarios {
+  stuck_on_c(watcher => {
+    save("sum")
+    save("100")
+    expect newly_started() == "c d d a b c" and timeline_has("Passed 0 of 2")
+    expect watcher.stdout().ends_with("{from_d}{c_failed}  | 100\n")
+    save("100 again")
+    expect newly_started() == "c"
+  })
+}
+
+test "the place is kept when the watcher is killed" with scenarios {
+  stuck_on_c(watcher => {
+    watcher.signal(:kill)
+    expect start_watcher().stdout() == "{first_stage}{from_c}{c_failed}  | # try\n"
+    expect newly_started() == "c"
+  })
+}
+
+test "a check that ran out of time is picked up from, even after a stop while it runs"
+    with scenarios {
+  stuck_on_c(watcher => {
+    save("loop")
+    expect watcher.stdout().ends_with("{from_c}check c ran out of time\n")
+    write_file("work/cart.py", "loop again")
+    wait(2s)
+    stop(watcher)
+    save("# try")
+    _ = start_watcher()
+    expect newly_started() == "c c c"
+  })
+}
+
+test "a run begins with the first check if the one that failed was removed" with scenarios {
+  stuck_on_c(watcher => {
+    stop(watcher)
+    on_disk(() => io.remove("ex/1-cart/checks/c"))
+    expect start_watcher().stdout() == "{first_stage}{from_the_top}{d_failed}"
+    expect newly_started() == "a b d"
+  })
+}
+
+test "a run that picks up from the stage's first check doesn't name it" with scenarios {
+  with_checks(["c", "d"], () => {
+    watcher = start_watcher()
+    save("# try")
+    expect watcher.stdout().count(from_the_top) == 2 and newly_started() == "c c"
+  })
+}
