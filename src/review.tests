@@ -466,6 +466,14 @@ test "an older session resumes, and keeps copies from then on" with scenarios {
   })
 }
 
+test "an older session picks up from the last failure in its timeline" with scenarios {
+  with_older_session(2, () => {
+    write_file("ex/2-coupons/checks/earlier", "#!")
+    on_disk(() => file_details.chmod("ex/2-coupons/checks/earlier", 0o755))
+    expect start_watcher().stdout().ends_with("from test\ncheck test failed with exit code 1\n")
+  })
+}
+
 test "an older session's first stage starts from the exercise's files" with scenarios {
   with_older_session(1, () => {
     expect diff("") == "== 1-totals ==\nno copy was kept\n"

@@ -1,5 +1,6 @@
 // These tests follow which checks the real main starts, on a simulated machine.
 import file_details
+import sim
 import ./main
 import server/scenarios {
   HostProcess, main_host, read_file, run_command, start_command, wait, write_file,
@@ -27,11 +28,15 @@ fn fake_check(program: Str) -> u8 {
       Console.print(cart)
       1
     }
-    "d" => if cart.contains("100") { 0 } else { 1 }
-    else => {
+    "meddle" => {  // It's like `c`, but alters the copy for any check after it.
+      io.save("../copy/cart.py", "{cart} altered") catch _ { return 2 }
+      if cart.contains("sum") { 0 } else { 1 }
+    }
+    "a" | "b" => {
       _ = tasks.sleep(2s)
       0
     }
+    else => if cart.contains("100") { 0 } else { 1 }
   }
 }
 
@@ -173,5 +178,117 @@ test "a run that picks up from the stage's first check doesn't name it" with sce
     watcher = start_watcher()
     save("# try")
     expect watcher.stdout().count(from_the_top) == 2 and newly_started() == "c c"
+  })
+}
+
+test "a run that's cut short doesn't move the place, though it had got further" with scenarios {
+  is_killed = each(false, true)
+  stuck_on_c(watcher => {
+    write_file("work/cart.py", "sum 100")
+    wait(2s)
+    if is_killed { watcher.signal(:kill) } else { stop(watcher) }
+    expect newly_started() == "c d a"
+    save("# try")
+    _ = start_watcher()
+    expect newly_started() == "c"
+  })
+}
+
+test "a check that's added before the place has to pass too, but only after it" with scenarios {
+  with_checks(["b", "d"], () => {
+    stop(start_watcher())
+    add_check("1-cart", "c")
+    expect start_watcher().stdout().contains(from_d) and newly_started() == "b d d"
+    save("100")
+    expect newly_started() == "d b c" and timeline_has("Passed 0 of 2")
+  })
+}
+
+test "a last check that alters the copy doesn't spoil every later run" with scenarios {
+  with_checks(["a", "meddle"], () => {
+    watcher = start_watcher()
+    save("sum")
+    expect newly_started() == "a meddle meddle a" and timeline_has("altered the private copy")
+    save("sum")
+    expect watcher.stdout().contains("doesn't count\n{from_the_top}all checks passed\n")
+  })
+}
+
+test "a check's name is made safe to print" with scenarios {
+  with_checks(["a", "z\u{1b}"], () => {
+    watcher = start_watcher()
+    save("# try")
+    expect watcher.stdout().contains("running the checks, from z\u{fffd}\n")
+  })
+}
+
+// More than the watcher makes between a failing save and its next wait for one.
+const file_operations = 300
+
+test "the place is the timeline's last failure, wherever the watcher is killed" with scenarios {
+  set_time_limit(300s)
+  operation = each(1..=file_operations)
+  stuck_on_c(watcher => {
+    (_, interruption) =
+      sim.pause_at_file_operation(operation, 1m, () => save("sum"), _ => watcher.signal(:kill))
+    if operation == 1 { expect interruption is not none }
+    if operation == file_operations { expect interruption is none }
+    watcher.signal(:kill)
+    has_moved = timeline_has("check d failed")
+    if watcher.stdout().contains(d_failed) { expect has_moved }
+    _ = newly_started()
+    _ = start_watcher()
+    expect newly_started() == if has_moved { "d" } else { "c d" }
+  })
+}
+
+test "a kill, a power cut or a failing disk doesn't lose the place" with scenarios {
+  set_time_limit(300s)
+  stuck_on_c(watcher => {
+    on_disk(() => {
+      io.sync("started")
+      io.save("work/cart.py", "# again")
+    })
+
+    simulate(() => wait(10s))
+    watcher.signal(:kill)
+    expect start_watcher().stdout() == "{first_stage}{from_c}{c_failed}  | # again\n"
+    expect newly_started().words().all(name => name == "c")
+  })
+}
+
+data Attempt { has_sum: Bool, has_100: Bool, is_restarted: Bool }
+type Attempts = List<Attempt> where it.size <= 8
+
+test "the checks that start are those that a plain model gives" (attempts: Attempts)
+    with scenarios {
+  set_time_limit(120s)
+  with_checks(["a", "b", "c", "d"], () => {
+    var watcher = start_watcher()
+    var place = "c"
+    expect newly_started() == "a b c"
+    for number, attempt in attempts {
+      cart = "try {number}{if attempt.has_sum { " sum" } else { "" }}"
+        + if attempt.has_100 { " 100" } else { "" }
+      if attempt.is_restarted { watcher.signal(:kill) }
+      save(cart)
+      if attempt.is_restarted { watcher = start_watcher() }
+
+      (expected, failed) = match (place, attempt.has_sum, attempt.has_100) {
+        ("c", false, _) => ("c", "c")
+        ("c", true, false) => ("c d", "d")
+        ("c", true, true) => ("c d a b a d", "")
+        (_, _, false) => ("d", "d")
+        (_, false, true) => ("d a b c", "c")
+        (_, true, true) => ("d a b c a d", "")
+      }
+
+      expect newly_started() == expected
+      expect timeline_has("Passed 1 of 2") == (failed == "")
+      if failed == "" { return }
+      shown: Text = if failed == "c" { "{c_failed}  | {cart}\n" } else { d_failed }
+      expect watcher.stdout().ends_with("running the checks, from {place}\n{shown}")
+      place = failed
+    }
   })
 }
