@@ -43,6 +43,25 @@ pub fn Checker.run(self, exercise: Exercise, stage: Int, save: PrivateCopy, firs
       }
   }
 
+  // No other check starts until the one at `first` has passed, and none starts after a failure.
+  claim before Checker.run_check(_, _, check, _, _) {
+    (if 0 <= stage < exercise.stages.size
+        and exercise.stages[stage].checks.get(first) is some(name) {
+      check == name or Checker.run_check(check: name) returned _
+    }) and every Checker.run_check(_, _, _, _, _) returned earlier { earlier.outcome is :passed }
+  }
+
+  // The report has the last check to run, and no other failure.
+  claim if succeeds and not exercise.stages[stage].checks.is_empty() {
+    last Checker.run_check returned ended and result.run.results.has(ended)
+  }
+
+  claim if succeeds {
+    every each in result.run.results {
+      each.outcome is :passed or last Checker.run_check returned each
+    }
+  }
+
   checks = exercise.stages[stage].checks
   var results = List<CheckResult>(), output = List<u8>()
   for turn in 0..checks.size {

@@ -29,6 +29,13 @@ pub type Happening =
 
 // Says why a run didn't pass its stage.
 pub fn failure_of(run: Run) -> Happening {
+  claim if result is :check_failed(check, outcome) {
+    outcome is not :passed
+      and run.results.any(each => each.check == check and each.outcome == outcome)
+  } else {
+    run.results.all(each => each.outcome is :passed)
+  }
+
   failed = run.results.first_where(each => each.outcome is not :passed) else return :copy_changed
   :check_failed(failed.check, failed.outcome)
 }
@@ -36,6 +43,22 @@ pub fn failure_of(run: Run) -> Happening {
 // The check that ended the stage's latest failed run. If that run's checks all passed, but one
 // altered the copy, there's none.
 pub fn last_failed_check(events: [Event], stage: Int) -> Text? {
+  // A failure holds until the stage's next failed run, whatever else happens in between.
+  claim every index, event in events {
+    if event.stage == stage and event.what is :check_failed(check, _) {
+      result == check or any later in events[index + 1..] {
+        later.stage == stage and later.what is :check_failed(_, _) | :copy_changed
+      }
+    }
+  }
+
+  // Another stage's failure is never taken.
+  claim if result is some(check) {
+    any event in events {
+      event.stage == stage and event.what is :check_failed(name, _) and name == check
+    }
+  }
+
   latest = try events.last_where(event => event.stage == stage and event.what.is_failed_run())
   if latest.what is :check_failed(check, _) { check } else { none }
 }

@@ -92,6 +92,30 @@ fn Watcher.check(self, edit journal: Journal, save: PrivateCopy) -> Next {
     last Checker.run returned report and report.run == run
   }
 
+  // The run begins with the check that failed last, if the stage has it, and otherwise the first.
+  claim before Checker.run(_, loaded, stage, _, first) {
+    checks = loaded.stages[stage].checks
+    if timeline.last_failed_check((old journal).session.events, stage) is some(name)
+        and checks.has(name) {
+      checks.get(first) == name
+    } else {
+      first == 0
+    }
+  }
+
+  // The failure that's noted is from that run, and is saved as the place for the next.
+  claim before Journal.note(_, what, _) {
+    last Checker.run returned report and what == timeline.failure_of(report.run)
+  }
+
+  claim if succeeds {
+    last Checker.run returned report
+      and if timeline.failure_of(report.run) is :check_failed(name, _) {
+        last Journal.save(saved) returned _
+          and timeline.last_failed_check(saved.session.events, report.run.stage) == name
+      }
+  }
+
   // The checks begin only on a copy that's been kept, and a pass is saved with that copy as its
   // end.
   claim before Checker.run(_, _, _, checked, _) { copies.keep(save: checked) returned _ }
