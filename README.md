@@ -23,6 +23,10 @@ If it's stopped or killed, the same command resumes it. `--settle 500ms` is how 
 to hold still, and `--timeout 60s` is each check's time limit. It exits with 2 if it refuses its
 arguments or the exercise, and with 1 if a folder or the session can't be used.
 
+Checks run in order of name, and stop at the first failure. The stage's next run picks up from that check,
+even after a restart, and prints `running the checks, from NAME` unless it's the stage's first. If the rest
+pass, the run goes round to those that it skipped, since all have to pass on the same copy.
+
 Each candidate needs a session of their own. Once a session has delivered a file, it won't start on a
 candidate's folder that's missing or empty. It can't tell whose any other folder is, and resumes there.
 
@@ -73,6 +77,7 @@ A stage's name is its number, alone or with a `-` and any text after it. The exe
 other folder or link at its top starts with a digit, as `3_receipt` does.
 
 A check starts in the private copy, and passes by exiting with 0. The candidate isn't given the checks.
+A run may begin with any of them, so none should count on another having just run.
 To have a stage merge cleanly, leave the earlier stubs as they were and only add lines, and indent
 every block by the same step, so that additions can follow a candidate who changes it. Editors'
 temporary files, `.git/`, `*.log` and a few others are ignored already (src/ignored.stet).
@@ -125,6 +130,11 @@ define `a` and `c`. A `*` defines nothing, and nor does an indented import, or o
 - **A stage passes once.** It's recorded as passed exactly when it's the current one, and the run that
   was just made reports that each of its checks passed with the same digest. Passes are recorded in
   order, once each, and are never removed from the progress.
+- **A run picks up from the check that failed.** If the stage's latest failed run on record ended at a check
+  that the stage still has, no other check starts until that one has passed. None starts after a failure.
+  The failure that's recorded is from the run that was just made, and is saved as the place for the next.
+  That a restart reads it back is only tested, and so are the order of the other checks, that a run which is
+  cut short leaves the place alone, and that the output shown is the failing check's.
 - **A digest is of the check's own files.** Each check starts in a folder that was removed, made again
   and filled. Its result carries the SHA-256 of the names, contents, modes and links that were written
   there, and the watcher writes nothing else there. This trusts the disk to keep what's written, no
@@ -172,6 +182,8 @@ These say that the watcher takes no wrong step. That its steps come to an end is
   no copy. test/review.py reviews a session while it's being saved to, and measures its size.
 - That a stage's start is what delivery would have made of the previous end, which is tried against the
   real delivery on generated interviews. Also the diff's text, its renames and its counts.
+- That a check which is killed, runs out of time or can't be started is picked up from. test/pick_up.py tries
+  real ones, and Ctrl-C.
 - Refusing a misnamed stage or an empty folder, and giving the stages back to a file of the exercise's name.
 - Reading the exercise, copying the folder, reading a check's exit code, waiting for saves to settle,
   the wording of the notes and printing the timeline.
