@@ -11,7 +11,8 @@ import server/scenarios {
 fn fake_check(program: Str) -> u8 {
   name = program.split('/').last() else panic("{program}")
   cart = {
-    io.append_lines("../../../started", "{name}\n")
+    // It's saved whole, since a power cut can tear an append.
+    io.save("../../../started", "{io.read_text("../../../started")}{name}\n")
     io.read_text("cart.py")
   } catch _ {
     return 2
