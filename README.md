@@ -121,57 +121,59 @@ define `a` and `c`. A `*` defines nothing, and nor does an indented import, or o
 
 ## What's proved
 
-- **No line is lost.** A merge keeps every line of the candidate's file, byte for byte and in order.
-  At most, an unended last line gains its line ending. Every rewrite that the watcher sets out to make
-  is such a merge, or is of a file that's exactly one of the exercise's versions of it. Only a stage's
-  first offer can be the second kind, and not straight after a save of any version but the newest that's
-  been delivered. Telling which is the newest is only tested, and so is that such a save stays the
-  candidate's through later stages.
-- **A stage passes once.** It's recorded as passed exactly when it's the current one, and the run that
-  was just made reports that each of its checks passed with the same digest. Passes are recorded in
-  order, once each, and are never removed from the progress.
-- **A run picks up from the check that failed.** If the stage's latest failed run on record ended at a check
-  that the stage still has, no other check starts until that one has passed. None starts after a failure.
+- **A merge loses no line.** It keeps every line of the candidate's file, byte for byte and in order. At most,
+  an unended last line gains its line ending. The only other change that the watcher sets out to make to a file is
+  to replace one that's exactly one of the exercise's versions of it, as a later stage is first brought in.
+  - That an earlier version which the candidate saves counts as their own, and isn't replaced, is only tested.
+  - A line that's kept can still be overridden by one that's added. Keeping out a stub of a name that the
+    candidate has defined is only tested.
+- **A stage passes once.** It's recorded as passed only if it's the current one, and the run that was just
+  made reports that each of its checks passed on the same files. Passes are recorded in order, once each, and
+  are never taken back.
+- **A run picks up from the check that failed.** If the stage's latest failed run ended at one of its checks,
+  the next run starts no other check until that one has passed. A run starts no check after a failure.
   The failure that's recorded is from the run that was just made, and is saved as the place for the next.
-  That a restart reads it back is only tested, and so are the order of the other checks, that a run which is
-  cut short leaves the place alone, and that the output shown is the failing check's.
-- **A digest is of the check's own files.** Each check starts in a folder that was removed, made again
-  and filled. Its result carries the SHA-256 of the names, contents, modes and links that were written
+  The order of the other checks is only tested. So are that a run which is cut short leaves the place alone,
+  and that the output shown is the failing check's.
+- **"The same files" are those that each check was given.** Each check starts in a folder that was removed, made
+  again and filled. Its result carries the SHA-256 of the names, contents, modes and links that were written
   there, and the watcher writes nothing else there. This trusts the disk to keep what's written, no
   other program to change it, and SHA-256. That the copy matches the candidate's folder is only tested.
-- **What a stage adds is delivered.** The watcher moves past a stage's change to a file only by a step
-  that puts the stage's whole version in place or alongside, or that leaves each run of added lines
-  whole in the file. A step counts as done only once its write is found to have landed, and what goes
-  alongside is saved with its note. No check runs while an unlocked file has a step left.
-  - Blank lines and the whitespace at a line's ends are left out of this, and so are removals.
-  - A run that the candidate's file has already, anywhere, counts as there. That a common line such as
-    `return 0` is still added in its own place is only tested.
-  - The diff that finds the runs isn't proved. That it missed no line is checked on every call.
-- **An old buffer that lacks a new name gets it offered again.** After the first stage, a name of
-  the exercise's that a write brings into a file is owed until a save defines it, the stage's version
-  goes alongside, or a later stage takes it away. While a save lacks an owed name, the watcher's next
-  step for that file is a write or a note, whatever else was typed.
-  - This covers a name that the file didn't define before, and that isn't directly inside a function.
-  - In the proof, a definition of the name anywhere in the save will do, and so will the candidate's
-    import of it. That it has to be in the same class is only tested, and so are overloads, and
-    recognizing definitions and imports.
-  - Any other addition is covered only if the file is back to exactly what it was before the merge,
-    and the addition isn't alongside already.
-- **The latest stage's definitions aren't lost without a note.** Seen or not, if a save lacks a name that
-  the latest write brought into an existing file, or the file is gone, the watcher's next step for it is a
-  write or a note. That holds until the stage's version has gone alongside because something was missing,
-  or a later stage takes the name away. It has the same limits on names and classes as the rule above.
-  That the write stays on record once it's been seen is only tested, and so is that there's just one note.
-- **A stage passes only with its copy kept.** The checks begin only after the step that keeps their copy has
-  succeeded. A pass is recorded with that copy's digest as its stage's end, and later runs don't replace a
-  passed stage's start or end. Clearing away comes after the session is saved, and is told to spare every
-  copy that the session names. That the store then holds and spares those files is only tested.
+  It doesn't have the files' times, which `make` goes by.
+- **What a stage adds is delivered.** Before a stage's checks run, the watcher has put its version of each
+  file in place, or alongside with a note, or has left each group of added lines whole in the candidate's file.
+  A write counts only once it's found to have landed.
+  - This doesn't cover blank lines, the whitespace at a line's ends, or removals.
+  - Lines count wherever they are in the file, even in the wrong class, and even if they were there already.
+    That they go in the right place is only tested.
+  - The diff that finds the added lines isn't proved. That it missed none is checked on every call.
+- **An old buffer that lacks a new name gets it offered again.** Say that a stage after the first brings a new
+  name into a file. If a save lacks that name, the watcher's next step for the file is a write or a note,
+  whatever else was typed. That holds until a save defines the name, the stage's version goes alongside, or a
+  later stage takes the name away. Any other addition is covered only if the file is back to exactly what it
+  was before the merge, and the addition isn't alongside already.
+- **The latest stage's definitions aren't lost without a note.** Take a new name that the watcher's latest
+  write brought into an existing file. If a save lacks it, or the file is gone, the next step for the file is a
+  write or a note, even if the candidate had seen the name. That holds until the stage's version has gone
+  alongside because something was missing, or a later stage takes the name away. That the watcher still
+  remembers the write once it's been seen is only tested, and so is that there's just one note.
+- **A stage passes only with its copy kept.** The checks begin only once their copy has been stored. A pass
+  records that copy as its stage's end, and later runs don't replace a passed stage's start or end. Old copies
+  are cleared away only after the session is saved, with orders to spare every copy that it names.
+  That those files really are stored and spared is only tested.
 - **Reviewing only reads the session.** `diff` and `timeline` change no file. `export` writes only after
   finding its folder to be outside the session, and missing or empty, and by no call that replaces a file.
   Neither `diff` nor `export` uses a copy until the search for damage in it has passed. That this search
   finds all damage is only tested, and so is that a failed export removes just what it made.
 
-These say that the watcher takes no wrong step. That its steps come to an end is only tested.
+Several of these share their limits:
+
+- They say that the watcher takes no wrong step. That its steps come to an end is only tested, and so is
+  that a restart reads back what was saved.
+- A stage's checks are those that it had when the watcher started, so restart it after adding or removing one.
+- A "new name" is one that the file didn't define before, and that isn't directly inside a function. In the
+  proofs, a save has the name if it defines it anywhere, or has the candidate's import of it. That it has to be
+  in the same class is only tested, and so are overloads, and recognizing definitions and imports.
 
 ## What's only tested
 
