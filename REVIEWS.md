@@ -77,3 +77,119 @@ README.md or NOTES.md names each of these, and each was tried.
 
 Not counted as a bug, since it's an unlikely exercise: a stage that changes 2,000 files of 3 kB took 58 s to
 deliver, where adding them took 1 s.
+
+## 2027-01-09, of 0d8f203
+
+A second review of the same code, which looks where the one above didn't. All of this was seen in the built
+program. In each input, the candidate's file is what they save as they pass stage 1.
+
+**Tried, and found right:** links among an exercise's files and checks, which are refused; the three folders
+reached through links; paths with `..`; very long time limits; a check's input, signals and open files, and one
+that reads the terminal; a running check when the watcher is killed; folders renamed into and out of an ignored
+name; 150 diffs of text that looks like a diff, applied by `patch` and compared with the export and the timeline's
+counts; a re-sorted CSV of 45,000 rows, a renamed folder of 2,000 fixtures, and 20,000 files in node_modules, each
+within 5 s. In 3,200 generated JavaScript interviews, with an old buffer each and judged by running them, the two
+wrong merges were both bug 3.
+
+### Bugs, worst first
+
+**1. A stage's decorator lands on the wrong function, with no note.**
+- Input: stage 1's cart.py is `import functools`, two blank lines and a stub of `def price(name):`. Stage 2 only
+  adds `@functools.cache` above that. The candidate has added type hints and a helper:
+
+      import functools
+
+
+      def load(names):
+          return {n: 1 for n in names}
+
+
+      def price(name: str) -> int:
+          return load([name])[name]
+
+- Right: the decorator goes on `price`, as it does without the type hints, or alongside with a note.
+- Seen: `merged additions into cart.py`. `load` is decorated and `price` isn't, so `price("tea")`, which worked,
+  raises TypeError. With an `import os` in place of the helper, the decorator goes between the two imports, which is
+  a SyntaxError. In a class, a stage's `@property` went on the candidate's own `add` in the same way.
+
+**2. In a class that the candidate has renamed, a stub overrides their method, with no note.**
+- Input: stage 1 has `class Item:` with `def __str__(self):`, and then `class Cart:` with stubs of `total` and
+  `count`. Stage 2 adds a stub of `def __str__(self):` at the end of Cart. The candidate renames Cart to Basket,
+  gives it `def __str__(self) -> str:` as its first method, and fills in `total`.
+- Right: a clash, as there is without the rename. README.md says "A stub isn't merged into a file where the
+  candidate has defined its name", and the merge itself takes Basket to be Cart.
+- Seen: `merged additions into cart.py`. Basket gains a second `__str__`, and `str(Basket())` now raises
+  NotImplementedError. In JavaScript, a renamed class gained a second `constructor` in the same way.
+
+**3. A method is merged with its closing brace above it, with no note.**
+- Input: stage 1's cart.js has `class Cart {` with stubs of `count()` and `total()`. Stage 2 adds `tax()` at the
+  end of the class, and `function receipt(cart)` below the class. Each stub's body is `throw new Error("todo");`.
+  The candidate swaps the two methods, makes both `return 0;`, and adds a class with one method below Cart.
+- Right: `tax` goes in whole, or clashes. NOTES.md says that an addition may clash "if its block was moved past
+  others".
+- Seen: a merge with no clash, after which the file doesn't parse. Cart ends like this:
+
+        count() {
+          return 0;
+        }
+        }
+
+        tax() {
+          throw new Error("todo");
+      }
+
+**4. Forms that README.md calls recognized aren't, so a name is defined twice, with no note.**
+- Input: the candidate has the first of each pair at the top level, and stage 2 adds the second. In JavaScript,
+  `let tax;` and `let tax = 0;`. In Go, `var Tax int = 20` and `var Tax = 0`, or `type Cents int` and
+  `type Cents int64`. Directly in a Java class, `private int tax;` and `private int tax = 0;`.
+- Right: a clash. README.md's table has "An assignment or a declaration", and `type` with a name.
+- Seen: each is merged. Node and Go then refuse the file, since the name is already declared.
+
+**5. An old buffer that's been typed in undoes a stage's removal, with no note.**
+- Input: stage 2 only removes the line `@unittest.skip("stage 2")` from test_cart.py, which the candidate hasn't
+  changed. After `updated test_cart.py`, they save stage 1's text with `# mine` added at its end.
+- Right: a note. NOTES.md says "A change or a removal that's been undone goes alongside, once", and it does if
+  nothing was typed.
+- Seen: nothing is said, and their test stays skipped. It's the same if the stage re-indents or reorders lines.
+
+**6. A stage that only adds lines clashes with ordinary work.** Nothing is lost, but the candidate has to merge by
+hand, and the note gives a reason that's misleading or false. Each should merge: none meets NOTES.md's rule for a
+clash, and README.md says that such a stage merges cleanly.
+- Stage 1's cart.py ends with `class Cart:` and its stub of `total`. Stage 2 adds a method to Cart and a function
+  below it. The candidate has only replaced `raise NotImplementedError` with `return 0`. Both additions go alongside.
+- Stage 2 adds `pub struct Coupon` under `#[derive(Debug, Clone)]`, and the candidate has that same line on a
+  `struct Line` of their own. The note says "You seem to have your own version of this already". It says so too
+  for a stage's `var Fee int = 3`, where the candidate has `var count int = 0`.
+- Stage 1 has an `__init__(self, name)` in Item, and stage 2 gives Cart a `def __init__(self):`. The candidate has
+  that line only in a `class Helper:`. It clashes, where NOTES.md says "only if the candidate has defined it there".
+- Stage 2 adds `tax` and `receipt` next to each other, and the candidate has their own `tax`. `receipt` goes
+  alongside too, where NOTES.md says "The file's other additions are still merged".
+
+**7. Backticks in two Python strings hide the code between them.** An exercise on Markdown would have these.
+- Input: the candidate's `inline` has ``return t.replace("`", "")``, and stage 2 adds a stub of `block` below it.
+  They fill that in with ````return t.startswith("```")````.
+- Right: no note, since `block` is there.
+- Seen: `additions are missing from cart.py`, in the timeline too, and a note that tells them to copy the stub back
+  in. A stub that belongs between two such functions clashes.
+
+**8. Taking the candidate's indentation changes a string's value.**
+- Input: the exercise indents by 4 and the candidate by 2. Stage 2 adds a function with `return parse(`, and on the
+  lines below, `"""`, `tea`, `milk` one step further in, `"""` and `)`.
+- Right: the string's inside is left alone. NOTES.md says so of any in triple quotes "that isn't a docstring".
+- Seen: it's re-indented, with no note, so `milk` is 2 spaces further in than `tea`, and not 4.
+
+### More known gaps that could hurt, for the owner to decide
+
+README.md or NOTES.md names or allows each of these, and each was tried. None gives a note or a message.
+
+- **An addition is dropped if the same line is elsewhere in the file.** A stage's `serde = "1"` under
+  `[dependencies]` never arrives if the candidate has it under `[dev-dependencies]`. Nor does a stub that they have,
+  word for word, inside triple quotes.
+- **Keys and targets aren't definitions.** Below the candidate's `"milk": 20,` in a dict, a stage's `"milk": None,`
+  is merged, and wins. A second `test:` recipe is merged below theirs in a Makefile too.
+- **An exercise's file or folder named `4913` is never delivered,** since Vim uses that name. With numbered
+  fixtures, `o/4912` arrived and `o/4913/a.json` didn't. Nor does an empty folder, or a fixture's `.git/`.
+- **A compiled check that has lost its executable bit is taken for data,** and isn't run. A script is refused.
+
+Not counted as bugs, since they're unlikely: a save through a hard link from outside the folder isn't noticed, and
+a run on folders nested 300 deep took 10 s, where 200 took 0.1 s.
