@@ -62,3 +62,41 @@ test "a read-only folder that a check left is cleared away" {
   _ = run_three(Script {})
   expect io.list_names("scratch/run") == ["answer"]
 }
+
+// Everything in the candidate's folder. The link comes before its target in a listing.
+table Place | path: Str {
+  link      | "a-link"
+  source    | "cart.c"
+  folder    | "lib"
+  inner     | "lib/deep"
+  nested    | "lib/deep/tax.c"
+  build     | "test_cart"
+}
+
+data Touch { place: Place, seconds: i32, nanos: Nanos }
+type Nanos = Int where 0 <= it < 1_000_000_000
+
+fn times_in(path: Path) -> List<(Text, system.FileTime)> {
+  snapshot.list(io.Folder.open_to_read(path), Ignored())
+    .map(entry => (entry.name, entry.stat.modified))
+}
+
+test "whatever a check is given has the time that it has in the candidate's folder" (
+  touches: List<Touch>,
+) {
+  work = io.Folder.open_or_create("work")
+  work.make_folders(Place.inner.path)
+  for file in [Place.source, :nested, :build] { work.save(file.path, "text") }
+  file_details.make_symlink_below(work, Place.link.path, Place.source.path)
+  for touch in touches {
+    modified = system.FileTime.from_seconds(touch.seconds, touch.nanos)
+    file_details.set_metadata(work, touch.place.path, modified: modified)
+  }
+
+  Exec.register("/ex/1-x/checks/a", Script {})
+  stage = Stage { name: "1-x", files: Map(), checks: ["a"] }
+  checker = Checker { exercise_folder: "/ex", scratch: "scratch", time_limit: 30s }
+  save = checker.take_copy(work, Ignored()) else panic("nothing else writes")
+  _ = checker.run(Exercise { stages: [stage], ignored: Ignored() }, 0, save, 0)
+  expect times_in("scratch/run") == times_in("work")
+}
