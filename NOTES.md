@@ -1,10 +1,7 @@
 # Notes
 
 ## Open questions
-- What follows a picked-up run whose last check passes? The ticket doesn't say. Rule 3 needs the earlier
-  checks to pass on that copy too, so today the same run goes round to them, and the passing save waits for all.
-- Where does a run begin after one in which no check failed, but one altered the private copy? Today it's
-  with the stage's first. From the old place, a last check that alters the copy would spoil every run.
+None.
 
 ## Rules that must always hold
 1. No line that I wrote is removed or altered, even one that restores an earlier version, and even if I
@@ -24,6 +21,7 @@
 11. Reviewing never changes the session, or overwrites a file. A damaged copy is never shown or exported.
 12. While the check that failed last goes on failing, a save runs no other check, even after a restart.
 13. The failure that I'm shown is from the run that was just made.
+14. If one of my files is newer than another in my folder, it's newer in the checks' copy.
 
 ## Other rules
 - An old buffer looks just like additions that were deleted on purpose. So they're merged again while
@@ -42,6 +40,7 @@
 - A run begins with the check that failed last in this stage, or with the first if there's none or the
   exercise no longer has it. It goes on in order of name, then round to those it skipped, and stops at the
   first that doesn't pass. Running out of time, being killed and not starting are failures too.
+- After a run in which no check failed, but one altered the private copy, the next begins with the stage's first.
 - A run that's cut short by stopping or killing the watcher doesn't move the place. An older session picks up
   from the last failure in its timeline.
 - Each check gets the copy afresh, so one can't use what another built. The last 4,000 bytes of a failing
@@ -50,6 +49,8 @@
 - A file that was written to and is still open gets 5 s more to settle. A file that never stops changing
   holds up the checks, and the watcher names it every 15 s.
 - The copy leaves out ignored files, pipes, devices and links that lead out of the folder.
+- Folders and links keep their times in the copy, as files do. Times count for nothing in a diff, or in
+  the count of failed runs.
 - A file or folder that can't be read holds up the checks and all deliveries until it's mended or ignored,
   since a stage could otherwise unlock on part of the work.
 - A file that the candidate has made read-only is merged if its folder can be written, and stays read-only.

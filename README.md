@@ -55,7 +55,8 @@ one that has a NUL or isn't UTF-8 gets just `added PATH`, `removed PATH` or `cha
 in which only line endings or the executable bit changed. Empty folders aren't shown.
 
 `export SESSION STAGE FOLDER` writes the stage's end into a missing or empty folder outside the session,
-with its executable bits and links.
+with its executable bits and links. It doesn't have the files' times, so if the candidate's folder had
+build output, clean that away before running `make` there.
 
 In the timeline, a stage's heading ends with its diff's counts of lines, as in `after 2 failed runs (+7 -1)`.
 A failed run on a copy that equals the stage's start is listed, but isn't counted.
@@ -76,7 +77,8 @@ that's missing exits with 1.
 A stage's name is its number, alone or with a `-` and any text after it. The exercise is refused if any
 other folder or link at its top starts with a digit, as `3_receipt` does.
 
-A check starts in the private copy, and passes by exiting with 0. The candidate isn't given the checks.
+A check starts in the private copy, and passes by exiting with 0. Each file there has the time of last change
+that it has in the candidate's folder, so `make` rebuilds the same things. The candidate isn't given the checks.
 A run may begin with any of them, so none should count on another having just run.
 To have a stage merge cleanly, leave the earlier stubs as they were and only add lines, and indent
 every block by the same step, so that additions can follow a candidate who changes it. Editors'
@@ -110,6 +112,7 @@ define `a` and `c`. A `*` defines nothing, and nor does an indented import, or o
 - What the candidate copies in from alongside counts as theirs in the diff.
 - A save during the last stage's passing run is in no copy.
 - An export that's ended by SIGKILL or a power cut can leave some of its files.
+- If the session's disk keeps coarser times than the candidate's, the checks' copy has them rounded.
 - An addition can land inside a shell's here-document.
 - The checks' copy leaves out a link whose target starts with `/`, or has `.` or `..` after a name, even
   if it stays inside the folder.
@@ -137,9 +140,9 @@ define `a` and `c`. A `*` defines nothing, and nor does an indented import, or o
   and that the output shown is the failing check's.
 - **"The same files" are those that each check was given.** Each check starts in a folder that was removed, made
   again and filled. Its result carries the SHA-256 of the names, contents, modes and links that were written
-  there, and the watcher writes nothing else there. This trusts the disk to keep what's written, no
-  other program to change it, and SHA-256. That the copy matches the candidate's folder is only tested.
-  It doesn't have the files' times, which `make` goes by.
+  there, and the watcher changes nothing else there but times. This trusts the disk to keep what's written, no
+  other program to change it, and SHA-256. That the copy matches the candidate's folder, times included, is
+  only tested. test/times.py tries a real `make`.
 - **What a stage adds is delivered.** Before a stage's checks run, the watcher has put its version of each
   file in place, or alongside with a note, or has left each group of added lines whole in the candidate's file.
   A write counts only once it's found to have landed.

@@ -52,18 +52,28 @@ fn stamp(entry: io.Entry) -> (Text, system.Stat?) {
 
 // Copies the listed entries into the empty folder `to`. Returns the names, hashes and executable
 // bits that it wrote. Files are streamed, since a candidate's may be of any size.
+//
+// Each keeps its time, which build tools go by. The manifest has no times, so that a save which
+// changes nothing else is no change to the reviewer.
 pub fn copy_entries(from: io.Folder, entries: [io.Entry], to: io.Folder) -> Manifest {
-  claim never uses files except [copy_entry]
+  claim never uses files except [copy_entry, file_details.set_metadata]
+  claim before file_details.set_metadata(_, _, mode, _, _, _, _) { mode is none }
   claim if succeeds { copy_entry never failed }
 
   // It lists all that was put in `to`, and nothing else.
   claim if succeeds { is_all_copied(result.items, to) }
 
-  var items = List<Item>()
+  var items = List<Item>(), copied = List<io.Entry>()
   for entry in entries {
     invariant is_all_copied(items, to)
 
-    if copy_entry(from, entry, to) is some(item) { items.push(item) }
+    items.push(copy_entry(from, entry, to) else continue)
+    copied.push(entry)
+  }
+
+  // This comes last, since filling a folder changes its time.
+  for entry in copied {
+    file_details.set_metadata(to, entry.name, modified: entry.stat.modified)
   }
 
   Manifest { items }
