@@ -8,3 +8,5 @@ pub const merged = "{solved}{stub}"
 
 pub const done =
   "{solved}\n\ndef discount(cart, percent):\n    return total(cart) * percent // 100\n"
+
+pub const raises = "def total(cart):\n    raise NotImplementedError\n"

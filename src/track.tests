@@ -771,3 +771,42 @@ test "an import that a stage adds isn't a definition" {
   story.delete()
   expect story.asides.is_empty()
 }
+
+fn Story.alongside(self) -> List<Text> { @asides.map(aside => aside.contents.utf8_lossy()) }
+
+fn example_function(name: Str, body: Str = "raise NotImplementedError") -> Text {
+  "\n\ndef {name}(cart):\n    '''Return the {name}.'''\n    {body}\n"
+}
+
+test "a function that a stage moves doesn't override the finished one" {
+  top = "'''A shopping cart.'''\n"
+  (total, coupon) = (example_function("total"), example_function("total_with_coupon"))
+  own_total = example_function("total", "return sum(cart)")
+  var story = passed_with("{top}{total}", "{top}{total}{coupon}", "{top}{own_total}")
+  mine = "{top}{own_total}{example_function("total_with_coupon", "return 0")}"
+  story.save(mine)
+
+  third = "{top}{coupon}{example_function("receipt")}{total}"
+  story.unlock(third)
+  expect story.text() == mine and story.alongside() == [third]
+  story.save("# typed\n{mine}")
+  expect story.text() == "# typed\n{mine}" and story.alongside() == [third]
+}
+
+test "a constant that a stage moves goes alongside, unless the file is untouched" {
+  (first, second) = ("TAX = None\n\n\n{cart.raises}", "{cart.raises}\n\nTAX = None\n")
+  mine = "TAX = 20\n\n\n{cart.solved}"
+  changed = passed_with(first, second, mine)
+  expect changed.text() == mine and changed.alongside() == [second]
+
+  untouched = passed_with(first, second, first)
+  expect untouched.text() == second and untouched.asides.is_empty()
+}
+
+test "a moved definition isn't doubled when an old buffer gets the stage's additions again" {
+  first = "TAX = None\n\n\n{cart.raises}"
+  second = "import re\n\n\n{cart.raises}\n\nTAX = None\n{cart.stub}"
+  var story = passed_with(first, second, first)
+  story.save(each(Text(first), "TAX = 20\n\n\n{cart.solved}"))
+  expect (story.text() else "").count("TAX =") == 1 and story.alongside() == [second]
+}
