@@ -407,3 +407,63 @@ test "a line goes into its own function or clashes, however the candidate arrang
     expect text == kept.map(each => each.2).join("") and clashes.is_empty()
   }
 }
+
+// A definition that the exercise has or gains. The stage puts them in the order of `rank`.
+data Movable {
+  rank: Rank,
+  is_constant: Bool,
+  is_overload: Bool,  // of the one before it
+  extra_rows: Indent,
+  stage: Revision,
+  candidate: Effort,
+}
+
+type Rank = Int where 0 <= it <= 3
+type Revision = keeps | widens | adds
+type Effort = leaves | fills_in | widens
+
+// The parameter `pN` or the value `vN` tells it from any other.
+fn Movable.text(self, form: Form?, name: Str, number: Int, is_wide: Bool, body: Str) -> Text {
+  if @is_constant { return "{name} = v{number}({body})\n" }
+  parameters = if is_wide { "p{number}, limit" } else { "p{number}" }
+  rows = "{"check();\n  ".repeat(@extra_rows)}{body};"
+  form?.define(name, parameters, rows) else "def {name}({parameters}):\n  {rows}\n"
+}
+
+// Who gives the class another name.
+type Scope = top_level | class | renamed_by_candidate | renamed_by_stage
+
+test "however a stage rearranges definitions, the candidate's stay whole and none is doubled" (
+  form: Form?,
+  scope: Scope,
+  movables: List<Movable>,
+) {
+  var given = List<Text>(), staged = List<(Int, Text)>(), own = List<Text>()
+  members = movables.first_items(6)
+  for number, member in members {
+    name = "f{if member.is_overload and number > 0 { number - 1 } else { number }}"
+    staged.push((member.rank, member.text(form, name, number, member.stage is :widens, "todo")))
+    if member.stage is :adds { continue }
+    given.push(member.text(form, name, number, false, "todo"))
+    body = if member.candidate is :leaves { "todo" } else { "mine{number}" }
+    own.push(member.text(form, name, number, member.candidate is :widens, body))
+  }
+
+  is_in_class = scope is not :top_level
+  var next = file_of(staged.sorted_by(each => each.0).map(each => each.1), is_in_class)
+  var mine = file_of(own, is_in_class)
+  if scope is :renamed_by_stage { next = next.replace("Cart", "Basket") }
+  if scope is :renamed_by_candidate {
+    (mine, own) = (mine.replace("Cart", "Basket"), own.map(each => each.replace("Cart", "Basket")))
+  }
+
+  (text, clashes) = merged(file_of(given, is_in_class), next, mine)
+  for block in own {
+    expect text.contains(if is_in_class { forms.indented(block, "  ") } else { block })
+  }
+
+  for number, member in members {
+    times = text.count("p{number}") + text.count("v{number}")
+    expect times == 1 or (times == 0 and member.stage is :adds and not clashes.is_empty())
+  }
+}
