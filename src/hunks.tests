@@ -18,6 +18,13 @@ test "a new function doesn't take the closing brace of the one above" {
     == ["#1\n", "\nb() \{\n  x\n}\n"]
 }
 
+test "a new function stays whole, though another is added just below" {
+  (first, second) = ("a(\n  w\n) \{\n  x\n}\n", "b(\n  y\n) \{\n  x\n}\n")
+  (new, overload) = ("c(\n  v\n) \{\n  x\n}\n", "b(\n  z\n) \{\n  u\n  x\n}\n")
+  expect added("{first}\n{second}", [first, new, overload, second].join("\n"))
+    .all(text => text.trim().ends_with("}"))
+}
+
 test "a new function keeps its annotation" {
   expect added("@Test\na()\n\n@Test\nc()\n", "@Test\na()\n\n@Test\nb()\n\n@Test\nc()\n")
     == ["@Test\nb()\n\n"]
