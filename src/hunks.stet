@@ -113,11 +113,12 @@ fn gather(hunks: [Hunk], after: [[u8]]) -> List<Hunk> {
 }
 
 // Moves each addition down to where it's most like a whole block. Otherwise a new function could
-// start with the last line of the one above, and be merged into the middle of the candidate's.
+// start with the last line of the one above, and be merged into the middle of the candidate's. The
+// lowest goes first, so that it isn't in the way of the one above.
 fn align(hunks: [Hunk], after: [[u8]]) -> List<Hunk> {
   var aligned = List<Hunk>()
-  for index, highest in hunks {
-    bottom = if hunks.get(index + 1) is some(next) { next.new_start - 1 } else { after.size }
+  for highest in reverse hunks {
+    bottom = if aligned.last() is some(next) { next.new_start - 1 } else { after.size }
     var best = highest, hunk = highest
     while hunk.only_adds()
         and hunk.new_end < bottom
@@ -129,7 +130,7 @@ fn align(hunks: [Hunk], after: [[u8]]) -> List<Hunk> {
     aligned.push(best)
   }
 
-  aligned
+  aligned.reversed()
 }
 
 // A whole block starts far to the left, and brings the blank line that sets it off.
