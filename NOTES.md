@@ -22,6 +22,7 @@ None.
 12. While the check that failed last goes on failing, a save runs no other check, even after a restart.
 13. The failure that I'm shown is from the run that was just made.
 14. If one of my files is newer than another in my folder, it's newer in the checks' copy.
+15. Moving a definition never gives me a second one.
 
 ## Other rules
 - An old buffer looks just like additions that were deleted on purpose. So they're merged again while
@@ -67,6 +68,10 @@ None.
 - An overload of a name that the exercise already had is merged. Giving that name to another class or
   receiver clashes only if the candidate has defined it there. A variable is in the way of a function of
   its name only if both are at the top level, or in the same class.
+- A definition that a stage moves clashes if the candidate has its name in that scope, as any kind of thing,
+  or in a class that may be that one renamed. What the stage adds right beside it clashes too, and so may
+  what it adds inside. If they don't have the name, it's merged. An overload counts as a move if the same
+  stage changes or removes another definition of its name.
 - A stage's file goes alongside whole if the candidate deleted it, or has something else of a new file's
   name, or if it can't be merged by lines, can't be written, or stays open for writing for 5 s.
 - If the candidate has changed the exercise's step of indentation throughout a file, additions go where

@@ -101,7 +101,8 @@ that's where it was. These forms are recognized, after any modifiers such as `ex
 
 The parameters may run over several lines, and the brace may start the next one. A call isn't a
 definition, and nor is a comment or a line such as `if (…) {`. An overload of a name that the exercise
-already had is still merged.
+already had is still merged. A definition that a stage moves is no overload: the candidate's stays where it is,
+and the stage's version goes alongside.
 
 The candidate's own import at the top level counts as defining a name there, as any kind of thing. The
 forms are `from m import a, b as c` and `import { a, b as c } from 'm'`, on one line or several, and they
@@ -129,7 +130,7 @@ define `a` and `c`. A `*` defines nothing, and nor does an indented import, or o
   to replace one that's exactly one of the exercise's versions of it, as a later stage is first brought in.
   - That an earlier version which the candidate saves counts as their own, and isn't replaced, is only tested.
   - A line that's kept can still be overridden by one that's added. Keeping out a stub of a name that the
-    candidate has defined is only tested.
+    candidate has defined is only tested, whether the stub is new or moved.
 - **A stage passes once.** It's recorded as passed only if it's the current one, and the run that was just
   made reports that each of its checks passed on the same files. Passes are recorded in order, once each, and
   are never taken back.

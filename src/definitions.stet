@@ -52,6 +52,23 @@ pub fn of_lines(all_lines: [[u8]]) -> List<Definition?> {
   found
 }
 
+// What tells the definition at the start of `source` from its overloads: its first line, and any
+// more that its parameters run over.
+pub fn signature(source: [[u8]]) -> List<u8> {
+  var text = List<u8>(), depth = 0
+  for number, line in source {
+    text.extend(line.trim())
+    depth += line.count(byte => byte == '(') - line.count(byte => byte == ')')
+    if depth <= 0 or (number > 0 and ends_block(line, source[0])) { break }
+  }
+
+  text
+}
+
+fn ends_block(line: [u8], header: [u8]) -> Bool {
+  not lines.is_blank(line) and lines.indent(line) <= lines.indent(header)
+}
+
 // Whether a line that starts like this is a call, a statement or a comment, whatever follows.
 pub fn is_mention(start: [u8]) -> Bool {
   start.starts_with("//") or start.words().any(word => word == "#" or statement_words.has(word))
@@ -160,9 +177,7 @@ fn after_parameters(source: [[u8]], text: [u8]) -> List<u8>? {
       return concat([tail, if has_brace_below { "\{" } else { "" }])
     }
 
-    if number > 0 and not lines.is_blank(line) and lines.indent(line) <= lines.indent(source[0]) {
-      break
-    }
+    if number > 0 and ends_block(line, source[0]) { break }
   }
 
   none

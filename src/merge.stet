@@ -6,13 +6,16 @@ import ./hunks
 import ./imports
 import ./indentation
 import ./lines { Insertion }
+import ./moves
 import ./placing { Alignment }
 import ./rows
+import ./source { Source }
 
 pub table Reason  | explanation: Str {
   no_place        | "You've changed or re-indented the lines around the place where this goes."
   rewrites        | "This changes or removes lines, and your file only ever gets additions."
   already_defined | "You seem to have your own version of this already."
+  moved           | "The stage has moved a definition here, and yours was left where it is."
   not_text        | "The file isn't plain text, so it can't be merged by lines."
 }
 
@@ -83,6 +86,7 @@ type Judge {
   base_owners: Owners,
   my_owners: Owners,
   my_imports: Set<List<u8>>,
+  moved: Set<Int>,  // as `moves.obstructed` gives it
 }
 
 fn propose(base: [u8], next: [u8], mine: [u8], uses_crlf: Bool) -> (List<Insertion>, List<Clash>) {
@@ -102,10 +106,16 @@ fn propose(base: [u8], next: [u8], mine: [u8], uses_crlf: Bool) -> (List<Inserti
   step = indentation.compare(base_lines, my_lines)
   (mine_as_given, new_lines) = (step.undo(my_lines, base_lines), step.apply(next_lines))
   my_imports = imports.own(mine, base, next)
-  judge =
-    Judge(base_lines, next_lines, mine_as_given.map(line => line[..]), my_imports, step is :unclear)
-  prove judge.alignment.mine.keys.map(key => key.trim()) == rows.of_text(mine)
   changes = hunks.between(base_lines, next_lines)
+  judge = Judge(
+    base_lines,
+    next_lines,
+    mine_as_given.map(line => line[..]),
+    changes,
+    my_imports,
+    step is :unclear,
+  )
+  prove judge.alignment.mine.keys.map(key => key.trim()) == rows.of_text(mine)
   var insertions = List<Insertion>(), clashes = List<Clash>(), line = 0, at = 0
   for done, hunk in changes {
     invariant every earlier in changes[..done] {
@@ -174,6 +184,7 @@ fn Judge.new(
   base_lines: [[u8]],
   next_lines: [[u8]],
   my_lines: [[u8]],
+  changes: [hunks.Hunk],
   take my_imports: Set<List<u8>>,
   is_step_unclear: Bool,
 ) -> Judge {
@@ -183,21 +194,23 @@ fn Judge.new(
   var my_rows = Map<List<u8>, List<Int>>()
   for row, key in alignment.mine.keys { my_rows.get_or_insert(key, []).push(row) }
 
+  (base, next, mine) = (Source(base_lines), Source(next_lines), Source(my_lines))
   Judge {
     alignment,
     base_headings: headings.all_in(base_lines),
     my_headings: headings.all_in(my_lines),
     my_rows,
-    next_definitions: definitions.of_lines(next_lines),
-    base_owners: owners_in(base_lines),
-    my_owners: owners_in(my_lines),
+    next_definitions: next.definitions,
+    base_owners: owners_in(base),
+    my_owners: owners_in(mine),
     my_imports,
+    moved: moves.obstructed(base, next, mine, changes),
   }
 }
 
-fn owners_in(text_lines: [[u8]]) -> Owners {
+fn owners_in(source: Source) -> Owners {
   var owners = Owners()
-  for line in definitions.of_lines(text_lines) {
+  for line in source.definitions {
     if line is some(found) { owners.get_or_insert(found.name, Set()).add(found.owner) }
   }
 
@@ -219,6 +232,7 @@ fn Judge.verdict(self, hunk: hunks.Hunk, added: [[u8]]) -> Verdict {
   names = headings.of_block(added, @base_headings)
   if keys.is_empty() or @has_written(keys, start, not names.is_empty()) { return :not_needed }
   if start < end { return :clash(:rewrites) }
+  if @moved.has(hunk.new_start) { return :clash(:moved) }
 
   // A second definition could silently take the place of the candidate's.
   marks = headings.of_block(added, @base_headings, keeps_calls_whole: true)

@@ -467,3 +467,31 @@ test "however a stage rearranges definitions, the candidate's stay whole and non
     expect times == 1 or (times == 0 and member.stage is :adds and not clashes.is_empty())
   }
 }
+
+test "a new overload is merged, though the stage also moves the first definition of its name" {
+  form = each(Form.all)
+  (total, solved) = (form.define("total", "items", "todo;"), form.define("total", "items", "mine;"))
+  (overload, other) = (form.define("total", "tax", "x;"), "let a = 1;\n".repeat(9))
+  next = file_of(["let b = 1;\n", other, overload, other, total], false)
+  (text, clashes) = merged(
+    file_of([total, "let b = 1;\n", other, other], false),
+    next,
+    file_of([solved, "let b = 1;\n", other, other], false),
+  )
+  expect text == file_of([solved, "let b = 1;\n", other, overload, other], false)
+  expect clashes == [:rewrites, :moved]
+}
+
+test "a method that's moved to another class is merged there, unless the candidate has it there" {
+  (method, own) = ("  def total():\n    todo\n", "  def total(x):\n    mine\n")
+  (first, second) = ("class A:\n  a = 1\n", "class B:\n  b = 1\n  c = 1\n")
+  (base, next) = ("{first}{method}{second}", "{first}{second}{method}")
+  expect merged(base, next, "{first}{own}{second}") == ("{first}{own}{second}{method}", [])
+  expect merged(base, next, "{first}{second}{own}") == ("{first}{second}{own}", [:already_defined])
+}
+
+test "a block that's moved with a definition in it doesn't double that" {
+  (block, other) = ("impl Cart \{\n  fn total() \{\n    todo\n  }\n}\n", "use a;\n".repeat(9))
+  mine = "{block.replace("todo", "mine")}{other}".replace("Cart", each("Cart", "Basket"))
+  expect merged("{block}{other}", "{other}{block}", mine) == (mine, [:rewrites, :moved])
+}

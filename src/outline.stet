@@ -116,6 +116,18 @@ pub fn Outline.header_of(self, row: Int) -> Int {
   header
 }
 
+// The first line of each block that a row with this indent would be in, if put above `line`. The
+// innermost comes first.
+pub fn Outline.headers_above(self, line: Int, indent: Int) -> List<Int> {
+  var headers = List<Int>(), parent = @parent_at(@slot_of(line), indent)
+  while parent is some(row) {
+    headers.push(@line_numbers[@header_of(row)])
+    parent = @parents[row]
+  }
+
+  headers
+}
+
 // The slot that the place just above this line is in.
 pub fn Outline.slot_of(self, line: Int) -> Int {
   @line_numbers.partition_point(number => number < line)

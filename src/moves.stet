@@ -1,0 +1,128 @@
+// Finds the definitions that a stage moves. A diff shows one as added, but it's neither new nor an
+// overload, and the candidate has probably finished it where it was.
+import ./definitions { Definition }
+import ./hunks { Hunk }
+import ./lines
+import ./source { Source }
+
+// A name of any kind, in a scope. Scopes that the stage doesn't keep count as one, with no `owner`,
+// since one may be another renamed.
+data Entry { name: List<u8>, owner: List<u8>? }
+
+fn Entry.new(definition: Definition, kept: Scopes) -> Entry {
+  owner = if kept.has(definition.owner) { some(definition.owner) } else { none }
+  Entry { name: definition.name.text, owner }
+}
+
+type Scopes = Set<List<u8>>
+
+// The top level, the classes, and whatever else has a definition in it.
+fn scopes_in(source: Source) -> Scopes {
+  var scopes = Scopes()
+  scopes.add([])
+  for line in source.definitions {
+    definition = line else continue
+    scopes.add(definition.owner)
+    if definition.name.kind is :class { scopes.add(definition.name.text) }
+  }
+
+  scopes
+}
+
+// The signature tells a definition from its overloads.
+data Signed { entry: Entry, signature: List<u8> }
+
+// What one of the exercise's versions defines, by line, and how often.
+type Catalog {
+  source: read Source,
+  of_lines: Map<Int, Signed> = Map(),
+  signed: Map<Signed, Int> = Map(),
+  entries: Map<Entry, Int> = Map(),
+}
+
+fn Catalog.new(source: Source, kept: Scopes) -> Catalog {
+  var catalog = Catalog { source }
+  for number, line in source.definitions {
+    signed = Signed { entry: Entry(line else continue, kept), signature: source.signature(number) }
+    catalog.entries.increment(signed.entry)
+    catalog.signed.increment(signed)
+    catalog.of_lines[number] = signed
+  }
+
+  catalog
+}
+
+// The innermost definition that a row with this indent would be in, if put above `line`.
+fn Catalog.around(self, line: Int, indent: Int) -> Signed? {
+  headers = @source.outline.headers_above(line, indent)
+  @of_lines[try headers.first_where(header => @of_lines.has(header))]
+}
+
+// The innermost definition that the first row from `line` on is a part of.
+fn Catalog.below(self, line: Int) -> Signed? {
+  row = line + try @source.lines[line..].find_where(each => not lines.is_blank(each))
+  @around(row + 1, lines.indent(@source.lines[row]) + 1)
+}
+
+// Returns where each hunk starts that can't be merged into `mine` because of a move.
+pub fn obstructed(base: Source, next: Source, mine: Source, changes: [Hunk]) -> Set<Int> {
+  var starts = Set<Int>()
+  if changes.all(hunk => hunk.only_adds()) { return starts }
+
+  kept = scopes_in(base).intersection(scopes_in(next))
+  (earlier, later) = (Catalog(base, kept), Catalog(next, kept))
+  doubled = doubled_lines(earlier, later, mine, kept)
+  for hunk in changes.filter(each => each.only_adds()) {
+    added = next.lines[hunk.new_start..hunk.new_end]
+    indent = lines.indent(added.first_where(line => not lines.is_blank(line)) else continue)
+    (given, staged) = (earlier.around(hunk.old_start, indent), later.around(hunk.new_start, indent))
+    if doubled[hunk.new_start..hunk.new_end].has(true)
+        or is_mispaired(given, staged, earlier, later)
+        or is_mispaired(earlier.below(hunk.old_end), later.below(hunk.new_end), earlier, later) {
+      starts.add(hunk.new_start)
+    }
+  }
+
+  starts
+}
+
+// For each of the stage's lines, whether adding it would move a definition to where the candidate
+// has one of that name. It's a move if the exercise had it already, or if its name has lost a
+// signature, since it may be that definition with other parameters.
+fn doubled_lines(earlier: Catalog, later: Catalog, mine: Source, kept: Scopes) -> List<Bool> {
+  changed = Set.of(earlier.signed.filter_map((signed, count) => {
+    if (later.signed.get(signed) else 0) < count { signed.entry } else { none }
+  }))
+
+  var own = Set<Entry>()
+  for line in mine.definitions {
+    definition = line else continue
+    own.add(Entry { name: definition.name.text, owner: definition.owner })
+    own.add(Entry(definition, kept))
+  }
+
+  my_scopes = scopes_in(mine)
+  List.filled_by(later.source.lines.size, number => {
+    Definition { name, owner, .. } = later.source.definitions[number] else return false
+    signed = later.of_lines[number]
+    is_moved =
+      later.signed[signed] <= (earlier.signed.get(signed) else 0) or changed.has(signed.entry)
+
+    // If the candidate has no scope of that name, it may be any that's been renamed.
+    is_moved
+      and (own.has(Entry { name: name.text, owner })
+        or (not my_scopes.has(owner) and own.has(Entry { name: name.text, owner: none })))
+  })
+}
+
+// Where definitions with similar bodies change places, a diff can show one as turning into the
+// other. What it adds to that body would then go into the wrong one of the candidate's.
+fn is_mispaired(in_base: Signed?, in_next: Signed?, earlier: Catalog, later: Catalog) -> Bool {
+  (some(given), some(staged)) = (in_base, in_next) else return false
+  if given.entry != staged.entry {
+    return later.entries.has(given.entry) or earlier.entries.has(staged.entry)
+  }
+
+  has_overloads = earlier.entries[given.entry] > 1 or later.entries[staged.entry] > 1
+  has_overloads and given != staged
+}
