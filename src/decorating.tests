@@ -1,0 +1,105 @@
+import ./forms { Form }
+import ./merge
+
+// The lines of a decorator. Some are alike, as those in a real file are.
+table Mark  | rows: Str {
+  bare      | "@property\n"
+  call      | "@app.route('/a b')  # It's (1.\n"
+  wrapped   | "@cases(\n  1,\n)\n"
+  attribute | "#[derive(Debug, Clone)]\n"
+  explained | "// Keeps it quick.\n#[inline]\n"
+}
+
+// Who puts a decorator on a definition.
+type Giver = exercise | stage | stage_and_candidate
+
+// What the candidate does to a definition, besides filling it in.
+type Rework = nothing | widens | changes_form(Form) | adds_helper | deletes | moves_to_top
+
+data Member {
+  marks: List<(Mark, Giver)>,
+  has_own_mark: Bool,
+  starts_class: Bool,
+  has_new_above: Bool,  // the stage adds a definition, with the decorators that this one had
+  rework: Rework,
+}
+
+fn Member.stack(self, givers: List<Giver>) -> Text {
+  var seen = Set<Mark>(), stack = ""
+  for (mark, giver) in @marks.first_items(3) {
+    if not seen.has(mark) and givers.has(giver) { stack += mark.rows }
+    seen.add(mark)
+  }
+
+  stack
+}
+
+// The first scope is the top level, and the rest are classes.
+fn file_of(scopes: [List<Text>], gap: Str) -> Text {
+  var text = scopes[0].join(gap)
+  for number, members in scopes[1..] {
+    text += "{gap}class C{number} \{\n{forms.indented(members.join(gap), "  ")}}\n"
+  }
+
+  text
+}
+
+// Whether `text` has these lines, with no decorator above them, at any indentation.
+fn has_exactly(text: Str, block: Str) -> Bool {
+  (above, some(_)) = flat(text).cut_text(flat(block)) else return false
+  not Mark.all.any(mark => above.trim_end().ends_with(flat(mark.rows).trim_end()))
+}
+
+// A comment may end up on either side of a decorator.
+fn flat(text: Str) -> Text {
+  text.lines().map(line => "{line.trim()}\n").filter(row => not row.starts_with("//")).join("")
+}
+
+test "each definition ends up with just its own decorators, however the candidate reworked it" (
+  form: Form,
+  is_spaced: Bool,
+  members: List<Member>,
+) {
+  var base: List<List<Text>> = [[]], next = copy base, mine = copy base
+  var wanted = List<Text>(), added = List<(Text, Text)>(), is_clash_due = false
+  for number, member in members.first_items(5) {
+    if member.starts_class { (base, next, mine) = (base + [[]], next + [[]], mine + [[]]) }
+
+    // The same names come up in every class.
+    (scope, name) = (base.size - 1, "f{base[base.size - 1].size}")
+    (given, staged) =
+      (member.stack([:exercise]), member.stack([:exercise, :stage, :stage_and_candidate]))
+    stub = form.define(name, "x", "todo;")
+    base[scope].push("{given}{stub}")
+    if member.has_new_above {
+      added.push(("new{number}", "{given}{form.define("new{number}", "x", "todo;")}"))
+      next[scope].push(added[added.size - 1].1)
+    }
+
+    next[scope].push("{staged}{stub}")
+    if member.rework is :adds_helper {
+      mine[scope].push(form.define("helper{number}", "x", "todo;"))
+      wanted.push(form.define("helper{number}", "x", "todo;"))
+    }
+
+    // An assignment isn't a definition that can take a function's decorator.
+    own_form = if member.rework is :changes_form(other) { other } else { form }
+    is_gone = member.rework is :deletes or (own_form is :arrow) != (form is :arrow)
+    if is_gone and staged != given { is_clash_due = true }
+    if member.rework is :deletes { continue }
+
+    parameters = if member.rework is :nothing | :moves_to_top { "x" } else { "x, y" }
+    own_mark = if member.has_own_mark { "@mine\n" } else { "" }
+    own = "{own_mark}{own_form.define(name, parameters, "mine{number};")}"
+    saved = "{member.stack([:exercise, :stage_and_candidate])}{own}"
+    mine[scope].insert(if member.rework is :moves_to_top { 0 } else { mine[scope].size }, saved)
+    wanted.push(if is_gone { saved } else { "{staged}{own}" })
+  }
+
+  gap = if is_spaced { "\n" } else { "" }
+  result = merge.merge(file_of(base, gap), file_of(next, gap), file_of(mine, gap))
+  text = result.text.utf8_lossy()
+  for block in wanted { expect has_exactly(text, block) }
+  for (name, block) in added { expect has_exactly(text, block) or not text.contains(name) }
+  if added.is_empty() { expect result.clashes.is_empty() != is_clash_due }
+}
