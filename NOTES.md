@@ -1,7 +1,8 @@
 # Notes
 
 ## Open questions
-None.
+- Is a class that I've renamed "the same scope" for a stage's decorator? It can't be told from another class
+  with a method of that name, so today the decorator clashes.
 
 ## Rules that must always hold
 1. No line that I wrote is removed or altered, even one that restores an earlier version, and even if I
@@ -22,7 +23,7 @@ None.
 12. While the check that failed last goes on failing, a save runs no other check, even after a restart.
 13. The failure that I'm shown is from the run that was just made.
 14. If one of my files is newer than another in my folder, it's newer in the checks' copy.
-15. Moving a definition never gives me a second one.
+15. Moving or decorating a definition never gives me a second one, or decorates another.
 
 ## Other rules
 - An old buffer looks just like additions that were deleted on purpose. So they're merged again while
@@ -72,6 +73,10 @@ None.
   or in a class that may be that one renamed. What the stage adds right beside it clashes too, and so may
   what it adds inside. If they don't have the name, it's merged. An overload counts as a move if the same
   stage changes or removes another definition of its name.
+- A decorator goes above the candidate's own, unless the stage has one of those above it, and takes its
+  definition's margin. It isn't added if it's on that definition already. Among overloads it goes on the one
+  with the same first line and parameters, or else on the only one that they've changed. A function's doesn't
+  go on a name that's only assigned. It clashes if it replaces another, or comes with a change to the line below.
 - A stage's file goes alongside whole if the candidate deleted it, or has something else of a new file's
   name, or if it can't be merged by lines, can't be written, or stays open for writing for 5 s.
 - If the candidate has changed the exercise's step of indentation throughout a file, additions go where

@@ -104,6 +104,11 @@ definition, and nor is a comment or a line such as `if (…) {`. An overload of 
 already had is still merged. A definition that a stage moves is no overload: the candidate's stays where it is,
 and the stage's version goes alongside.
 
+A decorator or an attribute starts with `@` or `#[`, and has its lines to itself. One that a stage adds to an
+existing definition goes on the candidate's of that name in the same scope, wherever that is and however its
+first line has changed. If they have none, or it's unclear which is meant, it goes alongside. On anything else,
+such as a field, it needs that line to be unchanged.
+
 The candidate's own import at the top level counts as defining a name there, as any kind of thing. The
 forms are `from m import a, b as c` and `import { a, b as c } from 'm'`, on one line or several, and they
 define `a` and `c`. A `*` defines nothing, and nor does an indented import, or one that a stage gave.
@@ -150,6 +155,8 @@ define `a` and `c`. A `*` defines nothing, and nor does an indented import, or o
   - This doesn't cover blank lines, the whitespace at a line's ends, or removals.
   - Lines count wherever they are in the file, even in the wrong class, and even if they were there already.
     That they go in the right place is only tested.
+  - A group is a run of added lines, but a decorator for an existing definition is one by itself. Where
+    groups begin and end is only tested.
   - The diff that finds the added lines isn't proved. That it missed none is checked on every call.
 - **An old buffer that lacks a new name gets it offered again.** Say that a stage after the first brings a new
   name into a file. If a save lacks that name, the watcher's next step for the file is a write or a note,
@@ -193,7 +200,7 @@ Several of these share their limits:
 - Refusing a misnamed stage or an empty folder, and giving the stages back to a file of the exercise's name.
 - Reading the exercise, copying the folder, reading a check's exit code, waiting for saves to settle,
   the wording of the notes and printing the timeline.
-- Where additions go, and that they take the candidate's step of indentation. That an insertion doesn't
+- Where additions and decorators go, and that they take the candidate's step of indentation. That an insertion doesn't
   split a line is checked on every call. Keeping them out of the candidate's comments and strings
   goes by `#`, `//`, `/* */`, backticks and triple quotes.
 - Finding renamed files, and noticing that a typed-in buffer lacks additions which define no new name,

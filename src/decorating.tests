@@ -103,3 +103,86 @@ test "each definition ends up with just its own decorators, however the candidat
   for (name, block) in added { expect has_exactly(text, block) or not text.contains(name) }
   if added.is_empty() { expect result.clashes.is_empty() != is_clash_due }
 }
+
+fn merged(base: Str, next: Str, mine: Str) -> (Text, List<merge.Reason>) {
+  result = merge.merge(base, next, mine)
+  (result.text.utf8_lossy(), result.clashes.map(clash => clash.reason))
+}
+
+// The `+` marks where the stage puts its decorator in `base`, and where that belongs in `mine`.
+fn expect_decorated(base: Str, mine: Str, decorator: Str = "@cache\n") {
+  (first, second) = (base.replace("+", ""), base.replace("+", decorator))
+  clashes: List<merge.Reason> = if mine.contains("+") { [] } else { [:no_definition] }
+  expect merged(first, second, mine.replace("+", "")) == (mine.replace("+", decorator), clashes)
+}
+
+test "among overloads it goes on the one that's unchanged, or the only one that's changed" {
+  (a, b) = ("int f(int a) \{\n}\n", "int f(long b) \{\n}\n")
+  (other_a, other_b) = (a.replace("a)", "x)"), b.replace("b)", "y)"))
+  for mine in ["+{b}{a}", "{other_a}+{b}", "{a}+{other_b}", "{other_a}{other_b}", a, other_b] {
+    expect_decorated("{a}+{b}", mine)
+  }
+
+  for mine in ["{b}+{a}", "{other_a}{b}", "{a}{a}"] { expect_decorated("+{a}", mine) }
+}
+
+test "a namesake in another scope, or one that's only assigned or quoted, isn't decorated" {
+  mine = each(
+    "class A:\n  def f():\n    x\n",
+    "def g():\n  def f():\n    x\n",
+    "f = lambda: 1\n",
+    "'''\ndef f():\n  x\n'''\n",
+  )
+
+  expect_decorated("+def f():\n  x\n", mine)
+}
+
+test "a method isn't decorated in a class of another name" {
+  base = "class A:\n+  def f():\n    x\n"
+  expect_decorated(base, "class B:\n  def f():\n    x\n", "  @cache\n")
+  expect_decorated(base, "class A(B):\n+  async def f():\n    y\n", "  @cache\n")
+}
+
+test "what isn't a known form of definition is decorated only if its line is unchanged" {
+  base = "struct A \{\n  k: u8,\n+  n: u8,\n}\n"
+  for fields in ["+  n: u8,\n  k: u8,\n", "  k: u8,\n  j: u8,\n  n: u64,\n"] {
+    expect_decorated(base, "struct A \{\n{fields}}\n", "  #[serde(default)]\n")
+  }
+}
+
+test "a decorator goes above the candidate's own, unless the stage has one of those above it" {
+  expect_decorated("+def f():\n", "# Mine.\n+@mine\ndef f(x):\n")
+  expect_decorated("@route(1)\n+def f():\n", "@mine\n@route(2)\n+@more\ndef f(x):\n")
+}
+
+test "a decorator takes its definition's margin and line ending, even with no clear step" {
+  base = "class A:\n    def f():\n        x\n"
+  mine = "class A:\r\n  def f():\r\n         y\r\n"
+  expect merged(base, base.replace("    def", "    @a(\n        1,\n    )\n    def"), mine)
+    == (mine.replace("  def", "  @a(\r\n      1,\r\n  )\r\n  def"), [])
+}
+
+test "what the stage adds or removes just above a decorator doesn't keep it from its definition" {
+  (given, own) = ("def f():\n  x\n", "def helper():\n  y\n\ndef f(a):\n  z\n")
+  decorated = own.replace("def f", "@re.cache\ndef f")
+  expect merged(given, "import re\n\n@re.cache\n{given}", own) == ("import re\n\n{decorated}", [])
+  expect merged("old = 1\n{given}", "@re.cache\n{given}", "old = 1\n{own}")
+    == ("old = 1\n{decorated}", [:rewrites])
+}
+
+test "a decorator that replaces another, or moves to another function, clashes" {
+  next = each("@b\ndef f():\n  x\n", "@a\ndef g():\n  y\n\ndef f():\n  x\n")
+  mine = "@a\ndef f():\n  mine\n"
+  expect merged("@a\ndef f():\n  x\n", next, mine) == (mine, [:rewrites])
+}
+
+test "it's no clash if the candidate has renamed a decorated function as the stage does" {
+  mine = "@a\ndef g():\n  mine\n"
+  expect merged("@a\ndef f():\n  x\n", "@a\ndef g():\n  x\n", mine) == (mine, [])
+}
+
+test "a line that starts with @ and isn't a decorator is merged like any other" {
+  (base, mine) = ("all:\n\tcc a.c\n", "all:\n\tcc -O2 a.c\n")
+  expect merged(base, base.replace(":\n", ":\n\t@echo making\n"), mine)
+    == (mine.replace(":\n", ":\n\t@echo making\n"), [])
+}

@@ -65,6 +65,11 @@ pub fn signature(source: [[u8]]) -> List<u8> {
   text
 }
 
+// Whether a definition's first line gives a name a value, as `total = lambda: 0` does.
+pub fn is_assignment(line: [u8]) -> Bool {
+  after_keyword(line.trim()) is none and assigned(line.trim()) is not none
+}
+
 fn ends_block(line: [u8], header: [u8]) -> Bool {
   not lines.is_blank(line) and lines.indent(line) <= lines.indent(header)
 }

@@ -9,16 +9,23 @@ pub fn Hunk.only_adds(self) -> Bool { @old_start == @old_end }
 
 // Returns the hunks in order, with at least one unchanged line between any two.
 pub fn between(before: [[u8]], after: [[u8]]) -> List<Hunk> {
-  claim every hunk in result { 0 <= hunk.new_start <= hunk.new_end <= after.size }
+  claim are_complete(result, before, after)
 
-  // No line that's new is outside them.
-  claim every number, line in after {
-    result.any(hunk => hunk.new_start <= number < hunk.new_end)
-      or before.any(earlier => earlier.trim() == line.trim())
-  }
+  found = search(before.map(line => lines.key(line)), after.map(line => lines.key(line)))
+  checked(found, before, after)
+}
 
-  before_keys = before.map(line => lines.key(line))
-  after_keys = after.map(line => lines.key(line))
+// Each hunk is inside `after`, and no line that's new is outside them.
+pub spec fn are_complete(hunks: [Hunk], before: [[u8]], after: [[u8]]) -> Bool {
+  (every hunk in hunks { 0 <= hunk.new_start <= hunk.new_end <= after.size })
+    and every number, line in after {
+      hunks.any(hunk => hunk.new_start <= number < hunk.new_end)
+        or before.any(earlier => earlier.trim() == line.trim())
+    }
+}
+
+// Compares two texts by a key for each line, which has to start as `lines.key` does.
+pub fn search(before_keys: [[u8]], after_keys: [[u8]]) -> List<Hunk> {
   var hunks = List<Hunk>(), old_at = 0, new_at = 0
   for change in diff.items(before_keys, after_keys) {
     old_end = if change is :added(_) { old_at } else { old_at + 1 }
@@ -30,9 +37,17 @@ pub fn between(before: [[u8]], after: [[u8]]) -> List<Hunk> {
     (old_at, new_at) = (old_end, new_end)
   }
 
-  aligned = align(gather(hunks, after_keys), after_keys)
-  if not is_whole_change(aligned, before_keys, after_keys) { panic("the hunks miss a change") }
-  aligned
+  align(gather(hunks, after_keys), after_keys)
+}
+
+// Returns the hunks, and panics if they aren't the whole change.
+pub fn checked(take hunks: List<Hunk>, before: [[u8]], after: [[u8]]) -> List<Hunk> {
+  claim are_complete(result, before, after)
+
+  before_keys = before.map(line => lines.key(line))
+  after_keys = after.map(line => lines.key(line))
+  if not is_whole_change(hunks, before_keys, after_keys) { panic("the hunks miss a change") }
+  hunks
 }
 
 // Whether the two texts are the same, line for line, outside the hunks. The search for them isn't

@@ -48,6 +48,18 @@ pub fn Change.apply(self, next_lines: [[u8]]) -> List<List<u8>> {
   })
 }
 
+// Returns the lines with `to` in place of `from` at the start of their margins.
+pub fn shift(some_lines: [List<u8>], from: [u8], to: [u8]) -> List<List<u8>> {
+  claim result.size == some_lines.size
+  claim every number, line in some_lines { is_same_row(result[number], line) }
+
+  List.filled_by(some_lines.size, number => {
+    line = some_lines[number]
+    rest = lines.margin(line).strip_prefix(from) else return copy line
+    if lines.is_blank(line) { copy line } else { with_margin(line, concat([to, rest])) }
+  })
+}
+
 fn with_margin(line: [u8], margin: Margin) -> List<u8> {
   claim is_same_row(result, line)
 

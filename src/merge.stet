@@ -1,5 +1,6 @@
 // Merges a stage's additions into a file that the candidate has changed. It only ever inserts
 // lines. Anything else that the stage does to the file is reported as a clash.
+import ./decorating { Spot }
 import ./definitions { Definition, Name }
 import ./headings
 import ./hunks
@@ -7,6 +8,7 @@ import ./imports
 import ./indentation
 import ./lines { Insertion }
 import ./moves
+import ./parts
 import ./placing { Alignment }
 import ./rows
 import ./source { Source }
@@ -16,6 +18,7 @@ pub table Reason  | explanation: Str {
   rewrites        | "This changes or removes lines, and your file only ever gets additions."
   already_defined | "You seem to have your own version of this already."
   moved           | "The stage has moved a definition here, and yours was left where it is."
+  no_definition   | "It isn't clear which of your definitions this goes on, if any."
   not_text        | "The file isn't plain text, so it can't be merged by lines."
 }
 
@@ -53,7 +56,7 @@ pub spec fn has_additions(base: [u8], next: [u8], mine: [u8], text: [u8]) -> Boo
 spec fn offers_additions(base: [u8], next: [u8], mine: [u8], text: [u8], clashes: [Clash]) -> Bool {
   next == base
     or next == mine
-    or every hunk in hunks.between(lines.split(base), lines.split(next)) {
+    or every hunk in parts.between(lines.split(base), lines.split(next)) {
       added = lines.split(next)[hunk.new_start..hunk.new_end]
       is_dealt_with(added, mine, clashes) or rows.has_run(rows.of_text(text), rows.of_lines(added))
     }
@@ -71,7 +74,7 @@ spec fn has_new_rows(base: [u8], next: [u8], mine: [u8], text: [u8]) -> Bool {
   }
 }
 
-type Verdict = not_needed | insert_above(line: Int) | clash(Reason)
+type Verdict = not_needed | insert_above(line: Int) | decorate(Spot) | clash(Reason)
 
 // For each name that a file defines, the classes that have it.
 type Owners = Map<Name, Set<List<u8>>>
@@ -87,10 +90,11 @@ type Judge {
   my_owners: Owners,
   my_imports: Set<List<u8>>,
   moved: Set<Int>,  // as `moves.obstructed` gives it
+  decorating: Map<Int, decorating.Finding>,
 }
 
 fn propose(base: [u8], next: [u8], mine: [u8], uses_crlf: Bool) -> (List<Insertion>, List<Clash>) {
-  claim every hunk in hunks.between(lines.split(base), lines.split(next)) {
+  claim every hunk in parts.between(lines.split(base), lines.split(next)) {
     is_proposed(lines.split(next)[hunk.new_start..hunk.new_end], mine, result.0, result.1)
   }
 
@@ -106,7 +110,7 @@ fn propose(base: [u8], next: [u8], mine: [u8], uses_crlf: Bool) -> (List<Inserti
   step = indentation.compare(base_lines, my_lines)
   (mine_as_given, new_lines) = (step.undo(my_lines, base_lines), step.apply(next_lines))
   my_imports = imports.own(mine, base, next)
-  changes = hunks.between(base_lines, next_lines)
+  changes = parts.between(base_lines, next_lines)
   judge = Judge(
     base_lines,
     next_lines,
@@ -116,25 +120,35 @@ fn propose(base: [u8], next: [u8], mine: [u8], uses_crlf: Bool) -> (List<Inserti
     step is :unclear,
   )
   prove judge.alignment.mine.keys.map(key => key.trim()) == rows.of_text(mine)
-  var insertions = List<Insertion>(), clashes = List<Clash>(), line = 0, at = 0
+  var offsets: List<Size> = [0]
+  for each in my_lines { offsets.push(offsets[offsets.size - 1] + each.size) }
+
+  var insertions = List<Insertion>(), decorators = List<Insertion>(), clashes = List<Clash>()
+  var line = 0
   for done, hunk in changes {
     invariant every earlier in changes[..done] {
-      is_proposed(next_lines[earlier.new_start..earlier.new_end], mine, insertions, clashes)
+      added = next_lines[earlier.new_start..earlier.new_end]
+      is_proposed(added, mine, insertions + decorators, clashes)
     }
 
     added = next_lines[hunk.new_start..hunk.new_end]
+    adapted = new_lines[hunk.new_start..hunk.new_end]
+    prove adapted.map(each => each.trim()) == added.map(each => each.trim())
     reason: Reason = match judge.verdict(hunk, added) {
       :not_needed => continue
       :clash(why) => why
       :insert_above(target) if target < line => :no_place  // It would reverse the stage's order.
-      :insert_above(0) if mine.starts_with(lines.byte_order_mark) => :no_place
+      :insert_above(0) | :decorate(Spot { above: 0, .. })
+        if mine.starts_with(lines.byte_order_mark) => :no_place
       :insert_above(target) => {
-        at += my_lines[line..target].sum(each => each.size)
         line = target
-        text = with_endings(new_lines[hunk.new_start..hunk.new_end], uses_crlf)
-        prove new_lines[hunk.new_start..hunk.new_end].map(each => each.trim())
-          == added.map(each => each.trim())
-        insertions.push(Insertion { at, text })
+        insertions.push(Insertion { at: offsets[target], text: with_endings(adapted, uses_crlf) })
+        continue
+      }
+      :decorate(spot) => {
+        (from, to) = (lines.margin(new_lines[spot.given]), lines.margin(my_lines[spot.own]))
+        text = with_endings(indentation.shift(adapted, from, to), uses_crlf)
+        decorators.push(Insertion { at: offsets[spot.above], text })
         continue
       }
     }
@@ -143,11 +157,13 @@ fn propose(base: [u8], next: [u8], mine: [u8], uses_crlf: Bool) -> (List<Inserti
     clashes.push(Clash { reason, removed, added: concat(added) })
   }
 
+  // A decorator follows its definition, whatever the order, and nothing comes between them.
+  in_order = (insertions + decorators).sorted_by(insertion => insertion.at)
   proof if clashes.is_empty() {
-    hunks_have_new_rows(base_lines, next_lines, changes, mine, insertions)
+    hunks_have_new_rows(base_lines, next_lines, changes, mine, in_order)
   }
 
-  (insertions, clashes)
+  (in_order, clashes)
 }
 
 spec fn is_proposed(added: [[u8]], mine: [u8], insertions: [Insertion], clashes: [Clash]) -> Bool {
@@ -205,6 +221,7 @@ fn Judge.new(
     my_owners: owners_in(mine),
     my_imports,
     moved: moves.obstructed(base, next, mine, changes),
+    decorating: decorating.find(base, next, mine, changes),
   }
 }
 
@@ -229,8 +246,18 @@ fn Judge.verdict(self, hunk: hunks.Hunk, added: [[u8]]) -> Verdict {
 
   keys = added.map(line => lines.key(line)).filter(key => not key.is_empty())
   prove keys.map(key => key.trim()) == rows.of_lines(added)
+  if keys.is_empty() { return :not_needed }
+  if @decorating.get(hunk.new_start) is some(finding) {
+    return match finding {
+      :goes(spot) => :decorate(spot)
+      :is_there(line) if @has_rows_at(@alignment.mine.slot_of(line), keys) => :not_needed
+      :is_there(_) => :clash(:already_defined)
+      :has_no_subject => :clash(:no_definition)
+    }
+  }
+
   names = headings.of_block(added, @base_headings)
-  if keys.is_empty() or @has_written(keys, start, not names.is_empty()) { return :not_needed }
+  if @has_written(keys, start, not names.is_empty()) { return :not_needed }
   if start < end { return :clash(:rewrites) }
   if @moved.has(hunk.new_start) { return :clash(:moved) }
 
@@ -276,20 +303,28 @@ fn Judge.has_written(self, keys: [[u8]], slot: Int, are_named: Bool) -> Bool {
     rows.has_run(@alignment.mine.keys.map(key => key.trim()), keys.map(key => key.trim()))
   }
 
-  mine = @alignment.mine.keys
   counts_anywhere = are_named and lines.indent(keys[0]) == 0
   for start in @my_rows.get(keys[0]) else return false {
     end = start + keys.size
     if (counts_anywhere or @alignment.is_near(slot, start, end))
-        and end <= mine.size
-        and mine[start..end] == keys
+        and @has_rows_at(start, keys)
         and @alignment.has_own_row(start, end) {
-      prove mine.map(key => key.trim())[start..end] == keys.map(key => key.trim())
       return true
     }
   }
 
   false
+}
+
+fn Judge.has_rows_at(self, start: Int, keys: [[u8]]) -> Bool {
+  claim if result {
+    rows.has_run(@alignment.mine.keys.map(key => key.trim()), keys.map(key => key.trim()))
+  }
+
+  (mine, end) = (@alignment.mine.keys, start + keys.size)
+  if end > mine.size or mine[start..end] != keys { return false }
+  prove mine.map(key => key.trim())[start..end] == keys.map(key => key.trim())
+  true
 }
 
 proof fn hunks_have_new_rows(

@@ -72,13 +72,21 @@ pub fn obstructed(base: Source, next: Source, mine: Source, changes: [Hunk]) -> 
   kept = scopes_in(base).intersection(scopes_in(next))
   (earlier, later) = (Catalog(base, kept), Catalog(next, kept))
   doubled = doubled_lines(earlier, later, mine, kept)
-  for hunk in changes.filter(each => each.only_adds()) {
+  for index, hunk in changes {
+    if not hunk.only_adds() { continue }
     added = next.lines[hunk.new_start..hunk.new_end]
     indent = lines.indent(added.first_where(line => not lines.is_blank(line)) else continue)
     (given, staged) = (earlier.around(hunk.old_start, indent), later.around(hunk.new_start, indent))
+    is_last_part = changes.get(index + 1)?.new_start != hunk.new_end
     if doubled[hunk.new_start..hunk.new_end].has(true)
         or is_mispaired(given, staged, earlier, later)
-        or is_mispaired(earlier.below(hunk.old_end), later.below(hunk.new_end), earlier, later) {
+        or (is_last_part
+          and is_mispaired(
+            earlier.below(hunk.old_end),
+            later.below(hunk.new_end),
+            earlier,
+            later,
+          )) {
       starts.add(hunk.new_start)
     }
   }

@@ -5,6 +5,7 @@
 //
 // A row's *depth* is its indent, unless that says nothing about its block. A comment is at least as
 // deep as the code below it, and the inside of a string or a comment is deeper than its first row.
+import ./decorators
 import ./lines
 import ./quoting
 import ./rows
@@ -17,6 +18,7 @@ pub type Outline {
   depths: List<Int>,
   floors: List<Int>,  // for each row, the depth of the left edge, which is 0 unless it's quoted
   unfinished: List<Int?>,  // for each line, as `statements.unfinished` gives it
+  decorated: Set<Int>,  // as `Stack.later_lines` gives them
   line_count: Int,
 }
 
@@ -30,6 +32,7 @@ pub fn Outline.new(all_lines: [[u8]]) -> Outline {
     depths: [],
     floors: [],
     unfinished: statements.unfinished(all_lines),
+    decorated: Set.of(decorators.stacks(all_lines).flat_map(stack => stack.later_lines())),
     line_count: all_lines.size,
   }
 
@@ -156,3 +159,6 @@ pub fn Outline.splits_block(self, slot: Int, indent: Int) -> Bool {
 pub fn Outline.splits_statement(self, slot: Int, indent: Int) -> Bool {
   @unfinished[@end_line(slot)] is some(unfinished) and unfinished >= indent
 }
+
+// Whether a line in `slot` would come between a decorator and what it's on.
+pub fn Outline.splits_stack(self, slot: Int) -> Bool { @decorated.has(@end_line(slot)) }

@@ -144,12 +144,13 @@ fn Alignment.choose_slot(self, slot: Int, rows: [[u8]], follows_closely: Bool) -
 
   // An addition that isn't a whole block changes which block the lines around it are in.
   if @base.splits_block(slot, indent) or rows.any(row => lines.indent(row) < indent) {
-    return if is_undisturbed { low } else { none }
+    return if is_undisturbed and not @takes_decorator(slot, low) { low } else { none }
   }
 
   var slots = List<Int>()
   for my_slot in low..=high {
     if @is_same_block(slot, my_slot, indent, has_above)
+        and not @takes_decorator(slot, my_slot)
         and not @mine.splits_block(my_slot, indent)
         and (is_undisturbed or not @splits_own_text(slot, my_slot, indent))
         and (my_slot == high or not @continues_block(my_slot, indent)) {
@@ -172,6 +173,11 @@ fn Alignment.choose_slot(self, slot: Int, rows: [[u8]], follows_closely: Bool) -
 fn Alignment.splits_own_text(self, slot: Int, my_slot: Int, indent: Int) -> Bool {
   @mine.is_quoted(my_slot) != @base.is_quoted(slot)
     or (@mine.splits_statement(my_slot, indent) and not @base.splits_statement(slot, indent))
+}
+
+// Whether a line would come between a decorator of the candidate's and what it's on.
+fn Alignment.takes_decorator(self, slot: Int, my_slot: Int) -> Bool {
+  @mine.splits_stack(my_slot) and not @base.splits_stack(slot)
 }
 
 // Whether a line with this indent would be in the same block in both files.

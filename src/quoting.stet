@@ -32,6 +32,26 @@ pub fn is_comment(text: [u8]) -> Bool {
   starts_comment(text) and not is_header
 }
 
+// Returns a line without its strings and its comment.
+pub fn code_in(line: [u8]) -> List<u8> {
+  var code = List<u8>(), quote: u8? = none, is_escaped = false
+  for at, byte in line {
+    if is_escaped or byte == '\\' {
+      is_escaped = not is_escaped
+    } else if quote is some(closer) {
+      if byte == closer { quote = none }
+    } else if line[at..].starts_with("//") or line[at..].starts_with(" # ") {
+      break
+    } else if byte is '"' | '\'' | '`' {
+      if line[at + 1..].has(byte) { quote = byte }
+    } else {
+      code.push(byte)
+    }
+  }
+
+  code
+}
+
 // Returns the mark that will close what this line leaves open.
 fn opened_by(text: [u8]) -> (Str, Context)? {
   if text.starts_with("/*") and not text.contains("*/") { return ("*/", :comment) }

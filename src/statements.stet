@@ -47,18 +47,11 @@ fn raise(edit indents: [Int?], least: Int) {
 // If two rows of code belong to one statement, returns its indent.
 fn joined_at(above: [u8], below: [u8]) -> Int? {
   if lines.key(above).ends_with("\\") { return Int.max_value() }
-  if is_decorator(above.trim()) { return lines.indent(above) }
   if is_later_clause(below.trim()) or is_brace_of(above, below) {
     lines.indent(below)
   } else {
     none
   }
-}
-
-fn is_decorator(text: [u8]) -> Bool {
-  name = text.strip_prefix("@") else return false
-  rest = name[name.skip(0, word_bytes)..]
-  rest.is_empty() or (rest.starts_with("(") and rest.ends_with(")"))
 }
 
 fn is_later_clause(text: [u8]) -> Bool {
@@ -80,7 +73,7 @@ fn in_brackets(all_lines: [[u8]], code: [Int]) -> List<Int?> {
   var indents = List<Int?>.filled(all_lines.size + 1, none), open = List<Bracket>()
   for line in code {
     var start = line
-    for mark in brackets_in(all_lines[line]) {
+    for mark in quoting.code_in(all_lines[line]).filter(byte => "()[]\{}".has(byte)) {
       if "([\{".find(mark) is some(kind) {
         open.push(Bracket { closer: ")]}"[kind], line, start })
       } else if open.pop() is some(pair) and pair.closer == mark {
@@ -93,24 +86,4 @@ fn in_brackets(all_lines: [[u8]], code: [Int]) -> List<Int?> {
   }
 
   indents
-}
-
-// Returns a line's brackets, apart from those in its strings and its comment.
-fn brackets_in(line: [u8]) -> List<u8> {
-  var found = List<u8>(), quote: u8? = none, is_escaped = false
-  for at, byte in line {
-    if is_escaped or byte == '\\' {
-      is_escaped = not is_escaped
-    } else if quote is some(closer) {
-      if byte == closer { quote = none }
-    } else if line[at..].starts_with("//") or line[at..].starts_with(" # ") {
-      break
-    } else if byte is '"' | '\'' | '`' {
-      if line[at + 1..].has(byte) { quote = byte }
-    } else if "()[]\{}".has(byte) {
-      found.push(byte)
-    }
-  }
-
-  found
 }

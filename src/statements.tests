@@ -12,7 +12,7 @@ test places {
   "a(\nb]\nc)\nd(\ne\n"                => "......"
   "  if a:\n    b\n\n# c\n  else:\n"   => "..222."
   "a\nend = 1\nelsewhere()\n"          => "...."
-  "@a.b(1)\nc\n@d = 1\ne \\\nf\n"      => ".0..9."
+  "d = 1\ne \\\nf\n"                   => "..9."
   "# a\nfrom __future__ import b\nc\n" => "00.."
 }
 

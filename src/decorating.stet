@@ -1,0 +1,115 @@
+// Finds where a stage's decorator goes in the candidate's file. That goes by the name of what it's
+// on, and not by the lines around it, which may all have changed or moved.
+import ./decorators { Decorator, Stack }
+import ./definitions
+import ./hunks { Hunk }
+import ./lines
+import ./source { Source }
+
+// `is_there` has the candidate's line that matches the part's first.
+pub type Finding = goes(Spot) | is_there(line: Int) | has_no_subject
+
+// The decorator is on the stage's line `given`. It's to be on the candidate's line `own`, and is
+// put just above their line `above`.
+pub data Spot { given: Int, own: Int, above: Int }
+
+// Returns a finding for each part that only adds a decorator, by the line that it starts at.
+pub fn find(base: Source, next: Source, mine: Source, parts: [Hunk]) -> Map<Int, Finding> {
+  ends = Map.of(parts.filter(part => part.only_adds()), part => (part.new_start, part.new_end))
+  var added = List<(Int, read Stack, Int)>(), findings = Map<Int, Finding>()
+  stacks = decorators.stacks(next.lines)
+  for stack in stacks {
+    for index, decorator in stack.decorators {
+      for start in [decorator.lead, decorator.start] {
+        if ends.get(start) is some(end) and decorator.end <= end <= stack.subject {
+          added.push((start, stack, index))
+        }
+      }
+    }
+  }
+
+  if added.is_empty() { return findings }
+  (earlier, later, own) = (Index(base), Index(next), Index(mine))
+  my_stacks = Map.of(decorators.stacks(mine.lines), stack => (stack.subject, stack.decorators))
+  for (start, stack, index) in added {
+    findings[start] = if counterpart(stack.subject, earlier, later, own) is some(subject) {
+      my_stack = Stack { decorators: my_stacks.get(subject) else [], subject }
+      place(start, stack, index, next.lines, my_stack, mine.lines)
+    } else {
+      :has_no_subject
+    }
+  }
+
+  findings
+}
+
+// What a row is known by: the names of the blocks around it and its own, or the text of any that
+// has no name. A variable can't take a function's decorator.
+data Identity { names: List<List<u8>>, is_assignment: Bool }
+
+fn Identity.new(source: Source, line: Int) -> Identity {
+  text = source.lines[line]
+  names = ([line] + source.outline.headers_above(line, lines.indent(text))).map(number => {
+    copy (source.definitions[number]?.name.text else source.lines[number].trim())
+  })
+
+  Identity { names, is_assignment: definitions.is_assignment(text) }
+}
+
+type Index { source: read Source, rows: Map<Identity, List<Int>> }
+
+fn Index.new(source: Source) -> Index {
+  var rows = Map<Identity, List<Int>>()
+  for number, line in source.lines {
+    if not lines.is_blank(line) {
+      rows.get_or_insert(Identity(source, number), []).push(number)
+    }
+  }
+
+  Index { source, rows }
+}
+
+// Returns each such row's line and signature.
+fn Index.namesakes(self, identity: Identity) -> List<(Int, List<u8>)> {
+  (@rows.get(identity) else return []).map(line => (line, @source.signature(line)))
+}
+
+// Returns the candidate's version of the stage's `line`. Among overloads, that's the one with the
+// same signature, or else the only one that they've changed.
+fn counterpart(line: Int, base: Index, next: Index, mine: Index) -> Int? {
+  (identity, signature) = (Identity(next.source, line), next.source.signature(line))
+  (given, own) = (base.namesakes(identity), mine.namesakes(identity))
+  others = next.namesakes(identity).filter(each => each.0 != line).map(each => each.1)
+  if others.has(signature) { return none }
+  if own.filter(each => each.1 == signature) is [(same, _)] { return same }
+
+  [(changed, _)] = own.filter(each => not others.has(each.1)) else return none
+  if own.size >= given.size and not given.is_empty() { changed } else { none }
+}
+
+// The decorator goes below the last of those that the stage has above it, or else on top.
+fn place(
+  start: Int,
+  stack: Stack,
+  index: Int,
+  next: [[u8]],
+  my_stack: Stack,
+  mine: [[u8]],
+) -> Finding {
+  own = my_stack.decorators
+  added = stack.decorators[index]
+  if own.first_where(each => text_of(each, mine) == text_of(added, next)) is some(same) {
+    return :is_there(if start < added.start { same.lead } else { same.start })
+  }
+
+  outer = stack.decorators[..index].map(each => copy text_of(each, next).cut('(').0)
+  last_outer = own.last_where(each => outer.has(text_of(each, mine).cut('(').0))
+  above = last_outer?.end else own.first()?.start else my_stack.subject
+  :goes(Spot { given: stack.subject, own: my_stack.subject, above })
+}
+
+// Without its indentation, or a comment at the end of a line.
+fn text_of(decorator: Decorator, all_lines: [[u8]]) -> List<u8> {
+  rows = all_lines[decorator.start..decorator.end]
+  concat(rows.map(row => row.trim().cut_bytes(" # ").0.cut_bytes(" //").0.trim()))
+}
