@@ -505,3 +505,37 @@ test "the session keeps each stage's latest copy, and no earlier one" with scena
     expect not kept.any(text => text.ends_with(" try"))
   })
 }
+
+const tax_stub = "\n\ndef tax(cart):\n    raise NotImplementedError\n"
+const fee_stub = "\n\ndef fee(cart):\n    raise NotImplementedError\n"
+
+test "a line that the candidate wrote stays, though a merge made the file the stage's version"
+    with scenarios {
+  is_touched = each(true, false)
+  (second, third) = ("import math\n{cart.solved}{tax_stub}", "{cart.solved}{tax_stub}{fee_stub}")
+  files: List<(Str, [u8])> = [
+    ("ex/1-part/files/cart.py", cart.solved),
+    ("ex/2-part/files/cart.py", second),
+    ("ex/3-part/files/cart.py", third),
+  ]
+
+  with_files(files, () => {
+    watcher = start_watcher()
+    if is_touched { save("cart.py", "import math\n{cart.solved}") }
+    pass(1)
+    expect read_file("work/cart.py") == second and files_alongside().is_empty()
+
+    watcher.signal(:kill)
+    _ = start_watcher()
+    save("cart.py", second)
+    pass(2)
+    expect run_command("diff session 3").stdout == "== 3-part ==\nno changes\n"
+    if is_touched {
+      expect read_file("work/cart.py") == "{second}{fee_stub}"
+      expect files_alongside() == ["cart.py.stage-3", "cart.py.stage-3.note"]
+      expect read_file("work/cart.py.stage-3") == third
+    } else {
+      expect read_file("work/cart.py") == third and files_alongside().is_empty()
+    }
+  })
+}
