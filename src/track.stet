@@ -21,9 +21,13 @@ pub type Track {
   pub readonly next_stage: Int = 0,  // the stages before this one have been dealt with
   offers: List<Offer> = [],
 
-  // Whether `last` was the newest version that had been dealt with when it got there. Anything else
-  // is the candidate's own work. It's none in a session from an older build.
+  // Whether `last` was the newest version that had been dealt with when it got there, and didn't
+  // come of a merge into the candidate's own work. It's none in a session from an older build.
   is_given: Bool? = none,
+
+  // Whether `last` comes of an untouched old buffer of a given file, so that it's given again once
+  // the additions are back. A file that's neither given nor behind is the candidate's own work.
+  is_behind: Bool = false,
 }
   // A stage has one offer at most, and none until it has been dealt with.
   claim every offer in @offers { offer.stage < @next_stage }
@@ -134,6 +138,16 @@ pub fn Track.observe(edit self, versions: [Version], found: Found) {
   // An earlier version that the candidate saves is their own.
   claim if found is :file(mine) and mine != old @last { @is_given == @is_newest(mine, versions) }
 
+  // Any change makes the file their own, unless it leaves one of the exercise's versions.
+  claim if found is :file(mine) and mine != old @last {
+    is_own(self) or versions.any(version => version.file.contents == mine)
+  }
+
+  // Their own work is handed back only by a save that changes it into the newest version.
+  claim if is_own(old self) and not is_own(self) {
+    found is :file(mine) and mine != old @last and @is_newest(mine, versions)
+  }
+
   // Only a save that supplies the name can make it count as seen.
   claim every position, offer in old @offers {
     every name: Name {
@@ -145,6 +159,7 @@ pub fn Track.observe(edit self, versions: [Version], found: Found) {
 
   :file(mine) = found else return
   if mine == @last { return }
+  @is_behind = @is_untouched() and @is_old_version(mine, versions)
   @last = mine
   @is_given = @is_newest(mine, versions)
   for edit offer in @offers {
@@ -156,6 +171,16 @@ fn Track.is_newest(self, text: [u8], versions: [Version]) -> Bool {
   versions.last_where(version => version.stage < @next_stage)?.file.contents == text
 }
 
+// Whether the text is an earlier version that the newest only adds to. One with any other line may
+// be the candidate's fix, which happens to restore that version.
+fn Track.is_old_version(self, text: [u8], versions: [Version]) -> Bool {
+  newest = versions.find_last_where(version => version.stage < @next_stage) else return false
+  versions[..newest].any(earlier => earlier.file.contents == text)
+    and lines.is_extended(text, versions[newest].file.contents)
+}
+
+fn Track.is_untouched(self) -> Bool { @is_given == true or @is_behind }
+
 // `versions` are those of the unlocked stages. Returns none if there's nothing left to offer.
 // Without `can_write`, everything goes alongside.
 pub fn Track.next_step(self, versions: [Version], found: Found, can_write: Bool) -> Step? {
@@ -163,6 +188,11 @@ pub fn Track.next_step(self, versions: [Version], found: Found, can_write: Bool)
   claim if result is some(step) and not can_write { step.write is :nothing }
   claim if result is some(step) and not only_adds(step.write) {
     @is_given != false and step.track.next_stage > @next_stage
+  }
+
+  // Once the file has been delivered, no step makes the candidate's own work the exercise's.
+  claim if result is some(step) and is_own(self) {
+    is_own(step.track) or versions[0].stage >= @next_stage
   }
 
   claim if result is none { versions.all(version => version.stage < @next_stage) }
@@ -227,6 +257,7 @@ fn Track.offer(self, versions: [Version], index: Int, found: Found, can_write: B
   proved require every offer in @offers { offer.stage < versions[index].stage }
   claim is_safe(result.write, versions)
   claim only_adds(result.write) or @is_given != false
+  claim if is_own(self) and index > 0 { is_own(result.track) }
   claim forgets_nothing(self, result, versions) and notes_truly(self, result)
   claim result.write is :nothing
     or is_remembered(result, versions[index].stage)
@@ -270,6 +301,7 @@ fn Track.offer_again(
   can_write: Bool,
 ) -> Step? {
   claim if result is some(step) { only_adds(step.write) }
+  claim if result is some(step) and is_own(self) { is_own(step.track) }
   claim if result is some(step) and not can_write { step.write is :nothing }
   claim if result is some(step) { is_offer(step) and is_same_place(step.track, self) }
   claim if is_undone(@offers[position], versions, mine) { result is not none }
@@ -385,6 +417,7 @@ fn Track.bring_in(
   require 0 < index < versions.size
   proved require change.stage == versions[index].stage < @next_stage and change.standing is :unseen
   claim may_replace or only_adds(result.write)
+  claim if is_own(self) and not may_replace { is_own(result.track) }
   claim result.write is :nothing
     or (result.write is :rewrite(before, _)
       and before == mine
@@ -448,6 +481,9 @@ pub spec fn is_safe(write: Write, versions: [Version]) -> Bool {
   :rewrite(before, after) = write else return true
   lines.loses_no_line(before, after) or versions.any(version => version.file.contents == before)
 }
+
+// The file may have a line that the candidate wrote, so it's never replaced.
+spec fn is_own(track: Track) -> Bool { track.is_given == false and not track.is_behind }
 
 spec fn only_adds(write: Write) -> Bool {
   :rewrite(before, after) = write else return true

@@ -849,3 +849,66 @@ test "an attribute goes on the candidate's struct of that name" {
   story = passed_with("{top}{struct}", "{top}#[derive(Debug)]\n{struct}", "{above}pub {struct}")
   expect story.text() == "{above}#[derive(Debug)]\npub {struct}" and story.asides.is_empty()
 }
+
+// There are so few lines, in one order, that the candidate's file often becomes a stage's version.
+type Row = Int where 0 <= it <= 3
+type Act = stage(toggles: List<Row>) | write(Row) | save_again | save_old_buffer(age: Row)
+
+fn text_with(rows: Set<Int>) -> Text {
+  rows.keys().sorted().map(row => "import m{row}\n").join("") + "main()\n"
+}
+
+test "a line that the candidate wrote stays, until they change the file into the newest version" (
+  acts: List<Act>,
+) {
+  var staged = Set<Int>(), story = begun_with(text_with(staged)), written = Set<Text>()
+  var buffers: List<(Text, Set<Text>)> = [(text_with(staged), Set())]
+  for act in acts.first_items(12) {
+    before = story.text() else ""
+    var saved = copy before
+    match act {
+      :save_again => {}
+      :stage(toggles) => for row in toggles.first_items(2) {
+        if staged.has(row) { _ = staged.swap_remove(row) } else { staged.add(row) }
+      }
+      :write(row) => if not before.contains("m{row}") {
+        saved = text_with(Set.of([0, 1, 2, 3].filter(n => n == row or before.contains("m{n}"))))
+        written.add("import m{row}\n")
+      }
+      :save_old_buffer(age) => (saved, written) = buffers[max(buffers.size - 1 - age, 0)]
+    }
+
+    if saved != before and saved == text_with(staged) {
+      (written, buffers) = (Set(), buffers.map(buffer => (buffer.0, Set<Text>())))
+    }
+
+    buffers.push((saved, written))
+    if act is :stage(_) { story.unlock(text_with(staged)) } else { story.save(saved) }
+    for line in written { expect (story.text() else "").contains(line) }
+  }
+}
+
+test "an untouched buffer from any stage back leaves the file the exercise's" {
+  texts = ["a\n", "a\nb\n", "a\nb\nc\n"]
+  var story = begun_with(texts[0])
+  for text in texts[1..] { story.unlock(text) }
+  buffer = texts[each(0, 1)]
+  for _ in 0..2 { story.save(buffer) }
+  expect story.text() == texts[2]
+  story.unlock("d\n")
+  expect story.text() == "d\n" and story.asides.is_empty()
+}
+
+test "changing the file into the newest version hands it back" {
+  var story = passed_with("a\n", "mine\na\nb\n", "mine\na\n")
+  for text in ["mine\na\nb\ntyped\n", "mine\na\nb\n"] { story.save(text) }
+  story.unlock("a\nb\n")
+  expect story.text() == "a\nb\n" and story.asides.is_empty()
+}
+
+test "a fix that restores an earlier version stays, though a merge then gives a stage's version" {
+  var story = passed_with(good_tax, bad_tax, good_tax)
+  story.save(good_tax)
+  for text in [good_tax, bad_tax] { story.unlock("import re\n{text}") }
+  expect story.text() == "import re\n{good_tax}"
+}
