@@ -24,6 +24,7 @@
 13. The failure that I'm shown is from the run that was just made.
 14. If one of my files is newer than another in my folder, it's newer in the checks' copy.
 15. Moving or decorating a definition never gives me a second one, or decorates another.
+16. No merge makes a line that I wrote into one that a later stage may remove.
 
 ## Other rules
 - An old buffer looks just like additions that were deleted on purpose. So they're merged again while
@@ -31,9 +32,10 @@
 - A stage may change or remove lines only in a file that is, byte for byte, the last of the exercise's
   versions to have been put there, which is taken to hold no line of the candidate's. In any other file
   that's a clash. A version counts as put there if it's the newest delivered one when the file becomes it,
-  by the watcher's write or by a save. An earlier or a later one that the candidate saves is their own.
-  So a later stage may replace a line of theirs once a merge has made the file exactly the newest version.
-  If a change went alongside and they go back to the version before it, that's their own work.
+  by a save that changes it, or by the watcher's write to a file that isn't the candidate's own work.
+- An earlier or a later version that the candidate saves is their own work, and stays so through any merge.
+  The exception is an earlier one that's saved over a file which they haven't changed, if the newest only
+  adds to it. That's an untouched old buffer, and is the exercise's again once the additions are back.
 - Offering again only adds lines. A change or a removal that's been undone goes alongside, once.
 - Only the current stage's checks run, so a check that should go on applying has to be in each stage.
 - There's no sandbox. The checks, and so the candidate's code, run with the watcher's rights.

@@ -115,6 +115,8 @@ define `a` and `c`. A `*` defines nothing, and nor does an indented import, or o
 
 ## Limits
 
+- If the candidate themselves changes a file into exactly the newest version, it's the exercise's again, and
+  a later stage may change or remove its lines. So is a file of theirs that's exactly a stage's new file.
 - What the candidate copies in from alongside counts as theirs in the diff.
 - A save during the last stage's passing run is in no copy.
 - An export that's ended by SIGKILL or a power cut can leave some of its files.
@@ -133,7 +135,10 @@ define `a` and `c`. A `*` defines nothing, and nor does an indented import, or o
 - **A merge loses no line.** It keeps every line of the candidate's file, byte for byte and in order. At most,
   an unended last line gains its line ending. The only other change that the watcher sets out to make to a file is
   to replace one that's exactly one of the exercise's versions of it, as a later stage is first brought in.
-  - That an earlier version which the candidate saves counts as their own, and isn't replaced, is only tested.
+  - A file that they've changed into anything but one of the exercise's versions is their own, and isn't
+    replaced. No merge ends that, even one that gives exactly a stage's version. Only a save that changes the
+    file into the newest version does.
+  - Telling an earlier version that they've restored from an untouched old buffer is only tested.
   - A line that's kept can still be overridden by one that's added. Keeping out a stub of a name that the
     candidate has defined is only tested, whether the stub is new or moved.
 - **A stage passes once.** It's recorded as passed only if it's the current one, and the run that was just

@@ -439,7 +439,8 @@ fn Track.bring_in(
   next = version.file.contents
   is_as_before = mine == change.before and next == change.after
   if may_replace or (is_as_before and lines.is_extended(mine, next)) {
-    var track = Track { ..self, is_given: @is_newest(next, versions) }
+    var track = self
+    track.note_origin(next, versions, is_untouched: may_replace or @is_untouched())
     track.offers.retain(offer => offer.stage >= version.stage or offer.outlasts(next, versions))
     track.remember(Offer { ..change, before: mine, after: next })
     return Step { track, write: :rewrite(mine, next), happening: :updated(@path) }
@@ -454,12 +455,19 @@ fn Track.bring_in(
 
   if merged.text != mine {
     step.track.remember(Offer { ..change, before: mine, after: merged.text })
-    step.track.is_given = @is_newest(merged.text, versions)
+    step.track.note_origin(merged.text, versions, is_untouched: @is_untouched())
     step.write = :rewrite(mine, merged.text)
     step.happening = :merged(@path)
   }
 
   step
+}
+
+// Takes note of whose a written `text` is. The candidate's work stays theirs, whatever it now
+// equals.
+fn Track.note_origin(edit self, text: [u8], versions: [Version], is_untouched: Bool) {
+  is_newest = @is_newest(text, versions)
+  (@is_given, @is_behind) = (is_untouched and is_newest, is_untouched and not is_newest)
 }
 
 // Records a write, in place of the same stage's earlier one.
