@@ -912,3 +912,16 @@ test "a fix that restores an earlier version stays, though a merge then gives a 
   for text in [good_tax, bad_tax] { story.unlock("import re\n{text}") }
   expect story.text() == "import re\n{good_tax}"
 }
+
+test "a method and a function below its class each go where they would go alone" {
+  method = "\n    def tax(self):\n        raise NotImplementedError\n"
+  receipt = "\n\ndef receipt(cart):\n    raise NotImplementedError\n"
+  mine = "class Cart:\n    def total(self):\n        return 0\n"
+  helper = each("", "\n\ndef helper():\n    return 1\n")
+  var story = passed_with(cart_class, "{cart_class}{method}{receipt}", "{mine}{helper}")
+  expect story.text() == "{mine}{method}{helper}{receipt}" and story.asides.is_empty()
+
+  typed = mine.replace("0", "5")
+  story.save("{typed}{helper}")
+  expect story.text() == "{typed}{method}{helper}{receipt}" and story.asides.is_empty()
+}
