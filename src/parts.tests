@@ -1,0 +1,95 @@
+import ./merge
+
+// How a language writes a block, with `>` for its margin.
+table Style   | open: Str | close: Str {
+  indented    | ":\n"     | ""
+  braced      | " \{\n"   | ">}\n"
+  brace_below | "\n>\{\n" | ">}\n"
+  ended       | "\n"      | ">end\n"
+}
+
+fn Style.block(self, depth: Int, header: Str, body: Str) -> Text {
+  margin = "  ".repeat(depth)
+  "{margin}{header}{@open.replace(">", margin)}{body}{@close.replace(">", margin)}"
+}
+
+fn Style.function(self, depth: Int, name: Str, rows: [Text]) -> Text {
+  @block(depth, "def {name}()", rows.map(row => "{"  ".repeat(depth + 1)}{row}\n").join(""))
+}
+
+// What a stage adds at the end of a class, from the inside out.
+type Addition = statement | method | function | class | constant | decorated | commented
+
+// What the candidate has done there.
+data Work { fills_in: Bool, adds_method: Bool, adds_helper: Bool }
+
+data Class { additions: List<Addition>, work: Work }
+
+fn Style.class(self, number: Int, additions: [Addition], work: Work, gap: Str) -> Text {
+  var rows: List<Text> = [if work.fills_in { "mine({number})" } else { "todo" }]
+  if additions.has(:statement) { rows.push("log({number})") }
+  var members: List<Text> = [@function(1, "total", ["start({number})"] + rows)]
+  if work.adds_method { members.push(@function(1, "own{number}", ["mine"])) }
+  if additions.has(:method) { members.push(@function(1, "tax{number}", ["todo"])) }
+
+  var blocks: List<Text> = [@block(0, "class C{number}", members.join("\n"))]
+  if work.adds_helper { blocks.push(@function(0, "helper{number}", ["mine"])) }
+  receipt = @function(0, "receipt{number}", ["todo"])
+  match additions.first_where(each => each is not :statement | :method) {
+    some(:class) => blocks.push(@block(0, "class D{number}", @function(1, "run", ["todo"])))
+    some(:constant) => blocks.push("FEE{number} = 0\n")
+    some(:decorated) => blocks.push("@cache\n{receipt}")
+    some(:commented) => blocks.push("# Prints it.\n{receipt}")
+    some(_) => blocks.push(receipt)
+    none => {}
+  }
+
+  blocks.join(gap)
+}
+
+test "additions that are together in a stage each go where they'd go if added one at a time" (
+  style: Style,
+  has_wide_gaps: Bool,
+  classes: List<Class>,
+) {
+  gap = if has_wide_gaps { "\n\n" } else { "\n" }
+  untouched = Work { fills_in: false, adds_method: false, adds_helper: false }
+  var base = List<Text>(), next = List<Text>(), mine = List<Text>(), wanted = List<Text>()
+  for number, class in classes.first_items(3) {
+    base.push(style.class(number, [], untouched, gap))
+    next.push(style.class(number, class.additions, untouched, gap))
+    mine.push(style.class(number, [], class.work, gap))
+    wanted.push(style.class(number, class.additions, class.work, gap))
+  }
+
+  // Each depth is a stage of its own here, and those are known to merge.
+  var one_by_one = mine.join(gap), earlier = base.join(gap), is_clean = true
+  for depth in reverse 0..=2 {
+    var later = List<Text>()
+    for number, class in classes.first_items(3) {
+      additions = class.additions.filter(each => depth_of(each) >= depth)
+      later.push(style.class(number, additions, untouched, gap))
+    }
+
+    step = merge.merge(earlier, later.join(gap), one_by_one)
+    (one_by_one, earlier) = (step.text.utf8_lossy(), later.join(gap))
+    if not step.clashes.is_empty() { is_clean = false }
+  }
+
+  together = merge.merge(base.join(gap), next.join(gap), mine.join(gap))
+  if classes.first_items(3).all(class => not class.additions.has(:statement)) {
+    expect is_clean and one_by_one == wanted.join(gap)
+  }
+
+  if is_clean {
+    expect together.text.utf8_lossy() == one_by_one and together.clashes.is_empty()
+  }
+}
+
+fn depth_of(addition: Addition) -> Int {
+  match addition {
+    :statement => 2
+    :method => 1
+    else => 0
+  }
+}
