@@ -65,6 +65,8 @@
 - An addition clashes if the lines on both sides of it were changed, if its block is gone, or if the
   candidate has a definition of the same name. It may if its block was moved past others. The file's
   other additions are still merged.
+- Added lines that leave the block they began in, such as a method and a function below its class, are
+  separate additions if each is made of whole statements. Each goes or clashes as it would alone.
 - An addition doesn't go inside a string, a comment or a statement of the candidate's, or above a line
   that has to come first, such as `#!`. A comment or a string at the left edge doesn't end a block. If a
   row of code there hides where the block ends, the addition clashes.

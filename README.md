@@ -160,8 +160,8 @@ define `a` and `c`. A `*` defines nothing, and nor does an indented import, or o
   - This doesn't cover blank lines, the whitespace at a line's ends, or removals.
   - Lines count wherever they are in the file, even in the wrong class, and even if they were there already.
     That they go in the right place is only tested.
-  - A group is a run of added lines, but a decorator for an existing definition is one by itself. Where
-    groups begin and end is only tested.
+  - A group is a run of added lines. It ends where it leaves its block, and a decorator for an existing
+    definition is one by itself. Where groups begin and end is only tested.
   - The diff that finds the added lines isn't proved. That it missed none is checked on every call.
 - **An old buffer that lacks a new name gets it offered again.** Say that a stage after the first brings a new
   name into a file. If a save lacks that name, the watcher's next step for the file is a write or a note,

@@ -87,7 +87,7 @@ fn push_or_join(edit hunks: List<Hunk>, hunk: Hunk) {
   }
 }
 
-fn Hunk.moved(self, by: Int) -> Hunk {
+pub fn Hunk.moved(self, by: Int) -> Hunk {
   Hunk {
     old_start: @old_start + by,
     old_end: @old_end + by,

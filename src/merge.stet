@@ -137,12 +137,14 @@ fn propose(base: [u8], next: [u8], mine: [u8], uses_crlf: Bool) -> (List<Inserti
     reason: Reason = match judge.verdict(hunk, added) {
       :not_needed => continue
       :clash(why) => why
-      :insert_above(target) if target < line => :no_place  // It would reverse the stage's order.
+      // It would reverse the stage's order, unless both are in the same gap between two rows.
+      :insert_above(target) if target < line and not my_lines[target..line].all(lines.is_blank) =>
+        :no_place
       :insert_above(0) | :decorate(Spot { above: 0, .. })
         if mine.starts_with(lines.byte_order_mark) => :no_place
       :insert_above(target) => {
-        line = target
-        insertions.push(Insertion { at: offsets[target], text: with_endings(adapted, uses_crlf) })
+        line = max(line, target)
+        insertions.push(Insertion { at: offsets[line], text: with_endings(adapted, uses_crlf) })
         continue
       }
       :decorate(spot) => {

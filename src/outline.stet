@@ -162,3 +162,26 @@ pub fn Outline.splits_statement(self, slot: Int, indent: Int) -> Bool {
 
 // Whether a line in `slot` would come between a decorator and what it's on.
 pub fn Outline.splits_stack(self, slot: Int) -> Bool { @decorated.has(@end_line(slot)) }
+
+// Whether whole statements with this indent could go just above `line`.
+pub fn Outline.is_between_statements(self, line: Int, indent: Int) -> Bool {
+  slot = @slot_of(line)
+  not (@is_quoted(slot)
+    or @splits_block(slot, indent)
+    or @splits_statement(slot, indent)
+    or @splits_stack(slot))
+}
+
+// Whether the first row from `line` on begins a statement, as `}` and `else:` don't.
+pub fn Outline.starts_statement(self, line: Int) -> Bool {
+  slot = @slot_of(line)
+  slot < @size() and @is_between_statements(line, @indent(slot))
+}
+
+// Returns the line after the block that the first row in `start..end` is in, if a row there is
+// outside it.
+pub fn Outline.block_end(self, start: Int, end: Int) -> Int? {
+  first = @slot_of(start)
+  offset = try @depths[first..@slot_of(end)].find_where(depth => depth < @depths[first])
+  @first_line(first + offset)
+}

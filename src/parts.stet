@@ -1,21 +1,27 @@
 // Divides what a stage changes into the parts that are merged one by one. Lines that are together
 // in the stage's version may belong in different places in the candidate's.
 import ./decorators { Stack }
-import ./definitions { Definition }
+import ./definitions
 import ./hunks { Hunk }
 import ./lines
+import ./outline { Outline }
 
 // Returns the parts in order. Two may have no unchanged line between them.
 pub fn between(before: [[u8]], after: [[u8]]) -> List<Hunk> {
   claim hunks.are_complete(result, before, after)
 
   (given, staged) = (Version(before), Version(after))
-  found = hunks.search(given.keys.map(key => key[..]), staged.keys.map(key => key[..]))
-  hunks.checked(
-    found.flat_map(hunk => cut_off_decorators(trimmed(hunk, before, after), given, staged)),
-    before,
-    after,
-  )
+  keys = staged.keys.map(key => key[..])
+  found = hunks.search(given.keys.map(key => key[..]), keys)
+  runs = found.flat_map(hunk => cut_off_decorators(trimmed(hunk, before, after), given, staged))
+  var parts = List<Hunk>()
+  shape = Outline(after)
+  for index, run in runs {
+    (top, bottom) = (parts.last()?.new_end else 0, runs.get(index + 1)?.new_start else after.size)
+    parts.append(cut_into_blocks(run, top, bottom, keys, shape) else [run])
+  }
+
+  hunks.checked(parts, before, after)
 }
 
 // `stacks` has each definition's decorators, under every line from the first of them down to the
@@ -69,4 +75,40 @@ fn cut_off_decorators(hunk: Hunk, given: Version, staged: Version) -> List<Hunk>
   }
 
   parts.filter(part => part.new_start < part.new_end or not part.only_adds())
+}
+
+// Cuts an addition wherever it leaves the block that it began in, as a method does that has a
+// function below it. Returns none unless that gives several parts, each of whole statements. They
+// stay within the lines `top..bottom`.
+fn cut_into_blocks(
+  whole: Hunk,
+  top: Int,
+  bottom: Int,
+  keys: [[u8]],
+  shape: Outline,
+) -> List<Hunk>? {
+  if not whole.only_adds() or not shape.starts_statement(whole.new_start) { return none }
+
+  // Each part is to bring the blank lines above it.
+  var rest = whole, parts = List<Hunk>()
+  while rest.new_start > top
+      and keys[rest.new_start - 1].is_empty()
+      and keys[rest.new_end - 1].is_empty() {
+    rest = rest.moved(-1)
+  }
+
+  while shape.block_end(rest.new_start, rest.new_end) is some(end) {
+    parts.push(Hunk { ..rest, new_end: end })
+    rest.new_start = end
+
+    // A line that closes the block is the exercise's own, which the diff paired with a later one.
+    while not shape.starts_statement(rest.new_start) {
+      if rest.new_end == bottom or keys[rest.new_start] != keys[rest.new_end] { return none }
+      rest = rest.moved(1)
+    }
+  }
+
+  indent = shape.indent(shape.slot_of(rest.new_start))
+  if parts.is_empty() or not shape.is_between_statements(rest.new_end, indent) { return none }
+  parts + [rest]
 }

@@ -93,3 +93,34 @@ fn depth_of(addition: Addition) -> Int {
     else => 0
   }
 }
+
+fn merged(base: Str, next: Str, mine: Str) -> (Text, List<merge.Reason>) {
+  result = merge.merge(base, next, mine)
+  (result.text.utf8_lossy(), result.clashes.map(clash => clash.reason))
+}
+
+const cart = "class Cart:\n  def total():\n    todo\n"
+const solved = cart.replace("todo", "mine")
+const method = "\n  def tax():\n    todo\n"
+const function = "\n\ndef receipt():\n  todo\n"
+
+test "one of the two is merged though the other clashes" {
+  own = "\n\ndef receipt(x):\n  mine\n"
+  expect merged(cart, "{cart}{method}{function}", "{solved}{own}")
+    == ("{solved}{method}{own}", [:already_defined])
+}
+
+test "both are merged, whatever blank lines the files end with" {
+  (given, own) = (each("", "\n", "\n\n"), each("", "\n", "\n\n"))
+  (text, clashes) = merged("{cart}{given}", "{cart}{method}{function}", "{solved}{own}")
+  expect text.words().list() == "{solved}{method}{function}".words().list() and clashes.is_empty()
+}
+
+test "an addition that carries on a statement, or takes over the rows below it, stays in one piece" {
+  (base, next) = each(
+    ("if a:\n  x\n", "if a:\n  x\n  y\nelse:\n  z\n"),
+    ("def a():\n  x\n  y\n", "def a():\n  x\n  z\ndef b():\n  y\n"),
+  )
+
+  expect between(lines.split(base), lines.split(next)).size == 1
+}
