@@ -124,3 +124,23 @@ test "an addition that carries on a statement, or takes over the rows below it, 
 
   expect between(lines.split(base), lines.split(next)).size == 1
 }
+
+// A class of stubs, or with `body` in each method.
+fn class_of(name: Str, methods: [Text], body: Str = "todo") -> Text {
+  "class {name}:\n{methods.map(each => "  def {each}():\n    {body}\n").join("\n")}"
+}
+
+test "a method isn't doubled or taken away because a new class has one like it" {
+  (given, staged, other): (List<Text>, List<Text>, List<Text>) = each(
+    (["tax", "run"], ["run", "more", "tax"], ["run", "tax"]),
+    (["tax", "run"], ["more", "tax", "run"], ["tax", "run"]),
+  )
+
+  mine = class_of("A", given, "mine")
+  (text, _) =
+    merged(class_of("A", given), "{class_of("A", staged)}\n\n{class_of("B", other)}", mine)
+  own = text.cut_text("class B").0
+  for name in given {
+    expect own.count("def {name}(") == 1 and own.contains("{name}():\n    mine")
+  }
+}
