@@ -144,3 +144,46 @@ test "a method isn't doubled or taken away because a new class has one like it" 
     expect own.count("def {name}(") == 1 and own.contains("{name}():\n    mine")
   }
 }
+
+// With so few names, classes often have methods that are line for line the same.
+table Name | text: Str {
+  add      | "add"
+  run      | "run"
+  tax      | "tax"
+}
+
+data Method { name: Name, is_new: Bool, is_decorated: Bool, moves_to_top: Bool }
+data Group { methods: List<Method>, is_new: Bool }
+
+test "each method stays in its class, once and with its own decorator, however alike others are" (
+  groups: List<Group>,
+) {
+  var base = List<Text>(), next = List<Text>(), mine = List<Text>(), wanted = List<(Text, Text)>()
+  for number, group in groups.first_items(3) {
+    header = "class C{number}:\n"
+    var given = List<Text>(), staged = List<Text>(), own = List<Text>(), seen = Set<Name>()
+    for each in group.methods.first_items(4) {
+      if seen.has(each.name) { continue }
+      seen.add(each.name)
+      (stub, mark) =
+        ("  def {each.name.text}():\n    todo\n", if each.is_decorated { "  @a\n" } else { "" })
+      staged.insert(if each.moves_to_top { 0 } else { staged.size }, "{mark}{stub}")
+      if group.is_new or each.is_new { continue }
+      given.push(stub)
+      own.push(stub.replace("todo", "mine{number}"))
+      is_placed = each.is_decorated and not group.methods.any(other => other.moves_to_top)
+      wanted.push((header, "{if is_placed { mark } else { "" }}{own[own.size - 1]}"))
+    }
+
+    next.push(header + staged.join("\n"))
+    if group.is_new { continue }
+    base.push(header + given.join("\n"))
+    mine.push(header + own.join("\n"))
+  }
+
+  (text, _) = merged(base.join("\n\n"), next.join("\n\n"), mine.join("\n\n"))
+  for (header, block) in wanted {
+    class = (text.cut_text(header).1 else "").cut_text("class").0
+    expect class.contains(block) and class.count(block.replace("  @a\n", "").cut('(').0) == 1
+  }
+}
