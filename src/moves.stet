@@ -3,7 +3,7 @@
 import ./definitions { Definition }
 import ./hunks { Hunk }
 import ./lines
-import ./source { Source }
+import ./source { Scopes, Source }
 
 // A name of any kind, in a scope. Scopes that the stage doesn't keep count as one, with no `owner`,
 // since one may be another renamed.
@@ -12,21 +12,6 @@ data Entry { name: List<u8>, owner: List<u8>? }
 fn Entry.new(definition: Definition, kept: Scopes) -> Entry {
   owner = if kept.has(definition.owner) { some(definition.owner) } else { none }
   Entry { name: definition.name.text, owner }
-}
-
-type Scopes = Set<List<u8>>
-
-// The top level, the classes, and whatever else has a definition in it.
-fn scopes_in(source: Source) -> Scopes {
-  var scopes = Scopes()
-  scopes.add([])
-  for line in source.definitions {
-    definition = line else continue
-    scopes.add(definition.owner)
-    if definition.name.kind is :class { scopes.add(definition.name.text) }
-  }
-
-  scopes
 }
 
 // The signature tells a definition from its overloads.
@@ -69,7 +54,7 @@ pub fn obstructed(base: Source, next: Source, mine: Source, changes: [Hunk]) -> 
   var starts = Set<Int>()
   if changes.all(hunk => hunk.only_adds()) { return starts }
 
-  kept = scopes_in(base).intersection(scopes_in(next))
+  kept = base.scopes().intersection(next.scopes())
   (earlier, later) = (Catalog(base, kept), Catalog(next, kept))
   doubled = doubled_lines(earlier, later, mine, kept)
   for index, hunk in changes {
@@ -109,7 +94,7 @@ fn doubled_lines(earlier: Catalog, later: Catalog, mine: Source, kept: Scopes) -
     own.add(Entry(definition, kept))
   }
 
-  my_scopes = scopes_in(mine)
+  my_scopes = mine.scopes()
   List.filled_by(later.source.lines.size, number => {
     Definition { name, owner, .. } = later.source.definitions[number] else return false
     signed = later.of_lines[number]

@@ -1,24 +1,26 @@
 // Divides what a stage changes into the parts that are merged one by one. Lines that are together
 // in the stage's version may belong in different places in the candidate's.
 import ./decorators { Stack }
-import ./definitions
+import ./definitions { Definition }
 import ./hunks { Hunk }
 import ./lines
 import ./outline { Outline }
+import ./source { Scopes, Source }
 
 // Returns the parts in order. Two may have no unchanged line between them.
 pub fn between(before: [[u8]], after: [[u8]]) -> List<Hunk> {
   claim hunks.are_complete(result, before, after)
 
-  (given, staged) = (Version(before), Version(after))
+  (base, next) = (Source(before), Source(after))
+  kept = base.scopes().intersection(next.scopes())
+  (given, staged) = (Version(base, kept), Version(next, kept))
   keys = staged.keys.map(key => key[..])
   found = hunks.search(given.keys.map(key => key[..]), keys)
   runs = found.flat_map(hunk => cut_off_decorators(trimmed(hunk, before, after), given, staged))
   var parts = List<Hunk>()
-  shape = Outline(after)
   for index, run in runs {
     (top, bottom) = (parts.last()?.new_end else 0, runs.get(index + 1)?.new_start else after.size)
-    parts.append(cut_into_blocks(run, top, bottom, keys, shape) else [run])
+    parts.append(cut_into_blocks(run, top, bottom, keys, next.outline) else [run])
   }
 
   hunks.checked(parts, before, after)
@@ -28,16 +30,21 @@ pub fn between(before: [[u8]], after: [[u8]]) -> List<Hunk> {
 // definition.
 type Version { keys: List<List<u8>>, stacks: Map<Int, Frozen<Stack>> }
 
-// A decorator's key includes the name that it's on. Otherwise a new function could seem to begin
-// below the decorator of an old one, and take that from the candidate's.
-fn Version.new(all_lines: [[u8]]) -> Version {
-  var version = Version { keys: all_lines.map(line => copy lines.key(line)), stacks: Map() }
-  defined = definitions.of_lines(all_lines)
-  for stack in decorators.stacks(all_lines) {
-    subject = defined[stack.subject] else continue
+// A method's key includes its scope, and a decorator's what it's on. Otherwise an old method could
+// seem to be a new class's, or an old decorator a new function's, and the candidate's would go
+// there.
+fn Version.new(source: Source, kept: Scopes) -> Version {
+  var version = Version { keys: source.lines.map(line => copy lines.key(line)), stacks: Map() }
+  for number, line in source.definitions {
+    version.keys[number].extend(scope_tag(line else continue, kept))
+  }
+
+  for stack in decorators.stacks(source.lines) {
+    subject = source.definitions[stack.subject] else continue
+    tag = concat(["\n", subject.name.text, scope_tag(subject, kept)])
     for decorator in stack.decorators {
       for edit key in version.keys[decorator.start..decorator.end] {
-        if not key.is_empty() { key.extend(concat(["\n", subject.name.text])) }
+        if not key.is_empty() { key.extend(tag) }
       }
     }
 
@@ -46,6 +53,12 @@ fn Version.new(all_lines: [[u8]]) -> Version {
   }
 
   version
+}
+
+// Scopes that the stage doesn't keep count as one, since one may be another renamed.
+fn scope_tag(definition: Definition, kept: Scopes) -> List<u8> {
+  if definition.owner.is_empty() { return [] }
+  concat(["\n", if kept.has(definition.owner) { definition.owner[..] } else { "" }])
 }
 
 // Renaming a definition changes the keys of its decorators, though not their lines.
