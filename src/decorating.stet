@@ -15,32 +15,53 @@ pub data Spot { given: Int, own: Int, above: Int }
 
 // Returns a finding for each part that only adds a decorator, by the line that it starts at.
 pub fn find(base: Source, next: Source, mine: Source, parts: [Hunk]) -> Map<Int, Finding> {
-  ends = Map.of(parts.filter(part => part.only_adds()), part => (part.new_start, part.new_end))
-  var added = List<(Int, read Stack, Int)>(), findings = Map<Int, Finding>()
-  stacks = decorators.stacks(next.lines)
-  for stack in stacks {
-    for index, decorator in stack.decorators {
-      for start in [decorator.lead, decorator.start] {
-        if ends.get(start) is some(end) and decorator.end <= end <= stack.subject {
-          added.push((start, stack, index))
-        }
-      }
-    }
-  }
-
+  added = added_by(parts, next)
+  var findings = Map<Int, Finding>()
   if added.is_empty() { return findings }
+
   (earlier, later, own) = (Index(base), Index(next), Index(mine))
   my_stacks = Map.of(decorators.stacks(mine.lines), stack => (stack.subject, stack.decorators))
-  for (start, stack, index) in added {
-    findings[start] = if counterpart(stack.subject, earlier, later, own) is some(subject) {
-      my_stack = Stack { decorators: my_stacks.get(subject) else [], subject }
-      place(start, stack, index, next.lines, my_stack, mine.lines)
+  for start, each in added {
+    findings[start] = if counterpart(each.subject, earlier, later, own) is some(subject) {
+      place(
+        each,
+        next.lines,
+        Stack { decorators: my_stacks.get(subject) else [], subject },
+        mine.lines,
+      )
     } else {
       :has_no_subject
     }
   }
 
   findings
+}
+
+// `outer` are those above it on the same subject.
+data Added { decorator: Decorator, has_comment: Bool, outer: List<Decorator>, subject: Int }
+
+fn added_by(parts: [Hunk], next: Source) -> Map<Int, Added> {
+  var by_first_row = Map<Int, Hunk>(), added = Map<Int, Added>()
+  for part in parts.filter(each => each.only_adds()) {
+    offset = next.lines[part.new_start..part.new_end].find_where(line => not lines.is_blank(line))
+    by_first_row[part.new_start + (offset else continue)] = part
+  }
+
+  for stack in decorators.stacks(next.lines) {
+    for index, decorator in stack.decorators {
+      part = by_first_row.get(decorator.start) else by_first_row.get(decorator.lead) else continue
+      if decorator.end <= part.new_end <= stack.subject {
+        added[part.new_start] = Added {
+          decorator,
+          has_comment: not by_first_row.has(decorator.start),
+          outer: stack.decorators[..index],
+          subject: stack.subject,
+        }
+      }
+    }
+  }
+
+  added
 }
 
 // What a row is known by: the names of the blocks around it and its own, or the text of any that
@@ -88,24 +109,16 @@ fn counterpart(line: Int, base: Index, next: Index, mine: Index) -> Int? {
 }
 
 // The decorator goes below the last of those that the stage has above it, or else on top.
-fn place(
-  start: Int,
-  stack: Stack,
-  index: Int,
-  next: [[u8]],
-  my_stack: Stack,
-  mine: [[u8]],
-) -> Finding {
+fn place(added: Added, next: [[u8]], my_stack: Stack, mine: [[u8]]) -> Finding {
   own = my_stack.decorators
-  added = stack.decorators[index]
-  if own.first_where(each => text_of(each, mine) == text_of(added, next)) is some(same) {
-    return :is_there(if start < added.start { same.lead } else { same.start })
+  if own.first_where(each => text_of(each, mine) == text_of(added.decorator, next)) is some(same) {
+    return :is_there(if added.has_comment { same.lead } else { same.start })
   }
 
-  outer = stack.decorators[..index].map(each => copy text_of(each, next).cut('(').0)
+  outer = added.outer.map(each => copy text_of(each, next).cut('(').0)
   last_outer = own.last_where(each => outer.has(text_of(each, mine).cut('(').0))
   above = last_outer?.end else own.first()?.start else my_stack.subject
-  :goes(Spot { given: stack.subject, own: my_stack.subject, above })
+  :goes(Spot { given: added.subject, own: my_stack.subject, above })
 }
 
 // Without its indentation, or a comment at the end of a line.

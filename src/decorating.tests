@@ -186,3 +186,10 @@ test "a line that starts with @ and isn't a decorator is merged like any other" 
   expect merged(base, base.replace(":\n", ":\n\t@echo making\n"), mine)
     == (mine.replace(":\n", ":\n\t@echo making\n"), [])
 }
+
+test "blank lines that are added just above a decorator come with it" {
+  (start, method) = ("class A:\n  x = 1\n", "\n  def m():\n    y\n")
+  (given, own) = ("def f():\n  x\n", "def f(a):\n  z\n")
+  expect merged("{start}\n\n{given}", "{start}{method}\n\n@cache\n{given}", "{start}\n\n{own}")
+    == ("{start}{method}\n\n@cache\n{own}", [])
+}

@@ -83,11 +83,15 @@ fn cut_off_decorators(hunk: Hunk, given: Version, staged: Version) -> List<Hunk>
   for decorator in stack.decorators {
     start = if decorator.lead >= hunk.new_start { decorator.lead } else { decorator.start }
     if start < hunk.new_start or decorator.end > hunk.new_end { continue }
+
+    // Blank lines alone would never be merged, so they stay with the decorator.
+    is_first = staged.keys[hunk.new_start..start].all(key => key.is_empty())
+    if is_first and hunk.only_adds() { continue }
     parts[parts.size - 1].new_end = start
     parts.push(Hunk { ..hunk, old_start: hunk.old_end, new_start: start })
   }
 
-  parts.filter(part => part.new_start < part.new_end or not part.only_adds())
+  parts
 }
 
 // Cuts an addition wherever it leaves the block that it began in, as a method does that has a
