@@ -149,7 +149,10 @@ fn propose(base: [u8], next: [u8], mine: [u8], uses_crlf: Bool) -> (List<Inserti
       }
       :decorate(spot) => {
         (from, to) = (lines.margin(new_lines[spot.given]), lines.margin(my_lines[spot.own]))
-        text = with_endings(indentation.shift(adapted, from, to), uses_crlf)
+        shifted = indentation.shift(adapted, from, to)
+        prove shifted.map(each => each.trim()) == added.map(each => each.trim())
+        text = with_endings(shifted, uses_crlf)
+        prove rows.of_text(text) == rows.of_lines(added)
         decorators.push(Insertion { at: offsets[spot.above], text })
         continue
       }
