@@ -135,7 +135,7 @@ define `a` and `c`. A `*` defines nothing, and nor does an indented import, or o
 - **A merge loses no line.** It keeps every line of the candidate's file, byte for byte and in order. At most,
   an unended last line gains its line ending. The only other change that the watcher sets out to make to a file is
   to replace one that's exactly one of the exercise's versions of it, as a later stage is first brought in.
-  - A file that they've changed into anything but one of the exercise's versions is their own, and isn't
+  - A delivered file that they've changed into anything but one of the exercise's versions is their own, and isn't
     replaced. No merge ends that, even one that gives exactly a stage's version. Only a save that changes the
     file into the newest version does.
   - Telling an earlier version that they've restored from an untouched old buffer is only tested.

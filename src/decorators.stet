@@ -59,18 +59,22 @@ fn size_of(source: [[u8]], contexts: [Context]) -> Int? {
     last = number
   }
 
-  ending = quoting.code_in(source[last]).trim().last()
-  if last > 0 and ending is some(')' | ']') { last + 1 } else { none }
+  // A `//` that divides is taken for a comment, so the line's very end counts too.
+  endings = [quoting.code_in(source[last]).trim().last(), source[last].trim().last()]
+  if endings.any(ending => ending is some(')' | ']')) { last + 1 } else { none }
 }
 
 // Returns none if the line has more than decorators, as `@count = 0` and `@Inject Cart cart;` do.
 fn brackets_left_open(text: [u8]) -> Int? {
   var depth = 0, is_in_name = false
-  for byte in quoting.code_in(text).cut_bytes("/*").0 {
+  code = quoting.code_in(text)
+  for at, byte in code {
     if byte is '(' | '[' or (byte == '{' and depth > 0) {
       depth += 1
     } else if depth > 0 {
       if byte is ')' | ']' | '}' { depth -= 1 }
+    } else if quoting.starts_comment(code[at..]) and not code[at..].starts_with("#[") {
+      break
     } else if byte is '@' | '#' or byte.is_space() {
       is_in_name = byte == '@'
     } else if not (is_in_name and is_name_byte(byte)) {
@@ -82,5 +86,5 @@ fn brackets_left_open(text: [u8]) -> Int? {
 }
 
 fn is_name_byte(byte: u8) -> Bool {
-  byte.is_letter() or byte.is_digit() or byte is '_' | '$' | '.' | ':' or byte >= 0x80
+  byte.is_letter() or byte.is_digit() or byte is '_' | '$' | '.' | ':' | '<' | '>' or byte >= 0x80
 }

@@ -14,6 +14,7 @@ test roles {
   "@a.b(1)\nc\n@d = 1\ne\n"                   => "@!.."
   "#[a]\n\n// b\n@c @d  # e f\ng\n"           => "@..@!"
   "@a(\n  ')',\n# b\n)  # c\nd\n"             => "@@@@!"
+  "@a #b c\n@d<E>() /* f */\n@g(4 // 2)\nh\n" => "@@@!"
   "@a(1,\n   2)\n@b(\{\n  c: 1,\n})\nd\n"     => "@@@@@!"
   "@a('''\nb\n''')\nc\n"                      => "@@@!"
   "@Inject Cart cart;\n@A(\n  1\n) int b;\nc" => "....."
