@@ -193,3 +193,9 @@ test "blank lines that are added just above a decorator come with it" {
   expect merged("{start}\n\n{given}", "{start}{method}\n\n@cache\n{given}", "{start}\n\n{own}")
     == ("{start}{method}\n\n@cache\n{own}", [])
 }
+
+test "a struct with no fields is a definition, so it's found once they've been filled in" {
+  (given, own, other) = ("struct Cart;\n", "pub struct Cart \{\n  n: u8,\n}\n", "use a;\nuse b;\n")
+  expect_decorated("+{given}", "struct Line;\n+{own}", "#[derive(Debug)]\n")
+  expect merged("{given}{other}", "{other}{given}", "{own}{other}") == ("{own}{other}", [:moved])
+}

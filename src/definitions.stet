@@ -117,7 +117,7 @@ fn after_keyword(text: [u8]) -> Name? {
     if is_function or class_words.has(word) {
       (name, tail) = split_name(rest)
       is_header =
-        tail.is_empty() or "(\{[<:=?!#/".has(tail[0]) or after_class_name.has(tail.cut(' ').0)
+        tail.is_empty() or "(\{[<:;=?!#/".has(tail[0]) or after_class_name.has(tail.cut(' ').0)
       if is_header and not name.is_empty() {
         return Name { text: name, kind: if is_function { :function } else { :class } }
       }
