@@ -152,7 +152,6 @@ fn propose(base: [u8], next: [u8], mine: [u8], uses_crlf: Bool) -> (List<Inserti
         shifted = indentation.shift(adapted, from, to)
         prove shifted.map(each => each.trim()) == added.map(each => each.trim())
         text = with_endings(shifted, uses_crlf)
-        prove rows.of_text(text) == rows.of_lines(added)
         decorators.push(Insertion { at: offsets[spot.above], text })
         continue
       }

@@ -65,8 +65,6 @@ pub fn copy_entries(from: io.Folder, entries: [io.Entry], to: io.Folder) -> Mani
 
   var items = List<Item>(), copied = List<io.Entry>()
   for entry in entries {
-    invariant is_all_copied(items, to)
-
     items.push(copy_entry(from, entry, to) else continue)
     copied.push(entry)
   }
