@@ -80,13 +80,13 @@ other folder or link at its top starts with a digit, as `3_receipt` does.
 A check starts in the private copy, and passes by exiting with 0. Each file there has the time of last change
 that it has in the candidate's folder, so `make` rebuilds the same things. The candidate isn't given the checks.
 A run may begin with any of them, so none should count on another having just run.
-To have a stage merge cleanly, leave the earlier stubs as they were and only add lines, and indent
+To give a stage its best chance of merging cleanly, leave the earlier stubs as they were and only add lines, and indent
 every block by the same step, so that additions can follow a candidate who changes it. Editors'
 temporary files, `.git/`, `*.log` and a few others are ignored already (src/ignored.stet).
 
 ## What counts as a definition
 
-A stub isn't merged into a file where the candidate has defined its name. Until they've seen it, it's
+Within the limits below, a stub isn't merged where the candidate has defined its name. Until they've seen it, it's
 offered again after any save that doesn't define its name in the same class, or at the top level if
 that's where it was. These forms are recognized, after any modifiers such as `export` or `static`.
 **Others may be missed.**
@@ -115,6 +115,13 @@ define `a` and `c`. A `*` defines nothing, and nor does an indented import, or o
 
 ## Limits
 
+- A method whose class is gone can join an unrelated class.
+- In a class that the candidate has renamed, a stub can override their method.
+- `let tax;`, `var Tax int = 20`, `type Cents int` and `private int tax;` aren't recognized as definitions.
+- An old buffer that the candidate has typed in can undo a stage's removal with no note.
+- An addition can clash only because the candidate has its first line elsewhere, or because the one next to it clashes.
+- Backticks in two Python strings can cause a false note.
+- Taking the candidate's indentation can change a triple-quoted string that starts its own line.
 - If the candidate themselves changes a file into exactly the newest version, it's the exercise's again, and
   a later stage may change or remove its lines. So is a file of theirs that's exactly a stage's new file.
 - What the candidate copies in from alongside counts as theirs in the diff.
