@@ -1,5 +1,6 @@
 import ./forms { Form }
 import ./merge
+import ./merging { merged }
 
 // The lines of a decorator. Some are alike, as those in a real file are.
 table Mark  | rows: Str {
@@ -102,11 +103,6 @@ test "each definition ends up with just its own decorators, however the candidat
   for block in wanted { expect has_exactly(text, block) }
   for (name, block) in added { expect has_exactly(text, block) or not text.contains(name) }
   if added.is_empty() { expect result.clashes.is_empty() != is_clash_due }
-}
-
-fn merged(base: Str, next: Str, mine: Str) -> (Text, List<merge.Reason>) {
-  result = merge.merge(base, next, mine)
-  (result.text.utf8_lossy(), result.clashes.map(clash => clash.reason))
 }
 
 // The `+` marks where the stage puts its decorator in `base`, and where that belongs in `mine`.

@@ -3,9 +3,8 @@ import file_details
 import sim
 import tasks
 import ./cart
-import server/scenarios {
-  HostProcess, main_host, read_file, read_file_bytes, run_command, start_command, wait, write_file,
-}
+import ./interview { add_check, on_disk, rename, save, start_watcher, times_in_timeline }
+import server/scenarios { read_file, read_file_bytes, run_command, start_command, wait, write_file }
 
 const stage_one = "def a():\n  todo\n"
 const stage_two = "def a():\n  todo\n\ndef b():\n  todo\n"
@@ -58,46 +57,19 @@ fn with_cart(scene: fn()) {
 
 fn with_files(files: List<(Str, [u8])>, scene: fn()) {
   scenarios.run(main, autostart: false, files: files, other_programs: fake_check, () => {
-    for number in 1..=3 {
-      write_file("ex/{number}-part/checks/test", "#!")
-      on_disk(() => file_details.chmod("ex/{number}-part/checks/test", 0o755))
-    }
-
+    for number in 1..=3 { add_check("{number}-part") }
     on_disk(() => io.sync_tree("ex"))
     scene()
   })
 }
 
-fn on_disk(action: fn() fails io.Error) {
-  main_host().run_function(() => action() catch e { panic("{e}") })
-}
-
-fn start_watcher() -> HostProcess {
-  watcher = start_command("watch ex work session")
-  wait(10s)
-  watcher
-}
-
-// Saves a file, and gives the watcher time to do all that follows from it.
-fn save(name: Str, contents: Str) {
-  write_file("work/{name}", contents)
-  wait(10s)
-}
-
 fn pass(stage: Int) { save("answers", "solved {stage}") }
-
-fn rename(from: Str, to: Str) {
-  on_disk(() => io.rename("work/{from}", "work/{to}"))
-  wait(10s)
-}
 
 fn files_alongside() -> List<Text> {
   var names = List<Text>()
   on_disk(() => { names = io.list_names("work") })
   names.filter(name => name.contains(".stage-"))
 }
-
-fn times_in_timeline(words: Str) -> Int { run_command("timeline session").stdout.count(words) }
 
 test "an interview goes from the first stage to the last" with scenarios {
   with_exercise(() => {
@@ -140,8 +112,7 @@ test "a save during the checks doesn't change their copy, and isn't lost in the 
 
 test "checks that pass on two different copies unlock nothing" with scenarios {
   with_exercise(() => {
-    write_file("ex/1-part/checks/meddle", "#!")
-    on_disk(() => file_details.chmod("ex/1-part/checks/meddle", 0o755))
+    add_check("1-part", "meddle")
     _ = start_watcher()
     expect times_in_timeline("a check altered the private copy") == 1
     expect times_in_timeline("Passed 0 of 3") == 1 and read_file("work/a.py") == stage_one

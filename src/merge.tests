@@ -1,9 +1,5 @@
 import ./forms { Form, Mention, file_of }
-
-fn merged(base: Str, next: Str, mine: Str) -> (Text, List<Reason>) {
-  result = merge(base, next, mine)
-  (result.text.utf8_lossy(), result.clashes.map(clash => clash.reason))
-}
+import ./merging { merged }
 
 const stub = "def a():\n  pass\n"
 const two_stubs = "def a():\n  pass\n\ndef b(x):\n  pass\n"

@@ -1,4 +1,5 @@
 import ./merge
+import ./merging { merged }
 
 // How a language writes a block, with `>` for its margin.
 table Style   | open: Str | close: Str {
@@ -92,11 +93,6 @@ fn depth_of(addition: Addition) -> Int {
     :method => 1
     else => 0
   }
-}
-
-fn merged(base: Str, next: Str, mine: Str) -> (Text, List<merge.Reason>) {
-  result = merge.merge(base, next, mine)
-  (result.text.utf8_lossy(), result.clashes.map(clash => clash.reason))
 }
 
 const cart = "class Cart:\n  def total():\n    todo\n"

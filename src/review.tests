@@ -6,10 +6,10 @@ import ./checks
 import ./copies
 import ./exercise
 import ./ignored
+import ./interview { add_check, on_disk, rename, save, start_watcher }
 import ./main
 import server/scenarios {
-  CommandResult, HostProcess, main_host, read_file, read_file_bytes, run_command, start_command,
-  wait, write_file,
+  CommandResult, HostProcess, main_host, read_file, read_file_bytes, run_command, wait, write_file,
 }
 
 const first_task = "Add up the cart.\n"
@@ -33,41 +33,15 @@ fn with_interview(scene: fn(HostProcess)) {
   files: List<(Str, [u8])> = [
     ("ex/1-totals/files/cart.py", cart.first),
     ("ex/1-totals/files/TASK.md", first_task),
-    ("ex/1-totals/checks/test", "#!"),
     ("ex/2-coupons/files/cart.py", cart.second),
     ("ex/2-coupons/files/TASK.md", second_task),
-    ("ex/2-coupons/checks/test", "#!"),
   ]
 
   scenarios.run(main.main, autostart: false, files: files, other_programs: fake_check, () => {
-    on_disk(() => {
-      for stage in ["1-totals", "2-coupons"] { file_details.chmod("ex/{stage}/checks/test", 0o755) }
-      io.sync_tree("ex")
-    })
-
+    for stage in ["1-totals", "2-coupons"] { add_check(stage) }
+    on_disk(() => io.sync_tree("ex"))
     scene(start_watcher())
   })
-}
-
-fn on_disk(action: fn() fails io.Error) {
-  main_host().run_function(() => action() catch e { panic("{e}") })
-}
-
-fn start_watcher() -> HostProcess {
-  watcher = start_command("watch ex work session")
-  wait(10s)
-  watcher
-}
-
-// Saves a file, and gives the watcher time to do all that follows from it.
-fn save(name: Str, contents: [u8]) {
-  write_file("work/{name}", contents)
-  wait(10s)
-}
-
-fn rename(from: Str, to: Str) {
-  on_disk(() => io.rename("work/{from}", "work/{to}"))
-  wait(10s)
 }
 
 type Files = Map<Text, List<u8>>
@@ -443,12 +417,8 @@ fn with_older_session(stage: Int, scene: fn()) {
     if stage == 2 { save("cart.py", cart.solved) }
     watcher.signal(:kill)
     write_file("session/state", older_states[stage - 1].1)
-    write_file("ex/3-last/checks/test", "#!")
-    on_disk(() => {
-      file_details.chmod("ex/3-last/checks/test", 0o755)
-      io.remove_tree("session/copies")
-    })
-
+    add_check("3-last")
+    on_disk(() => io.remove_tree("session/copies"))
     scene()
   })
 }
@@ -468,8 +438,7 @@ test "an older session resumes, and keeps copies from then on" with scenarios {
 
 test "an older session picks up from the last failure in its timeline" with scenarios {
   with_older_session(2, () => {
-    write_file("ex/2-coupons/checks/earlier", "#!")
-    on_disk(() => file_details.chmod("ex/2-coupons/checks/earlier", 0o755))
+    add_check("2-coupons", "earlier")
     expect start_watcher().stdout().ends_with("from test\ncheck test failed with exit code 1\n")
   })
 }

@@ -1,10 +1,8 @@
 // These tests follow which checks the real main starts, on a simulated machine.
-import file_details
 import sim
+import ./interview { add_check, on_disk, save, start_watcher, times_in_timeline }
 import ./main
-import server/scenarios {
-  HostProcess, main_host, read_file, run_command, start_command, wait, write_file,
-}
+import server/scenarios { HostProcess, read_file, run_command, wait, write_file }
 
 // Each check adds its name to a list as it starts. In stage 1, `a` and `b` take 2 s and pass, `c`
 // wants "sum" and `d` wants "100". In stage 2, `a` passes and `d` fails.
@@ -52,26 +50,12 @@ fn with_checks(names: [Str], scene: fn()) {
   })
 }
 
-fn add_check(stage: Str, name: Str) {
-  write_file("ex/{stage}/checks/{name}", "#!")
-  on_disk(() => file_details.chmod("ex/{stage}/checks/{name}", 0o755))
-}
+// A run here takes several checks, and one of them may wait for its time limit.
+const long_run = 20s
 
-fn on_disk(action: fn() fails io.Error) {
-  main_host().run_function(() => action() catch e { panic("{e}") })
-}
+fn start_with_timeout() -> HostProcess { start_watcher("--timeout 3s", then_wait: long_run) }
 
-fn start_watcher() -> HostProcess {
-  watcher = start_command("watch ex work session --timeout 3s")
-  wait(20s)
-  watcher
-}
-
-// Saves cart.py, and gives the watcher time to do all that follows from it.
-fn save(contents: Str) {
-  write_file("work/cart.py", contents)
-  wait(20s)
-}
+fn save_cart(contents: Str) { save("cart.py", contents, then_wait: long_run) }
 
 fn stop(watcher: HostProcess) {
   watcher.signal(:term)
@@ -85,7 +69,7 @@ fn newly_started() -> Text {
   list.lines().join(" ")
 }
 
-fn timeline_has(words: Str) -> Bool { run_command("timeline session").stdout.contains(words) }
+fn timeline_has(words: Str) -> Bool { times_in_timeline(words) > 0 }
 
 const first_stage = "== Stage 1 of 2: 1-cart ==\n"
 const from_the_top = "running the checks\n"
@@ -97,9 +81,9 @@ const d_failed = "check d failed with exit code 1\n"
 // The candidate has made one save, and `c` has failed twice.
 fn stuck_on_c(scene: fn(HostProcess)) {
   with_checks(["a", "b", "c", "d"], () => {
-    watcher = start_watcher()
+    watcher = start_with_timeout()
     expect newly_started() == "a b c"
-    save("# try")
+    save_cart("# try")
     expect newly_started() == "c"
     scene(watcher)
   })
@@ -116,12 +100,12 @@ test "a save runs just the check that failed, and shows its new output" with sce
 test "the place moves with each failure, and a new stage begins with its first check"
     with scenarios {
   stuck_on_c(watcher => {
-    save("sum")
+    save_cart("sum")
     expect newly_started() == "c d" and watcher.stdout().ends_with("{from_c}{d_failed}")
-    save("sum 10")
+    save_cart("sum 10")
     expect newly_started() == "d" and watcher.stdout().ends_with("{from_d}{d_failed}")
 
-    save("sum 100")
+    save_cart("sum 100")
     expect newly_started() == "d a b c a d"
     expect watcher.stdout()
       .ends_with("{from_d}all checks passed\n== Stage 2 of 2: 2-next ==\n{from_the_top}{d_failed}")
@@ -134,11 +118,11 @@ test "the place moves with each failure, and a new stage begins with its first c
 test "a save that mends the failing check and breaks an earlier one unlocks nothing"
     with scenarios {
   stuck_on_c(watcher => {
-    save("sum")
-    save("100")
+    save_cart("sum")
+    save_cart("100")
     expect newly_started() == "c d d a b c" and timeline_has("Passed 0 of 2")
     expect watcher.stdout().ends_with("{from_d}{c_failed}  | 100\n")
-    save("100 again")
+    save_cart("100 again")
     expect newly_started() == "c"
   })
 }
@@ -146,7 +130,7 @@ test "a save that mends the failing check and breaks an earlier one unlocks noth
 test "the place is kept when the watcher is killed" with scenarios {
   stuck_on_c(watcher => {
     watcher.signal(:kill)
-    expect start_watcher().stdout() == "{first_stage}{from_c}{c_failed}  | # try\n"
+    expect start_with_timeout().stdout() == "{first_stage}{from_c}{c_failed}  | # try\n"
     expect newly_started() == "c"
   })
 }
@@ -154,13 +138,13 @@ test "the place is kept when the watcher is killed" with scenarios {
 test "a check that ran out of time is picked up from, even after a stop while it runs"
     with scenarios {
   stuck_on_c(watcher => {
-    save("loop")
+    save_cart("loop")
     expect watcher.stdout().ends_with("{from_c}check c ran out of time\n")
     write_file("work/cart.py", "loop again")
     wait(2s)
     stop(watcher)
-    save("# try")
-    _ = start_watcher()
+    save_cart("# try")
+    _ = start_with_timeout()
     expect newly_started() == "c c c"
   })
 }
@@ -169,15 +153,15 @@ test "a run begins with the first check if the one that failed was removed" with
   stuck_on_c(watcher => {
     stop(watcher)
     on_disk(() => io.remove("ex/1-cart/checks/c"))
-    expect start_watcher().stdout() == "{first_stage}{from_the_top}{d_failed}"
+    expect start_with_timeout().stdout() == "{first_stage}{from_the_top}{d_failed}"
     expect newly_started() == "a b d"
   })
 }
 
 test "a run that picks up from the stage's first check doesn't name it" with scenarios {
   with_checks(["c", "d"], () => {
-    watcher = start_watcher()
-    save("# try")
+    watcher = start_with_timeout()
+    save_cart("# try")
     expect watcher.stdout().count(from_the_top) == 2 and newly_started() == "c c"
   })
 }
@@ -189,36 +173,36 @@ test "a run that's cut short doesn't move the place, though it had got further" 
     wait(2s)
     if is_killed { watcher.signal(:kill) } else { stop(watcher) }
     expect newly_started() == "c d a"
-    save("# try")
-    _ = start_watcher()
+    save_cart("# try")
+    _ = start_with_timeout()
     expect newly_started() == "c"
   })
 }
 
 test "a check that's added before the place has to pass too, but only after it" with scenarios {
   with_checks(["b", "d"], () => {
-    stop(start_watcher())
+    stop(start_with_timeout())
     add_check("1-cart", "c")
-    expect start_watcher().stdout().contains(from_d) and newly_started() == "b d d"
-    save("100")
+    expect start_with_timeout().stdout().contains(from_d) and newly_started() == "b d d"
+    save_cart("100")
     expect newly_started() == "d b c" and timeline_has("Passed 0 of 2")
   })
 }
 
 test "a last check that alters the copy doesn't spoil every later run" with scenarios {
   with_checks(["a", "meddle"], () => {
-    watcher = start_watcher()
-    save("sum")
+    watcher = start_with_timeout()
+    save_cart("sum")
     expect newly_started() == "a meddle meddle a" and timeline_has("altered the private copy")
-    save("sum")
+    save_cart("sum")
     expect watcher.stdout().contains("doesn't count\n{from_the_top}all checks passed\n")
   })
 }
 
 test "a check's name is made safe to print" with scenarios {
   with_checks(["a", "z\u{1b}"], () => {
-    watcher = start_watcher()
-    save("# try")
+    watcher = start_with_timeout()
+    save_cart("# try")
     expect watcher.stdout().contains("running the checks, from z\u{fffd}\n")
   })
 }
@@ -231,14 +215,14 @@ test "the place is the timeline's last failure, wherever the watcher is killed" 
   operation = each(1..=file_operations)
   stuck_on_c(watcher => {
     (_, interruption) =
-      sim.pause_at_file_operation(operation, 1m, () => save("sum"), _ => watcher.signal(:kill))
+      sim.pause_at_file_operation(operation, 1m, () => save_cart("sum"), _ => watcher.signal(:kill))
     if operation == 1 { expect interruption is not none }
     if operation == file_operations { expect interruption is none }
     watcher.signal(:kill)
     has_moved = timeline_has("check d failed")
     if watcher.stdout().contains(d_failed) { expect has_moved }
     _ = newly_started()
-    _ = start_watcher()
+    _ = start_with_timeout()
     expect newly_started() == if has_moved { "d" } else { "c d" }
   })
 }
@@ -253,7 +237,7 @@ test "a kill, a power cut or a failing disk doesn't lose the place" with scenari
 
     simulate(() => wait(10s))
     watcher.signal(:kill)
-    expect start_watcher().stdout() == "{first_stage}{from_c}{c_failed}  | # again\n"
+    expect start_with_timeout().stdout() == "{first_stage}{from_c}{c_failed}  | # again\n"
     expect newly_started().words().all(name => name == "c")
   })
 }
@@ -265,15 +249,15 @@ test "the checks that start are those that a plain model gives" (attempts: Attem
     with scenarios {
   set_time_limit(120s)
   with_checks(["a", "b", "c", "d"], () => {
-    var watcher = start_watcher()
+    var watcher = start_with_timeout()
     var place = "c"
     expect newly_started() == "a b c"
     for number, attempt in attempts {
       cart = "try {number}{if attempt.has_sum { " sum" } else { "" }}"
         + if attempt.has_100 { " 100" } else { "" }
       if attempt.is_restarted { watcher.signal(:kill) }
-      save(cart)
-      if attempt.is_restarted { watcher = start_watcher() }
+      save_cart(cart)
+      if attempt.is_restarted { watcher = start_with_timeout() }
 
       (expected, failed) = match (place, attempt.has_sum, attempt.has_100) {
         ("c", false, _) => ("c", "c")
