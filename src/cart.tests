@@ -10,3 +10,4 @@ pub const done =
   "{solved}\n\ndef discount(cart, percent):\n    return total(cart) * percent // 100\n"
 
 pub const raises = "def total(cart):\n    raise NotImplementedError\n"
+pub const in_class = "class Cart:\n    def total(self):\n        raise NotImplementedError\n"

@@ -1,6 +1,8 @@
 import ./forms { Form }
 import ./merge
 import ./merging { merged }
+import ./cart
+import ./story { passed_with }
 
 // The lines of a decorator. Some are alike, as those in a real file are.
 table Mark  | rows: Str {
@@ -194,4 +196,41 @@ test "a struct with no fields is a definition, so it's found once they've been f
   (given, own, other) = ("struct Cart;\n", "pub struct Cart \{\n  n: u8,\n}\n", "use a;\nuse b;\n")
   expect_decorated("+{given}", "struct Line;\n+{own}", "#[derive(Debug)]\n")
   expect merged("{given}{other}", "{other}{given}", "{own}{other}") == ("{own}{other}", [:moved])
+}
+
+const price_stub = "import functools\n\n\ndef price(name):\n    raise NotImplementedError\n"
+const cached_price = price_stub.replace("def", "@functools.cache\ndef")
+const load = "def load(names):\n    return \{}\n"
+
+test "a decorator goes on the candidate's definition, though they've changed its first line" {
+  above = each("import functools\n\n\n{load}\n\n", "import functools\nimport os\n\n\n")
+  price = "def price(name: str) -> int:\n    return 1\n"
+  story = passed_with(price_stub, cached_price, "{above}{price}")
+  expect story.text() == "{above}@functools.cache\n{price}" and story.asides.is_empty()
+}
+
+test "a decorator goes alongside if the candidate has no definition for it" {
+  mine = "import functools\nfrom prices import price\n\n\n{load}"
+  story = passed_with(price_stub, cached_price, mine)
+  expect story.text() == mine and story.alongside() == [cached_price]
+}
+
+test "a method's decorator goes on that method, and again after an old buffer" {
+  above = "class Cart:\n    def add(self, n):\n        self.n = n\n\n"
+  total = "    def total(self) -> int:\n        return 0\n"
+  second = cart.in_class.replace("    def", "    @property\n    def")
+  var story = passed_with(cart.in_class, second, "{above}{total}")
+  expect story.text() == "{above}    @property\n{total}" and story.asides.is_empty()
+
+  typed = "\n    def count(self):\n        return 1\n\n{total.replace("int", "float")}"
+  story.save("{above}{typed}")
+  expect story.text() == "{above}{typed.replace("    def total", "    @property\n    def total")}"
+  expect story.asides.is_empty()
+}
+
+test "an attribute goes on the candidate's struct of that name" {
+  (top, struct) = ("use std::fmt;\n\n", "struct Cart \{\n    n: u32,\n}\n")
+  above = "{top}struct Line \{\n    k: u8,\n}\n\n"
+  story = passed_with("{top}{struct}", "{top}#[derive(Debug)]\n{struct}", "{above}pub {struct}")
+  expect story.text() == "{above}#[derive(Debug)]\npub {struct}" and story.asides.is_empty()
 }

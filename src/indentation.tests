@@ -1,3 +1,6 @@
+import ./cart_js { method_stub, passed_cart_with, solved_start }
+import ./story { passed_with }
+
 fn steps(text: Str) -> List<Text> { steps_of(lines.split(text)).map(step => step.utf8_lossy()) }
 
 test steps {
@@ -11,4 +14,28 @@ test steps {
   "f() \{\n  a(1\n    && b) \{\n}\n"               => ["  "]
   "a:\n  '''\n     b\n  '''\n  c = '''\n d\n'''\n" => ["  "]
   "a \{\n  .b \{\n    c: 1;\n"                     => ["  "]
+}
+
+test "a method takes the step of a class that the candidate re-indented" {
+  step = each("  ", "\t")
+  first = "class Cart:\n    def add(self, item):\n        raise NotImplementedError\n"
+  second = "{first}\n    def remove(self, item):\n        raise NotImplementedError\n"
+  mine = "class Cart:\n{step}def add(self, item):\n{step}{step}self.items.append(item)\n"
+  added = "\n{step}def remove(self, item):\n{step}{step}raise NotImplementedError\n"
+  story = passed_with(first, second, mine)
+  expect story.text() == "{mine}{added}" and story.asides.is_empty()
+}
+
+test "a method takes a wider step too" {
+  start = "class Cart \{\n    total() \{\n        return 5;\n    }\n"
+  story = passed_cart_with("{start}}\n")
+  expect story.text() == "{start}\n    discount(percent) \{\n        return 0;\n    }\n}\n"
+  expect story.asides.is_empty()
+}
+
+test "additions that are merged again take the step that the old buffer was saved with" {
+  var story = passed_cart_with("{solved_start}}\n")
+  story.save("{solved_start}}\n".replace("  ", "\t"))
+  expect story.text() == "{solved_start}{method_stub}}\n".replace("  ", "\t")
+  expect story.asides.is_empty()
 }

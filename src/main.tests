@@ -2,9 +2,9 @@
 import file_details
 import sim
 import tasks
+import server/scenarios { read_file, read_file_bytes, run_command, start_command, wait, write_file }
 import ./cart
 import ./interview { add_check, on_disk, rename, save, start_watcher, times_in_timeline }
-import server/scenarios { read_file, read_file_bytes, run_command, start_command, wait, write_file }
 
 const stage_one = "def a():\n  todo\n"
 const stage_two = "def a():\n  todo\n\ndef b():\n  todo\n"

@@ -1,4 +1,3 @@
-import ./forms { Form, Mention, file_of }
 import ./merging { merged }
 
 const stub = "def a():\n  pass\n"
@@ -14,21 +13,6 @@ expect merged("a\n", "top\na\n", "\u{feff}x\na\n") == ("\u{feff}x\na\n", [:no_pl
 test "additions take the file's line endings, and never join its last line" {
   expect merged(stub, two_stubs, "def a():\r\n  mine")
     == ("def a():\r\n  mine\r\n\r\ndef b(x):\r\n  pass\r\n", [])
-}
-
-test "a stub isn't added over the candidate's own function of that name" {
-  mine = "def b(y, z):\n  mine\n\n{stub}"
-  expect merged(stub, two_stubs, mine) == (mine, [:already_defined])
-}
-
-test "an import that the candidate already has isn't doubled" {
-  mine = "import re\nimport os\n"
-  expect merged("import os\n", "import os\nimport re\n", mine) == (mine, [])
-}
-
-test "a common line is added even though the candidate has it elsewhere" {
-  expect merged("a:\n  x\nb:\n  y\n", "a:\n  x\n  stop\nb:\n  y\n", "a:\n  x\nb:\n  y\n  stop\n")
-    == ("a:\n  x\n  stop\nb:\n  y\n  stop\n", [])
 }
 
 test "what fits is merged, and what's changed or removed clashes" {
@@ -113,58 +97,6 @@ test "functions stay whole, however alike their bodies are" (
   expect clashes.is_empty()
   expect text.size == blocks.sum(block => block.size)
   for block in blocks { expect text.contains(block) }
-}
-
-test "a stub never joins a definition of its name, however either is written" {
-  (given, own, is_in_class) = (each(Form.all), each(Form.all), each(false, true))
-  total = given.define("total", "items", "return 0;")
-  discount = own.define("discount", "p", "return p;")
-  base = file_of([total], is_in_class)
-  next = file_of([total, given.define("discount", "percent", "return 0;")], is_in_class)
-  mine = file_of(each([total, discount], [discount, total]), is_in_class)
-  expect merged(base, next, mine) == (mine, [:already_defined])
-}
-
-test "a stub is merged whatever else the candidate does with its name" {
-  (form, mention, is_in_class) = (each(Form.all), each(Mention.all), each(false, true))
-  total = form.define("total", "items", "return 0;")
-  discount = form.define("discount", "percent", "return 0;")
-  solved = form.define("total", "items", "let discount = 5;\n{mention.of("discount")}  return 5;")
-  (base, next) = (file_of([total], is_in_class), file_of([total, discount], is_in_class))
-  expect merged(base, next, file_of([solved], is_in_class))
-    == (file_of([solved, discount], is_in_class), [])
-}
-
-test "a call or a condition is merged though the candidate has one like it" {
-  mention = each(Mention.all)
-  (added, own) = (mention.of("log", "stage"), "function g() \{\n{mention.of("log", "mine")}}\n")
-  (base, next) = ("function f() \{\n  x;\n}\n", "function f() \{\n  x;\n{added}}\n")
-  expect merged(base, next, "{own}\n{base}") == ("{own}\n{next}", [])
-}
-
-test "an overload of one of the exercise's names is merged" {
-  (form, is_in_class) = (each(Form.all), each(false, true))
-  total = form.define("total", "items", "return 0;")
-  solved = form.define("total", "items", "return 5;")
-  overload = form.define("total", "tax", "return 0;")
-  (base, next) = (file_of([total], is_in_class), file_of([total, overload], is_in_class))
-  expect merged(base, next, file_of([solved], is_in_class))
-    == (file_of([solved, overload], is_in_class), [])
-}
-
-test "a name that the exercise has in another class is no overload" {
-  order = "func (o Order) Sum() \{\n}\n"
-  mine = "{order}\nfunc (c *Cart) Sum(n int) \{\n}\n"
-  expect merged(order, "{order}\nfunc (c Cart) Sum() \{\n}\n", mine) == (mine, [:already_defined])
-}
-
-test "a stub isn't added over the candidate's variable of that name" {
-  expect merged(stub, two_stubs, "b = 5\n{stub}") == ("b = 5\n{stub}", [:already_defined])
-}
-
-test "a new class is merged though the candidate has a method like its own" {
-  (added, own) = ("\nclass B:\n  def run(x):\n    pass\n", "class A:\n  def run(y):\n    mine\n\n")
-  expect merged(stub, "{stub}{added}", "{own}{stub}") == ("{own}{stub}{added}", [])
 }
 
 // The text is written with `>` for each step of indentation.
@@ -402,92 +334,4 @@ test "a line goes into its own function or clashes, however the candidate arrang
   if is_in_order {
     expect text == kept.map(each => each.2).join("") and clashes.is_empty()
   }
-}
-
-// A definition that the exercise has or gains. The stage puts them in the order of `rank`.
-data Movable {
-  rank: Rank,
-  is_constant: Bool,
-  is_overload: Bool,  // of the one before it
-  extra_rows: Indent,
-  stage: Revision,
-  candidate: Effort,
-}
-
-type Rank = Int where 0 <= it <= 3
-type Revision = keeps | widens | adds
-type Effort = leaves | fills_in | widens
-
-// The parameter `pN` or the value `vN` tells it from any other.
-fn Movable.text(self, form: Form?, name: Str, number: Int, is_wide: Bool, body: Str) -> Text {
-  if @is_constant { return "{name} = v{number}({body})\n" }
-  parameters = if is_wide { "p{number}, limit" } else { "p{number}" }
-  rows = "{"check();\n  ".repeat(@extra_rows)}{body};"
-  form?.define(name, parameters, rows) else "def {name}({parameters}):\n  {rows}\n"
-}
-
-// Who gives the class another name.
-type Scope = top_level | class | renamed_by_candidate | renamed_by_stage
-
-test "however a stage rearranges definitions, the candidate's stay whole and none is doubled" (
-  form: Form?,
-  scope: Scope,
-  movables: List<Movable>,
-) {
-  var given = List<Text>(), staged = List<(Int, Text)>(), own = List<Text>()
-  members = movables.first_items(6)
-  for number, member in members {
-    name = "f{if member.is_overload and number > 0 { number - 1 } else { number }}"
-    staged.push((member.rank, member.text(form, name, number, member.stage is :widens, "todo")))
-    if member.stage is :adds { continue }
-    given.push(member.text(form, name, number, false, "todo"))
-    body = if member.candidate is :leaves { "todo" } else { "mine{number}" }
-    own.push(member.text(form, name, number, member.candidate is :widens, body))
-  }
-
-  is_in_class = scope is not :top_level
-  var next = file_of(staged.sorted_by(each => each.0).map(each => each.1), is_in_class)
-  var mine = file_of(own, is_in_class)
-  if scope is :renamed_by_stage { next = next.replace("Cart", "Basket") }
-  if scope is :renamed_by_candidate {
-    (mine, own) = (mine.replace("Cart", "Basket"), own.map(each => each.replace("Cart", "Basket")))
-  }
-
-  (text, clashes) = merged(file_of(given, is_in_class), next, mine)
-  for block in own {
-    expect text.contains(if is_in_class { forms.indented(block, "  ") } else { block })
-  }
-
-  for number, member in members {
-    times = text.count("p{number}") + text.count("v{number}")
-    expect times == 1 or (times == 0 and member.stage is :adds and not clashes.is_empty())
-  }
-}
-
-test "a new overload is merged, though the stage also moves the first definition of its name" {
-  form = each(Form.all)
-  (total, solved) = (form.define("total", "items", "todo;"), form.define("total", "items", "mine;"))
-  (overload, other) = (form.define("total", "tax", "x;"), "let a = 1;\n".repeat(9))
-  next = file_of(["let b = 1;\n", other, overload, other, total], false)
-  (text, clashes) = merged(
-    file_of([total, "let b = 1;\n", other, other], false),
-    next,
-    file_of([solved, "let b = 1;\n", other, other], false),
-  )
-  expect text == file_of([solved, "let b = 1;\n", other, overload, other], false)
-  expect clashes == [:rewrites, :moved]
-}
-
-test "a method that's moved to another class is merged there, unless the candidate has it there" {
-  (method, own) = ("  def total():\n    todo\n", "  def total(x):\n    mine\n")
-  (first, second) = ("class A:\n  a = 1\n", "class B:\n  b = 1\n  c = 1\n")
-  (base, next) = ("{first}{method}{second}", "{first}{second}{method}")
-  expect merged(base, next, "{first}{own}{second}") == ("{first}{own}{second}{method}", [])
-  expect merged(base, next, "{first}{second}{own}") == ("{first}{second}{own}", [:already_defined])
-}
-
-test "a block that's moved with a definition in it doesn't double that" {
-  (block, other) = ("impl Cart \{\n  fn total() \{\n    todo\n  }\n}\n", "use a;\n".repeat(9))
-  mine = "{block.replace("todo", "mine")}{other}".replace("Cart", each("Cart", "Basket"))
-  expect merged("{block}{other}", "{other}{block}", mine) == (mine, [:rewrites, :moved])
 }

@@ -1,5 +1,7 @@
 import ./merge
 import ./merging { merged }
+import ./cart
+import ./story { passed_with }
 
 // How a language writes a block, with `>` for its margin.
 table Style   | open: Str | close: Str {
@@ -95,20 +97,21 @@ fn depth_of(addition: Addition) -> Int {
   }
 }
 
-const cart = "class Cart:\n  def total():\n    todo\n"
-const solved = cart.replace("todo", "mine")
+const given_class = "class Cart:\n  def total():\n    todo\n"
+const solved = given_class.replace("todo", "mine")
 const method = "\n  def tax():\n    todo\n"
 const function = "\n\ndef receipt():\n  todo\n"
 
 test "one of the two is merged though the other clashes" {
   own = "\n\ndef receipt(x):\n  mine\n"
-  expect merged(cart, "{cart}{method}{function}", "{solved}{own}")
+  expect merged(given_class, "{given_class}{method}{function}", "{solved}{own}")
     == ("{solved}{method}{own}", [:already_defined])
 }
 
 test "both are merged, whatever blank lines the files end with" {
   (given, own) = (each("", "\n", "\n\n"), each("", "\n", "\n\n"))
-  (text, clashes) = merged("{cart}{given}", "{cart}{method}{function}", "{solved}{own}")
+  (text, clashes) =
+    merged("{given_class}{given}", "{given_class}{method}{function}", "{solved}{own}")
   expect text.words().list() == "{solved}{method}{function}".words().list() and clashes.is_empty()
 }
 
@@ -182,4 +185,17 @@ test "each method stays in its class, once and with its own decorator, however a
     class = (text.cut_text(header).1 else "").cut_text("class").0
     expect class.contains(block) and class.count(block.replace("  @a\n", "").cut('(').0) == 1
   }
+}
+
+test "a method and a function below its class each go where they would go alone" {
+  tax = "\n    def tax(self):\n        raise NotImplementedError\n"
+  receipt = "\n\ndef receipt(cart):\n    raise NotImplementedError\n"
+  mine = "class Cart:\n    def total(self):\n        return 0\n"
+  helper = each("", "\n\ndef helper():\n    return 1\n")
+  var story = passed_with(cart.in_class, "{cart.in_class}{tax}{receipt}", "{mine}{helper}")
+  expect story.text() == "{mine}{tax}{helper}{receipt}" and story.asides.is_empty()
+
+  typed = mine.replace("0", "5")
+  story.save("{typed}{helper}")
+  expect story.text() == "{typed}{tax}{helper}{receipt}" and story.asides.is_empty()
 }

@@ -1,8 +1,8 @@
 // These tests follow which checks the real main starts, on a simulated machine.
 import sim
+import server/scenarios { HostProcess, read_file, run_command, wait, write_file }
 import ./interview { add_check, on_disk, save, start_watcher, times_in_timeline }
 import ./main
-import server/scenarios { HostProcess, read_file, run_command, wait, write_file }
 
 // Each check adds its name to a list as it starts. In stage 1, `a` and `b` take 2 s and pass, `c`
 // wants "sum" and `d` wants "100". In stage 2, `a` passes and `d` fails.
