@@ -1,19 +1,13 @@
 #!/usr/bin/env python3
 """Takes the built program, $PROGRAM, through an exercise far larger than an interview's."""
 import os
-import subprocess
 import time
 from pathlib import Path
 
+from interview import Watcher, add_check, add_file, put, run
+
 FILES = 2000
 FUNCTIONS = 20_000
-
-
-def put(path, text, mode=0o644):
-    path = Path(path)
-    path.parent.mkdir(parents=True, exist_ok=True)
-    path.write_text(text)
-    path.chmod(mode)
 
 
 def functions(numbers, body):
@@ -26,33 +20,28 @@ def module(n):
 
 def wait_for(words):
     started = time.monotonic()
-    for line in watcher.stdout:
-        if words in line:
-            print(f"{time.monotonic() - started:5.1f} s until: {words}")
-            return
-    raise SystemExit(f"the watcher ended before it said: {words}")
+    watcher.wait_for(words)
+    print(f"{time.monotonic() - started:5.1f} s until: {words}")
 
 
 def review(*arguments):
     started = time.monotonic()
-    printed = subprocess.check_output([os.environ["PROGRAM"], *arguments], text=True)
+    printed = run(*arguments)
     print(f"{time.monotonic() - started:5.1f} s for: {arguments[0]}")
     return printed
 
 
 every, even = range(FUNCTIONS), range(0, FUNCTIONS, 2)
 for n in range(FILES):
-    put(f"ex/1-one/files/src/m{n}.py", module(n))
+    add_file("1-one", f"src/m{n}.py", module(n))
 for n in range(0, FILES, 20):
-    put(f"ex/2-two/files/src/m{n}.py", module(n) + "added = True\n")
-put("ex/1-one/files/big.py", functions(even, lambda n: "todo"))
-put("ex/2-two/files/big.py", functions(every, lambda n: "todo"))
-put("ex/1-one/checks/test", "#!/bin/sh\nhead -c 100000000 /dev/zero; test -e done\n", 0o755)
-put("ex/2-two/checks/test", "#!/bin/sh\nexit 7\n", 0o755)
+    add_file("2-two", f"src/m{n}.py", module(n) + "added = True\n")
+add_file("1-one", "big.py", functions(even, lambda n: "todo"))
+add_file("2-two", "big.py", functions(every, lambda n: "todo"))
+add_check("1-one", "test", "head -c 100000000 /dev/zero; test -e done")
+add_check("2-two", "test", "exit 7")
 
-command = ["timeout", "300", os.environ["PROGRAM"], "watch", "ex", "work", "session"]
-watcher = subprocess.Popen(command, stdout=subprocess.PIPE, text=True)
-try:
+with Watcher(seconds=300) as watcher:
     wait_for("exit code 1")
 
     # The candidate moves every module, fills in every function and makes a large file.
@@ -84,6 +73,3 @@ try:
     assert Path("out/big.py").read_text() == mine
     assert os.path.getsize(os.fsdecode(b"out/not \xff utf-8")) == 100_000_000
     assert len(os.listdir("out/lib")) == FILES
-finally:
-    watcher.terminate()
-    watcher.wait()

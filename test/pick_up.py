@@ -2,33 +2,24 @@
 """Has the built program, $PROGRAM, pick up from real checks that fail in each way."""
 import os
 import signal
-import subprocess
 import time
 from pathlib import Path
+
+from interview import Watcher, add_check, add_file, save
 
 STARTED = Path("started").absolute()
 
 
 def check(name, commands, shell="/bin/sh"):
-    path = Path("ex/1-cart/checks", name)
-    path.parent.mkdir(parents=True, exist_ok=True)
-    path.write_text(f"#!{shell}\necho {name} >> '{STARTED}'\n{commands}\n")
-    path.chmod(0o755)
+    add_check("1-cart", name, f"echo {name} >> '{STARTED}'\n{commands}", shell)
 
 
 def start():
-    options = ["--settle", "100ms", "--timeout", "3s"]
-    command = ["timeout", "120", os.environ["PROGRAM"], "watch", "ex", "work", "session", *options]
-    return subprocess.Popen(command, stdout=subprocess.PIPE, text=True, start_new_session=True)
-
-
-def save(text):
-    Path("saving").write_text(text)
-    os.rename("saving", "work/cart.py")
+    return Watcher("--settle", "100ms", "--timeout", "3s", start_new_session=True)
 
 
 def expect(lines, started):
-    printed = [watcher.stdout.readline().rstrip("\n") for _ in lines]
+    printed = watcher.next_lines(len(lines))
     assert printed == lines, printed
     assert STARTED.read_text().split() == started, STARTED.read_text()
     STARTED.write_text("")
@@ -38,35 +29,30 @@ check("a", "true")
 check("b", "if grep -q crash cart.py; then kill -KILL $$; fi")
 check("c", "if grep -q loop cart.py; then sleep 60; fi")
 check("d", "true", shell="/no/such/shell")
-Path("ex/1-cart/files").mkdir()
-Path("ex/1-cart/files/cart.py").write_text("crash")
+add_file("1-cart", "cart.py", "crash")
 
 stage = "== Stage 1 of 1: 1-cart =="
 killed = "check b was killed by signal 9"
 unstarted = "check d couldn't be started"
-watcher = start()
-try:
+with start() as watcher:
     expect([stage, "added cart.py", "running the checks", killed], ["a", "b"])
-    save("loop")
+    save("cart.py", "loop")
     expect(["running the checks, from b", "check c ran out of time"], ["b", "c"])
-    save("fine")
+    save("cart.py", "fine")
     expect(["running the checks, from c", unstarted], ["c"])
-    save("loop")
+    save("cart.py", "loop")
     expect(["running the checks, from d", unstarted], [])
 
     # Ctrl-C goes to the whole group, and isn't a failure of the check that's running.
     check("d", "true")
-    save("loop again")
+    save("cart.py", "loop again")
     while "c" not in STARTED.read_text() and watcher.poll() is None:
         time.sleep(0.01)
     os.killpg(watcher.pid, signal.SIGINT)
     expect(["running the checks, from d", ""], ["d", "a", "b", "c"])
     watcher.wait()
 
-    save("fine")
-    watcher = start()
+save("cart.py", "fine")
+with start() as watcher:
     expect([stage, "running the checks, from d", "all checks passed"], ["d", "a", "b", "c"])
     assert watcher.wait() == 0
-finally:
-    watcher.terminate()
-    watcher.wait()

@@ -6,7 +6,7 @@ import subprocess
 import time
 from pathlib import Path
 
-PROGRAM = os.environ["PROGRAM"]
+from interview import Watcher, add_check, add_file, run
 
 
 @contextlib.contextmanager
@@ -14,36 +14,20 @@ def interview(name, files, checks):
     """Starts a two-stage interview in a new folder, and yields a reader of the next verdict."""
     os.mkdir(name)
     os.chdir(name)
-    for stage, stage_checks in [("1-one", checks), ("2-two", {"last": "false"})]:
-        Path("ex", stage, "files").mkdir(parents=True)
-        Path("ex", stage, "checks").mkdir()
-        for check, commands in stage_checks.items():
-            Path("ex", stage, "checks", check).write_text(f"#!/bin/sh\n{commands}\n")
-            Path("ex", stage, "checks", check).chmod(0o755)
     for file, text in files.items():
-        Path("ex/1-one/files", file).write_text(text)
+        add_file("1-one", file, text)
+    for check, commands in checks.items():
+        add_check("1-one", check, commands)
+    add_check("2-two", "last", "false")
 
-    command = ["timeout", "120", PROGRAM, "watch", "ex", "work", "session"]
-    watcher = subprocess.Popen(command, stdout=subprocess.PIPE, text=True)
-
-    def verdict():
-        return next(line.strip() for line in watcher.stdout if line.startswith(("check ", "all ")))
-
-    try:
-        verdict()
-        yield verdict
-    finally:
-        watcher.terminate()
-        watcher.wait()
-        os.chdir("..")
+    with Watcher() as watcher:
+        watcher.next_verdict()
+        yield watcher.next_verdict
+    os.chdir("..")
 
 
 def expect(found, wanted):
     assert found == wanted, found
-
-
-def review(*arguments):
-    return subprocess.check_output([PROGRAM, *arguments], text=True)
 
 
 def build_and_save(verdict, built, saved):
@@ -68,7 +52,7 @@ cart_checks = {"a": "make && ./test_cart", "b": "grep -q done cart.c"}
 with interview("broken", cart, cart_checks) as verdict:
     found = build_and_save(verdict, "int main(){return 0;}\n", "done, but not C\n")
     expect(found, "check a failed with exit code 2")
-    assert "Passed 0 of 2" in review("timeline", "session")
+    assert "Passed 0 of 2" in run("timeline", "session")
 
 with interview("mended", cart, cart_checks) as verdict:
     found = build_and_save(verdict, "int main(){return 1;}\n", "int main(){return 0;} // done\n")
@@ -83,5 +67,5 @@ with interview("order", {"a": "a", "z": "z"}, compare) as verdict:
         Path("work", newer).write_text(newer)
         expect(verdict(), f"check newer failed with exit code {code}")
 
-    expect(review("diff", "session"), "== 1-one ==\nno changes\n")
-    assert "with 0 failed runs" in review("timeline", "session")
+    expect(run("diff", "session"), "== 1-one ==\nno changes\n")
+    assert "with 0 failed runs" in run("timeline", "session")
