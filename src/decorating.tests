@@ -234,3 +234,17 @@ test "an attribute goes on the candidate's struct of that name" {
   story = passed_with("{top}{struct}", "{top}#[derive(Debug)]\n{struct}", "{above}pub {struct}")
   expect story.text() == "{above}#[derive(Debug)]\npub {struct}" and story.asides.is_empty()
 }
+
+const cached_total = "@cache\n{cart.raises}"
+
+test "a decorator that the candidate has written already isn't added or noted" {
+  mine = "@cache\n{cart.solved}"
+  story = passed_with(cart.raises, cached_total, mine)
+  expect story.text() == mine and story.asides.is_empty()
+}
+
+test "a decorator goes alongside the same one with a comment, or a byte order mark in its place" {
+  mine = "{each("@cache  # quick\n", "\u{feff}")}{cart.solved}"
+  story = passed_with(cart.raises, cached_total, mine)
+  expect story.text() == mine and story.alongside() == [cached_total]
+}

@@ -39,3 +39,17 @@ test "additions that are merged again take the step that the old buffer was save
   expect story.text() == "{solved_start}{method_stub}}\n".replace("  ", "\t")
   expect story.asides.is_empty()
 }
+
+test "a decorator, a method and a class all take the candidate's tabs and line endings" {
+  name = "    String name() \{\n        return \"\";\n    }\n"
+  added = "\n    int tax() \{\n        return 0;\n    }\n}\n\nclass Coupon \{\n    int off;\n}\n"
+  own = "\tpublic String name() \{\n\t\treturn \"c\";\n\t}\n"
+  story = passed_with(
+    "class Cart \{\n{name}}\n",
+    "class Cart \{\n    @Override\n{name}{added}",
+    "class Cart \{\n{own}}\n".replace("\n", "\r\n"),
+  )
+
+  wanted = "class Cart \{\n\t@Override\n{own}{added.replace("    ", "\t")}"
+  expect story.text() == wanted.replace("\n", "\r\n") and story.asides.is_empty()
+}

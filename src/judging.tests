@@ -31,6 +31,18 @@ test "a stub goes alongside the candidate's own method with a receiver" {
   expect story.text() == mine and story.asides.map(aside => aside.contents) == [second.bytes]
 }
 
+test "a name that starts with $ isn't the same name without it" {
+  first = "function total() \{\n  return 0;\n}\n"
+  mine = "const $tax = () => 1;\n\nfunction total() \{\n  return 5;\n}\n"
+  tax = "\nfunction tax() \{\n  return 0;\n}\n"
+  different = passed_with(first, "{first}{tax}", mine)
+  expect different.text() == "{mine}{tax}" and different.asides.is_empty()
+
+  second = "{first}{tax.replace("tax", "$tax")}"
+  same = passed_with(first, second, mine)
+  expect same.text() == mine and same.alongside() == [second]
+}
+
 test "a stub is merged though the candidate calls it" {
   start = "class Cart \{\n  total() \{\n    discount(10);\n    return 5;\n  }\n"
   story = passed_cart_with("{start}}\n")

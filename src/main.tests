@@ -426,35 +426,82 @@ test "deleting a file that a stage was the first to give brings no note" with sc
 
 const tax_stub = "\n\ndef tax(cart):\n    raise NotImplementedError\n"
 const fee_stub = "\n\ndef fee(cart):\n    raise NotImplementedError\n"
+const with_import = "import math\n{cart.solved}{tax_stub}"
+const without_import = "{cart.solved}{tax_stub}{fee_stub}"
+
+// Stage 2 adds an import that the candidate may have written already, and stage 3 removes it.
+fn with_passing_import(scene: fn()) {
+  files: List<(Str, [u8])> = [
+    ("ex/1-part/files/cart.py", cart.solved),
+    ("ex/2-part/files/cart.py", with_import),
+    ("ex/3-part/files/cart.py", without_import),
+  ]
+
+  with_files(files, scene)
+}
+
+fn expect_third_stage(name: Str, is_touched: Bool) {
+  if is_touched {
+    expect read_file("work/{name}") == "{with_import}{fee_stub}"
+    expect files_alongside() == ["{name}.stage-3", "{name}.stage-3.note"]
+    expect read_file("work/{name}.stage-3") == without_import
+  } else {
+    expect read_file("work/{name}") == without_import and files_alongside().is_empty()
+  }
+}
 
 test "a line that the candidate wrote stays, though a merge made the file the stage's version"
     with scenarios {
   is_touched = each(true, false)
-  (second, third) = ("import math\n{cart.solved}{tax_stub}", "{cart.solved}{tax_stub}{fee_stub}")
-  files: List<(Str, [u8])> = [
-    ("ex/1-part/files/cart.py", cart.solved),
-    ("ex/2-part/files/cart.py", second),
-    ("ex/3-part/files/cart.py", third),
-  ]
-
-  with_files(files, () => {
+  with_passing_import(() => {
     watcher = start_watcher()
     if is_touched { save("cart.py", "import math\n{cart.solved}") }
     pass(1)
-    expect read_file("work/cart.py") == second and files_alongside().is_empty()
+    expect read_file("work/cart.py") == with_import and files_alongside().is_empty()
 
     watcher.signal(:kill)
     _ = start_watcher()
-    save("cart.py", second)
+    save("cart.py", with_import)
     pass(2)
     expect run_command("diff session 3").stdout == "== 3-part ==\nno changes\n"
-    if is_touched {
-      expect read_file("work/cart.py") == "{second}{fee_stub}"
-      expect files_alongside() == ["cart.py.stage-3", "cart.py.stage-3.note"]
-      expect read_file("work/cart.py.stage-3") == third
-    } else {
-      expect read_file("work/cart.py") == third and files_alongside().is_empty()
-    }
+    expect_third_stage("cart.py", is_touched)
+  })
+}
+
+// An older build saved these in stage 2 of that exercise, once cart.py had become shop.py.
+const renamed_own = embed "older/renamed/own/"
+const renamed_given = embed "older/renamed/given/"
+
+fn restore_renamed_session(is_touched: Bool) {
+  start_watcher().signal(:kill)
+  on_disk(() => {
+    io.remove("work/cart.py")
+    io.remove_tree("session/copies")
+  })
+
+  saved = if is_touched { renamed_own[..] } else { renamed_given[..] }
+  for (name, contents) in saved { write_file("session/{name}", contents) }
+  write_file("work/shop.py", with_import)
+  write_file("work/answers", "solved 1")
+}
+
+test "an older session still knows whose a renamed file is" with scenarios {
+  is_touched = each(true, false)
+  with_passing_import(() => {
+    restore_renamed_session(is_touched)
+    _ = start_watcher()
+    pass(2)
+    expect_third_stage("shop.py", is_touched)
+  })
+}
+
+test "an older session's start can still gain a file from a mended exercise" with scenarios {
+  with_passing_import(() => {
+    restore_renamed_session(is_touched: true)
+    write_file("ex/2-part/files/codes.txt", "SPRING\n")
+    _ = start_watcher()
+    expect read_file("work/codes.txt") == "SPRING\n"
+    expect run_command("diff session 2").stdout == "== 2-part ==\n--- a/cart.py\n+++ b/shop.py\n"
   })
 }
 

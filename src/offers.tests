@@ -1,4 +1,5 @@
 // These tests are about what happens when a save lacks a stage's additions.
+import ./cart
 import ./cart_js { method_stub, own_method, passed_cart_with, solved_start }
 import ./forms { Form, Mention, file_of }
 import ./story { Story, begun_with, passed_with }
@@ -42,6 +43,30 @@ test "additions that the candidate has worked on, and that then go missing, go a
   story.save("mine\na\ndef b():\n  done\n")
   story.save("mine\na\n")
   expect story.text() == "mine\na\n" and story.asides.map(aside => aside.is_repeat) == [true]
+}
+
+const own_class = "class Cart:\n    def total(self):\n        return 0\n"
+const tax = "\n    def tax(self):\n        raise NotImplementedError\n"
+const receipt = "\n\ndef receipt(cart):\n    raise NotImplementedError\n"
+
+fn given_tax_and_receipt() -> Story {
+  story = passed_with(cart.in_class, "{cart.in_class}{tax}{receipt}", own_class)
+  expect story.text() == "{own_class}{tax}{receipt}"
+  story
+}
+
+test "additions that were merged as two parts are both merged again" {
+  var story = given_tax_and_receipt()
+  story.save("# mine\n{own_class}")
+  expect story.text() == "# mine\n{own_class}{tax}{receipt}" and story.asides.is_empty()
+}
+
+test "a first save that has just one of two parts stays as it is, with one note" {
+  var story = given_tax_and_receipt()
+  for mine in ["{own_class}{tax}", "# mine\n{own_class}{tax}"] {
+    story.save(mine)
+    expect story.text() == mine and story.asides.size == 1
+  }
 }
 
 test "a first save may edit some of what was added" {

@@ -410,7 +410,7 @@ test "the interview goes on after all that was kept is lost" with scenarios {
 }
 
 // The build before copies were kept saved these, for this exercise with a third stage.
-const older_states = embed "older/"
+const older_states = embed "older/before-copies/"
 
 fn with_older_session(stage: Int, scene: fn()) {
   with_interview(watcher => {

@@ -1,0 +1,3 @@
+import math
+def total(cart):
+    return sum(cart)

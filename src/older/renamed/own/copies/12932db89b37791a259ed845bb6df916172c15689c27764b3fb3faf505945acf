@@ -1,0 +1,1 @@
+solved 1
