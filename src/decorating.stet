@@ -4,7 +4,7 @@ import ./decorators { Decorator, Stack }
 import ./definitions
 import ./hunks { Hunk }
 import ./lines
-import ./source { Source }
+import ./source { Source, Sources }
 
 // `is_there` has the candidate's line that matches the part's first.
 pub type Finding = goes(Spot) | is_there(line: Int) | has_no_subject
@@ -14,21 +14,18 @@ pub type Finding = goes(Spot) | is_there(line: Int) | has_no_subject
 pub data Spot { given: Int, own: Int, above: Int }
 
 // Returns a finding for each part that only adds a decorator, by the line that it starts at.
-pub fn find(base: Source, next: Source, mine: Source, parts: [Hunk]) -> Map<Int, Finding> {
-  added = added_by(parts, next)
+pub fn find(sources: Sources, parts: [Hunk]) -> Map<Int, Finding> {
+  added = added_by(parts, sources.next)
   var findings = Map<Int, Finding>()
   if added.is_empty() { return findings }
 
-  (earlier, later, own) = (Index(base), Index(next), Index(mine))
-  my_stacks = Map.of(decorators.stacks(mine.lines), stack => (stack.subject, stack.decorators))
+  (base, next, mine) = (Index(sources.base), Index(sources.next), Index(sources.mine))
+  my_stacks =
+    Map.of(decorators.stacks(sources.mine.lines), stack => (stack.subject, stack.decorators))
   for start, each in added {
-    findings[start] = if counterpart(each.subject, earlier, later, own) is some(subject) {
-      place(
-        each,
-        next.lines,
-        Stack { decorators: my_stacks.get(subject) else [], subject },
-        mine.lines,
-      )
+    findings[start] = if counterpart(each.subject, base, next, mine) is some(subject) {
+      my_stack = Stack { decorators: my_stacks.get(subject) else [], subject }
+      place(each, sources.next.lines, my_stack, sources.mine.lines)
     } else {
       :has_no_subject
     }

@@ -11,7 +11,7 @@ import ./moves
 import ./parts
 import ./placing { Alignment }
 import ./rows
-import ./source { Source }
+import ./source { Source, Sources }
 
 pub table Reason  | explanation: Str {
   no_place        | "You've changed or re-indented the lines around the place where this goes."
@@ -56,7 +56,7 @@ pub spec fn has_additions(base: [u8], next: [u8], mine: [u8], text: [u8]) -> Boo
 spec fn offers_additions(base: [u8], next: [u8], mine: [u8], text: [u8], clashes: [Clash]) -> Bool {
   next == base
     or next == mine
-    or every hunk in parts.between(lines.split(base), lines.split(next)) {
+    or every hunk in parts.between(Source(lines.split(base)), Source(lines.split(next))) {
       added = lines.split(next)[hunk.new_start..hunk.new_end]
       is_dealt_with(added, mine, clashes) or rows.has_run(rows.of_text(text), rows.of_lines(added))
     }
@@ -85,7 +85,7 @@ type Judge {
   base_headings: Set<List<u8>>,
   my_headings: Set<List<u8>>,
   my_rows: Map<List<u8>, List<Int>>,  // where each of the candidate's rows occurs
-  next_definitions: List<Definition?>,
+  next_definitions: [Definition?],
   base_owners: Owners,
   my_owners: Owners,
   my_imports: Set<List<u8>>,
@@ -94,7 +94,7 @@ type Judge {
 }
 
 fn propose(base: [u8], next: [u8], mine: [u8], uses_crlf: Bool) -> (List<Insertion>, List<Clash>) {
-  claim every hunk in parts.between(lines.split(base), lines.split(next)) {
+  claim every hunk in parts.between(Source(lines.split(base)), Source(lines.split(next))) {
     is_proposed(lines.split(next)[hunk.new_start..hunk.new_end], mine, result.0, result.1)
   }
 
@@ -110,15 +110,15 @@ fn propose(base: [u8], next: [u8], mine: [u8], uses_crlf: Bool) -> (List<Inserti
   step = indentation.compare(base_lines, my_lines)
   (mine_as_given, new_lines) = (step.undo(my_lines, base_lines), step.apply(next_lines))
   my_imports = imports.own(mine, base, next)
-  changes = parts.between(base_lines, next_lines)
-  judge = Judge(
-    base_lines,
-    next_lines,
-    mine_as_given.map(line => line[..]),
-    changes,
-    my_imports,
-    step is :unclear,
-  )
+  lines_as_given = mine_as_given.map(line => line[..])
+  sources = Sources {
+    base: Source(base_lines),
+    next: Source(next_lines),
+    mine: Source(lines_as_given),
+  }
+
+  changes = parts.between(sources.base, sources.next)
+  judge = Judge(sources, changes, my_imports, step is :unclear)
   prove judge.alignment.mine.keys.map(key => key.trim()) == rows.of_text(mine)
   var offsets: List<Size> = [0]
   for each in my_lines { offsets.push(offsets[offsets.size - 1] + each.size) }
@@ -201,31 +201,29 @@ fn with_endings(added: [List<u8>], uses_crlf: Bool) -> List<u8> {
 }
 
 fn Judge.new(
-  base_lines: [[u8]],
-  next_lines: [[u8]],
-  my_lines: [[u8]],
+  sources: Sources,
   changes: [hunks.Hunk],
   take my_imports: Set<List<u8>>,
   is_step_unclear: Bool,
 ) -> Judge {
-  claim result.alignment.mine.keys.map(key => key.trim()) == rows.of_lines(my_lines)
+  claim result.alignment.mine.keys == sources.mine.outline.keys
 
-  alignment = Alignment(base_lines, my_lines, is_step_unclear)
+  Sources { base, next, mine } = sources
+  alignment = Alignment(base, mine, is_step_unclear)
   var my_rows = Map<List<u8>, List<Int>>()
   for row, key in alignment.mine.keys { my_rows.get_or_insert(key, []).push(row) }
 
-  (base, next, mine) = (Source(base_lines), Source(next_lines), Source(my_lines))
   Judge {
     alignment,
-    base_headings: headings.all_in(base_lines),
-    my_headings: headings.all_in(my_lines),
+    base_headings: headings.all_in(base.lines),
+    my_headings: headings.all_in(mine.lines),
     my_rows,
     next_definitions: next.definitions,
     base_owners: owners_in(base),
     my_owners: owners_in(mine),
     my_imports,
-    moved: moves.obstructed(base, next, mine, changes),
-    decorating: decorating.find(base, next, mine, changes),
+    moved: moves.obstructed(sources, changes),
+    decorating: decorating.find(sources, changes),
   }
 }
 

@@ -3,7 +3,7 @@
 import ./definitions { Definition }
 import ./hunks { Hunk }
 import ./lines
-import ./source { Scopes, Source }
+import ./source { Scopes, Source, Sources }
 
 // A name of any kind, in a scope. Scopes that the stage doesn't keep count as one, with no `owner`,
 // since one may be another renamed.
@@ -49,29 +49,24 @@ fn Catalog.below(self, line: Int) -> Signed? {
   @around(row + 1, lines.indent(@source.lines[row]) + 1)
 }
 
-// Returns where each hunk starts that can't be merged into `mine` because of a move.
-pub fn obstructed(base: Source, next: Source, mine: Source, changes: [Hunk]) -> Set<Int> {
+// Returns where each hunk starts that can't be merged into the candidate's file because of a move.
+pub fn obstructed(sources: Sources, changes: [Hunk]) -> Set<Int> {
   var starts = Set<Int>()
   if changes.all(hunk => hunk.only_adds()) { return starts }
 
-  kept = base.scopes().intersection(next.scopes())
-  (earlier, later) = (Catalog(base, kept), Catalog(next, kept))
-  doubled = doubled_lines(earlier, later, mine, kept)
+  kept = sources.base.scopes().intersection(sources.next.scopes())
+  (base, next) = (Catalog(sources.base, kept), Catalog(sources.next, kept))
+  doubled = doubled_lines(base, next, sources.mine, kept)
   for index, hunk in changes {
     if not hunk.only_adds() { continue }
-    added = next.lines[hunk.new_start..hunk.new_end]
+    added = sources.next.lines[hunk.new_start..hunk.new_end]
     indent = lines.indent(added.first_where(line => not lines.is_blank(line)) else continue)
-    (given, staged) = (earlier.around(hunk.old_start, indent), later.around(hunk.new_start, indent))
+    (given, staged) = (base.around(hunk.old_start, indent), next.around(hunk.new_start, indent))
     is_last_part = changes.get(index + 1)?.new_start != hunk.new_end
     if doubled[hunk.new_start..hunk.new_end].has(true)
-        or is_mispaired(given, staged, earlier, later)
+        or is_mispaired(given, staged, base, next)
         or (is_last_part
-          and is_mispaired(
-            earlier.below(hunk.old_end),
-            later.below(hunk.new_end),
-            earlier,
-            later,
-          )) {
+          and is_mispaired(base.below(hunk.old_end), next.below(hunk.new_end), base, next)) {
       starts.add(hunk.new_start)
     }
   }
@@ -82,9 +77,9 @@ pub fn obstructed(base: Source, next: Source, mine: Source, changes: [Hunk]) -> 
 // For each of the stage's lines, whether adding it would move a definition to where the candidate
 // has one of that name. It's a move if the exercise had it already, or if its name has lost a
 // signature, since it may be that definition with other parameters.
-fn doubled_lines(earlier: Catalog, later: Catalog, mine: Source, kept: Scopes) -> List<Bool> {
-  changed = Set.of(earlier.signed.filter_map((signed, count) => {
-    if (later.signed.get(signed) else 0) < count { signed.entry } else { none }
+fn doubled_lines(base: Catalog, next: Catalog, mine: Source, kept: Scopes) -> List<Bool> {
+  changed = Set.of(base.signed.filter_map((signed, count) => {
+    if (next.signed.get(signed) else 0) < count { signed.entry } else { none }
   }))
 
   var own = Set<Entry>()
@@ -95,11 +90,10 @@ fn doubled_lines(earlier: Catalog, later: Catalog, mine: Source, kept: Scopes) -
   }
 
   my_scopes = mine.scopes()
-  List.filled_by(later.source.lines.size, number => {
-    Definition { name, owner, .. } = later.source.definitions[number] else return false
-    signed = later.of_lines[number]
-    is_moved =
-      later.signed[signed] <= (earlier.signed.get(signed) else 0) or changed.has(signed.entry)
+  List.filled_by(next.source.lines.size, number => {
+    Definition { name, owner, .. } = next.source.definitions[number] else return false
+    signed = next.of_lines[number]
+    is_moved = next.signed[signed] <= (base.signed.get(signed) else 0) or changed.has(signed.entry)
 
     // If the candidate has no scope of that name, it may be any that's been renamed.
     is_moved
@@ -110,12 +104,12 @@ fn doubled_lines(earlier: Catalog, later: Catalog, mine: Source, kept: Scopes) -
 
 // Where definitions with similar bodies change places, a diff can show one as turning into the
 // other. What it adds to that body would then go into the wrong one of the candidate's.
-fn is_mispaired(in_base: Signed?, in_next: Signed?, earlier: Catalog, later: Catalog) -> Bool {
+fn is_mispaired(in_base: Signed?, in_next: Signed?, base: Catalog, next: Catalog) -> Bool {
   (some(given), some(staged)) = (in_base, in_next) else return false
   if given.entry != staged.entry {
-    return later.entries.has(given.entry) or earlier.entries.has(staged.entry)
+    return next.entries.has(given.entry) or base.entries.has(staged.entry)
   }
 
-  has_overloads = earlier.entries[given.entry] > 1 or later.entries[staged.entry] > 1
+  has_overloads = base.entries[given.entry] > 1 or next.entries[staged.entry] > 1
   has_overloads and given != staged
 }

@@ -8,51 +8,52 @@ import ./outline { Outline }
 import ./source { Scopes, Source }
 
 // Returns the parts in order. Two may have no unchanged line between them.
-pub fn between(before: [[u8]], after: [[u8]]) -> List<Hunk> {
-  claim hunks.are_complete(result, before, after)
+pub fn between(base: Source, next: Source) -> List<Hunk> {
+  claim hunks.are_complete(result, base.lines, next.lines)
 
-  (base, next) = (Source(before), Source(after))
   kept = base.scopes().intersection(next.scopes())
-  (given, staged) = (Version(base, kept), Version(next, kept))
-  keys = staged.keys.map(key => key[..])
-  found = hunks.search(given.keys.map(key => key[..]), keys)
-  runs = found.flat_map(hunk => cut_off_decorators(trimmed(hunk, before, after), given, staged))
+  (keyed_base, keyed_next) = (Keyed(base, kept), Keyed(next, kept))
+  keys = keyed_next.keys.map(key => key[..])
+  runs = hunks.search(keyed_base.keys.map(key => key[..]), keys).flat_map(hunk => {
+    cut_off_decorators(trimmed(hunk, base.lines, next.lines), keyed_base, keyed_next)
+  })
+
   var parts = List<Hunk>()
   for index, run in runs {
-    (top, bottom) = (parts.last()?.new_end else 0, runs.get(index + 1)?.new_start else after.size)
+    (top, bottom) = (parts.last()?.new_end else 0, runs.get(index + 1)?.new_start else keys.size)
     parts.append(cut_into_blocks(run, top, bottom, keys, next.outline) else [run])
   }
 
-  hunks.checked(parts, before, after)
+  hunks.checked(parts, base.lines, next.lines)
 }
 
-// `stacks` has each definition's decorators, under every line from the first of them down to the
-// definition.
-type Version { keys: List<List<u8>>, stacks: Map<Int, Frozen<Stack>> }
+// A file as the diff compares it, with a key for each line. `stacks` has each definition's
+// decorators, under every line from the first of them down to the definition.
+type Keyed { keys: List<List<u8>>, stacks: Map<Int, Frozen<Stack>> }
 
 // A method's key includes its scope, and a decorator's what it's on. Otherwise an old method could
 // seem to be a new class's, or an old decorator a new function's, and the candidate's would go
 // there.
-fn Version.new(source: Source, kept: Scopes) -> Version {
-  var version = Version { keys: source.lines.map(line => copy lines.key(line)), stacks: Map() }
+fn Keyed.new(source: Source, kept: Scopes) -> Keyed {
+  var keyed = Keyed { keys: source.lines.map(line => copy lines.key(line)), stacks: Map() }
   for number, line in source.definitions {
-    version.keys[number].extend(scope_tag(line else continue, kept))
+    keyed.keys[number].extend(scope_tag(line else continue, kept))
   }
 
   for stack in decorators.stacks(source.lines) {
     subject = source.definitions[stack.subject] else continue
     tag = concat(["\n", subject.name.text, scope_tag(subject, kept)])
     for decorator in stack.decorators {
-      for edit key in version.keys[decorator.start..decorator.end] {
+      for edit key in keyed.keys[decorator.start..decorator.end] {
         if not key.is_empty() { key.extend(tag) }
       }
     }
 
     shared = Frozen.of(stack)
-    for line in stack.decorators[0].start..stack.subject { version.stacks[line] = shared }
+    for line in stack.decorators[0].start..stack.subject { keyed.stacks[line] = shared }
   }
 
-  version
+  keyed
 }
 
 // Scopes that the stage doesn't keep count as one, since one may be another renamed.
@@ -62,11 +63,11 @@ fn scope_tag(definition: Definition, kept: Scopes) -> List<u8> {
 }
 
 // Renaming a definition changes the keys of its decorators, though not their lines.
-fn trimmed(found: Hunk, before: [[u8]], after: [[u8]]) -> Hunk {
+fn trimmed(found: Hunk, base: [[u8]], next: [[u8]]) -> Hunk {
   var hunk = found
   while hunk.old_start + 1 < hunk.old_end
       and hunk.new_start < hunk.new_end
-      and lines.key(before[hunk.old_start]) == lines.key(after[hunk.new_start]) {
+      and lines.key(base[hunk.old_start]) == lines.key(next[hunk.new_start]) {
     (hunk.old_start, hunk.new_start) = (hunk.old_start + 1, hunk.new_start + 1)
   }
 
@@ -75,9 +76,9 @@ fn trimmed(found: Hunk, before: [[u8]], after: [[u8]]) -> Hunk {
 
 // Makes a part of each decorator that the hunk adds to the definition below it, unless the hunk
 // takes one away from there too.
-fn cut_off_decorators(hunk: Hunk, given: Version, staged: Version) -> List<Hunk> {
-  stack = staged.stacks.get(hunk.new_end - 1) else return [hunk]
-  if not hunk.only_adds() and given.stacks.has(hunk.old_end - 1) { return [hunk] }
+fn cut_off_decorators(hunk: Hunk, base: Keyed, next: Keyed) -> List<Hunk> {
+  stack = next.stacks.get(hunk.new_end - 1) else return [hunk]
+  if not hunk.only_adds() and base.stacks.has(hunk.old_end - 1) { return [hunk] }
 
   var parts: List<Hunk> = [hunk]
   for decorator in stack.decorators {
@@ -85,7 +86,7 @@ fn cut_off_decorators(hunk: Hunk, given: Version, staged: Version) -> List<Hunk>
     if start < hunk.new_start or decorator.end > hunk.new_end { continue }
 
     // Blank lines alone would never be merged, so they stay with the decorator.
-    is_first = staged.keys[hunk.new_start..start].all(key => key.is_empty())
+    is_first = next.keys[hunk.new_start..start].all(key => key.is_empty())
     if is_first and hunk.only_adds() { continue }
     parts[parts.size - 1].new_end = start
     parts.push(Hunk { ..hunk, old_start: hunk.old_end, new_start: start })

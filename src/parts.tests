@@ -121,7 +121,7 @@ test "an addition that carries on a statement, or takes over the rows below it, 
     ("def a():\n  x\n  y\n", "def a():\n  x\n  z\ndef b():\n  y\n"),
   )
 
-  expect between(lines.split(base), lines.split(next)).size == 1
+  expect between(Source(lines.split(base)), Source(lines.split(next))).size == 1
 }
 
 // A class of stubs, or with `body` in each method.

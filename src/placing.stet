@@ -4,11 +4,12 @@ import ./definitions { Name }
 import ./headings
 import ./lines
 import ./outline { Outline }
+import ./source { Source }
 
 // The exercise's earlier version of a file, lined up with the candidate's.
 pub type Alignment {
-  pub readonly base: Outline,
-  pub readonly mine: Outline,
+  pub readonly base: read Outline,
+  pub readonly mine: read Outline,
   matches: List<Int?>,  // for each of the base's rows, the same row in the candidate's file
   // For each of the base's slots, the first and the last of the candidate's that it may have
   // become.
@@ -25,10 +26,10 @@ type Label = name(Name, owner: List<u8>) | text(List<u8>)
 
 type Labels { of_rows: List<Label>, counts: Map<Label, Int> }
 
-fn Labels.new(all_lines: [[u8]]) -> Labels {
+fn Labels.new(source: Source) -> Labels {
   var labels = Labels { of_rows: [], counts: Map() }
-  for number, found in definitions.of_lines(all_lines) {
-    text = all_lines[number].trim()
+  for number, found in source.definitions {
+    text = source.lines[number].trim()
     if text.is_empty() { continue }
     label: Label = if found is some(definition) {
       :name(definition.name, definition.owner)
@@ -55,12 +56,12 @@ type Reindented {
 }
 
 pub fn Alignment.new(
-  base_lines: [[u8]],
-  my_lines: [[u8]],
+  base_source: Source,
+  my_source: Source,
   is_step_unclear: Bool = false,
 ) -> Alignment {
-  base = Outline(base_lines)
-  mine = Outline(my_lines)
+  base = base_source.outline
+  mine = my_source.outline
   var matches = List<Int?>.filled(base.size(), none), written = List.filled(mine.size(), true)
   for change in diff.items(base.keys, mine.keys) {
     if change is :same(base_row, my_row) { (matches[base_row], written[my_row]) = (my_row, false) }
@@ -79,8 +80,8 @@ pub fn Alignment.new(
     highest,
     written,
     reindented,
-    base_labels: Labels(base_lines),
-    my_labels: Labels(my_lines),
+    base_labels: Labels(base_source),
+    my_labels: Labels(my_source),
   }
 }
 

@@ -3,7 +3,9 @@ fn placed(base: Str, added: Str, mine: Str) -> Text? {
   (above, some(below)) = base.cut('+') else panic("the base has no mark")
   whole = "{above}{below}"
   my_lines = lines.split(mine)
-  at = try Alignment(lines.split(whole), my_lines).place(above.count("\n"), lines.split(added))
+  base_lines = lines.split(whole)
+  (base_source, my_source) = (Source(base_lines), Source(my_lines))
+  at = try Alignment(base_source, my_source).place(above.count("\n"), lines.split(added))
   "{concat(my_lines[..at]).utf8_lossy()}+{concat(my_lines[at..]).utf8_lossy()}"
 }
 

@@ -83,6 +83,8 @@ pub fn undefined(before: [u8], after: [u8], now: [u8], rule: Unseen) -> List<Lis
 }
 
 // A text's lines, how often each occurs at any indentation, and how often each name is defined.
+// It isn't built on a Source: no merge has made one of these texts, and their outlines, which it
+// has no use for, would add over half to the work that each save costs.
 type Census {
   lines: List<[u8]>,
   counts: Map<List<u8>, Int>,
