@@ -1,9 +1,9 @@
 // Finds where a stage's decorator goes in the candidate's file. That goes by the name of what it's
 // on, and not by the lines around it, which may all have changed or moved.
 import ./decorators { Decorator, Stack }
-import ./definitions
 import ./hunks { Hunk }
 import ./lines
+import ./scopes { ScopedName }
 import ./source { Source, Sources }
 
 // `is_there` has the candidate's line that matches the part's first.
@@ -61,26 +61,14 @@ fn added_by(parts: [Hunk], next: Source) -> Map<Int, Added> {
   added
 }
 
-// What a row is known by: the names of the blocks around it and its own, or the text of any that
-// has no name. A variable can't take a function's decorator.
-data Identity { names: List<List<u8>>, is_assignment: Bool }
-
-fn Identity.new(source: Source, line: Int) -> Identity {
-  text = source.lines[line]
-  names = ([line] + source.outline.headers_above(line, lines.indent(text))).map(number => {
-    copy (source.definitions[number]?.name.text else source.lines[number].trim())
-  })
-
-  Identity { names, is_assignment: definitions.is_assignment(text) }
-}
-
-type Index { source: read Source, rows: Map<Identity, List<Int>> }
+// A file's rows, by name.
+type Index { source: read Source, rows: Map<ScopedName, List<Int>> }
 
 fn Index.new(source: Source) -> Index {
-  var rows = Map<Identity, List<Int>>()
+  var rows = Map<ScopedName, List<Int>>()
   for number, line in source.lines {
     if not lines.is_blank(line) {
-      rows.get_or_insert(Identity(source, number), []).push(number)
+      rows.get_or_insert(scopes.of_decorated_row(source, number), []).push(number)
     }
   }
 
@@ -88,16 +76,16 @@ fn Index.new(source: Source) -> Index {
 }
 
 // Returns each such row's line and signature.
-fn Index.namesakes(self, identity: Identity) -> List<(Int, List<u8>)> {
-  (@rows.get(identity) else return []).map(line => (line, @source.signature(line)))
+fn Index.namesakes(self, name: ScopedName) -> List<(Int, List<u8>)> {
+  (@rows.get(name) else return []).map(line => (line, @source.signature(line)))
 }
 
 // Returns the candidate's version of the stage's `line`. Among overloads, that's the one with the
 // same signature, or else the only one that they've changed.
 fn counterpart(line: Int, base: Index, next: Index, mine: Index) -> Int? {
-  (identity, signature) = (Identity(next.source, line), next.source.signature(line))
-  (given, own) = (base.namesakes(identity), mine.namesakes(identity))
-  others = next.namesakes(identity).filter(each => each.0 != line).map(each => each.1)
+  (name, signature) = (scopes.of_decorated_row(next.source, line), next.source.signature(line))
+  (given, own) = (base.namesakes(name), mine.namesakes(name))
+  others = next.namesakes(name).filter(each => each.0 != line).map(each => each.1)
   if others.has(signature) { return none }
   if own.filter(each => each.1 == signature) is [(same, _)] { return same }
 

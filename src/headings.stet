@@ -1,12 +1,13 @@
-// Recognizes a definition by the start of its first line, so that `def total(cart)` is still the
-// same function once it's `def total(cart, tax)`. It's a guess that has to suit any language.
+// Finds what a line or a run of lines can be recognized by once it's been edited. A *heading* is
+// the start of a line, which `def total(cart)` still has once it's `def total(cart, tax)`. It suits
+// any text, and so says only that two lines start alike. definitions.stet says what they define.
 import ./definitions
 import ./lines
 
 const word_bytes = ascii_set_where(c => c is 'a'..='z' | 'A'..='Z' | '0'..='9' | '_')
 const openers = ascii_set("(=")
 
-// Returns what a line defines, such as `def total` or `TAX`, or none if it seems to define nothing.
+// Returns the line's heading, such as `def total` or `TAX`, if it has one.
 pub fn of_line(line: [u8]) -> [u8]? {
   at = try line.find_in(openers)
   name = line[..at].trim()
@@ -16,7 +17,7 @@ pub fn of_line(line: [u8]) -> [u8]? {
   if word_count(name) >= words_needed { name } else { none }
 }
 
-// Returns what identifies a run of added lines: its outermost definitions, or if it has none, its
+// Returns what identifies a run of added lines: its outermost headings, or if it has none, its
 // outermost lines of several words. Those that are `known` already identify nothing. With
 // `keeps_calls_whole`, a call or a statement is identified by its whole line, and not by its start.
 pub fn of_block(

@@ -1,7 +1,7 @@
 // Merges a stage's additions into a file that the candidate has changed. It only ever inserts
 // lines. Anything else that the stage does to the file is reported as a clash.
 import ./decorating { Spot }
-import ./definitions { Definition, Name }
+import ./definitions { Definition, Kind }
 import ./headings
 import ./hunks
 import ./imports
@@ -11,6 +11,7 @@ import ./moves
 import ./parts
 import ./placing { Alignment }
 import ./rows
+import ./scopes { ScopedName }
 import ./source { Source, Sources }
 
 pub table Reason  | explanation: Str {
@@ -76,9 +77,6 @@ spec fn has_new_rows(base: [u8], next: [u8], mine: [u8], text: [u8]) -> Bool {
 
 type Verdict = not_needed | insert_above(line: Int) | decorate(Spot) | clash(Reason)
 
-// For each name that a file defines, the classes that have it.
-type Owners = Map<Name, Set<List<u8>>>
-
 // What's known about the files that every hunk is judged against.
 type Judge {
   alignment: Alignment,
@@ -86,8 +84,8 @@ type Judge {
   my_headings: Set<List<u8>>,
   my_rows: Map<List<u8>, List<Int>>,  // where each of the candidate's rows occurs
   next_definitions: [Definition?],
-  base_owners: Owners,
-  my_owners: Owners,
+  base_names: Set<ScopedName>,
+  my_names: Set<ScopedName>,
   my_imports: Set<List<u8>>,
   moved: Set<Int>,  // as `moves.obstructed` gives it
   decorating: Map<Int, decorating.Finding>,
@@ -219,21 +217,24 @@ fn Judge.new(
     my_headings: headings.all_in(mine.lines),
     my_rows,
     next_definitions: next.definitions,
-    base_owners: owners_in(base),
-    my_owners: owners_in(mine),
+    base_names: names_in(base),
+    my_names: names_in(mine),
     my_imports,
     moved: moves.obstructed(sources, changes),
     decorating: decorating.find(sources, changes),
   }
 }
 
-fn owners_in(source: Source) -> Owners {
-  var owners = Owners()
+// Returns each name that the file defines, both in its own scope and as one that's somewhere.
+fn names_in(source: Source) -> Set<ScopedName> {
+  var found = Set<ScopedName>()
   for line in source.definitions {
-    if line is some(found) { owners.get_or_insert(found.name, Set()).add(found.owner) }
+    name = ScopedName(line else continue)
+    found.add(name)
+    found.add(name.in_any_scope())
   }
 
-  owners
+  found
 }
 
 fn Judge.verdict(self, hunk: hunks.Hunk, added: [[u8]]) -> Verdict {
@@ -277,25 +278,20 @@ fn Judge.redefines(self, hunk: hunks.Hunk) -> Bool {
   @next_definitions[hunk.new_start..hunk.new_end].any(line => {
     added = line else return false
     is_nested = added.parent is some(parent) and parent >= hunk.new_start
-    not is_nested and @has_own_version(added)
+    not is_nested and @has_own_version(ScopedName(added))
   })
 }
 
 // A name that the exercise has already is being overloaded, or is being given to another class.
 // That, or a name of another kind, is only in the way if it's the candidate's and in this class.
-fn Judge.has_own_version(self, added: Definition) -> Bool {
-  if added.owner.is_empty() and @my_imports.has(added.name.text) { return true }
-  if not @base_owners.has(added.name) and @my_owners.has(added.name) { return true }
-  if is_owned(@base_owners, added.name, added.owner) { return false }
-  var name = copy added.name
-  definitions.Kind.all.any(kind => {
-    name.kind = kind
-    is_owned(@my_owners, name, added.owner) and not is_owned(@base_owners, name, added.owner)
-  })
+fn Judge.has_own_version(self, added: ScopedName) -> Bool {
+  if added.scope is :top_level and @my_imports.has(added.text) { return true }
+  if @is_only_mine(added.in_any_scope()) { return true }
+  not @base_names.has(added) and Kind.all.any(kind => @is_only_mine((copy added).as_kind(kind)))
 }
 
-fn is_owned(owners: Owners, name: Name, owner: [u8]) -> Bool {
-  owners.get(name) is some(found) and found.has(owner)
+fn Judge.is_only_mine(self, name: ScopedName) -> Bool {
+  @my_names.has(name) and not @base_names.has(name)
 }
 
 // Whether the candidate has written these very rows. Ones that could be anything, such as

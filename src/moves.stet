@@ -3,33 +3,30 @@
 import ./definitions { Definition }
 import ./hunks { Hunk }
 import ./lines
-import ./source { Scopes, Source, Sources }
+import ./scopes { Scope, ScopedName }
+import ./source { Source, Sources }
 
-// A name of any kind, in a scope. Scopes that the stage doesn't keep count as one, with no `owner`,
-// since one may be another renamed.
-data Entry { name: List<u8>, owner: List<u8>? }
-
-fn Entry.new(definition: Definition, kept: Scopes) -> Entry {
-  owner = if kept.has(definition.owner) { some(definition.owner) } else { none }
-  Entry { name: definition.name.text, owner }
+// A definition may change its kind as it moves, and its class may be renamed.
+fn name_of(definition: Definition, kept: Set<Scope>) -> ScopedName {
+  ScopedName(definition).of_any_kind().across_stage(kept)
 }
 
 // The signature tells a definition from its overloads.
-data Signed { entry: Entry, signature: List<u8> }
+data Signed { name: ScopedName, signature: List<u8> }
 
 // What one of the exercise's versions defines, by line, and how often.
 type Catalog {
   source: read Source,
   of_lines: Map<Int, Signed> = Map(),
   signed: Map<Signed, Int> = Map(),
-  entries: Map<Entry, Int> = Map(),
+  names: Map<ScopedName, Int> = Map(),
 }
 
-fn Catalog.new(source: Source, kept: Scopes) -> Catalog {
+fn Catalog.new(source: Source, kept: Set<Scope>) -> Catalog {
   var catalog = Catalog { source }
   for number, line in source.definitions {
-    signed = Signed { entry: Entry(line else continue, kept), signature: source.signature(number) }
-    catalog.entries.increment(signed.entry)
+    signed = Signed { name: name_of(line else continue, kept), signature: source.signature(number) }
+    catalog.names.increment(signed.name)
     catalog.signed.increment(signed)
     catalog.of_lines[number] = signed
   }
@@ -54,7 +51,7 @@ pub fn obstructed(sources: Sources, changes: [Hunk]) -> Set<Int> {
   var starts = Set<Int>()
   if changes.all(hunk => hunk.only_adds()) { return starts }
 
-  kept = sources.base.scopes().intersection(sources.next.scopes())
+  kept = scopes.kept(sources.base, sources.next)
   (base, next) = (Catalog(sources.base, kept), Catalog(sources.next, kept))
   doubled = doubled_lines(base, next, sources.mine, kept)
   for index, hunk in changes {
@@ -77,28 +74,28 @@ pub fn obstructed(sources: Sources, changes: [Hunk]) -> Set<Int> {
 // For each of the stage's lines, whether adding it would move a definition to where the candidate
 // has one of that name. It's a move if the exercise had it already, or if its name has lost a
 // signature, since it may be that definition with other parameters.
-fn doubled_lines(base: Catalog, next: Catalog, mine: Source, kept: Scopes) -> List<Bool> {
+fn doubled_lines(base: Catalog, next: Catalog, mine: Source, kept: Set<Scope>) -> List<Bool> {
   changed = Set.of(base.signed.filter_map((signed, count) => {
-    if (next.signed.get(signed) else 0) < count { signed.entry } else { none }
+    if (next.signed.get(signed) else 0) < count { signed.name } else { none }
   }))
 
-  var own = Set<Entry>()
+  var own = Set<ScopedName>()
   for line in mine.definitions {
     definition = line else continue
-    own.add(Entry { name: definition.name.text, owner: definition.owner })
-    own.add(Entry(definition, kept))
+    own.add(ScopedName(definition).of_any_kind())
+    own.add(name_of(definition, kept))
   }
 
-  my_scopes = mine.scopes()
+  my_scopes = scopes.all_in(mine)
   List.filled_by(next.source.lines.size, number => {
-    Definition { name, owner, .. } = next.source.definitions[number] else return false
+    name = ScopedName(next.source.definitions[number] else return false).of_any_kind()
     signed = next.of_lines[number]
-    is_moved = next.signed[signed] <= (base.signed.get(signed) else 0) or changed.has(signed.entry)
+    is_moved = next.signed[signed] <= (base.signed.get(signed) else 0) or changed.has(signed.name)
 
     // If the candidate has no scope of that name, it may be any that's been renamed.
     is_moved
-      and (own.has(Entry { name: name.text, owner })
-        or (not my_scopes.has(owner) and own.has(Entry { name: name.text, owner: none })))
+      and (own.has(name)
+        or (not my_scopes.has(name.scope) and own.has(ScopedName { ..name, scope: :unkept })))
   })
 }
 
@@ -106,10 +103,10 @@ fn doubled_lines(base: Catalog, next: Catalog, mine: Source, kept: Scopes) -> Li
 // other. What it adds to that body would then go into the wrong one of the candidate's.
 fn is_mispaired(in_base: Signed?, in_next: Signed?, base: Catalog, next: Catalog) -> Bool {
   (some(given), some(staged)) = (in_base, in_next) else return false
-  if given.entry != staged.entry {
-    return next.entries.has(given.entry) or base.entries.has(staged.entry)
+  if given.name != staged.name {
+    return next.names.has(given.name) or base.names.has(staged.name)
   }
 
-  has_overloads = base.entries[given.entry] > 1 or next.entries[staged.entry] > 1
+  has_overloads = base.names[given.name] > 1 or next.names[staged.name] > 1
   has_overloads and given != staged
 }

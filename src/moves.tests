@@ -92,11 +92,11 @@ fn Movable.text(self, form: Form?, name: Str, number: Int, is_wide: Bool, body: 
 }
 
 // Who gives the class another name.
-type Scope = top_level | class | renamed_by_candidate | renamed_by_stage
+type Enclosure = top_level | class | renamed_by_candidate | renamed_by_stage
 
 test "however a stage rearranges definitions, the candidate's stay whole and none is doubled" (
   form: Form?,
-  scope: Scope,
+  enclosure: Enclosure,
   movables: List<Movable>,
 ) {
   var given = List<Text>(), staged = List<(Int, Text)>(), own = List<Text>()
@@ -110,11 +110,11 @@ test "however a stage rearranges definitions, the candidate's stay whole and non
     own.push(member.text(form, name, number, member.candidate is :widens, body))
   }
 
-  is_in_class = scope is not :top_level
+  is_in_class = enclosure is not :top_level
   var next = file_of(staged.sorted_by(each => each.0).map(each => each.1), is_in_class)
   var mine = file_of(own, is_in_class)
-  if scope is :renamed_by_stage { next = next.replace("Cart", "Basket") }
-  if scope is :renamed_by_candidate {
+  if enclosure is :renamed_by_stage { next = next.replace("Cart", "Basket") }
+  if enclosure is :renamed_by_candidate {
     (mine, own) = (mine.replace("Cart", "Basket"), own.map(each => each.replace("Cart", "Basket")))
   }
 

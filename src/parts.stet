@@ -5,13 +5,14 @@ import ./definitions { Definition }
 import ./hunks { Hunk }
 import ./lines
 import ./outline { Outline }
-import ./source { Scopes, Source }
+import ./scopes { Scope, ScopedName }
+import ./source { Source }
 
 // Returns the parts in order. Two may have no unchanged line between them.
 pub fn between(base: Source, next: Source) -> List<Hunk> {
   claim hunks.are_complete(result, base.lines, next.lines)
 
-  kept = base.scopes().intersection(next.scopes())
+  kept = scopes.kept(base, next)
   (keyed_base, keyed_next) = (Keyed(base, kept), Keyed(next, kept))
   keys = keyed_next.keys.map(key => key[..])
   runs = hunks.search(keyed_base.keys.map(key => key[..]), keys).flat_map(hunk => {
@@ -34,7 +35,7 @@ type Keyed { keys: List<List<u8>>, stacks: Map<Int, Frozen<Stack>> }
 // A method's key includes its scope, and a decorator's what it's on. Otherwise an old method could
 // seem to be a new class's, or an old decorator a new function's, and the candidate's would go
 // there.
-fn Keyed.new(source: Source, kept: Scopes) -> Keyed {
+fn Keyed.new(source: Source, kept: Set<Scope>) -> Keyed {
   var keyed = Keyed { keys: source.lines.map(line => copy lines.key(line)), stacks: Map() }
   for number, line in source.definitions {
     keyed.keys[number].extend(scope_tag(line else continue, kept))
@@ -56,10 +57,13 @@ fn Keyed.new(source: Source, kept: Scopes) -> Keyed {
   keyed
 }
 
-// Scopes that the stage doesn't keep count as one, since one may be another renamed.
-fn scope_tag(definition: Definition, kept: Scopes) -> List<u8> {
-  if definition.owner.is_empty() { return [] }
-  concat(["\n", if kept.has(definition.owner) { definition.owner[..] } else { "" }])
+// A definition's scope, as bytes for the end of a key. No line has a line ending inside it.
+fn scope_tag(definition: Definition, kept: Set<Scope>) -> List<u8> {
+  match ScopedName(definition).across_stage(kept).scope {
+    :top_level => []
+    :inside(owner) => concat(["\n", owner])
+    else => concat(["\n"])
+  }
 }
 
 // Renaming a definition changes the keys of its decorators, though not their lines.

@@ -1,9 +1,9 @@
 // Finds the place in the candidate's file that matches a place in the exercise's.
 import diff
-import ./definitions { Name }
 import ./headings
 import ./lines
 import ./outline { Outline }
+import ./scopes { ScopedName }
 import ./source { Source }
 
 // The exercise's earlier version of a file, lined up with the candidate's.
@@ -21,22 +21,14 @@ pub type Alignment {
   my_labels: Labels,
 }
 
-// What a row is known by. A definition keeps its label when its parameters change.
-type Label = name(Name, owner: List<u8>) | text(List<u8>)
-
-type Labels { of_rows: List<Label>, counts: Map<Label, Int> }
+// What each of a file's rows is known by, and how many are known by that.
+type Labels { of_rows: List<ScopedName>, counts: Map<ScopedName, Int> }
 
 fn Labels.new(source: Source) -> Labels {
   var labels = Labels { of_rows: [], counts: Map() }
-  for number, found in source.definitions {
-    text = source.lines[number].trim()
-    if text.is_empty() { continue }
-    label: Label = if found is some(definition) {
-      :name(definition.name, definition.owner)
-    } else {
-      :text(text)
-    }
-
+  for number, line in source.lines {
+    if lines.is_blank(line) { continue }
+    label = scopes.of_row(source, number)
     labels.counts.increment(label)
     labels.of_rows.push(label)
   }
@@ -44,7 +36,7 @@ fn Labels.new(source: Source) -> Labels {
   labels
 }
 
-fn Labels.has_more_of(self, label: Label, other: Labels) -> Bool {
+fn Labels.has_more_of(self, label: ScopedName, other: Labels) -> Bool {
   (@counts.get(label) else 0) > (other.counts.get(label) else 0)
 }
 

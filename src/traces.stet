@@ -1,10 +1,11 @@
 // Tells a save that builds on a merge from an old buffer that was saved over it. The candidate may
 // have typed in either one, so this looks for traces of the additions, and not for exact text.
-import ./definitions { Definition, Name }
+import ./definitions { Definition }
 import ./headings
 import ./hunks { Hunk }
 import ./imports
 import ./lines
+import ./scopes { ScopedName }
 
 // - `kept`: every addition is there, perhaps edited.
 // - `doubtful`: some are missing, or only something like them is there.
@@ -18,17 +19,14 @@ pub data Finding { fate: Fate, missing: List<List<u8>> = [] }
 pub type Unseen {
   // What later stages take away again.
   withdrawn: Set<List<u8>> = Set(),
-  withdrawn_names: Set<Sought> = Set(),
+  withdrawn_names: Set<ScopedName> = Set(),
 }
-
-// A name to look for in one class, or with no `owner`, anywhere. The top level's owner is empty.
-data Sought { name: Name, owner: List<u8>? }
 
 // `given` is the exercise's version that the additions came from, and `latest` is its newest.
 pub fn Unseen.new(given: [u8], latest: [u8]) -> Unseen {
   var unseen = Unseen {}
   if given == latest { return unseen }
-  (earlier, later) = (Census(given), Census(latest))
+  (earlier, later) = (Census(given, is_by_class: true), Census(latest, is_by_class: true))
   for line, _ in earlier.counts {
     if earlier.has_more_of(line, later) { unseen.withdrawn.add(line) }
   }
@@ -49,8 +47,9 @@ pub fn find(before: [u8], after: [u8], now: [u8], unseen: Unseen? = none) -> Fin
   claim if now == after { result.fate == :kept }
 
   if now == after { return Finding { fate: :kept } }
-  (old_text, new_text) = (Census(before), Census(after))
-  my_text = Census(now, imports.own(now, before, after))
+  is_by_class = unseen is not none
+  (old_text, new_text) = (Census(before, is_by_class), Census(after, is_by_class))
+  my_text = Census(now, is_by_class, imports.own(now, before, after))
   var missing = List<List<u8>>(), has_trace = false
   for hunk in hunks.between(old_text.lines, new_text.lines) {
     added = new_text.lines[hunk.new_start..hunk.new_end]
@@ -70,8 +69,8 @@ pub fn find(before: [u8], after: [u8], now: [u8], unseen: Unseen? = none) -> Fin
 // Returns the first line of each definition that `after` adds to `before`, and that `now` doesn't
 // have in the same class.
 pub fn undefined(before: [u8], after: [u8], now: [u8], rule: Unseen) -> List<List<u8>> {
-  (old_text, new_text) = (Census(before), Census(after))
-  my_text = Census(now, imports.own(now, before, after))
+  (old_text, new_text) = (Census(before, is_by_class: true), Census(after, is_by_class: true))
+  my_text = Census(now, is_by_class: true, own_imports: imports.own(now, before, after))
   var missing = List<List<u8>>()
   for hunk in hunks.between(old_text.lines, new_text.lines) {
     for (name, header) in wanted_definitions(hunk, old_text, new_text, rule) {
@@ -90,33 +89,19 @@ type Census {
   counts: Map<List<u8>, Int>,
   headings: Set<List<u8>>,
   definitions: List<Definition?>,
-  name_counts: Map<Sought, Int>,
+  name_counts: Map<ScopedName, Int>,
   own_imports: Set<List<u8>>,
 }
 
-fn Census.new(text: [u8], take own_imports: Set<List<u8>> = Set()) -> Census {
+fn Census.new(text: [u8], is_by_class: Bool, take own_imports: Set<List<u8>> = Set()) -> Census {
   text_lines = lines.split(text)
   found = definitions.of_lines(text_lines)
-  var name_counts = Map<Sought, Int>()
-  for line in found {
-    definition = line else continue
-
-    var sought = Sought { name: definition.name, owner: none }
-    for owner in [none, some(definition.owner)] {
-      (sought.name.kind, sought.owner) = (definition.name.kind, owner)
-      name_counts.increment(sought)
-
-      // A placeholder such as `total = None` may become a function, but a variable isn't one.
-      if replace(edit sought.name.kind, :value) is not :value { name_counts.increment(sought) }
-    }
-  }
-
   Census {
     counts: count_lines(text_lines),
     headings: headings.all_in(text_lines),
+    name_counts: count_names(found, is_by_class),
     lines: text_lines,
     definitions: found,
-    name_counts,
     own_imports,
   }
 }
@@ -130,17 +115,40 @@ fn count_lines(text_lines: [[u8]]) -> Map<List<u8>, Int> {
   counts
 }
 
-fn Census.times_defined(self, name: Sought) -> Int { @name_counts.get(name) else 0 }
+fn count_names(found: [Definition?], is_by_class: Bool) -> Map<ScopedName, Int> {
+  var counts = Map<ScopedName, Int>()
+  for line in found {
+    name = name_of(line else continue, is_by_class)
+    counts.increment(name)
+
+    // A placeholder such as `total = None` may become a function, but a variable isn't one.
+    if name.kind != :value { counts.increment(name.as_kind(:value)) }
+  }
+
+  counts
+}
+
+// An unseen definition has to be in its own class. One that's been seen may be anywhere.
+fn name_of(definition: Definition, is_by_class: Bool) -> ScopedName {
+  if is_by_class { ScopedName(definition) } else { ScopedName(definition).in_any_scope() }
+}
+
+fn Census.times_defined(self, name: ScopedName) -> Int { @name_counts.get(name) else 0 }
 
 fn Census.has_more_of(self, line: [u8], other: Census) -> Bool {
   (@counts.get(line.trim()) else 0) > (other.counts.get(line.trim()) else 0)
 }
 
 // The exercise's other definitions of a name, such as overloads, don't stand in for a new one.
-fn Census.defines_added(self, name: Sought, header: [u8], before: Census, after: Census) -> Bool {
-  is_in_class = name.owner is some(owner) and not owner.is_empty()
+fn Census.defines_added(
+  self,
+  name: ScopedName,
+  header: [u8],
+  before: Census,
+  after: Census,
+) -> Bool {
   @times_defined(name) >= after.times_defined(name)
-    or (not is_in_class and @own_imports.has(name.name.text))
+    or (name.scope is :top_level | :anywhere and @own_imports.has(name.text))
     or (before.times_defined(name) > 0 and @has_more_of(header, before))
 }
 
@@ -151,14 +159,14 @@ fn added_definitions(
   before: Census,
   after: Census,
   is_by_class: Bool,
-) -> List<(Sought, [u8])> {
-  var added = List<(Sought, [u8])>()
+) -> List<(ScopedName, [u8])> {
+  var added = List<(ScopedName, [u8])>()
   for number in hunk.new_start..hunk.new_end {
     found = after.definitions[number] else continue
     is_local = found.parent is some(parent)
       and parent >= hunk.new_start
       and after.definitions[parent]?.name.kind == :function
-    name = Sought { name: found.name, owner: if is_by_class { found.owner } else { none } }
+    name = name_of(found, is_by_class)
     if not is_local and after.times_defined(name) > before.times_defined(name) {
       added.push((name, after.lines[number]))
     }
@@ -172,7 +180,7 @@ fn wanted_definitions(
   before: Census,
   after: Census,
   unseen: Unseen?,
-) -> List<(Sought, [u8])> {
+) -> List<(ScopedName, [u8])> {
   added_definitions(hunk, before, after, unseen is not none).filter(((name, header)) => {
     not (unseen is some(rule) and (rule.is_withdrawn(header) or rule.withdrawn_names.has(name)))
   })
