@@ -20,7 +20,7 @@ pub data Rehearsal {
   given_up: Map<Text, List<u8>> = Map(),
 }
 
-pub Rehearsal is Bytes
+pub Rehearsal is Bytes { is_saved = true }
 
 // What a rehearsal has to take from the real delivery of a file. Its versions are by stage, as they
 // were then, since the exercise may be mended. And something that no copy shows, such as a

@@ -1,6 +1,6 @@
 // Follows one of the exercise's files in the candidate's folder, and decides what to do to it next.
 // Nothing here touches the disk.
-part track_terms
+part track_saved, track_terms
 
 import bytes { Bytes }
 import ./definitions { Name }
@@ -9,6 +9,7 @@ import ./lines
 import ./merge
 import ./names
 import ./notes
+import ./ownership { Ownership }
 import ./timeline { Happening }
 import ./traces { Finding, Unseen }
 
@@ -21,15 +22,8 @@ pub type Track {
   pub path: Text,                    // its path in the candidate's folder
   pub readonly last: List<u8> = [],  // its contents when it was last seen or written
   pub readonly next_stage: Int = 0,  // the stages before this one have been dealt with
+  ownership: Ownership = :unknown,   // whose `last` is
   offers: List<Offer> = [],
-
-  // Whether `last` was the newest version that had been dealt with when it got there, and didn't
-  // come of a merge into the candidate's own work. It's none in a session from an older build.
-  is_given: Bool? = none,
-
-  // Whether `last` comes of an untouched old buffer of a given file, so that it's given again once
-  // the additions are back. A file that's neither given nor behind is the candidate's own work.
-  is_behind: Bool = false,
 }
   // A stage has one offer at most, and none until it has been dealt with.
   claim every offer in @offers { offer.stage < @next_stage }
@@ -37,8 +31,6 @@ pub type Track {
   claim every j in 0..@offers.size {
     every i in 0..j { @offers[i].stage != @offers[j].stage }
   }
-
-pub Track is Bytes
 
 pub fn Track.new(source: Str) -> Track {
   claim result.next_stage == 0
@@ -138,16 +130,22 @@ pub fn Track.observe(edit self, versions: [Version], found: Found) {
   claim @next_stage == old @next_stage and @offers.size == (old @offers).size
 
   // An earlier version that the candidate saves is their own.
-  claim if found is :file(mine) and mine != old @last { @is_given == @is_newest(mine, versions) }
+  claim if found is :file(mine) and mine != old @last {
+    if ownership.is_newest(mine, @delivered(versions)) {
+      @ownership is :given
+    } else {
+      @ownership is :behind | :own
+    }
+  }
 
   // Any change makes the file their own, unless it leaves one of the exercise's versions.
   claim if found is :file(mine) and mine != old @last {
-    is_own(self) or versions.any(version => version.file.contents == mine)
+    @ownership is :own or versions.any(version => version.file.contents == mine)
   }
 
   // Their own work is handed back only by a save that changes it into the newest version.
-  claim if is_own(old self) and not is_own(self) {
-    found is :file(mine) and mine != old @last and @is_newest(mine, versions)
+  claim if old @ownership is :own and @ownership is not :own {
+    found is :file(mine) and mine != old @last and ownership.is_newest(mine, @delivered(versions))
   }
 
   // Only a save that supplies the name can make it count as seen.
@@ -161,27 +159,18 @@ pub fn Track.observe(edit self, versions: [Version], found: Found) {
 
   :file(mine) = found else return
   if mine == @last { return }
-  @is_behind = @is_untouched() and @is_old_version(mine, versions)
   @last = mine
-  @is_given = @is_newest(mine, versions)
+  @ownership = @ownership.after_save(mine, @delivered(versions))
   for edit offer in @offers {
     if offer.find_in(mine, versions).fate is :kept { offer.standing = :seen }
   }
 }
 
-fn Track.is_newest(self, text: [u8], versions: [Version]) -> Bool {
-  versions.last_where(version => version.stage < @next_stage)?.file.contents == text
+// The versions that have been dealt with.
+fn Track.delivered(self, versions: [Version]) -> [Version] {
+  newest = versions.find_last_where(version => version.stage < @next_stage) else return []
+  versions[..=newest]
 }
-
-// Whether the text is an earlier version that the newest only adds to. One with any other line may
-// be the candidate's fix, which happens to restore that version.
-fn Track.is_old_version(self, text: [u8], versions: [Version]) -> Bool {
-  newest = versions.find_last_where(version => version.stage < @next_stage) else return false
-  versions[..newest].any(earlier => earlier.file.contents == text)
-    and lines.is_extended(text, versions[newest].file.contents)
-}
-
-fn Track.is_untouched(self) -> Bool { @is_given == true or @is_behind }
 
 // `versions` are those of the unlocked stages. Returns none if there's nothing left to offer.
 // Without `can_write`, everything goes alongside.
@@ -189,12 +178,12 @@ pub fn Track.next_step(self, versions: [Version], found: Found, can_write: Bool)
   claim if result is some(step) { is_safe(step.write, versions) }
   claim if result is some(step) and not can_write { step.write is :nothing }
   claim if result is some(step) and not only_adds(step.write) {
-    @is_given != false and step.track.next_stage > @next_stage
+    @ownership is :given | :unknown and step.track.next_stage > @next_stage
   }
 
   // Once the file has been delivered, no step makes the candidate's own work the exercise's.
-  claim if result is some(step) and is_own(self) {
-    is_own(step.track) or versions[0].stage >= @next_stage
+  claim if result is some(step) and @ownership is :own {
+    step.track.ownership is :own or versions[0].stage >= @next_stage
   }
 
   claim if result is none { versions.all(version => version.stage < @next_stage) }
@@ -258,8 +247,8 @@ fn Track.offer(self, versions: [Version], index: Int, found: Found, can_write: B
   proved require 0 <= index < versions.size and versions[index].stage < @next_stage
   proved require every offer in @offers { offer.stage < versions[index].stage }
   claim is_safe(result.write, versions)
-  claim only_adds(result.write) or @is_given != false
-  claim if is_own(self) and index > 0 { is_own(result.track) }
+  claim only_adds(result.write) or @ownership is :given | :unknown
+  claim if @ownership is :own and index > 0 { result.track.ownership is :own }
   claim forgets_nothing(self, result, versions) and notes_truly(self, result)
   claim result.write is :nothing
     or is_remembered(result, versions[index].stage)
@@ -287,8 +276,7 @@ fn Track.offer(self, versions: [Version], index: Int, found: Found, can_write: B
         after: next,
       }
 
-      may_replace = (@is_given else (mine == change.before))
-        and versions[..index].any(earlier => earlier.file.contents == mine)
+      may_replace = @ownership.allows_replacing(mine, versions[..index])
       @bring_in(versions, index, change, mine, may_replace)
     }
   }
@@ -303,7 +291,7 @@ fn Track.offer_again(
   can_write: Bool,
 ) -> Step? {
   claim if result is some(step) { only_adds(step.write) }
-  claim if result is some(step) and is_own(self) { is_own(step.track) }
+  claim if result is some(step) and @ownership is :own { step.track.ownership is :own }
   claim if result is some(step) and not can_write { step.write is :nothing }
   claim if result is some(step) { is_offer(step) and is_same_place(step.track, self) }
   claim if is_undone(@offers[position], versions, mine) { result is not none }
@@ -388,7 +376,7 @@ fn Track.losses(self, position: Int, versions: [Version], mine: [u8]) -> List<Li
 fn Track.added(self, version: Version, write: Write) -> Step {
   proved require version.stage < @next_stage
 
-  var track = Track { ..self, last: version.file.contents, is_given: true }
+  var track = Track { ..self, last: version.file.contents, ownership: :given }
 
   // An editor may have a buffer of this name, from before the file was there.
   if version.stage > 0 {
@@ -419,7 +407,7 @@ fn Track.bring_in(
   require 0 < index < versions.size
   proved require change.stage == versions[index].stage < @next_stage and change.standing is :unseen
   claim may_replace or only_adds(result.write)
-  claim if is_own(self) and not may_replace { is_own(result.track) }
+  claim if @ownership is :own and not may_replace { result.track.ownership is :own }
   claim result.write is :nothing
     or (result.write is :rewrite(before, _)
       and before == mine
@@ -442,7 +430,12 @@ fn Track.bring_in(
   is_as_before = mine == change.before and next == change.after
   if may_replace or (is_as_before and lines.is_extended(mine, next)) {
     var track = self
-    track.note_origin(next, versions, is_untouched: may_replace or @is_untouched())
+    track.ownership = if may_replace {
+      ownership.of_untouched(next, @delivered(versions))
+    } else {
+      @ownership.after_adding(next, @delivered(versions))
+    }
+
     track.offers.retain(offer => offer.stage >= version.stage or offer.outlasts(next, versions))
     track.remember(Offer { ..change, before: mine, after: next })
     return Step { track, write: :rewrite(mine, next), happening: :updated(@path) }
@@ -457,19 +450,12 @@ fn Track.bring_in(
 
   if merged.text != mine {
     step.track.remember(Offer { ..change, before: mine, after: merged.text })
-    step.track.note_origin(merged.text, versions, is_untouched: @is_untouched())
+    step.track.ownership = @ownership.after_adding(merged.text, @delivered(versions))
     step.write = :rewrite(mine, merged.text)
     step.happening = :merged(@path)
   }
 
   step
-}
-
-// Takes note of whose a written `text` is. The candidate's work stays theirs, whatever it now
-// equals.
-fn Track.note_origin(edit self, text: [u8], versions: [Version], is_untouched: Bool) {
-  is_newest = @is_newest(text, versions)
-  (@is_given, @is_behind) = (is_untouched and is_newest, is_untouched and not is_newest)
 }
 
 // Records a write, in place of the same stage's earlier one.

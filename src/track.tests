@@ -82,7 +82,28 @@ test "in a session from an older build, only the newest version is replaced" {
   var story = passed_with(good_tax, bad_tax, good_tax)
   mine = each(good_tax, bad_tax)
   story.save(mine)
-  story.track.is_given = none
+  story.track.ownership = :unknown
   story.unlock(fee)
   expect story.text() == if mine == bad_tax { fee } else { mine }
+}
+
+// A record's version is written only inside a type that's saved.
+data SavedTrack { track: Track }
+data SavedTrackV1 { track: TrackV1 }
+
+SavedTrack is Bytes { is_saved = true }
+SavedTrackV1 is Bytes { is_saved = true }
+
+test "an older build's flags are read as whose the file is" {
+  (is_given, is_behind, wanted): (Bool?, Bool, Ownership) = each(
+    (some(true), false, Ownership.given),
+    (some(true), true, Ownership.given),
+    (some(false), true, Ownership.behind),
+    (some(false), false, Ownership.own),
+    (none, false, Ownership.unknown),
+  )
+
+  older = TrackV1 { source: "a", path: "b", last: "c", next_stage: 2, is_given, is_behind }
+  expect bytes.try_decode<SavedTrack>(bytes.encode(SavedTrackV1 { track: older }))?.track
+    == Track { source: "a", path: "b", last: "c", next_stage: 2, ownership: wanted }
 }

@@ -7,9 +7,6 @@ pub spec fn is_safe(write: Write, versions: [Version]) -> Bool {
   lines.loses_no_line(before, after) or versions.any(version => version.file.contents == before)
 }
 
-// The file may have a line that the candidate wrote, so it's never replaced.
-spec fn is_own(track: Track) -> Bool { track.is_given == false and not track.is_behind }
-
 spec fn only_adds(write: Write) -> Bool {
   :rewrite(before, after) = write else return true
   lines.loses_no_line(before, after)
