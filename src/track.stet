@@ -9,9 +9,9 @@ import ./lines
 import ./merge
 import ./names
 import ./notes
+import ./offers { Offer, brings, is_owed, is_undone, is_watched, supplies }
 import ./ownership { Ownership }
 import ./timeline { Happening }
-import ./traces { Finding, Unseen }
 
 // After this many old buffers the additions go alongside, so that the watcher doesn't fight an
 // editor that never reloads, or a candidate who really wants them gone.
@@ -38,20 +38,6 @@ pub fn Track.new(source: Str) -> Track {
   Track { source, path: source }
 }
 
-// A stage's write to the file, which an old buffer could undo.
-pub data Offer {
-  stage: Int,
-  before: List<u8>,
-  after: List<u8>,
-  standing: Standing = :unseen,
-  repeats: Int = 0,
-  is_noted: Bool = false,  // a note has told of a definition that's gone, and once is enough
-}
-
-// Additions are `seen` once the candidate has saved a change with them in it, and `alongside` if
-// they went missing and were placed there.
-pub type Standing = unseen | seen | alongside
-
 // What's at a path. `other` is a folder, a link or the like.
 pub type Found = missing | other | file(List<u8>)
 
@@ -69,61 +55,6 @@ pub data Step {
 }
 
 pub Step is Bytes
-
-// Returns what has become of the additions in `mine`.
-fn Offer.find_in(self, mine: [u8], versions: [Version]) -> Finding {
-  claim if mine == @before and mine != @after { result.fate is :lost }
-  claim every name: Name {
-    if is_owed(self, name, versions) and not supplies(mine, name, self) { result.fate is not :kept }
-  }
-
-  if @standing is :seen { return traces.find(@before, @after, mine) }
-  given = versions.first_where(each => each.stage == @stage)
-    else return traces.find(@before, @after, mine)
-
-  latest = versions[versions.size - 1].file.contents
-  finding = traces.find(@before, @after, mine, Unseen(given.file.contents, latest))
-  if finding.fate is not :kept or mine == @after { return finding }
-
-  // Traces go by added lines, and a name can be new without one, as when a comment is removed.
-  undefined = names.missing(@before, @after, latest, mine)
-  if undefined.is_empty() {
-    finding
-  } else {
-    Finding { fate: :doubtful, missing: undefined.values() }
-  }
-}
-
-// Whether the offer still has to be followed once a later stage has made the file `next`. Additions
-// that the stage takes away again aren't lost.
-fn Offer.outlasts(self, next: [u8], versions: [Version]) -> Bool {
-  claim every name: Name {
-    if brings(self, name) and names.defines(next, name) { result }
-  }
-
-  if @standing is :unseen and not names.missing(@before, @after, next, @before).is_empty() {
-    return true
-  }
-
-  has_any_left = traces.find(@before, @after, next).fate is not :lost
-  has_any_left and @find_in(next, versions).fate is :kept
-}
-
-// Returns the first line of each definition that `mine` has lost, and that `merged` doesn't
-// restore.
-fn Offer.unrestored(self, mine: [u8], merged: [u8], versions: [Version]) -> List<List<u8>> {
-  claim every name: Name {
-    if result.is_empty() and is_owed(self, name, versions) {
-      supplies(mine, name, self) or names.is_new(name, mine, merged)
-    }
-  }
-
-  latest = versions[versions.size - 1].file.contents
-  restored = names.missing(mine, merged, latest, mine)
-  names.missing(@before, @after, latest, mine).filter_map((name, line) => {
-    if restored.has(name) { none } else { line }
-  })
-}
 
 // Takes note of a settled save.
 pub fn Track.observe(edit self, versions: [Version], found: Found) {
@@ -351,8 +282,7 @@ fn Track.note_loss(self, versions: [Version], found: Found) -> Step? {
   track.set_aside(given, "{reason}{notes.about_missing(lost)}", is_repeat: true)
 }
 
-// Returns the first line of each definition that's due a note, seen or not, because `mine` lacks
-// it. That's only for the latest offer, and only if the file was there before it.
+// Only the latest offer's definitions are watched once they've been seen.
 fn Track.losses(self, position: Int, versions: [Version], mine: [u8]) -> List<List<u8>> {
   claim every name: Name {
     if position == @offers.size - 1 and is_watched(@offers[position], name, versions) {
@@ -360,17 +290,7 @@ fn Track.losses(self, position: Int, versions: [Version], mine: [u8]) -> List<Li
     }
   }
 
-  offer = @offers[position]
-  if position < @offers.size - 1 or offer.is_noted or offer.standing is :alongside { return [] }
-  index = versions.find_where(version => version.stage == offer.stage) else return []
-  if index == 0 or mine == offer.after { return [] }
-  (given, latest) = (versions[index].file.contents, versions[versions.size - 1].file.contents)
-  lost = traces.undefined(offer.before, offer.after, mine, Unseen(given, latest))
-  if lost.is_empty() {
-    names.missing(offer.before, offer.after, latest, mine).values()
-  } else {
-    lost
-  }
+  if position < @offers.size - 1 { [] } else { @offers[position].losses(mine, versions) }
 }
 
 fn Track.added(self, version: Version, write: Write) -> Step {

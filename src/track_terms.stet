@@ -12,15 +12,6 @@ spec fn only_adds(write: Write) -> Bool {
   lines.loses_no_line(before, after)
 }
 
-// The file is back to just what it was before a stage's write, which isn't alongside yet.
-spec fn is_undone(offer: Offer, versions: [Version], mine: [u8]) -> Bool {
-  mine == offer.before
-    and mine != offer.after
-    and offer.standing is not :alongside
-    and not offer.is_noted
-    and versions.any(version => version.stage == offer.stage)
-}
-
 // The stage changes nothing, or its version goes alongside, or the step leaves it in the file.
 spec fn delivers(step: Step, versions: [Version], index: Int, found: Found) -> Bool {
   version = versions.get(index) else return false
@@ -52,26 +43,6 @@ spec fn is_same_place(track: Track, other: Track) -> Bool {
 
 spec fn is_offer(step: Step) -> Bool { step.write is not :nothing or step.aside is not none }
 
-// The save defines the name, or has the candidate's own import of it.
-spec fn supplies(mine: [u8], name: Name, offer: Offer) -> Bool {
-  names.supplies(mine, name, offer.before, offer.after)
-}
-
-// The offer's write brought in a definition that the candidate hasn't seen.
-spec fn brings(offer: Offer, name: Name) -> Bool {
-  offer.standing is :unseen and not offer.is_noted and names.is_new(name, offer.before, offer.after)
-}
-
-// The offer's write brought a definition into a file that was there, and it hasn't gone alongside.
-spec fn is_watched(offer: Offer, name: Name, versions: [Version]) -> Bool {
-  offer.standing is not :alongside
-    and not offer.is_noted
-    and names.is_new(name, offer.before, offer.after)
-    and versions.any(version => version.stage == offer.stage)
-    and versions[0].stage != offer.stage
-    and names.defines(versions[versions.size - 1].file.contents, name)
-}
-
 // An offer only comes to count as noted in a step that places its stage alongside.
 spec fn notes_truly(track: Track, step: Step) -> Bool {
   every offer in step.track.offers {
@@ -79,13 +50,6 @@ spec fn notes_truly(track: Track, step: Step) -> Bool {
       or track.offers.any(earlier => earlier.stage == offer.stage and earlier.is_noted)
       or step.aside?.stage == offer.stage
   }
-}
-
-// The candidate is owed it for as long as the exercise still has it.
-spec fn is_owed(offer: Offer, name: Name, versions: [Version]) -> Bool {
-  brings(offer, name)
-    and versions.any(version => version.stage == offer.stage)
-    and names.defines(versions[versions.size - 1].file.contents, name)
 }
 
 // After the step, a name that the stage brought is still looked for in each save, unless it was
