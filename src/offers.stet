@@ -3,10 +3,13 @@
 // What's missing from a save is asked in two ways. traces.stet knows classes, overloads and lines
 // that define nothing, but can be wrong. names.stet goes by names alone, and is proved. So traces
 // are tried first, for the more exact note, and `missing_names` catches what they let through.
+part offers_saved
+
+import bytes { Bytes }
 import ./definitions { Name }
 import ./exercise { Version }
 import ./names
-import ./traces { Finding, Unseen }
+import ./traces { Fate, Finding, Unseen }
 
 // The write turned the candidate's file from `before` into `after`. An old buffer could undo it.
 pub data Offer {
@@ -15,12 +18,52 @@ pub data Offer {
   after: List<u8>,
   standing: Standing = :unseen,
   repeats: Int = 0,
-  is_noted: Bool = false,  // a note has told of a definition that's gone, and once is enough
 }
 
-// Additions are `seen` once the candidate has saved a change with them in it, and `alongside` if
-// they went missing and were placed there.
-pub type Standing = unseen | seen | alongside
+// What has become of an offer's additions.
+// - `unseen`: the candidate may not know of them, so an old buffer gets them again.
+// - `unseen_but_noted`: the same, but a note has told of a lost definition, and once is enough.
+// - `known`: a save has had them all, or a note has said that some are missing. So any that the
+//   candidate removes now are their own tidying.
+// - `alongside`: all went missing and were placed there. They're known if a save has them again.
+// - `closed`: they're known or alongside, and a note has told of a lost definition. That's final.
+pub table Standing | is_unseen: Bool | is_noted: Bool | can_go_alongside: Bool {
+  unseen           | true            | false          | true
+  unseen_but_noted | true            | true           | false
+  known            | false           | false          | true
+  alongside        | false           | false          | false
+  closed           | false           | true           | false
+}
+
+// Takes note of a save that changed the file.
+pub fn Offer.observe(edit self, mine: [u8], versions: [Version]) {
+  claim every name: Name {
+    if is_owed(old self, name, versions) { self == old self or supplies(mine, name, old self) }
+  }
+
+  claim @stage == old @stage
+
+  if @find_in(mine, versions).fate is :kept {
+    @standing = if @standing.is_noted { :closed } else { :known }
+  }
+}
+
+// The stage's version has gone alongside, because a save had this `fate`.
+pub fn Offer.note_missing(edit self, fate: Fate, has_lost_definition: Bool) {
+  @standing = if has_lost_definition {
+    :closed
+  } else if fate is :lost {
+    :alongside
+  } else {
+    :known
+  }
+}
+
+// The stage's version has gone alongside, because of `losses` alone. That doesn't make the
+// additions known, so they're still merged again if the file comes back.
+pub fn Offer.note_losses(edit self) {
+  @standing = if @standing.is_unseen { :unseen_but_noted } else { :closed }
+}
 
 // Returns what has become of the additions in `mine`.
 pub fn Offer.find_in(self, mine: [u8], versions: [Version]) -> Finding {
@@ -29,7 +72,7 @@ pub fn Offer.find_in(self, mine: [u8], versions: [Version]) -> Finding {
     if is_owed(self, name, versions) and not supplies(mine, name, self) { result.fate is not :kept }
   }
 
-  unseen = if @standing is :seen { none } else { @as_unseen(versions) }
+  unseen = if @standing is :known | :closed { none } else { @as_unseen(versions) }
   finding = traces.find(@before, @after, mine, unseen)
   if unseen is none or finding.fate is not :kept or mine == @after { return finding }
 
@@ -45,7 +88,7 @@ pub fn Offer.losses(self, mine: [u8], versions: [Version]) -> List<List<u8>> {
     if is_watched(self, name, versions) { supplies(mine, name, self) or not result.is_empty() }
   }
 
-  if @is_noted or @standing is :alongside { return [] }
+  if not @standing.can_go_alongside { return [] }
   if versions.first()?.stage == @stage or mine == @after { return [] }
   lost = traces.undefined(@before, @after, mine, @as_unseen(versions) else return [])
   if lost.is_empty() { @missing_names(mine, versions).values() } else { lost }
@@ -73,7 +116,7 @@ pub fn Offer.outlasts(self, next: [u8], versions: [Version]) -> Bool {
     if brings(self, name) and names.defines(next, name) { result }
   }
 
-  if @standing is :unseen and not names.missing(@before, @after, next, @before).is_empty() {
+  if @standing.is_unseen and not names.missing(@before, @after, next, @before).is_empty() {
     return true
   }
 
@@ -105,7 +148,7 @@ pub spec fn supplies(mine: [u8], name: Name, offer: Offer) -> Bool {
 
 // The offer's write brought in a definition that the candidate hasn't seen.
 pub spec fn brings(offer: Offer, name: Name) -> Bool {
-  offer.standing is :unseen and not offer.is_noted and names.is_new(name, offer.before, offer.after)
+  offer.standing is :unseen and names.is_new(name, offer.before, offer.after)
 }
 
 // The candidate is owed it for as long as the exercise still has it.
@@ -117,8 +160,7 @@ pub spec fn is_owed(offer: Offer, name: Name, versions: [Version]) -> Bool {
 
 // The offer's write brought a definition into a file that was there, and it hasn't gone alongside.
 pub spec fn is_watched(offer: Offer, name: Name, versions: [Version]) -> Bool {
-  offer.standing is not :alongside
-    and not offer.is_noted
+  offer.standing is :unseen | :known
     and names.is_new(name, offer.before, offer.after)
     and versions.any(version => version.stage == offer.stage)
     and versions[0].stage != offer.stage
@@ -129,7 +171,6 @@ pub spec fn is_watched(offer: Offer, name: Name, versions: [Version]) -> Bool {
 pub spec fn is_undone(offer: Offer, versions: [Version], mine: [u8]) -> Bool {
   mine == offer.before
     and mine != offer.after
-    and offer.standing is not :alongside
-    and not offer.is_noted
+    and offer.standing is :unseen | :known
     and versions.any(version => version.stage == offer.stage)
 }

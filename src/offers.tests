@@ -450,3 +450,26 @@ test "a stub that's gone brings just one note, however it goes and whatever came
       == if has_gone { [second] } else { List<Text>() }
   }
 }
+
+// Offers that an older build saved. A record's version is written only inside a type that's saved.
+
+data SavedOffer { offer: Offer }
+data SavedOfferV1 { offer: OfferV1 }
+
+SavedOffer is Bytes { is_saved = true }
+SavedOfferV1 is Bytes { is_saved = true }
+
+test "an older build's standing and flag are read as one standing" {
+  (standing, is_noted, wanted) = each(
+    (StandingV1.unseen, false, Standing.unseen),
+    (StandingV1.unseen, true, Standing.unseen_but_noted),
+    (StandingV1.seen, false, Standing.known),
+    (StandingV1.seen, true, Standing.closed),
+    (StandingV1.alongside, false, Standing.alongside),
+    (StandingV1.alongside, true, Standing.closed),
+  )
+
+  older = OfferV1 { stage: 1, before: "a", after: "b", standing, repeats: 2, is_noted }
+  expect bytes.try_decode<SavedOffer>(bytes.encode(SavedOfferV1 { offer: older }))?.offer
+    == Offer { stage: 1, before: "a", after: "b", standing: wanted, repeats: 2 }
+}

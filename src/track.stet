@@ -92,9 +92,7 @@ pub fn Track.observe(edit self, versions: [Version], found: Found) {
   if mine == @last { return }
   @last = mine
   @ownership = @ownership.after_save(mine, @delivered(versions))
-  for edit offer in @offers {
-    if offer.find_in(mine, versions).fate is :kept { offer.standing = :seen }
-  }
+  for edit offer in @offers { offer.observe(mine, versions) }
 }
 
 // The versions that have been dealt with.
@@ -239,16 +237,16 @@ fn Track.offer_again(
   }
 
   offer = @offers[position]
-  if offer.standing is :alongside { return none }
+  if offer.standing is :alongside | :closed { return none }
   index = try versions.find_where(version => version.stage == offer.stage)
   finding = offer.find_in(mine, versions)
 
-  // Once they've been seen, additions that are partly gone are the candidate's own tidying.
-  if finding.fate is :kept or (finding.fate is :doubtful and offer.standing is :seen) {
+  // Once they're known, additions that are partly gone are the candidate's own tidying.
+  if finding.fate is :kept or (finding.fate is :doubtful and offer.standing is :known) {
     return none
   }
 
-  is_old_buffer = finding.fate is :lost and offer.standing is :unseen
+  is_old_buffer = finding.fate is :lost and offer.standing.is_unseen
   if is_old_buffer and offer.repeats < max_repeats and index > 0 and can_write {
     again = Offer { ..offer, repeats: offer.repeats + 1 }
     var step = @bring_in(versions, index, again, mine, may_replace: false)
@@ -263,10 +261,10 @@ fn Track.offer_again(
     }
   }
 
-  if offer.is_noted { return none }
+  if not offer.standing.can_go_alongside { return none }
   var track = self
-  track.offers[position].standing = if finding.fate is :lost { :alongside } else { :seen }
-  track.offers[position].is_noted = not @losses(position, versions, mine).is_empty()
+  has_lost_definition = not @losses(position, versions, mine).is_empty()
+  track.offers[position].note_missing(finding.fate, has_lost_definition)
   track.set_aside(versions[index], notes.about_missing(finding.missing), is_repeat: true)
 }
 
@@ -277,7 +275,7 @@ fn Track.note_loss(self, versions: [Version], found: Found) -> Step? {
   if lost.is_empty() { return none }
   given = try versions.first_where(version => version.stage == @offers[position].stage)
   var track = self
-  track.offers[position].is_noted = true
+  track.offers[position].note_losses()
   reason = if found is :missing { notes.file_gone } else { "" }
   track.set_aside(given, "{reason}{notes.about_missing(lost)}", is_repeat: true)
 }
@@ -325,7 +323,7 @@ fn Track.bring_in(
   may_replace: Bool,
 ) -> Step {
   require 0 < index < versions.size
-  proved require change.stage == versions[index].stage < @next_stage and change.standing is :unseen
+  proved require change.stage == versions[index].stage < @next_stage and change.standing.is_unseen
   claim may_replace or only_adds(result.write)
   claim if @ownership is :own and not may_replace { result.track.ownership is :own }
   claim result.write is :nothing

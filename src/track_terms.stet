@@ -46,8 +46,8 @@ spec fn is_offer(step: Step) -> Bool { step.write is not :nothing or step.aside 
 // An offer only comes to count as noted in a step that places its stage alongside.
 spec fn notes_truly(track: Track, step: Step) -> Bool {
   every offer in step.track.offers {
-    not offer.is_noted
-      or track.offers.any(earlier => earlier.stage == offer.stage and earlier.is_noted)
+    not offer.standing.is_noted
+      or track.offers.any(earlier => earlier.stage == offer.stage and earlier.standing.is_noted)
       or step.aside?.stage == offer.stage
   }
 }
@@ -96,7 +96,7 @@ spec fn takes_away(step: Step, version: Version, name: Name) -> Bool {
 // The step's write is on record as the stage's, and as unseen.
 spec fn is_remembered(step: Step, stage: Int) -> Bool {
   step.track.offers.any(offer => {
-    offer.stage == stage and offer.standing is :unseen and match step.write {
+    offer.stage == stage and offer.standing.is_unseen and match step.write {
       :nothing => false
       :create(file) => offer.before.is_empty() and offer.after == file.contents
       :rewrite(before, after) => offer.before == before and offer.after == after
