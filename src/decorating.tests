@@ -1,4 +1,5 @@
 import ./forms { Form }
+import ./judging { Reason }
 import ./merge
 import ./merging { merged }
 import ./cart
@@ -110,7 +111,7 @@ test "each definition ends up with just its own decorators, however the candidat
 // The `+` marks where the stage puts its decorator in `base`, and where that belongs in `mine`.
 fn expect_decorated(base: Str, mine: Str, decorator: Str = "@cache\n") {
   (first, second) = (base.replace("+", ""), base.replace("+", decorator))
-  clashes: List<merge.Reason> = if mine.contains("+") { [] } else { [:no_definition] }
+  clashes: List<Reason> = if mine.contains("+") { [] } else { [:no_definition] }
   expect merged(first, second, mine.replace("+", "")) == (mine.replace("+", decorator), clashes)
 }
 

@@ -17,23 +17,28 @@ pub fn of_line(line: [u8]) -> [u8]? {
   if word_count(name) >= words_needed { name } else { none }
 }
 
-// Returns what identifies a run of added lines: its outermost headings, or if it has none, its
-// outermost lines of several words. Those that are `known` already identify nothing. With
-// `keeps_calls_whole`, a call or a statement is identified by its whole line, and not by its start.
-pub fn of_block(
-  block: [[u8]],
-  known: Set<List<u8>>,
-  keeps_calls_whole: Bool = false,
-) -> List<[u8]> {
-  rows = outermost(block)
-  defined = rows.filter_map(row => {
-    name = try of_line(row)
-    if known.has(name) { return none }
-    if keeps_calls_whole and is_call(name, row) { row.trim() } else { name }
+// One of the rows that identify a run of added lines. `start` is its heading, or else all of it.
+pub type Mark { pub readonly start: [u8], row: [u8] }
+
+// What has to match for a line to be this one, and not just like it. A definition is the same one
+// with other parameters, but a call or a statement isn't.
+pub fn Mark.exact(self) -> [u8] {
+  if is_call(@start, @row) { @row } else { @start }
+}
+
+// Returns what identifies a run of added lines: its outermost rows with headings, or if it has
+// none, those of several words. Those that are `known` already identify nothing.
+pub fn marks_of(block: [[u8]], known: Set<List<u8>>) -> List<Mark> {
+  rows = outermost(block).map(row => row.trim())
+  headed = rows.filter_map(row => {
+    start = try of_line(row)
+    if known.has(start) { none } else { Mark { start, row } }
   })
 
-  if not defined.is_empty() { return defined }
-  rows.map(row => row.trim()).filter(row => word_count(row) >= 2 and not known.has(row))
+  if not headed.is_empty() { return headed }
+  rows
+    .filter(row => word_count(row) >= 2 and not known.has(row))
+    .map(row => Mark { start: row, row })
 }
 
 // Returns the rows that are indented least.
@@ -43,7 +48,7 @@ pub fn outermost(block: [[u8]]) -> List<[u8]> {
   rows.filter(row => lines.indent(row) == indent)
 }
 
-// Returns everything that `of_block` could find in these lines.
+// Returns everything that `marks_of` could find in these lines.
 pub fn all_in(text_lines: [[u8]]) -> Set<List<u8>> {
   var found = Set<List<u8>>()
   for line in text_lines {
@@ -56,7 +61,7 @@ pub fn all_in(text_lines: [[u8]]) -> Set<List<u8>> {
 
 fn is_call(heading: [u8], row: [u8]) -> Bool {
   if heading.cut_last(' ') is (start, some(_)) { return definitions.is_mention(start) }
-  row.trim_start()[heading.size..].starts_with("(")
+  row[heading.size..].starts_with("(")
 }
 
 pub fn word_count(text: [u8]) -> Int {
@@ -71,5 +76,15 @@ pub fn word_count(text: [u8]) -> Int {
 expect of_line("  def total(cart):\n") == "def total".bytes
 expect of_line("TAX = f(1)") == "TAX".bytes
 expect of_line("print(x)") is none
-expect of_block(lines.split("# Sums up\ndef total():\n  x = 1\n"), Set()) == ["def total".bytes]
-expect of_block(lines.split("import re\n}\n"), Set()) == ["import re".bytes]
+
+test "a block is known by its outermost headings, and a call exactly by its whole row" {
+  (block, start, exact) = each(
+    ("# Sums up\ndef total():\n  x = 1\n", "def total", "def total"),
+    ("import re\n}\n", "import re", "import re"),
+    ("  return total(1)\n", "return total", "return total(1)"),
+  )
+
+  expect marks_of(lines.split(block), Set()) is [mark]
+    and mark.start == start
+    and mark.exact() == exact
+}

@@ -1,27 +1,14 @@
 // Merges a stage's additions into a file that the candidate has changed. It only ever inserts
 // lines. Anything else that the stage does to the file is reported as a clash.
 import ./decorating { Spot }
-import ./definitions { Definition, Kind }
-import ./headings
 import ./hunks
 import ./imports
 import ./indentation
+import ./judging { Judge, Reason }
 import ./lines { Insertion }
-import ./moves
 import ./parts
-import ./placing { Alignment }
 import ./rows
-import ./scopes { ScopedName }
 import ./source { Source, Sources }
-
-pub table Reason  | explanation: Str {
-  no_place        | "You've changed or re-indented the lines around the place where this goes."
-  rewrites        | "This changes or removes lines, and your file only ever gets additions."
-  already_defined | "You seem to have your own version of this already."
-  moved           | "The stage has moved a definition here, and yours was left where it is."
-  no_definition   | "It isn't clear which of your definitions this goes on, if any."
-  not_text        | "The file isn't plain text, so it can't be merged by lines."
-}
 
 // A change that was left out.
 pub data Clash { reason: Reason, removed: List<u8> = [], added: List<u8> = [] }
@@ -73,22 +60,6 @@ spec fn has_new_rows(base: [u8], next: [u8], mine: [u8], text: [u8]) -> Bool {
   every row in rows.of_text(next) {
     rows.of_text(base).has(row) or rows.of_text(mine).has(row) or rows.of_text(text).has(row)
   }
-}
-
-type Verdict = not_needed | insert_above(line: Int) | decorate(Spot) | clash(Reason)
-
-// What's known about the files that every hunk is judged against.
-type Judge {
-  alignment: Alignment,
-  base_headings: Set<List<u8>>,
-  my_headings: Set<List<u8>>,
-  my_rows: Map<List<u8>, List<Int>>,  // where each of the candidate's rows occurs
-  next_definitions: [Definition?],
-  base_names: Set<ScopedName>,
-  my_names: Set<ScopedName>,
-  my_imports: Set<List<u8>>,
-  moved: Set<Int>,  // as `moves.obstructed` gives it
-  decorating: Map<Int, decorating.Finding>,
 }
 
 fn propose(base: [u8], next: [u8], mine: [u8], uses_crlf: Bool) -> (List<Insertion>, List<Clash>) {
@@ -196,133 +167,6 @@ fn with_endings(added: [List<u8>], uses_crlf: Bool) -> List<u8> {
   }
 
   text
-}
-
-fn Judge.new(
-  sources: Sources,
-  changes: [hunks.Hunk],
-  take my_imports: Set<List<u8>>,
-  is_step_unclear: Bool,
-) -> Judge {
-  claim result.alignment.mine.keys == sources.mine.outline.keys
-
-  Sources { base, next, mine } = sources
-  alignment = Alignment(base, mine, is_step_unclear)
-  var my_rows = Map<List<u8>, List<Int>>()
-  for row, key in alignment.mine.keys { my_rows.get_or_insert(key, []).push(row) }
-
-  Judge {
-    alignment,
-    base_headings: headings.all_in(base.lines),
-    my_headings: headings.all_in(mine.lines),
-    my_rows,
-    next_definitions: next.definitions,
-    base_names: names_in(base),
-    my_names: names_in(mine),
-    my_imports,
-    moved: moves.obstructed(sources, changes),
-    decorating: decorating.find(sources, changes),
-  }
-}
-
-// Returns each name that the file defines, both in its own scope and as one that's somewhere.
-fn names_in(source: Source) -> Set<ScopedName> {
-  var found = Set<ScopedName>()
-  for line in source.definitions {
-    name = ScopedName(line else continue)
-    found.add(name)
-    found.add(name.in_any_scope())
-  }
-
-  found
-}
-
-fn Judge.verdict(self, hunk: hunks.Hunk, added: [[u8]]) -> Verdict {
-  claim if result is :not_needed {
-    rows.has_run(@alignment.mine.keys.map(key => key.trim()), rows.of_lines(added))
-  }
-
-  (start, end) = (@alignment.base.slot_of(hunk.old_start), @alignment.base.slot_of(hunk.old_end))
-  for row in start..end {
-    if @alignment.survives(row) { return :clash(:rewrites) }
-  }
-
-  keys = added.map(line => lines.key(line)).filter(key => not key.is_empty())
-  prove keys.map(key => key.trim()) == rows.of_lines(added)
-  if keys.is_empty() { return :not_needed }
-  if @decorating.get(hunk.new_start) is some(finding) {
-    return match finding {
-      :goes(spot) => :decorate(spot)
-      :is_there(line) if @has_rows_at(@alignment.mine.slot_of(line), keys) => :not_needed
-      :is_there(_) => :clash(:already_defined)
-      :has_no_subject => :clash(:no_definition)
-    }
-  }
-
-  names = headings.of_block(added, @base_headings)
-  if @has_written(keys, start, not names.is_empty()) { return :not_needed }
-  if start < end { return :clash(:rewrites) }
-  if @moved.has(hunk.new_start) { return :clash(:moved) }
-
-  // A second definition could silently take the place of the candidate's.
-  marks = headings.of_block(added, @base_headings, keeps_calls_whole: true)
-  if marks.any(mark => @my_headings.has(mark)) or @redefines(hunk) {
-    return :clash(:already_defined)
-  }
-
-  :insert_above(@alignment.place(hunk.old_start, added) else return :clash(:no_place))
-}
-
-// What's inside an added class or function can't take the place of anything outside it.
-fn Judge.redefines(self, hunk: hunks.Hunk) -> Bool {
-  @next_definitions[hunk.new_start..hunk.new_end].any(line => {
-    added = line else return false
-    is_nested = added.parent is some(parent) and parent >= hunk.new_start
-    not is_nested and @has_own_version(ScopedName(added))
-  })
-}
-
-// A name that the exercise has already is being overloaded, or is being given to another class.
-// That, or a name of another kind, is only in the way if it's the candidate's and in this class.
-fn Judge.has_own_version(self, added: ScopedName) -> Bool {
-  if added.scope is :top_level and @my_imports.has(added.text) { return true }
-  if @is_only_mine(added.in_any_scope()) { return true }
-  not @base_names.has(added) and Kind.all.any(kind => @is_only_mine((copy added).as_kind(kind)))
-}
-
-fn Judge.is_only_mine(self, name: ScopedName) -> Bool {
-  @my_names.has(name) and not @base_names.has(name)
-}
-
-// Whether the candidate has written these very rows. Ones that could be anything, such as
-// `return 0`, only count in the place where the stage puts them.
-fn Judge.has_written(self, keys: [[u8]], slot: Int, are_named: Bool) -> Bool {
-  claim if result {
-    rows.has_run(@alignment.mine.keys.map(key => key.trim()), keys.map(key => key.trim()))
-  }
-
-  counts_anywhere = are_named and lines.indent(keys[0]) == 0
-  for start in @my_rows.get(keys[0]) else return false {
-    end = start + keys.size
-    if (counts_anywhere or @alignment.is_near(slot, start, end))
-        and @has_rows_at(start, keys)
-        and @alignment.has_own_row(start, end) {
-      return true
-    }
-  }
-
-  false
-}
-
-fn Judge.has_rows_at(self, start: Int, keys: [[u8]]) -> Bool {
-  claim if result {
-    rows.has_run(@alignment.mine.keys.map(key => key.trim()), keys.map(key => key.trim()))
-  }
-
-  (mine, end) = (@alignment.mine.keys, start + keys.size)
-  if end > mine.size or mine[start..end] != keys { return false }
-  prove mine.map(key => key.trim())[start..end] == keys.map(key => key.trim())
-  true
 }
 
 proof fn hunks_have_new_rows(

@@ -1,5 +1,6 @@
 // For the tests that merge three texts.
-import ./merge { Reason }
+import ./judging { Reason }
+import ./merge
 
 // Returns the merged text, and the reason for each clash.
 pub fn merged(base: Str, next: Str, mine: Str) -> (Text, List<Reason>) {

@@ -155,17 +155,17 @@ fn Texts.fate_of(self, hunk: Hunk, unseen: Unseen?) -> Fate? {
 // Whether `mine` has half of what identifies the addition. Its common lines are no sign of it, and
 // nor is another call of the same function.
 fn Texts.has_marks(self, added: [[u8]]) -> Bool {
-  marks = headings.of_block(added, @before.headings, keeps_calls_whole: true)
-  marks.count(mark => @mine.headings.has(mark)) * 2 >= marks.size
+  marks = headings.marks_of(added, @before.headings)
+  marks.count(mark => @mine.headings.has(mark.exact())) * 2 >= marks.size
 }
 
 // Judges an addition by its text alone.
 fn Texts.likeness(self, added: [[u8]]) -> Fate {
   rows = added.filter(line => not lines.is_blank(line))
-  names = headings.of_block(added, @before.headings)
-  names_found = names.count(name => @mine.headings.has(name))
+  marks = headings.marks_of(added, @before.headings)
+  marks_found = marks.count(mark => @mine.headings.has(mark.start))
   rows_found = rows.count(row => @mine.has_more_of(row, @before))
-  if rows_found * 2 > rows.size or (names_found > 0 and names_found * 2 >= names.size) {
+  if rows_found * 2 > rows.size or (marks_found > 0 and marks_found * 2 >= marks.size) {
     return :kept
   }
 
@@ -174,7 +174,7 @@ fn Texts.likeness(self, added: [[u8]]) -> Fate {
     and @mine.lines.any(
       line => is_alike(line.trim(), row.trim()) and @mine.has_more_of(line, @before)
     )
-  if names_found > 0 or is_reworded { :doubtful } else { :lost }
+  if marks_found > 0 or is_reworded { :doubtful } else { :lost }
 }
 
 // Whether two lines share two thirds of their length, at their starts and ends.
