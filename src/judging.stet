@@ -23,10 +23,60 @@ pub table Reason  | explanation: Str {
   not_text        | "The file isn't plain text, so it can't be merged by lines."
 }
 
+// Returns a verdict for each of the parts, which are in the stage's order.
+pub fn verdicts(
+  sources: Sources,
+  parts: [Hunk],
+  take my_imports: Set<List<u8>>,
+  is_step_unclear: Bool,
+) -> List<Verdict> {
+  claim result.size == parts.size
+  claim every index, part in parts {
+    if result[index] is :not_needed {
+      has_rows(
+        sources.mine.outline,
+        rows.of_lines(sources.next.lines[part.new_start..part.new_end]),
+      )
+    }
+  }
+
+  judge = Judge(sources, parts, my_imports, is_step_unclear)
+  my_lines = sources.mine.lines
+  in_stage_order(parts.map(part => keeping_mark_first(judge.verdict(part), my_lines)), my_lines)
+}
+
+// A byte order mark is one only at the very start of a file, so nothing can go above its line.
+// Nor can it be moved up to an added line, since that would alter the candidate's.
+fn keeping_mark_first(verdict: Verdict, my_lines: [[u8]]) -> Verdict {
+  has_mark = my_lines.first() is some(first) and first.starts_with(lines.byte_order_mark)
+  goes_first = verdict is :insert_above(0) | :decorate(Spot { above: 0, .. })
+  if has_mark and goes_first { :clash(:no_place) } else { verdict }
+}
+
+// An addition may rely on those above it, so it can't go higher than they went. If only blank lines
+// are in between, it goes just below them. A decorator follows its definition, whatever the order.
+fn in_stage_order(alone: [Verdict], my_lines: [[u8]]) -> List<Verdict> {
+  claim result.size == alone.size
+  claim every index, verdict in result { verdict is not :not_needed or alone[index] is :not_needed }
+
+  var ordered = List<Verdict>(), lowest = 0
+  for verdict in alone {
+    if verdict is :insert_above(line) {
+      is_reversed = line < lowest and not my_lines[line..lowest].all(lines.is_blank)
+      lowest = max(lowest, line)
+      ordered.push(if is_reversed { :clash(:no_place) } else { :insert_above(lowest) })
+    } else {
+      ordered.push(verdict)
+    }
+  }
+
+  ordered
+}
+
 // What's known about the files that every part is judged against.
-pub type Judge {
+type Judge {
   next: read Source,
-  pub readonly alignment: Alignment,
+  alignment: Alignment,
   base_headings: Set<List<u8>>,
   my_headings: Set<List<u8>>,
   my_rows: Map<List<u8>, List<Int>>,  // where each of the candidate's rows occurs
@@ -37,13 +87,14 @@ pub type Judge {
   decorating: Map<Int, Finding>,
 }
 
-pub fn Judge.new(
+fn Judge.new(
   sources: Sources,
   parts: [Hunk],
   take my_imports: Set<List<u8>>,
   is_step_unclear: Bool,
 ) -> Judge {
   claim result.alignment.mine.keys == sources.mine.outline.keys
+  claim result.next.lines == sources.next.lines
 
   Sources { base, next, mine } = sources
   alignment = Alignment(base, mine, is_step_unclear)
@@ -76,10 +127,13 @@ fn names_in(source: Source) -> Set<ScopedName> {
   found
 }
 
-// A part is one of four kinds, and each has rules of its own. `added` is its lines in `next`.
-pub fn Judge.verdict(self, part: Hunk, added: [[u8]]) -> Verdict {
-  claim if result is :not_needed { has_rows(@alignment.mine, rows.of_lines(added)) }
+// A part is one of four kinds, and each has rules of its own.
+fn Judge.verdict(self, part: Hunk) -> Verdict {
+  claim if result is :not_needed {
+    has_rows(@alignment.mine, rows.of_lines(@next.lines[part.new_start..part.new_end]))
+  }
 
+  added = @next.lines[part.new_start..part.new_end]
   keys = added.map(line => lines.key(line)).filter(key => not key.is_empty())
   prove keys.map(key => key.trim()) == rows.of_lines(added)
   (start, end) = (@alignment.base.slot_of(part.old_start), @alignment.base.slot_of(part.old_end))
