@@ -1,4 +1,6 @@
-// Finds what a stage changes in a file, as runs of lines that follow the file's own blocks.
+// Finds what differs between two texts, as runs of lines that follow their own blocks. The texts
+// are `before` and `after` here, since they may be a merge's `base` and `next`, or the candidate's
+// file on either side of a write.
 import diff
 import ./lines
 

@@ -58,10 +58,10 @@ pub fn obstructed(sources: Sources, changes: [Hunk]) -> Set<Int> {
     if not hunk.only_adds() { continue }
     added = sources.next.lines[hunk.new_start..hunk.new_end]
     indent = lines.indent(added.first_where(line => not lines.is_blank(line)) else continue)
-    (given, staged) = (base.around(hunk.old_start, indent), next.around(hunk.new_start, indent))
+    (in_base, in_next) = (base.around(hunk.old_start, indent), next.around(hunk.new_start, indent))
     is_last_part = changes.get(index + 1)?.new_start != hunk.new_end
     if doubled[hunk.new_start..hunk.new_end].has(true)
-        or is_mispaired(given, staged, base, next)
+        or is_mispaired(in_base, in_next, base, next)
         or (is_last_part
           and is_mispaired(base.below(hunk.old_end), next.below(hunk.new_end), base, next)) {
       starts.add(hunk.new_start)

@@ -1,5 +1,6 @@
 // Divides what a stage changes into the parts that are merged one by one. Lines that are together
-// in the stage's version may belong in different places in the candidate's.
+// in the stage's version may belong in different places in the candidate's. So this cuts
+// finer than `hunks.between`, which is for looking at what was written, and not for placing it.
 import ./decorators { Stack }
 import ./definitions { Definition }
 import ./hunks { Hunk }

@@ -90,6 +90,9 @@ fn Texts.new(before: [u8], after: [u8], mine: [u8], is_by_class: Bool) -> Texts 
   }
 }
 
+// These aren't the merge's parts, which are cut small so that each can find its own place. What was
+// written together is judged together, by how much of it is left, and a note quotes it whole. Cut
+// into parts, an edit to one of them could look like its loss.
 fn Texts.runs(self) -> List<Hunk> { hunks.between(@before.lines, @after.lines) }
 
 // The exercise's other definitions of a name, such as overloads, don't stand in for a new one.
