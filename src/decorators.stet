@@ -1,6 +1,7 @@
 // Finds a file's decorators and attributes, which start with `@` or `#[`, and what each is on.
 import ./lines
 import ./quoting { Context }
+import ./words { Word }
 
 // Its lines are those in `start..end`. Any comment directly above it begins at `lead`.
 pub data Decorator { lead: Int, start: Int, end: Int }
@@ -77,14 +78,10 @@ fn brackets_left_open(text: [u8]) -> Int? {
       break
     } else if byte is '@' | '#' or byte.is_space() {
       is_in_name = byte == '@'
-    } else if not (is_in_name and is_name_byte(byte)) {
+    } else if not (is_in_name and Word.decorator.has(byte)) {
       return none
     }
   }
 
   depth
-}
-
-fn is_name_byte(byte: u8) -> Bool {
-  byte.is_letter() or byte.is_digit() or byte is '_' | '$' | '.' | ':' | '<' | '>' or byte >= 0x80
 }

@@ -2,6 +2,7 @@
 // only says that two lines start alike, this tells a definition from a use of the same name.
 import ./lines
 import ./quoting
+import ./words { Word }
 
 // A `value` is a variable, or a function that's declared with no body.
 pub type Kind = function | class | value
@@ -24,7 +25,6 @@ const statement_words = word_set("""
     print raise return throw try unless until using when while with yield
     """)
 
-const name_marks = ascii_set("_$#.:")
 const type_marks = ascii_set(" \t_$.:*&<>[],?@|")
 
 // Returns what each line defines. A variable counts only at the top level or directly in a class.
@@ -192,28 +192,22 @@ fn after_parameters(source: [[u8]], text: [u8]) -> List<u8>? {
 fn opens_block(tail: [u8]) -> Bool {
   (result, some(_)) = tail.cut('{') else return false
   first = result.first() else return true
-  (is_name_byte(first) or "(*[-".has(first))
+  (Word.defined.has(first) or "(*[-".has(first))
     and first != '.'
-    and result.all(byte => is_name_byte(byte) or type_marks.has(byte) or "()-'\"".has(byte))
+    and result.all(byte => Word.defined.has(byte) or type_marks.has(byte) or "()-'\"".has(byte))
 }
 
 fn is_type(text: [u8]) -> Bool {
-  text.all(byte => type_marks.has(byte) or (is_name_byte(byte) and byte != '#'))
-}
-
-// A name includes what qualifies it, as in `Cart::total`.
-fn is_name_byte(byte: u8) -> Bool {
-  byte.is_letter() or byte.is_digit() or name_marks.has(byte) or byte >= 0x80
+  text.all(byte => type_marks.has(byte) or (Word.defined.has(byte) and byte != '#'))
 }
 
 fn split_name(text: [u8]) -> ([u8], [u8]) {
-  end = text.find_where(byte => not is_name_byte(byte)) else text.size
-  name = text[..end].trim_end_chars(":")
+  name = text[..Word.defined.size_at_start(text)].trim_end_chars(":")
   (name, text[name.size..].trim_start())
 }
 
 fn split_last_name(text: [u8]) -> ([u8], [u8]) {
-  start = text.find_last_where(byte => not is_name_byte(byte)).map(at => at + 1) else 0
+  start = text.find_last_where(byte => not Word.defined.has(byte)).map(at => at + 1) else 0
   (text[..start], text[start..])
 }
 

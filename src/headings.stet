@@ -3,8 +3,8 @@
 // any text, and so says only that two lines start alike. definitions.stet says what they define.
 import ./definitions
 import ./lines
+import ./words { Word }
 
-const word_bytes = ascii_set_where(c => c is 'a'..='z' | 'A'..='Z' | '0'..='9' | '_')
 const openers = ascii_set("(=")
 
 // Returns the line's heading, such as `def total` or `TAX`, if it has one.
@@ -67,7 +67,7 @@ fn is_call(heading: [u8], row: [u8]) -> Bool {
 pub fn word_count(text: [u8]) -> Int {
   var count = 0
   for at, byte in text {
-    if word_bytes.has(byte) and (at == 0 or not word_bytes.has(text[at - 1])) { count += 1 }
+    if Word.plain.has(byte) and (at == 0 or not Word.plain.has(text[at - 1])) { count += 1 }
   }
 
   count

@@ -2,6 +2,7 @@
 // `import { a, b as c } from 'm'`. Such a name counts as defined there, as any kind of thing.
 import ./lines
 import ./quoting
+import ./words { Word }
 
 data Import { module: List<u8>, name: List<u8> }
 
@@ -76,10 +77,6 @@ fn Tokens.names(edit self) -> List<List<u8>> {
 
 const quotes = ascii_set("'\"")
 
-fn is_word_byte(byte: u8) -> Bool {
-  byte.is_letter() or byte.is_digit() or byte is '_' | '$' or byte >= 0x80
-}
-
 fn Tokens.word(edit self) -> List<u8>? {
   @skip_spacing()
   end = @word_end()
@@ -97,9 +94,7 @@ fn Tokens.eat(edit self, token: Str) -> Bool {
   true
 }
 
-fn Tokens.word_end(self) -> Int {
-  @rest.find_where(byte => not is_word_byte(byte)) else @rest.size
-}
+fn Tokens.word_end(self) -> Int { Word.imported.size_at_start(@rest) }
 
 fn Tokens.skip_spacing(edit self) {
   while @rest.first() is some(byte) {

@@ -2,6 +2,7 @@
 // It's a guess that has to suit any language, so it's only used to rule places out.
 import ./lines
 import ./quoting
+import ./words { Word }
 
 const later_clauses: List<Text> = [
   "catch", "done", "elif", "else", "elsif", "end", "ensure", "esac", "except", "fi", "finally",
@@ -10,8 +11,6 @@ const later_clauses: List<Text> = [
 
 // These only work at the top of a file.
 const preambles: List<Text> = ["#!", "from __future__ ", `"use strict"`, "'use strict'"]
-
-const word_bytes = ascii_set_where(c => c is 'a'..='z' | 'A'..='Z' | '0'..='9' | '_' | '.')
 
 // For the place above each line, and the one below the last, returns the greatest indent of any
 // statement that it's in the middle of. Only what's indented further can go there.
@@ -55,7 +54,7 @@ fn joined_at(above: [u8], below: [u8]) -> Int? {
 }
 
 fn is_later_clause(text: [u8]) -> Bool {
-  end = text.skip(0, word_bytes)
+  end = Word.keyword.size_at_start(text)
   later_clauses.any(word => word.bytes == text[..end])
     and not text[end..].trim_start().starts_with("=")
 }
