@@ -1,5 +1,6 @@
 // Finds where a stage's decorator goes in the candidate's file. That goes by the name of what it's
 // on, and not by the lines around it, which may all have changed or moved.
+import ./comments { Comment }
 import ./decorators { Decorator, Stack }
 import ./hunks { Hunk }
 import ./lines
@@ -109,5 +110,5 @@ fn place(added: Added, next: [[u8]], my_stack: Stack, mine: [[u8]]) -> Finding {
 // Without its indentation, or a comment at the end of a line.
 fn text_of(decorator: Decorator, all_lines: [[u8]]) -> List<u8> {
   rows = all_lines[decorator.start..decorator.end]
-  concat(rows.map(row => row.trim().cut_bytes(" # ").0.cut_bytes(" //").0.trim()))
+  concat(rows.map(row => Comment.on_decorator.cut_from(row.trim())))
 }

@@ -1,5 +1,6 @@
 // Finds the names that a source file defines, in the forms that README.md lists. Where a heading
 // only says that two lines start alike, this tells a definition from a use of the same name.
+import ./comments { Comment }
 import ./lines
 import ./quoting
 import ./words { Word }
@@ -177,7 +178,7 @@ fn after_parameters(source: [[u8]], text: [u8]) -> List<u8>? {
       if byte != ')' { continue }
       depth -= 1
       if depth > 0 { continue }
-      tail = row[at + 1..].cut_bytes("//").0.trim()
+      tail = Comment.after_parameters.cut_from(row[at + 1..])
       has_brace_below = source.get(number + 1) is some(next) and next.trim_start().starts_with("\{")
       return concat([tail, if has_brace_below { "\{" } else { "" }])
     }

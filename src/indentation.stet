@@ -1,4 +1,5 @@
 // Finds a file's step of indentation, and converts between the exercise's and the candidate's.
+import ./comments { Comment }
 import ./lines
 import ./quoting
 import ./rows
@@ -126,7 +127,7 @@ fn aligned_margins(all_lines: [[u8]]) -> Map<List<u8>, Map<List<u8>, Margin>> {
 
 // Whether `text` carries on the statement in the row above it.
 fn continues(above: [u8], text: [u8]) -> Bool {
-  code = above.cut_bytes(" //").0.cut_bytes(" #").0.trim()
+  code = Comment.on_statement.cut_from(above)
   last = code.last() else return false
   if last is '{' | '[' | ':' { return false }
   ends_mid_statement.has(last)

@@ -1,4 +1,5 @@
 // Finds the comments and strings that run over several lines, whose text isn't the file's code.
+import ./comments { Comment }
 
 // What a line starts inside. A string that begins its line, as a docstring does, is a `comment`.
 pub type Context = code | comment | string
@@ -40,7 +41,7 @@ pub fn code_in(line: [u8]) -> List<u8> {
       is_escaped = not is_escaped
     } else if quote is some(closer) {
       if byte == closer { quote = none }
-    } else if line[at..].starts_with("//") or line[at..].starts_with(" # ") {
+    } else if Comment.outside_strings.starts(line[at..]) {
       break
     } else if byte is '"' | '\'' | '`' {
       if line[at + 1..].has(byte) { quote = byte }
