@@ -105,7 +105,7 @@ fn text_of(store: Store, item: Item?) -> List<u8>? {
 fn with_plain_endings(text: [u8]) -> List<u8> {
   var plain = List<u8>()
   for line in lines.split(text) {
-    plain.extend(line.strip_suffix("\r\n") else line.strip_suffix("\n") else line)
+    plain.extend(lines.without_ending(line))
     plain.push('\n')
   }
 

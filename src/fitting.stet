@@ -61,7 +61,7 @@ fn with_endings(added: [List<u8>], uses_crlf: Bool) -> List<u8> {
     invariant rows.of_text(text)
       == added[..done].map(each => each.trim()).filter(row => row.size > 0)
 
-    bare = line.strip_suffix("\r\n") else line.strip_suffix("\n") else line
+    bare = lines.without_ending(line)
     ending = if uses_crlf { "\r\n" } else { "\n" }
     proof rows.ignores_spacing_after(bare, line[bare.size..])
     proof rows.of_line_added(text, bare, ending)

@@ -32,6 +32,11 @@ pub fn split(text: [u8]) -> List<[u8]> {
   lines
 }
 
+// A line ends with LF or CR LF, unless it's the last.
+pub fn without_ending(line: [u8]) -> [u8] {
+  line.strip_suffix("\r\n") else line.strip_suffix("\n") else line
+}
+
 // What lines are compared by. Editors change line endings and trailing spaces unasked.
 pub fn key(line: [u8]) -> [u8] {
   claim result.trim() == line.trim() and result.is_empty() == line.trim().is_empty()

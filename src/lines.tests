@@ -1,5 +1,6 @@
 expect split("").is_empty()
 expect split("a\r\n\nb") == ["a\r\n".bytes, "\n".bytes, "b".bytes]
+expect split("a\r\n\nb \r").map(line => without_ending(line)) == ["a".bytes, "", "b \r"]
 
 expect is_extended("a\nb", "x\na\n\nb\nc") and is_extended("", "")
 expect not is_extended("a\nb\n", "b\na\n") and not is_extended("a\n", "a \n")

@@ -7,6 +7,7 @@ import sha256
 import ./checks { PrivateCopy }
 import ./delivery
 import ./exercise { Exercise, File, Version }
+import ./paths
 import ./session { Session }
 import ./snapshot { Item, Kind, Manifest }
 import ./store { Store }
@@ -135,7 +136,7 @@ fn Rehearsal.deliver_file(
 fn Rehearsal.put(edit self, path: Str, mode: Int, contents: [u8], edit texts: Texts) {
   hash = sha256.sha256(contents)
   texts[hash] = copy contents
-  for parent in parents(path) { @listing[parent] = :folder }
+  for parent in paths.folders_above(path) { @listing[parent] = :folder }
   @listing[path] = :file(mode, hash)
   @sizes[path] = contents.size
 }
@@ -154,14 +155,5 @@ fn read(hash: [u8; 32], texts: Texts, store: Store) -> List<u8> {
 
 // Whether a file or a link is in the place of a folder above `path`.
 fn is_blocked(listing: Listing, path: Str) -> Bool {
-  parents(path).any(parent => listing.get(parent) is some(:file(_, _) | :link(_)))
-}
-
-fn parents(path: Str) -> List<Text> {
-  var found = List<Text>()
-  for at, byte in path.bytes {
-    if byte == '/' { found.push(path[..at]) }
-  }
-
-  found
+  paths.folders_above(path).any(parent => listing.get(parent) is some(:file(_, _) | :link(_)))
 }

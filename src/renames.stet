@@ -1,6 +1,7 @@
 // Finds where a file went, by its contents. The system's rename events wouldn't do: editors rename
 // files to save them, "save as" renames nothing, and the watcher may not have been running.
 import ./lines
+import ./paths
 
 pub data Named { path: Text, contents: List<u8> }
 
@@ -45,7 +46,7 @@ fn scores(file: Named, others: [Named], holders: Map<List<u8>, List<Int>>) -> Li
   shared.filter_map((index, size) => {
     if size * 2 <= total { return none }
     other = others[index]
-    has_same_name = file_name(other.path) == file_name(file.path)
+    has_same_name = paths.file_name(other.path) == paths.file_name(file.path)
     ((size * 100 / total, has_same_name, -(other.contents.size - file.contents.size).abs()), index)
   })
 }
@@ -57,9 +58,4 @@ fn sole_best(scored: [(Score, Int)]) -> (Score, Int)? {
 
 fn distinct_lines(text: [u8]) -> Set<List<u8>> {
   Set.of(lines.split(text).filter(line => not lines.is_blank(line)).map(line => copy line.trim()))
-}
-
-pub fn file_name(path: Str) -> Str {
-  (start, name) = path.cut_last('/')
-  name else start
 }

@@ -6,7 +6,7 @@ import io
 import system
 import tasks
 import ./exercise { File }
-import ./renames
+import ./paths
 import ./settling
 import ./track { Found }
 
@@ -49,12 +49,8 @@ pub fn create(folder: io.Folder, path: Str, file: File) -> Bool {
 // A file that's found in place may be from an attempt that was killed or failed before it synced.
 // This has to come before the session says that it's there.
 pub fn make_durable(folder: io.Folder, path: Str) {
-  var paths: List<Text> = ["", path]
-  for at, byte in path.bytes {
-    if byte == '/' { paths.push(path[..at]) }
-  }
-
-  file_changes.sync_reachable(folder, paths)
+  ends: List<Text> = ["", path]  // the folder itself, and the file
+  file_changes.sync_reachable(folder, ends + paths.folders_above(path))
 }
 
 // Puts `contents` in a file that's named after `path`, and returns its path. It goes at the top of
@@ -85,7 +81,7 @@ pub fn place_beside(folder: io.Folder, path: Str, suffix: Str, contents: [u8]) -
 }
 
 // Leaves room for a suffix within the system's limit on a name.
-fn short_name(path: Str) -> Str { renames.file_name(path).first_bytes(100) }
+fn short_name(path: Str) -> Str { paths.file_name(path).first_bytes(100) }
 
 fn is_named(folder: io.Folder, path: Str) -> Bool {
   folder.exists(path) catch e {
