@@ -50,7 +50,7 @@ pub fn merge(base: [u8], next: [u8], mine: [u8]) -> Merged {
 
 // Returns what to insert into `mine`, in order, and what can't be.
 fn propose(base: [u8], next: [u8], mine: [u8], uses_crlf: Bool) -> (List<Insertion>, List<Clash>) {
-  claim every hunk in parts.between(Source(lines.split(base)), Source(lines.split(next))) {
+  claim every hunk in parts_of(base, next) {
     is_proposed(lines.split(next)[hunk.new_start..hunk.new_end], mine, result.0, result.1)
   }
 

@@ -8,12 +8,17 @@ pub spec fn has_additions(base: [u8], next: [u8], mine: [u8], text: [u8]) -> Boo
 
 // Each run of lines that `next` adds is whole in `text`, or was in `mine` already, or is a clash.
 spec fn offers_additions(base: [u8], next: [u8], mine: [u8], text: [u8], clashes: [Clash]) -> Bool {
-  next == base
-    or next == mine
-    or every hunk in parts.between(Source(lines.split(base)), Source(lines.split(next))) {
-      added = lines.split(next)[hunk.new_start..hunk.new_end]
-      is_dealt_with(added, mine, clashes) or rows.has_run(rows.of_text(text), rows.of_lines(added))
-    }
+  next == base or next == mine or every hunk in parts_of(base, next) {
+    added = lines.split(next)[hunk.new_start..hunk.new_end]
+    is_dealt_with(added, mine, clashes) or rows.has_run(rows.of_text(text), rows.of_lines(added))
+  }
+}
+
+// The parts of a stage's change. The prover can suppose that this one call returns.
+fn parts_of(base: [u8], next: [u8]) -> List<Hunk> {
+  claim hunks.are_complete(result, lines.split(base), lines.split(next))
+
+  parts.between(Source(lines.split(base)), Source(lines.split(next)))
 }
 
 spec fn is_dealt_with(added: [[u8]], mine: [u8], clashes: [Clash]) -> Bool {
