@@ -1,4 +1,4 @@
-// Finds the names that a source file defines, in the forms that README.md lists. Where a heading
+// Finds the names that a source file defines, in the forms that NOTES.md lists. Where a heading
 // only says that two lines start alike, this tells a definition from a use of the same name.
 import ./comments { Comment }
 import ./lines

@@ -1,6 +1,6 @@
 """What the scripts share, to make an exercise and take the built program, $PROGRAM, through it.
 
-The exercise is in ex, the candidate's folder is work, and the session is in session.
+As a rule the exercise is in ex, the candidate's folder is work, and the session is in session.
 """
 import os
 import subprocess
@@ -39,8 +39,8 @@ def run(*arguments):
 class Watcher(subprocess.Popen):
     """A watcher that's stopped at the end of its `with` block, or else by its time limit."""
 
-    def __init__(self, *options, seconds=120, **popen_options):
-        command = ["timeout", str(seconds), PROGRAM, "watch", "ex", "work", "session", *options]
+    def __init__(self, *options, folders=("ex", "work", "session"), seconds=120, **popen_options):
+        command = ["timeout", str(seconds), PROGRAM, "watch", *folders, *options]
         super().__init__(command, stdout=subprocess.PIPE, text=True, **popen_options)
 
     def __exit__(self, *_):
